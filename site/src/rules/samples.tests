@@ -1,0 +1,25 @@
+// Small districts for the tests of the rules.
+import ./roads { Lane, Roads }
+
+// Each lane is (one end, the other end, miles). A place's exits come in the order given.
+pub fn exits_of(places: Size, lanes: [(Int, Int, Int)]) -> List<List<Lane>> {
+  var exits = List.filled(places, List<Lane>())
+  for (from, to, miles) in lanes {
+    (exit, back) = (exits[from].size, exits[to].size)
+    exits[from].push(Lane { to, back, miles })
+    exits[to].push(Lane { to: from, back: exit, miles })
+  }
+
+  exits
+}
+
+// Junctions 0, 1 and 2 make a triangle, and 3 to 6 are villages.
+//
+//     (3) -2- [0] -3- [1] -1- (4)
+//            /   \     |2
+//          1/  long\   |
+//        (6)        \ [2] -4- (5)
+pub fn triangle(long: Int = 7) -> Roads {
+  lanes = [(0, 3, 2), (0, 1, 3), (0, 2, long), (0, 6, 1), (1, 4, 1), (1, 2, 2), (2, 5, 4)]
+  Roads.survey(exits_of(7, lanes)) else panic("the triangle is joined up")
+}
