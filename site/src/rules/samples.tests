@@ -1,4 +1,5 @@
 // Small districts for the tests of the rules.
+import ./district { Arm }
 import ./roads { Lane, Roads }
 
 // Each lane is (one end, the other end, miles). A place's exits come in the order given.
@@ -22,4 +23,11 @@ pub fn exits_of(places: Size, lanes: [(Int, Int, Int)]) -> List<List<Lane>> {
 pub fn triangle(long: Int = 7) -> Roads {
   lanes = [(0, 3, 2), (0, 1, 3), (0, 2, long), (0, 6, 1), (1, 4, 1), (1, 2, 2), (2, 5, 4)]
   Roads.survey(exits_of(7, lanes)) else panic("the triangle is joined up")
+}
+
+// Writes each arm as its villages and their miles, such as "4:4 5:9".
+pub fn lettering(arms: [Arm]) -> List<Text> {
+  arms.map(arm => {
+    arm.lines.map(line => "{line.village}:{line.miles.map(n => "{n}") else "?"}").join(" ")
+  })
 }
