@@ -1,0 +1,75 @@
+// Evidence that settles which way a post should face, and the gale that only turns such posts.
+import ./district { District }
+import ./posts { Posts }
+
+// Down `exit`, the village is nearer by just the length of the lane, so its arm belongs there.
+// `miles_there` is 0 if the lane comes straight from that village. Otherwise it's the figure on the
+// next post, which is as good whether or not that post has been turned.
+pub data Clue { exit: Int, village: Int, miles_here: Int, miles_there: Int }
+
+// This uses only what a rambler can find out: a lane's length, and what's written at its two ends.
+pub spec fn is_clue(district: District, place: Int, clue: Clue) -> Bool {
+  roads = district.roads
+  roads.has_exit(place, clue.exit)
+    and roads.has(clue.village)
+    and clue.village != place
+    and district.reading(place, clue.village) == clue.miles_here
+    and district.reading(roads.lane(place, clue.exit).to, clue.village) == clue.miles_there
+    and clue.miles_here == roads.lane(place, clue.exit).miles + clue.miles_there
+}
+
+// What walking one lane shows about the post at `place`.
+pub fn clue_along(district: District, place: Int, exit: Int) -> Clue? {
+  require district.roads.has_exit(place, exit)
+  claim if result is some(clue) { clue.exit == exit and is_clue(district, place, clue) }
+  claim if result is none {
+    every clue: Clue { clue.exit != exit or not is_clue(district, place, clue) }
+  }
+
+  lane = district.roads.lane(place, exit)
+  for village in 0..district.roads.size() {
+    if village == place { continue }
+    miles_here = district.reading(place, village) else continue
+    miles_there = district.reading(lane.to, village) else continue
+    if miles_here - lane.miles == miles_there {
+      return Clue { exit, village, miles_here, miles_there }
+    }
+  }
+
+  none
+}
+
+pub fn has_clue(district: District, place: Int) -> Bool {
+  require district.roads.has(place)
+  claim result == any clue: Clue { is_clue(district, place, clue) }
+
+  any exit in 0..district.roads.exits[place].size { clue_along(district, place, exit) is not none }
+}
+
+// A clue never misleads. Of all the ways that the post could stand, the straight one is the only
+// one with the clue's village over the clue's lane.
+pub proof fn clue_settles_post(posts: Posts, place: Int, clue: Clue) {
+  require is_clue(posts.district, place, clue)
+  claim posts.arm_over(place, clue.exit).names(clue.village) == (posts.turns[place] == 0)
+}
+
+// The wind tries to turn the post at `place` clockwise, by this many lanes.
+pub data Gust { place: Int, lanes: Int }
+
+pub fn after_gale(district: District, gusts: [Gust]) -> Posts {
+  require every gust in gusts { district.roads.has(gust.place) }
+  claim result.district == district
+
+  // The brief's third rule: a post is turned only if there's evidence that settles it.
+  claim every place, turn in result.turns {
+    turn == 0 or any clue: Clue { is_clue(district, place, clue) }
+  }
+
+  var posts = Posts(district)
+  for gust in gusts {
+    if not has_clue(district, gust.place) { continue }
+    for _ in 0..gust.lanes { posts.turn(gust.place, :clockwise) }
+  }
+
+  posts
+}
