@@ -1,4 +1,5 @@
 // How the signposts stand. A post swivels in one piece, and clicks round from lane to lane.
+import json { Json }
 import ./district { Arm, District }
 
 // `turns[place]` is how many lanes that post has been turned, clockwise, from where it belongs.
@@ -7,6 +8,7 @@ pub type Posts { pub readonly district: District, pub readonly turns: List<Int> 
   claim every place, turn in @turns { turn == 0 or 0 < turn < @district.arms[place].size }
 
 pub type Spin = clockwise | anticlockwise
+pub Spin is Json
 
 // Every post starts straight.
 pub fn Posts.new(take district: District) -> Posts {

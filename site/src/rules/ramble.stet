@@ -1,0 +1,123 @@
+// A game in progress: where the rambler is, what she has seen, and what she has done to the posts.
+import graph
+import json { Json }
+import ./carrier { Step }
+import ./clues { Clue }
+import ./posts { Posts, Spin }
+import ./roads { Lane }
+
+pub type Move = walk(exit: Int) | turn(spin: Spin) | tick | ask_for_hint | send_for_carrier
+pub Move is Json
+
+pub type Ramble {
+  pub readonly posts: Posts,
+  pub readonly at: Int,
+  pub readonly came_by: Int,              // The exit that leads back the way she came.
+  pub readonly found: List<Int>,          // The places that she's been to, in order.
+  walked: Set<Step> = Set(),              // Each lane that she's walked, from both its ends.
+  pub readonly ticked: Set<Int> = Set(),  // The posts that she has marked as right.
+  pub readonly hinted: Set<Int> = Set(),  // The posts that have been explained to her.
+  pub readonly miles: Int = 0,
+  pub readonly wasted_trips: Int = 0,  // How often the carrier has been led astray.
+  pub readonly is_over: Bool = false,
+}
+  claim @posts.district.roads.has_exit(@at, @came_by)
+  // Nobody wins while a post is still turned, or can turn one afterward.
+  claim if @is_over { @posts.are_straight() }
+
+// She begins by walking the lane `start`.
+pub fn Ramble.new(take posts: Posts, start: Step) -> Ramble {
+  require posts.district.roads.has_exit(start.place, start.exit)
+
+  var ramble = Ramble { posts, at: start.place, came_by: start.exit, found: [start.place] }
+  ramble.walk(start.exit)
+  ramble
+}
+
+pub fn Ramble.lanes(self) -> read List<Lane> { @posts.district.roads.exits[@at] }
+
+pub fn Ramble.is_at_post(self) -> Bool { not @posts.district.roads.is_village(@at) }
+
+pub fn Ramble.has_walked(self, place: Int, exit: Int) -> Bool { @walked.has(Step { place, exit }) }
+
+pub fn Ramble.posts_found(self) -> List<Int> {
+  @found.filter(place => not @posts.district.roads.is_village(place))
+}
+
+pub fn Ramble.post_count(self) -> Int {
+  @posts.district.roads.exits.count(lanes => lanes.size != 1)
+}
+
+pub fn Ramble.allows(self, move: Move) -> Bool {
+  not @is_over and match move {
+    :walk(exit) => @posts.district.roads.has_exit(@at, exit)
+    :turn(_) | :tick => @is_at_post()
+    :ask_for_hint => @known_clue() is not none
+    :send_for_carrier => @posts_found().size == @post_count()
+  }
+}
+
+// Does nothing if the move isn't allowed.
+pub fn Ramble.make(edit self, move: Move) {
+  // No move changes the lanes or the lettering, and a post only turns when she turns it.
+  claim @posts.district == old @posts.district
+  claim every place, turn in @posts.turns {
+    turn == old @posts.turns[place] or (move is :turn(_) and place == old @at)
+  }
+
+  claim if move == :send_for_carrier and (old self).allows(move) {
+    @is_over == @posts.are_straight()
+  }
+
+  if not @allows(move) { return }
+  match move {
+    :walk(exit) => @walk(exit)
+    :turn(spin) => {
+      @posts.turn(@at, spin)
+      @ticked.swap_remove(@at)
+    }
+    :tick => if @ticked.has(@at) { @ticked.swap_remove(@at) } else { @ticked.add(@at) }
+    :ask_for_hint => @hinted.add(@at)
+    :send_for_carrier => if @posts.are_straight() { @is_over = true } else { @wasted_trips += 1 }
+  }
+}
+
+fn Ramble.walk(edit self, exit: Int) {
+  require @posts.district.roads.has_exit(@at, exit)
+
+  lane = @posts.district.roads.lane(@at, exit)
+  @walked.add(Step { place: @at, exit })
+  @walked.add(Step { place: lane.to, exit: lane.back })
+  if not @found.has(lane.to) { @found.push(lane.to) }
+  @miles += lane.miles
+  @at = lane.to
+  @came_by = lane.back
+}
+
+// A clue to this post from a lane that she has walked, starting with the one that she came by.
+pub fn Ramble.known_clue(self) -> Clue? {
+  claim if result is some(clue) {
+    clues.is_clue(@posts.district, @at, clue) and @has_walked(@at, clue.exit)
+  }
+
+  for i in 0..@lanes().size {
+    exit = (@came_by + i) % @lanes().size
+    if @has_walked(@at, exit) and clues.clue_along(@posts.district, @at, exit) is some(clue) {
+      return clue
+    }
+  }
+
+  none
+}
+
+// The exits to take to a place, by the shortest way that she knows.
+pub fn Ramble.way_to(self, place: Int) -> List<Int>? {
+  roads = @posts.district.roads
+  var steps = List<Step>()
+  for step in @walked { steps.push(step) }
+  edges = steps.map(step => (step.place, roads.lane(step.place, step.exit).to))
+  costs = steps.map(step => u32(roads.lane(step.place, step.exit).miles))
+  network = try graph.Network.from_edges(roads.size(), edges)
+  path = try network.shortest_path(@at, place, costs)
+  path.edges.map(edge => steps[edge].exit)
+}

@@ -1,0 +1,51 @@
+import ./district { District }
+import ./samples { triangle }
+
+// She starts in village 3 and walks to post 0, which is turned by one lane.
+fn after(moves: [Move]) -> Ramble {
+  var posts = Posts(District(triangle()))
+  posts.turn(0, :clockwise)
+  var ramble = Ramble(posts, Step { place: 3, exit: 0 })
+  for move in moves { ramble.make(move) }
+  ramble
+}
+
+test "walking adds up the miles, and notes each place once" {
+  ramble = after([:walk(1), :walk(2), :walk(0)])
+  expect (ramble.at, ramble.came_by, ramble.miles) == (0, 2, 14)
+  expect ramble.found == [3, 0, 1, 2] and ramble.posts_found() == [0, 1, 2]
+  expect ramble.has_walked(1, 0) and not ramble.has_walked(1, 1)
+}
+
+test "a move that makes no sense changes nothing" {
+  expect after([:walk(4), :walk(-1), :send_for_carrier]) == after([])
+  expect after([:walk(0), :turn(:clockwise), :tick, :ask_for_hint]) == after([:walk(0)])
+}
+
+test "turning a post rubs out its tick" {
+  expect after([:tick]).ticked.has(0)
+  expect not after([:tick, :tick]).ticked.has(0)
+  expect not after([:tick, :turn(:clockwise)]).ticked.has(0)
+}
+
+test "the carrier ends the game only once every post is straight" {
+  early = after([:walk(1), :walk(2), :send_for_carrier])
+  expect not early.is_over and early.wasted_trips == 1
+  done = after([:turn(:anticlockwise), :walk(1), :walk(2), :send_for_carrier])
+  expect done.is_over and done.wasted_trips == 0
+  expect not done.allows(:turn(:clockwise))
+}
+
+test "a hint comes only from lanes that she has walked" {
+  expect after([]).known_clue()?.village == 3
+
+  // She reaches post 2 by the by-road, which shows nothing, and then tries another lane.
+  expect after([:walk(2)]).known_clue() is none
+  expect after([:walk(2), :walk(2), :walk(0)]).known_clue()?.village == 5
+}
+
+test "she finds her way by the shortest lanes that she knows" {
+  expect after([:walk(2)]).way_to(3) == [0, 0]
+  expect after([:walk(2), :walk(1), :walk(0)]).way_to(2) == [1, 2]
+  expect after([]).way_to(1) is none
+}
