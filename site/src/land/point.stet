@@ -13,6 +13,9 @@ pub fn Point.length(self) -> F64 { (@x * @x + @y * @y).sqrt() }
 pub fn Point.bearing(self) -> F64 { @x.atan2(-@y).to_degrees().floor_mod(360.0) }
 pub fn Point.mix(self, other: Point, share: F64) -> Point { self + (other - self) * share }
 
+// As it's written in an SVG path.
+pub fn Point.text(self) -> Text { "{@x.to_fixed(1)} {@y.to_fixed(1)}" }
+
 // The smaller turn from one bearing to another, which is negative if it's to the left.
 pub fn turn_between(from: F64, to: F64) -> F64 { (to - from + 180.0).floor_mod(360.0) - 180.0 }
 
