@@ -1,9 +1,10 @@
 // The view from the rambler's eyes.
 import ./camera { Camera }
 import ./scenery { Figure, Scenery, sight_range }
-import ./sprites
+import ./sprites { Sprite }
 
-pub view LaneView(eye: Camera, scenery: Scenery, label: Str) {
+// `sign` draws the sign at a place, in centimetres, standing on its origin.
+pub view LaneView(eye: Camera, scenery: Scenery, label: Str, sign: view(Int)) {
   live figures = scenery.figures(eye)
 
   <svg
@@ -15,7 +16,14 @@ pub view LaneView(eye: Camera, scenery: Scenery, label: Str) {
   >
     <Sky eye={eye}/>
     <Ground eye={eye} scenery={scenery}/>
-    for figure in @figures { <Cutout figure={figure}/> }
+    for figure in @figures {
+      <Placed figure={figure}>
+        match figure.subject {
+          :cutout(sprite) => <Cutout sprite={sprite}/>
+          :sign(place) => sign(place)
+        }
+      </Placed>
+    }
   </svg>
 }
 
@@ -65,8 +73,7 @@ view Ground(eye: Camera, scenery: Scenery) {
   <path fill="url(#grass)" d={@patches.map(patch => eye.ground_path(patch.turf)).join("")}/>
 }
 
-view Cutout(figure: Figure) {
-  live sprite = figure.sprite
+view Placed(figure: Figure, children: view()) {
   live height = figure.scale / 100.0
   live width = if figure.is_mirrored { -@height } else { @height }
 
@@ -74,12 +81,15 @@ view Cutout(figure: Figure) {
   live haze = ((figure.range - 7.0) / sight_range * 20.0).to_int_clamped(0, 20) * 4
 
   <g
-    class="cutout"
     transform="translate({figure.foot.text()}) scale({@width.to_fixed(4)} {@height.to_fixed(4)})"
     style.--haze="{@haze}%"
   >
-    for i, layer in sprites.layers[Int(@sprite)] key i {
-      <path color={layer.colour} d={layer.path}/>
-    }
+    children()
   </g>
+}
+
+view Cutout(sprite: Sprite) {
+  for i, layer in sprites.layers[Int(sprite)] key i {
+    <path class="cutout" color={layer.colour} d={layer.path}/>
+  }
 }

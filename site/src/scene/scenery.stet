@@ -5,7 +5,17 @@ import ../land/point { Point, Trail, along, turn_between }
 import ./camera { Camera, half_width }
 import ./sprites { Sprite }
 
-pub data Prop { id: Int, sprite: Sprite, at: Point, size: F64, is_mirrored: Bool }
+// A sign is a junction's post or a village's name board.
+pub type Subject = cutout(Sprite) | sign(place: Int)
+
+fn Subject.reach(self) -> F64 {
+  match self {
+    :cutout(sprite) => sprite.reach
+    :sign(_) => 3.3
+  }
+}
+
+pub data Prop { id: Int, subject: Subject, at: Point, size: F64 = 1.0, is_mirrored: Bool = false }
 
 // The ground of one lane or clearing, as the outlines of its three coats.
 pub data Patch { centre: Point, verge: List<Point>, road: List<Point>, turf: List<Point> }
@@ -23,6 +33,7 @@ pub fn plant(lanes: Land) -> Scenery {
   var rng = random.new(0)
   var scenery = Scenery {}
   for place, site in lanes.sites {
+    scenery.props.push(Prop { id: scenery.props.size, subject: :sign(place), at: site.at })
     scenery.add_clearing(edit rng, site)
     if site.exit_count == 1 { scenery.add_village(edit rng, site) }
     for exit, lane in lanes.exits[place] {
@@ -34,9 +45,9 @@ pub fn plant(lanes: Land) -> Scenery {
 }
 
 fn Scenery.add(edit self, edit rng: Rng, choices: [Sprite], at: Point) {
-  sprite = choices[rng.below(choices.size)]
+  subject = Subject.cutout(choices[rng.below(choices.size)])
   size = 0.92 + rng.float() * 0.2
-  @props.push(Prop { id: @props.size, sprite, at, size, is_mirrored: rng.chance(0.5) })
+  @props.push(Prop { id: @props.size, subject, at, size, is_mirrored: rng.chance(0.5) })
 }
 
 fn Scenery.add_lane(edit self, edit rng: Rng, trail: Trail) {
@@ -120,7 +131,7 @@ fn disc(centre: Point, radius: F64) -> List<Point> {
 // A prop as it appears: where its foot is, and how long a metre of it is.
 pub data Figure {
   key id: Int,
-  sprite: Sprite,
+  subject: Subject,
   foot: Point,
   scale: F64,
   range: F64,
@@ -136,10 +147,10 @@ pub fn Scenery.figures(self, eye: Camera) -> List<Figure> {
     seen = eye.sight(prop.at)
     foot = seen.in_picture()
     scale = seen.scale() * prop.size
-    if seen.depth < 1.0 or foot.x.abs() - prop.sprite.reach * scale > half_width { continue }
+    if seen.depth < 1.0 or foot.x.abs() - prop.subject.reach() * scale > half_width { continue }
     figures.push(Figure {
       id: prop.id,
-      sprite: prop.sprite,
+      subject: prop.subject,
       foot,
       scale,
       range,
@@ -159,14 +170,14 @@ fn without_hidden(figures: [Figure]) -> List<Figure> {
   var hedge_ranges = List.filled(strip_count, sight_range)
   var shown = List<Figure>()
   for figure in figures {
-    (left, right) = strips_under(figure, figure.sprite.reach)
-    is_tall = figure.sprite is :oak | :church
+    (left, right) = strips_under(figure, figure.subject.reach())
+    is_tall = figure.subject is :cutout(:oak) | :cutout(:church)
     if not is_tall and hedge_ranges[left..=right].all(range => range < figure.range * 0.7) {
       continue
     }
 
     shown.push(figure)
-    if sprites.hedges.has(figure.sprite) {
+    if figure.subject is :cutout(sprite) and sprites.hedges.has(sprite) {
       (from, to) = strips_under(figure, 1.2)
       for strip in from..=to { hedge_ranges[strip] = min(hedge_ranges[strip], figure.range) }
     }

@@ -1,0 +1,42 @@
+.stage {
+  position: relative;
+  overflow: hidden;
+  border-radius: 14px;
+  background: #41693a;
+  box-shadow: var(--lift);
+  user-select: none;
+}
+
+.stage > :global(.lane-view) { position: absolute; inset: 0; }
+
+.where {
+  position: absolute;
+  inset: 12px auto auto 12px;
+  margin: 0;
+  padding: 5px 14px;
+  border-radius: 99px;
+  background: #fdfaf0e6;
+  font-size: 1.1rem;
+}
+
+.compass { position: absolute; inset: 10px 10px auto auto; width: 54px; fill: var(--ink); }
+.compass circle { fill: #fdfaf0e6; }
+.compass .north { fill: var(--red); }
+.compass text { font: 700 10px var(--font-sign); text-anchor: middle; }
+
+.controls {
+  position: absolute;
+  inset: auto 0 12px;
+  display: flex;
+  justify-content: center;
+  gap: 8px;
+  pointer-events: none;
+}
+
+.controls button {
+  min-width: 44px;
+  min-height: 44px;
+  border-radius: 99px;
+  box-shadow: 0 2px 6px #3a2d1040;
+  pointer-events: auto;
+}

@@ -1,0 +1,12 @@
+.paint { fill: #fdfaf0; stroke: #26302a; stroke-width: 3.5; stroke-linejoin: round; }
+.iron { fill: #26302a; }
+.finial { fill: #b5382c; stroke: #26302a; stroke-width: 3.5; }
+.shadow { fill: #1d331d; opacity: 0.22; }
+
+text { fill: #1c241f; font: 700 29px var(--font-sign); text-transform: uppercase; }
+.miles { text-anchor: end; }
+.by-road { font-style: italic; font-weight: 500; text-anchor: middle; text-transform: none; }
+.name-board text { font-size: 32px; text-anchor: middle; }
+
+.lichen { fill: #a9b56a; }
+.lichen :last-child { fill: #d7c35c; }

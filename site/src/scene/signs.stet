@@ -1,0 +1,85 @@
+// The fingerposts and the villages' name boards, drawn in centimetres.
+import ../rules/district { Arm, Line }
+
+// `arms` are as they stand, going clockwise, and the first is `angle` degrees clockwise from
+// pointing straight away from the eye. From far off, the lettering can't be made out.
+pub view Signpost(arms: List<Arm>, angle: F64, names: Map<Int, Text>, is_legible: Bool) {
+  live top = arm_height(if arms.size == 4 { 1 } else { 2 }) - 62.0
+
+  <g class="signpost">
+    <ellipse class="shadow" cx="30" rx="70" ry="9"/>
+    for exit, arm in arms key exit {
+      <Finger
+        arm={arm}
+        angle={angle + 360.0 * F64(exit) / F64(arms.size)}
+        height={arm_height(tier(arms, exit))}
+        names={names}
+        is_legible={is_legible}
+      />
+    }
+    <path class="paint" d="M-11 0L-9 {@top}H9L11 0Z"/>
+    <path class="iron" d="M-15 0V-46H15V0ZM-11 -82v-34h22v34ZM-11 -150v-34h22v34Z"/>
+    <path class="iron" d="M-15 {@top}h30v8h-30Z"/>
+    <circle class="finial" cy={@top - 19.0} r="17"/>
+  </g>
+}
+
+fn arm_height(tier: Int) -> F64 { -250.0 - 92.0 * F64(tier) }
+
+// The arms are at different heights, so that none hides another. An arm's height goes by the
+// lettering and not by the lane that it belongs over, or else it would give the answer away.
+fn tier(arms: [Arm], exit: Int) -> Int {
+  lowest = arms.min_by(arm => arm.lines.first()?.village else Int.max_value())
+  steps = (exit - (arms.find_where(arm => arm == lowest) else 0)).floor_mod(arms.size)
+  if arms.size == 4 { steps % 2 } else { steps }
+}
+
+view Finger(arm: Arm, angle: F64, height: F64, names: Map<Int, Text>, is_legible: Bool) {
+  // An arm is drawn more broadside than it really is, which keeps its lettering readable.
+  live drawn = (2.4 * angle.to_radians().sin()).atan2(angle.to_radians().cos())
+  live across = @drawn.sin()
+  live away = @drawn.cos()
+  live side = if @across < 0.0 { -1.0 } else { 1.0 }
+  live root = 38.0 + 2.0 * @away
+  live tip = 38.0 - 4.0 * @away
+
+  <g class="finger" transform="matrix({@across.abs()} {0.05 * @away * @side} 0 1 0 {height})">
+    <path
+      class="paint"
+      transform="scale({@side} 1)"
+      d="M0 {-@root}L290 {-@tip}L328 0L290 {@tip}L0 {@root}Z"
+    />
+    if is_legible {
+      <g transform="translate({if @side < 0.0 { -282 } else { 30 }} 0)">
+        if arm.lines.is_empty() { <text class="by-road" x="126" y="10">"By-road"</text> }
+        for row, line in arm.lines key row {
+          y = 26 + 32 * row - 16 * arm.lines.size
+          <Lettering line={line} name={names[line.village]} y={y}/>
+        }
+      </g>
+    }
+  </g>
+}
+
+view Lettering(line: Line, name: Str, y: Int) {
+  <text class="name" y={y}>{name}</text>
+  if line.miles is some(miles) {
+    <text class="miles" x="252" y={y}>"{miles}"</text>
+  } else {
+    <g class="lichen" transform="translate(240 {y - 10})">
+      <circle r="13"/>
+      <circle cx="-13" cy="3" r="8"/>
+      <circle cx="11" cy="-5" r="8"/>
+      <circle cx="-3" cy="-3" r="5"/>
+    </g>
+  }
+}
+
+pub view NameBoard(name: Str, is_legible: Bool) {
+  <g class="name-board">
+    <ellipse class="shadow" cx="20" rx="110" ry="9"/>
+    <path class="iron" d="M-82 0V-110h11V0ZM71 0V-110h11V0Z"/>
+    <rect class="paint" x="-122" y="-152" width="244" height="62" rx="8"/>
+    if is_legible { <text y="-110">{name}</text> }
+  </g>
+}
