@@ -1,21 +1,59 @@
-import test_tabs { css, open_tab, wait }
+import test_tabs { css, wait }
+import ./helpers { open_game, text_of, walk }
 
 with test_tabs
 
 test "the page opens at a post, and only its lettering can be read" {
-  tab = open_tab("/")
-  expect tab.texts(css(".where")) == ["Post A"]
-  expect tab.texts(css(".finger .name")) == ["Ickford", "Bramley", "Wendle", "Oakley"]
-  expect tab.texts(css(".finger .miles")) == ["3", "6", "7", "3"]
+  tab = open_game()
+  expect text_of(tab, ".where") == "Post A"
+  expect text_of(tab, ".finger .name") == "Ickford | Bramley | Wendle | Oakley"
+  expect text_of(tab, ".finger .miles") == "3 | 6 | 7 | 3"
 }
 
-test "looking right and then left comes back to the same view" {
-  tab = open_tab("/")
-  at_first = tab.attribute(css(".compass g"), "transform")
+test "the cards give each lane's arm, and where it goes if she has walked it" {
+  tab = open_game()
+  expect text_of(tab, ".lane .direction") == "North-east | South-east | West"
+  expect text_of(tab, ".lane .board") == "Ickford 3 Bramley 6 | Wendle 7 | Oakley 3"
+  expect text_of(tab, ".lane .far-end") == "Not walked yet | 3 miles to Oakley | Not walked yet"
+  expect text_of(tab, ".lane:has(.came) .direction") == "South-east"
+}
+
+test "looking round changes the lane that she faces, and the arm that's picked out" {
+  tab = open_game()
+  expect tab.is_visible("Walk north-east") and text_of(tab, ".faced .name") == "Ickford | Bramley"
   tab.click("Look right")
-  wait(1s)
-  expect tab.attribute(css(".compass g"), "transform") != at_first
+  expect tab.is_visible("Walk south-east") and text_of(tab, ".faced .name") == "Wendle"
   tab.click("Look left")
-  wait(1s)
-  expect tab.attribute(css(".compass g"), "transform") == at_first
+  tab.click("Look left")
+  expect tab.is_visible("Walk west") and text_of(tab, ".faced .name") == "Oakley"
+}
+
+test "she counts the miles along a lane, and learns where it goes when she gets there" {
+  tab = open_game()
+  tab.click("Walk north-east")
+  wait(600ms)
+  expect text_of(tab, ".where") == "Walking… mile 1"
+  expect text_of(tab, ".lane .far-end") == "Not walked yet | 3 miles to Oakley | Not walked yet"
+  wait(5s)
+  expect text_of(tab, ".where") == "Post B"
+  expect text_of(tab, ".lane:has(.came) .far-end") == "4 miles to Post A"
+}
+
+test "a village has a name board, and one lane out" {
+  tab = open_game()
+  walk(tab, [1])
+  expect text_of(tab, ".name-board text") == "Oakley"
+  expect text_of(tab, ".lane .far-end") == "3 miles to Post A"
+  tab.click("Walk back")
+  wait(5s)
+  expect text_of(tab, ".where") == "Post A"
+}
+
+test "a second click while she's walking is ignored" {
+  tab = open_game()
+  tab.click("Look right")
+  tab.click(css(".lanes li:nth-child(3) button"))
+  tab.click(css(".lanes li:nth-child(2) button"))
+  wait(10s)
+  expect text_of(tab, ".lane:has(.came) .far-end") == "2 miles to Post A"
 }

@@ -15,11 +15,17 @@ pub var walker = Ramble(@district.posts, @district.start)
 pub live site = @district.land.sites[@walker.at]
 
 // The exit that she's looking down.
-pub var facing = lane_ahead()
+pub var facing = poses.lane_ahead(@site, @walker.came_by)
 
 // Her eyes while she's on the move.
 var moving_eye: Camera? = none
 pub live eye = @moving_eye else poses.standing(@site, poses.bearing_to_face(@site, @facing))
+
+// The lane that she's on, and how much of it is behind her.
+pub data Stride { exit: Int, share: F64 }
+pub var stride: Stride? = none
+
+pub live is_busy = walk.running
 
 pub fn name_of(place: Int) -> Text { words.place_name(@district, @walker, place) }
 
@@ -27,11 +33,12 @@ pub fn direction_of(place: Int, exit: Int) -> Text {
   words.compass(@district.land.sites[place].bearing(exit))
 }
 
-// This is straight on at a crossroads, and to the right at a fork.
-fn lane_ahead() -> Int { (@walker.came_by + 2) % @walker.lanes().size }
-
 // Steps round the post, to face the lane that's this many to the right.
-pub action look(lanes: Int) {
+pub fn look(lanes: Int) {
+  if not @is_busy { step_round(lanes) }
+}
+
+action step_round(lanes: Int) {
   restart if running
 
   from = @eye.bearing
@@ -44,4 +51,36 @@ pub action look(lanes: Int) {
   }
 
   @moving_eye = none
+}
+
+pub fn take_lane(exit: Int) {
+  if not @is_busy and @walker.allows(:walk(exit)) { walk([exit]) }
+}
+
+action walk(exits: List<Int>) {
+  skip if running
+
+  step_round.stop()
+  for exit in exits { await walk_lane(exit) }
+}
+
+// The move is only made when she gets there, so nothing is given away early.
+fn walk_lane(exit: Int) {
+  lane = @walker.lanes()[exit]
+  far = @district.land.sites[lane.to]
+  ahead = poses.lane_ahead(far, lane.back)
+  plan = poses.plan_walk(@eye, @district.land.trails[@walker.at][exit], far, ahead)
+
+  // She hurries along a lane that she knows.
+  pace = if @walker.has_walked(@walker.at, exit) { 24.0 } else { 46.0 }
+  var clock = Timer(800.0 + plan.path.length() * pace)
+  while await clock.next() is some(share) {
+    @moving_eye = plan.eye(share)
+    @stride = Stride { exit, share: ease(share) }
+  }
+
+  @walker.make(:walk(exit))
+  @facing = ahead
+  @moving_eye = none
+  @stride = none
 }

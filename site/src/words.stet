@@ -10,6 +10,10 @@ pub fn compass(bearing: F64) -> Text {
   compass_points[(bearing / 45.0).round().to_int_clamped().floor_mod(8)]
 }
 
+pub fn capitalized(text: Str) -> Text { text[..1].upper_ascii() + text[1..] }
+
+pub fn miles(count: Int) -> Text { count.with_noun("mile", "miles") }
+
 // Posts are lettered in the order that she finds them.
 pub fn letter(walker: Ramble, place: Int) -> Text {
   index = walker.posts_found().find(place) else return "?"

@@ -56,6 +56,18 @@ pub fn Trail.beside(self, metres: F64, offset: F64) -> Point {
 
 pub fn Trail.reversed(self) -> Trail { Trail { points: @points.reversed() } }
 
+// Cuts each corner, and leaves the two ends where they are.
+pub fn Trail.rounded(self) -> Trail {
+  var points: List<Point> = [@points[0]]
+  for i in 1..@points.size {
+    points.push(@points[i - 1].mix(@points[i], 0.25))
+    points.push(@points[i - 1].mix(@points[i], 0.75))
+  }
+
+  points.push(@points[@points.size - 1])
+  Trail { points }
+}
+
 expect turn_between(350.0, 10.0) == 20.0 and turn_between(10.0, 350.0) == -20.0
 expect Point { x: 2.0 }.bearing() == 90.0 and Point { y: 2.0 }.bearing() == 180.0
 

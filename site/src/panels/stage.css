@@ -30,6 +30,7 @@
   display: flex;
   justify-content: center;
   gap: 8px;
+  transition: opacity 0.25s;
   pointer-events: none;
 }
 
@@ -40,3 +41,11 @@
   box-shadow: 0 2px 6px #3a2d1040;
   pointer-events: auto;
 }
+
+.controls .icon { background: var(--paper); }
+.controls .go { min-width: 11.5em; background: var(--gold); color: var(--ink); font-weight: 600; }
+.controls.resting { opacity: 0; }
+
+.arrow { fill: #fffaf0; opacity: 0.55; cursor: pointer; }
+.arrow:hover { opacity: 1; }
+.arrow.faced { fill: var(--gold); stroke: #a67c1b; stroke-width: 1.2; opacity: 1; }

@@ -1,6 +1,7 @@
 // The view of the lanes, and the controls that lie over it.
 import icons { Icon }
 import ../game
+import ../land/point { along }
 import ../scene/lane_view { LaneView }
 import ../scene/signs { NameBoard, Signpost }
 
@@ -12,11 +13,40 @@ pub view Stage() {
       label="The view at {game.name_of(game.walker.at)}"
     >
       view sign(place) { <Sign place={place}/> }
+      if not game.is_busy and game.walker.is_at_post() { <GroundArrows/> }
     </LaneView>
-    <h2 class="where">{game.name_of(game.walker.at)}</h2>
+    <h2 class="where">{whereabouts()}</h2>
     <Compass bearing={game.eye.bearing}/>
     <Controls/>
   </section>
+}
+
+// On a lane, she counts off the miles.
+fn whereabouts() -> Text {
+  stride = game.stride else return game.name_of(game.walker.at)
+  gone = F64(game.walker.lanes()[stride.exit].miles) * stride.share
+  "Walking… mile {gone.ceil().to_int_clamped(1, 99)}"
+}
+
+// Each corner is so many metres out from the post, and so many to the right.
+const arrow_corners = [
+  (2.0, -0.22), (3.5, -0.22), (3.5, -0.62), (4.7, 0.0), (3.5, 0.62), (3.5, 0.22), (2.0, 0.22),
+]
+
+view GroundArrows() {
+  for exit in 0..game.site.exit_count {
+    bearing = game.site.bearing(exit)
+    outline = arrow_corners.map(((out, right)) => {
+      game.site.at + along(bearing, out) + along(bearing + 90.0, right)
+    })
+
+    <path
+      class="arrow"
+      class.faced={exit == game.facing}
+      d={game.eye.ground_path(outline)}
+      on.click={game.take_lane(exit)}
+    />
+  }
 }
 
 // A sign can be read from this many metres, which is less than the way to the next one.
@@ -33,6 +63,7 @@ view Sign(place: Int) {
     <Signpost
       arms={game.walker.posts.arms_at(place)}
       angle={@site.bearing(0) - @line_of_sight.bearing()}
+      faced={if place == game.walker.at and not game.is_busy { game.facing } else { none }}
       names={game.district.names}
       is_legible={@is_legible}
     />
@@ -50,15 +81,35 @@ view Compass(bearing: F64) {
   </svg>
 }
 
+// While she's walking these are only marked as disabled, so that they keep the focus.
 view Controls() {
-  <div class="controls">
-    if game.walker.is_at_post() {
-      <button class="icon" aria-label="Look left" on.click={game.look(-1)}>
-        <Icon name={icons.chevron_left}/>
-      </button>
-      <button class="icon" aria-label="Look right" on.click={game.look(1)}>
-        <Icon name={icons.chevron_right}/>
-      </button>
-    }
+  live is_at_post = game.walker.is_at_post()
+  live cannot_look = game.is_busy or not @is_at_post
+
+  <div class="controls" class.resting={game.is_busy}>
+    <button
+      class="icon"
+      aria-label="Look left"
+      aria-disabled={@cannot_look}
+      on.click={game.look(-1)}
+    >
+      <Icon name={icons.chevron_left}/>
+    </button>
+    <button class="go" aria-disabled={game.is_busy} on.click={game.take_lane(game.facing)}>
+      <Icon name={icons.footprints}/>
+      if @is_at_post {
+        "Walk {game.direction_of(game.walker.at, game.facing)}"
+      } else {
+        "Walk back"
+      }
+    </button>
+    <button
+      class="icon"
+      aria-label="Look right"
+      aria-disabled={@cannot_look}
+      on.click={game.look(1)}
+    >
+      <Icon name={icons.chevron_right}/>
+    </button>
   </div>
 }

@@ -3,8 +3,9 @@ import ./camera { Camera }
 import ./scenery { Figure, Scenery, sight_range }
 import ./sprites { Sprite }
 
-// `sign` draws the sign at a place, in centimetres, standing on its origin.
-pub view LaneView(eye: Camera, scenery: Scenery, label: Str, sign: view(Int)) {
+// `sign` draws the sign at a place, in centimetres, standing on its origin. The children lie on
+// the ground.
+pub view LaneView(eye: Camera, scenery: Scenery, label: Str, sign: view(Int), children: view()) {
   live figures = scenery.figures(eye)
 
   <svg
@@ -16,6 +17,7 @@ pub view LaneView(eye: Camera, scenery: Scenery, label: Str, sign: view(Int)) {
   >
     <Sky eye={eye}/>
     <Ground eye={eye} scenery={scenery}/>
+    children()
     for figure in @figures {
       <Placed figure={figure}>
         match figure.subject {

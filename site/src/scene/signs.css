@@ -1,4 +1,5 @@
 .paint { fill: #fdfaf0; stroke: #26302a; stroke-width: 3.5; stroke-linejoin: round; }
+.faced .paint { fill: var(--gold); }
 .iron { fill: #26302a; }
 .finial { fill: #b5382c; stroke: #26302a; stroke-width: 3.5; }
 .shadow { fill: #1d331d; opacity: 0.22; }

@@ -2,8 +2,15 @@
 import ../rules/district { Arm, Line }
 
 // `arms` are as they stand, going clockwise, and the first is `angle` degrees clockwise from
-// pointing straight away from the eye. From far off, the lettering can't be made out.
-pub view Signpost(arms: List<Arm>, angle: F64, names: Map<Int, Text>, is_legible: Bool) {
+// pointing straight away from the eye. From far off, the lettering can't be made out. The arm
+// over the exit `faced` is picked out.
+pub view Signpost(
+  arms: List<Arm>,
+  angle: F64,
+  faced: Int?,
+  names: Map<Int, Text>,
+  is_legible: Bool,
+) {
   live top = arm_height(if arms.size == 4 { 1 } else { 2 }) - 62.0
 
   <g class="signpost">
@@ -13,6 +20,7 @@ pub view Signpost(arms: List<Arm>, angle: F64, names: Map<Int, Text>, is_legible
         arm={arm}
         angle={angle + 360.0 * F64(exit) / F64(arms.size)}
         height={arm_height(tier(arms, exit))}
+        is_faced={faced == exit}
         names={names}
         is_legible={is_legible}
       />
@@ -34,7 +42,14 @@ fn tier(arms: [Arm], exit: Int) -> Int {
   if arms.size == 4 { steps % 2 } else { steps }
 }
 
-view Finger(arm: Arm, angle: F64, height: F64, names: Map<Int, Text>, is_legible: Bool) {
+view Finger(
+  arm: Arm,
+  angle: F64,
+  height: F64,
+  is_faced: Bool,
+  names: Map<Int, Text>,
+  is_legible: Bool,
+) {
   // An arm is drawn more broadside than it really is, which keeps its lettering readable.
   live drawn = (2.4 * angle.to_radians().sin()).atan2(angle.to_radians().cos())
   live across = @drawn.sin()
@@ -43,7 +58,11 @@ view Finger(arm: Arm, angle: F64, height: F64, names: Map<Int, Text>, is_legible
   live root = 38.0 + 2.0 * @away
   live tip = 38.0 - 4.0 * @away
 
-  <g class="finger" transform="matrix({@across.abs()} {0.05 * @away * @side} 0 1 0 {height})">
+  <g
+    class="finger"
+    class.faced={is_faced}
+    transform="matrix({@across.abs()} {0.05 * @away * @side} 0 1 0 {height})"
+  >
     <path
       class="paint"
       transform="scale({@side} 1)"

@@ -1,0 +1,58 @@
+.lanes {
+  display: flex;
+  justify-content: center;
+  gap: 8px;
+  min-height: 116px;
+  margin: 0;
+  padding: 0;
+  list-style: none;
+}
+
+.lanes li { display: grid; flex: 1; min-width: 0; max-width: 320px; margin: 0; }
+
+.lane {
+  display: grid;
+  grid-template-columns: minmax(0, 1fr);
+  align-content: space-between;
+  justify-items: stretch;
+  gap: 5px;
+  padding: 8px 10px;
+  border: 1px solid var(--rule);
+  border-radius: 10px;
+  background: var(--paper);
+  text-align: start;
+  opacity: 1;
+}
+
+.lane:hover { border-color: var(--green); }
+.lane.faced .board { background: var(--gold); }
+
+.heading { display: flex; flex-wrap: wrap; align-items: center; justify-content: space-between; }
+.direction { display: inline-flex; align-items: center; gap: 4px; font-weight: 600; white-space: nowrap; }
+.needle { display: inline-grid; color: var(--green); }
+
+.came {
+  padding: 0 6px;
+  border-radius: 99px;
+  background: var(--green);
+  color: #fff;
+  font-size: 0.7rem;
+  line-height: 1.6;
+  white-space: nowrap;
+}
+
+.board {
+  display: grid;
+  align-content: center;
+  height: 48px;
+  padding: 0 10px;
+  border: 2px solid var(--ink);
+  border-radius: 4px;
+  background: #fff;
+  font: 700 0.95rem/1.25 var(--font-sign);
+}
+
+.line { display: flex; justify-content: space-between; text-transform: uppercase; }
+.board i { font-weight: 400; text-align: center; }
+.worn { padding: 0 5px; border-radius: 60% 45% 55% 40%; background: #c2cb8a; }
+.far-end { color: var(--pencil); font-size: 0.875rem; }
