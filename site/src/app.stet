@@ -1,11 +1,12 @@
 import ./panels/lane_cards { LaneCards }
+import ./panels/post_bar { PostBar }
 import ./panels/stage { Stage }
 
 view Page() {
   <div class="page light">
     <header class="masthead"><h1>"The Swiveling Signposts"</h1></header>
     <main>
-      <div class="outdoors"><Stage/><LaneCards/></div>
+      <div class="outdoors"><Stage/><PostBar/><LaneCards/></div>
     </main>
   </div>
 }

@@ -57,3 +57,44 @@ test "a second click while she's walking is ignored" {
   wait(10s)
   expect text_of(tab, ".lane:has(.came) .far-end") == "2 miles to Post A"
 }
+
+test "turning the post moves each arm on by a lane, on the cards and in the view" {
+  tab = open_game()
+  tab.click("Turn anticlockwise")
+  expect text_of(tab, ".lane .board") == "Wendle 7 | Oakley 3 | Ickford 3 Bramley 6"
+  expect text_of(tab, ".faced .name") == "Wendle"
+  tab.click("Turn clockwise")
+  tab.click("Turn clockwise")
+  expect text_of(tab, ".lane .board") == "Oakley 3 | Ickford 3 Bramley 6 | Wendle 7"
+}
+
+test "a post stays as she left it, and can't be turned from down the lane" {
+  tab = open_game()
+  tab.click("Turn anticlockwise")
+  tab.click("Walk north-east")
+  wait(500ms)
+  expect tab.is_disabled("Turn clockwise")
+  tab.click("Turn clockwise")
+  wait(5s)
+  walk(tab, [1])
+  expect text_of(tab, ".lane .board") == "Wendle 7 | Oakley 3 | Ickford 3 Bramley 6"
+}
+
+test "a ribbon marks a post, until she turns it" {
+  tab = open_game()
+  tab.click("Looks right")
+  expect tab.count(css(".ribbon")) == 1
+  tab.click("Turn clockwise")
+  expect tab.count(css(".ribbon")) == 0
+}
+
+test "the prompt says where she came from" {
+  tab = open_game()
+  expect text_of(tab, ".prompt")
+    == "A gale has spun some of the signposts. You've come 3 miles from Oakley. Does Oakley's arm point back the way you came?"
+  walk(tab, [2])
+  expect text_of(tab, ".prompt")
+    .starts_with("You've come 2 miles from Post A. Was any village exactly 2 miles nearer")
+  walk(tab, [2])
+  expect text_of(tab, ".prompt") == "The lane ends at Ickford. It's 1 mile back to Post B."
+}

@@ -1,11 +1,12 @@
 // The game that's being played, and the rambler's movements.
 import ./land/point { mix_bearings }
 import ./puzzle
-import ./rules/ramble { Ramble }
+import ./rules/posts { Spin }
+import ./rules/ramble { Move, Ramble }
 import ./scene/camera { Camera }
 import ./scene/poses
 import ./scene/scenery
-import ./scene/timer { Timer, ease }
+import ./scene/timer { Timer, ease, overshoot }
 import ./words
 
 pub live district = puzzle.make(:stroll, 1)
@@ -25,6 +26,9 @@ pub live eye = @moving_eye else poses.standing(@site, poses.bearing_to_face(@sit
 pub data Stride { exit: Int, share: F64 }
 pub var stride: Stride? = none
 
+// How many degrees the post is from where it will come to rest.
+pub var swing = 0.0
+
 pub live is_busy = walk.running
 
 pub fn name_of(place: Int) -> Text { words.place_name(@district, @walker, place) }
@@ -32,6 +36,8 @@ pub fn name_of(place: Int) -> Text { words.place_name(@district, @walker, place)
 pub fn direction_of(place: Int, exit: Int) -> Text {
   words.compass(@district.land.sites[place].bearing(exit))
 }
+
+pub fn can(move: Move) -> Bool { not @is_busy and @walker.allows(move) }
 
 // Steps round the post, to face the lane that's this many to the right.
 pub fn look(lanes: Int) {
@@ -54,13 +60,15 @@ action step_round(lanes: Int) {
 }
 
 pub fn take_lane(exit: Int) {
-  if not @is_busy and @walker.allows(:walk(exit)) { walk([exit]) }
+  if can(:walk(exit)) { walk([exit]) }
 }
 
 action walk(exits: List<Int>) {
   skip if running
 
   step_round.stop()
+  settle_post.stop()
+  @swing = 0.0
   for exit in exits { await walk_lane(exit) }
 }
 
@@ -83,4 +91,24 @@ fn walk_lane(exit: Int) {
   @facing = ahead
   @moving_eye = none
   @stride = none
+}
+
+pub fn turn_post(spin: Spin) {
+  if not can(:turn(spin)) { return }
+  @walker.make(:turn(spin))
+  step = 360.0 / F64(@site.exit_count)
+  settle_post(if spin == :clockwise { @swing - step } else { @swing + step })
+}
+
+action settle_post(from: F64) {
+  restart if running
+
+  @swing = from
+  var clock = Timer(650.0)
+  while await clock.next() is some(share) { @swing = from * (1.0 - overshoot(share)) }
+  @swing = 0.0
+}
+
+pub fn tick_post() {
+  if can(:tick) { @walker.make(:tick) }
 }

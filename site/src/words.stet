@@ -10,6 +10,8 @@ pub fn compass(bearing: F64) -> Text {
   compass_points[(bearing / 45.0).round().to_int_clamped().floor_mod(8)]
 }
 
+expect compass(350.0) == "north" and compass(23.0) == "north-east" and compass(260.0) == "west"
+
 pub fn capitalized(text: Str) -> Text { text[..1].upper_ascii() + text[1..] }
 
 pub fn miles(count: Int) -> Text { count.with_noun("mile", "miles") }
@@ -24,4 +26,20 @@ pub fn place_name(district: Puzzle, walker: Ramble, place: Int) -> Text {
   district.names.get(place) else "Post {letter(walker, place)}"
 }
 
-expect compass(350.0) == "north" and compass(23.0) == "north-east" and compass(260.0) == "west"
+// What to think about where she's standing. It never says whether the post is right.
+pub fn prompt(district: Puzzle, walker: Ramble) -> Text {
+  lane = walker.lanes()[walker.came_by]
+  (from, length) = (place_name(district, walker, lane.to), miles(lane.miles))
+  if not walker.is_at_post() {
+    return "The lane ends at {place_name(district, walker, walker.at)}. It's {length} back to {from}."
+  }
+
+  question = if district.names.has(lane.to) {
+    "Does {from}'s arm point back the way you came?"
+  } else {
+    "Was any village exactly {length} nearer there? If so, its arm should point back that way."
+  }
+
+  opening = if walker.found.size == 2 { "A gale has spun some of the signposts. " } else { "" }
+  "{opening}You've come {length} from {from}. {question}"
+}

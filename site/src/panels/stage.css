@@ -26,9 +26,9 @@
 
 .controls {
   position: absolute;
-  inset: auto 0 12px;
+  inset: auto 12px 12px;
   display: flex;
-  justify-content: center;
+  justify-content: end;
   gap: 8px;
   transition: opacity 0.25s;
   pointer-events: none;

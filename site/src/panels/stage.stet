@@ -55,6 +55,7 @@ const reading_range = 19.0
 view Sign(place: Int) {
   live site = game.district.land.sites[place]
   live line_of_sight = @site.at - game.eye.at
+  live swing = if place == game.walker.at { game.swing } else { 0.0 }
   live is_legible = @line_of_sight.length() < reading_range
 
   if game.district.names.get(place) is some(name) {
@@ -62,9 +63,10 @@ view Sign(place: Int) {
   } else {
     <Signpost
       arms={game.walker.posts.arms_at(place)}
-      angle={@site.bearing(0) - @line_of_sight.bearing()}
+      angle={@site.bearing(0) - @line_of_sight.bearing() + @swing}
       faced={if place == game.walker.at and not game.is_busy { game.facing } else { none }}
       names={game.district.names}
+      is_ticked={game.walker.ticked.has(place)}
       is_legible={@is_legible}
     />
   }

@@ -9,6 +9,7 @@ pub view Signpost(
   angle: F64,
   faced: Int?,
   names: Map<Int, Text>,
+  is_ticked: Bool,
   is_legible: Bool,
 ) {
   live top = arm_height(if arms.size == 4 { 1 } else { 2 }) - 62.0
@@ -29,7 +30,16 @@ pub view Signpost(
     <path class="iron" d="M-15 0V-46H15V0ZM-11 -82v-34h22v34ZM-11 -150v-34h22v34Z"/>
     <path class="iron" d="M-15 {@top}h30v8h-30Z"/>
     <circle class="finial" cy={@top - 19.0} r="17"/>
+    if is_ticked { <Ribbon/> }
   </g>
+}
+
+// She ties one round each post that she's sure of.
+view Ribbon() {
+  <path
+    class="ribbon"
+    d="M-13 -180v-12h26v12ZM12 -186q26 -34 38 -16q4 16 -38 16q40 2 62 34l-16 0l-2 12q-14 -34 -44 -46Z"
+  />
 }
 
 fn arm_height(tier: Int) -> F64 { -250.0 - 92.0 * F64(tier) }

@@ -53,11 +53,11 @@ fn bush(edit rng: Rng, shades: [Literal]) -> List<Layer> {
     },
     Layer {
       colour: shades[1],
-      path: boughs(edit rng, Point { y: -290.0 }, 118.0, 175.0, 15, 54.0),
+      path: boughs(edit rng, Point { y: -265.0 }, 142.0, 205.0, 26, 44.0),
     },
     Layer {
       colour: shades[2],
-      path: boughs(edit rng, Point { y: -360.0 }, 105.0, 115.0, 11, 29.0),
+      path: boughs(edit rng, Point { y: -335.0 }, 140.0, 150.0, 20, 23.0),
     },
     Layer { colour: shades[1], path: dabs(edit rng, Point { y: -110.0 }, 165.0, 90.0, 26, 7.0) },
     Layer { colour: shades[3], path: dabs(edit rng, Point { y: -300.0 }, 150.0, 190.0, 40, 4.6) },

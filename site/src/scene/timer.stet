@@ -22,3 +22,9 @@ pub fn ease(share: F64) -> F64 {
   t = share.clamp(0.0, 1.0)
   t * t * (3.0 - 2.0 * t)
 }
+
+// Goes a little too far, and comes back.
+pub fn overshoot(share: F64) -> F64 {
+  left = 1.0 - ease(share)
+  1.0 - left * left * (2.4 * left - 1.4)
+}

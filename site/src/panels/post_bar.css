@@ -1,0 +1,16 @@
+.post-bar { display: flex; align-items: center; gap: 8px 16px; min-height: 64px; }
+.prompt { flex: 1; margin: 0; font: 1.02rem/1.3 var(--font-heading); }
+.tools { display: flex; gap: 6px; }
+
+.tools button {
+  flex-direction: column;
+  gap: 2px;
+  min-width: 62px;
+  height: 56px;
+  padding: 0 10px;
+  border: 1px solid var(--rule);
+  background: var(--paper);
+}
+
+.tools button:hover { border-color: var(--green); }
+.tools button[aria-pressed="true"] { border-color: #1d4f7a; background: #d6eafa; color: #1d4f7a; }

@@ -1,0 +1,38 @@
+// A question to think about, and what she can do to the post.
+import icons { Icon }
+import ../game
+import ../words
+
+pub view PostBar() {
+  live cannot_turn = not game.can(:turn(:clockwise))
+
+  <div class="post-bar">
+    <p class="prompt" role="status">{words.prompt(game.district, game.walker)}</p>
+    <div class="tools">
+      <button
+        aria-label="Turn anticlockwise"
+        aria-disabled={@cannot_turn}
+        on.click={game.turn_post(:anticlockwise)}
+      >
+        <Icon name={icons.rotate_ccw}/>
+        "Turn"
+      </button>
+      <button
+        aria-label="Turn clockwise"
+        aria-disabled={@cannot_turn}
+        on.click={game.turn_post(:clockwise)}
+      >
+        <Icon name={icons.rotate_cw}/>
+        "Turn"
+      </button>
+      <button
+        aria-pressed={game.walker.ticked.has(game.walker.at)}
+        aria-disabled={not game.can(:tick)}
+        on.click={game.tick_post()}
+      >
+        <Icon name={icons.check}/>
+        "Looks right"
+      </button>
+    </div>
+  </div>
+}
