@@ -34,4 +34,4 @@ body { background: #efe8d4; color: var(--ink); }
 .masthead h1 { margin: 0; font-size: 1.6rem; }
 
 .page > main { display: grid; grid-template: minmax(0, 1fr) / minmax(0, 1fr) clamp(320px, 32%, 480px); gap: 14px; }
-.outdoors { display: grid; grid-template: minmax(0, 1fr) / minmax(0, 1fr); gap: 10px; }
+.outdoors, .satchel { display: grid; grid-template: minmax(0, 1fr) / minmax(0, 1fr); gap: 10px; }

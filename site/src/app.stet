@@ -1,5 +1,6 @@
 import ./panels/lane_cards { LaneCards }
 import ./panels/post_bar { PostBar }
+import ./panels/sketch_map { SketchMap }
 import ./panels/stage { Stage }
 
 view Page() {
@@ -7,6 +8,7 @@ view Page() {
     <header class="masthead"><h1>"The Swiveling Signposts"</h1></header>
     <main>
       <div class="outdoors"><Stage/><PostBar/><LaneCards/></div>
+      <div class="satchel"><SketchMap/></div>
     </main>
   </div>
 }

@@ -1,0 +1,42 @@
+.map {
+  position: relative;
+  overflow: hidden;
+  border-radius: 14px;
+  background:
+    linear-gradient(#7fa3b81f 1px, #0000 0) 0 0 / 20px 20px,
+    linear-gradient(90deg, #7fa3b81f 1px, #0000 0) 0 0 / 20px 20px,
+    var(--paper);
+  box-shadow: var(--lift);
+  user-select: none;
+}
+
+.map :global(.zoomable-frame) { background: none; }
+svg { display: block; width: 100%; height: 100%; }
+path { stroke-linecap: round; stroke-linejoin: round; }
+text { fill: var(--ink); text-anchor: middle; }
+
+.north { position: absolute; inset: 8px auto auto 12px; color: var(--pencil); font: italic 1rem var(--font-heading); }
+
+.road-edge { fill: none; stroke: var(--pencil); stroke-width: 7; }
+.road { fill: none; stroke: #f3e3b5; stroke-width: 4.6; }
+.stub { fill: none; stroke: var(--pencil); stroke-width: 2; stroke-dasharray: 1 5; }
+
+.mileage circle { fill: var(--paper); }
+.mileage text { fill: var(--red); font: 700 14px var(--font-heading); }
+
+.post { fill: #fff; stroke: var(--ink); stroke-width: 1.6; }
+.ticked .post { fill: #2b74b1; stroke: #1d4f7a; }
+.letter { font: 700 13px var(--font-sign); }
+.ticked .letter { fill: #fff; }
+.house { fill: #dba078; stroke: var(--ink); stroke-width: 1.4; }
+
+.village {
+  font: italic 600 15px var(--font-heading);
+  stroke: var(--paper);
+  stroke-width: 4;
+  paint-order: stroke;
+}
+
+.gaze { fill: #f3c23e; opacity: 0.3; }
+.rambler { fill: none; stroke: var(--red); stroke-width: 2.5; pointer-events: none; }
+.rambler.walking { fill: var(--red); }

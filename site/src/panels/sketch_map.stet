@@ -1,0 +1,108 @@
+// The map that she sketches as she goes. It has only what she has seen, and north is at the top.
+import extra/zoomable { Zoomable }
+import ../game
+import ../land/point { Point, Trail }
+import ../words
+import ./sheet
+
+live paper = sheet.fit(game.district.land)
+
+pub view SketchMap() {
+  <section class="map">
+    <Zoomable label="Your sketch map" fills most={3.0}>
+      <svg viewBox="0 0 {sheet.width} {sheet.height}" role="group" aria-label="Places you've found">
+        for place in game.walker.found { <LanesFrom place={place}/> }
+        if game.stride is some(stride) {
+          <Road line={part_of(middle_line(game.walker.at, stride.exit), stride.share)}/>
+        }
+        <Gaze/>
+        for place in game.walker.found { <Place place={place}/> }
+        <Rambler/>
+      </svg>
+    </Zoomable>
+    <span class="north" aria-hidden="true">"N ↑"</span>
+  </section>
+}
+
+// A lane from the middle of one place to the middle of the next.
+fn middle_line(place: Int, exit: Int) -> Trail {
+  lanes = game.district.land
+  (from, to) = (lanes.sites[place].at, lanes.sites[lanes.exits[place][exit].to].at)
+  Trail { points: [from] + lanes.trails[place][exit].points + [to] }
+}
+
+fn part_of(line: Trail, share: F64) -> Trail {
+  metres = line.length() * share
+  Trail { points: List.filled_by(21, i => line.at(metres * F64(i) / 20.0)) }
+}
+
+view LanesFrom(place: Int) {
+  for exit, lane in game.district.land.exits[place] key exit {
+    line = middle_line(place, exit)
+    if not game.walker.has_walked(place, exit) {
+      <Stub place={place} exit={exit}/>
+    } else if place < lane.to {
+      <Road line={line}/>
+      <g class="mileage" transform="translate({@paper.spot(line.at(line.length() / 2.0)).text()})">
+        <circle r="8"/>
+        <text y="4.5">"{lane.miles}"</text>
+      </g>
+    }
+  }
+}
+
+view Road(line: Trail) {
+  live path = @paper.path(line.points)
+
+  <path class="road-edge" d={@path}/>
+  <path class="road" d={@path}/>
+}
+
+// All that she knows of a lane she hasn't walked is which way it sets off.
+view Stub(place: Int, exit: Int) {
+  live site = game.district.land.sites[place]
+
+  <path class="stub" d={@paper.path([@site.at, @site.at.mix(@site.mouth(exit), 2.2)])}/>
+}
+
+view Place(place: Int) {
+  live at = @paper.spot(game.district.land.sites[place].at)
+
+  <g class="place" class.ticked={game.walker.ticked.has(place)} transform="translate({@at.text()})">
+    if game.district.names.get(place) is some(name) {
+      <path class="house" d="M-8 8V-2L0 -10L8 -2V8Z"/>
+      // The name goes on the side that's away from the lane.
+      is_below = game.district.land.sites[place].mouth(0).y < game.district.land.sites[place].at.y
+      <text class="village" y={if is_below { 23 } else { -15 }}>
+        {name}
+      </text>
+    } else {
+      <circle class="post" r="11"/>
+      <text class="letter" y="4.5">{words.letter(game.walker, place)}</text>
+    }
+  </g>
+}
+
+// She's marked at the middle of a place while she's there, and along the lane as she walks.
+fn rambler_spot() -> Point {
+  stride = game.stride else return @paper.spot(game.site.at)
+  line = middle_line(game.walker.at, stride.exit)
+  @paper.spot(line.at(line.length() * stride.share))
+}
+
+view Gaze() {
+  <path
+    class="gaze"
+    transform="translate({rambler_spot().text()}) rotate({game.eye.bearing.to_fixed(1)})"
+    d="M0 0L-27 -27A38 38 0 0 1 27 -27Z"
+  />
+}
+
+view Rambler() {
+  <circle
+    class="rambler"
+    class.walking={game.stride is not none}
+    transform="translate({rambler_spot().text()})"
+    r={if game.stride is none { 15 } else { 5 }}
+  />
+}
