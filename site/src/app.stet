@@ -1,4 +1,5 @@
 import ./panels/lane_cards { LaneCards }
+import ./panels/notebook { Notebook }
 import ./panels/post_bar { PostBar }
 import ./panels/sketch_map { SketchMap }
 import ./panels/stage { Stage }
@@ -8,7 +9,7 @@ view Page() {
     <header class="masthead"><h1>"The Swiveling Signposts"</h1></header>
     <main>
       <div class="outdoors"><Stage/><PostBar/><LaneCards/></div>
-      <div class="satchel"><SketchMap/></div>
+      <div class="satchel"><SketchMap/><Notebook/></div>
     </main>
   </div>
 }

@@ -29,6 +29,12 @@ pub var stride: Stride? = none
 // How many degrees the post is from where it will come to rest.
 pub var swing = 0.0
 
+// The notebook is open at the place that she came from, unless she has chosen another.
+var chosen_place: Int? = none
+pub live noted_place = @chosen_place else @walker.lanes()[@walker.came_by].to
+
+pub fn open_notes(place: Int) { @chosen_place = place }
+
 pub live is_busy = walk.running
 
 pub fn name_of(place: Int) -> Text { words.place_name(@district, @walker, place) }
@@ -63,6 +69,10 @@ pub fn take_lane(exit: Int) {
   if can(:walk(exit)) { walk([exit]) }
 }
 
+pub fn walk_to(place: Int) {
+  if not @is_busy and not @walker.is_over and @walker.way_to(place) is some(exits) { walk(exits) }
+}
+
 action walk(exits: List<Int>) {
   skip if running
 
@@ -70,6 +80,7 @@ action walk(exits: List<Int>) {
   settle_post.stop()
   @swing = 0.0
   for exit in exits { await walk_lane(exit) }
+  @chosen_place = none
 }
 
 // The move is only made when she gets there, so nothing is given away early.

@@ -24,8 +24,18 @@ text { fill: var(--ink); text-anchor: middle; }
 .mileage circle { fill: var(--paper); }
 .mileage text { fill: var(--red); font: 700 14px var(--font-heading); }
 
+.place { cursor: pointer; outline: none; }
+.halo { fill: #0000; }
+.place:hover .halo, .noted .halo { fill: #2f5f4530; }
+.place:focus-visible .halo { stroke: var(--green); stroke-width: 2; }
+
 .post { fill: #fff; stroke: var(--ink); stroke-width: 1.6; }
-.ticked .post { fill: #2b74b1; stroke: #1d4f7a; }
+.ticked .place { cursor: pointer; outline: none; }
+.halo { fill: #0000; }
+.place:hover .halo, .noted .halo { fill: #2f5f4530; }
+.place:focus-visible .halo { stroke: var(--green); stroke-width: 2; }
+
+.post { fill: #2b74b1; stroke: #1d4f7a; }
 .letter { font: 700 13px var(--font-sign); }
 .ticked .letter { fill: #fff; }
 .house { fill: #dba078; stroke: var(--ink); stroke-width: 1.4; }

@@ -68,7 +68,19 @@ view Stub(place: Int, exit: Int) {
 view Place(place: Int) {
   live at = @paper.spot(game.district.land.sites[place].at)
 
-  <g class="place" class.ticked={game.walker.ticked.has(place)} transform="translate({@at.text()})">
+  <g
+    class="place"
+    class.ticked={game.walker.ticked.has(place)}
+    class.noted={place == game.noted_place}
+    transform="translate({@at.text()})"
+    role="button"
+    tabindex="0"
+    aria-label="Notes on {game.name_of(place)}"
+    on.click={game.open_notes(place)}
+    on.keydown.enter={game.open_notes(place)}
+    on.keydown.space.prevent={game.open_notes(place)}
+  >
+    <circle class="halo" r="18"/>
     if game.district.names.get(place) is some(name) {
       <path class="house" d="M-8 8V-2L0 -10L8 -2V8Z"/>
       // The name goes on the side that's away from the lane.
