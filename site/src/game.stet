@@ -35,6 +35,8 @@ pub live noted_place = @chosen_place else @walker.lanes()[@walker.came_by].to
 
 pub fn open_notes(place: Int) { @chosen_place = place }
 
+pub var is_hint_shown = false
+
 pub live is_busy = walk.running
 
 pub fn name_of(place: Int) -> Text { words.place_name(@district, @walker, place) }
@@ -100,6 +102,7 @@ fn walk_lane(exit: Int) {
 
   @walker.make(:walk(exit))
   @facing = ahead
+  @is_hint_shown = false
   @moving_eye = none
   @stride = none
 }
@@ -122,4 +125,13 @@ action settle_post(from: F64) {
 
 pub fn tick_post() {
   if can(:tick) { @walker.make(:tick) }
+}
+
+pub live can_hint = not @is_busy and not @walker.is_over and @walker.is_at_post()
+
+// It only counts as a hint if there's a clue to explain.
+pub fn toggle_hint() {
+  if not @can_hint { return }
+  @is_hint_shown = not @is_hint_shown
+  if @is_hint_shown { @walker.make(:ask_for_hint) }
 }

@@ -43,3 +43,23 @@ pub fn prompt(district: Puzzle, walker: Ramble) -> Text {
   opening = if walker.found.size == 2 { "A gale has spun some of the signposts. " } else { "" }
   "{opening}You've come {length} from {from}. {question}"
 }
+
+// Reasons from what she has seen to where one arm belongs.
+pub fn hint(district: Puzzle, walker: Ramble) -> Text {
+  clue = walker.known_clue()
+    else return "No mileages match along the lanes that you've walked from here. Try another lane."
+
+  lane = walker.lanes()[clue.exit]
+  village = place_name(district, walker, clue.village)
+  direction = compass(district.land.sites[walker.at].bearing(clue.exit))
+  reason = if lane.to == clue.village {
+    "The {direction} lane goes straight to {village}, so that's where its arm belongs."
+  } else {
+    "{village} is {miles(clue.miles_here)} from here, and {clue.miles_there} from "
+      + "{place_name(district, walker, lane.to)}. The {direction} lane makes up the other "
+      + "{lane.miles}, so that's where its arm belongs."
+  }
+
+  is_there = walker.posts.arm_over(walker.at, clue.exit).names(clue.village)
+  "{reason} {if is_there { "It's there now." } else { "It isn't there yet." }}"
+}

@@ -1,5 +1,6 @@
 .post-bar { display: flex; align-items: center; gap: 8px 16px; min-height: 64px; }
 .prompt { flex: 1; margin: 0; font: 1.02rem/1.3 var(--font-heading); }
+.prompt.hint { padding-left: 10px; border-left: 3px solid #2b74b1; color: #1d4f7a; }
 .tools { display: flex; gap: 6px; }
 
 .tools button {

@@ -7,7 +7,13 @@ pub view PostBar() {
   live cannot_turn = not game.can(:turn(:clockwise))
 
   <div class="post-bar">
-    <p class="prompt" role="status">{words.prompt(game.district, game.walker)}</p>
+    <p class="prompt" class.hint={game.is_hint_shown} role="status">
+      if game.is_hint_shown {
+        {words.hint(game.district, game.walker)}
+      } else {
+        {words.prompt(game.district, game.walker)}
+      }
+    </p>
     <div class="tools">
       <button
         aria-label="Turn anticlockwise"
@@ -32,6 +38,14 @@ pub view PostBar() {
       >
         <Icon name={icons.check}/>
         "Looks right"
+      </button>
+      <button
+        aria-pressed={game.is_hint_shown}
+        aria-disabled={not game.can_hint}
+        on.click={game.toggle_hint()}
+      >
+        <Icon name={icons.lightbulb}/>
+        "Hint"
       </button>
     </div>
   </div>
