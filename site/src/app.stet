@@ -1,6 +1,8 @@
+import ./game
 import ./panels/lane_cards { LaneCards }
 import ./panels/notebook { Notebook }
 import ./panels/post_bar { PostBar }
+import ./panels/round { CarrierCall, Report, RoundLog }
 import ./panels/sketch_map { SketchMap }
 import ./panels/stage { Stage }
 
@@ -8,8 +10,24 @@ view Page() {
   <div class="page light">
     <header class="masthead"><h1>"The Swiveling Signposts"</h1></header>
     <main>
-      <div class="outdoors"><Stage/><PostBar/><LaneCards/></div>
-      <div class="satchel"><SketchMap/><Notebook/></div>
+      <div class="outdoors">
+        <Stage/>
+        if game.is_watching {
+          <Report/>
+        } else {
+          <PostBar/>
+          <LaneCards/>
+        }
+      </div>
+      <div class="satchel">
+        <SketchMap/>
+        if game.is_watching {
+          <RoundLog/>
+        } else {
+          <Notebook/>
+          <CarrierCall/>
+        }
+      </div>
     </main>
   </div>
 }

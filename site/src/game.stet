@@ -1,4 +1,5 @@
 // The game that's being played, and the rambler's movements.
+import ./delivery
 import ./land/point { mix_bearings }
 import ./puzzle
 import ./rules/posts { Spin }
@@ -20,7 +21,8 @@ pub var facing = poses.lane_ahead(@site, @walker.came_by)
 
 // Her eyes while she's on the move.
 var moving_eye: Camera? = none
-pub live eye = @moving_eye else poses.standing(@site, poses.bearing_to_face(@site, @facing))
+live own_eye = @moving_eye else poses.standing(@site, poses.bearing_to_face(@site, @facing))
+pub live eye = delivery.drive?.eye(delivery.metres) else @own_eye
 
 // The lane that she's on, and how much of it is behind her.
 pub data Stride { exit: Int, share: F64 }
@@ -37,7 +39,9 @@ pub fn open_notes(place: Int) { @chosen_place = place }
 
 pub var is_hint_shown = false
 
-pub live is_busy = walk.running
+pub live is_watching = not delivery.journeys.is_empty()
+pub live has_won = @walker.is_over and not delivery.is_playing
+pub live is_busy = walk.running or @is_watching
 
 pub fn name_of(place: Int) -> Text { words.place_name(@district, @walker, place) }
 
@@ -72,7 +76,7 @@ pub fn take_lane(exit: Int) {
 }
 
 pub fn walk_to(place: Int) {
-  if not @is_busy and not @walker.is_over and @walker.way_to(place) is some(exits) { walk(exits) }
+  if not @is_busy and @walker.way_to(place) is some(exits) { walk(exits) }
 }
 
 action walk(exits: List<Int>) {
@@ -127,11 +131,17 @@ pub fn tick_post() {
   if can(:tick) { @walker.make(:tick) }
 }
 
-pub live can_hint = not @is_busy and not @walker.is_over and @walker.is_at_post()
+pub live can_hint = not @is_busy and @walker.is_at_post()
 
 // It only counts as a hint if there's a clue to explain.
 pub fn toggle_hint() {
   if not @can_hint { return }
   @is_hint_shown = not @is_hint_shown
   if @is_hint_shown { @walker.make(:ask_for_hint) }
+}
+
+pub fn send_for_carrier() {
+  if not can(:send_for_carrier) { return }
+  @walker.make(:send_for_carrier)
+  delivery.begin()
 }

@@ -25,3 +25,11 @@ pub fn walk(tab: BrowserTab, exits: [Int]) {
 }
 
 pub fn text_of(tab: BrowserTab, selector: Str) -> Text { tab.texts(css(selector)).join(" | ") }
+
+// Goes round all four posts, as A to D, and straightens each but the last.
+pub fn straighten_all_but_one(tab: BrowserTab) {
+  tab.click("Turn anticlockwise")
+  walk(tab, [2, 0])
+  tab.click("Turn clockwise")
+  walk(tab, [0])
+}

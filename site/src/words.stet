@@ -1,5 +1,6 @@
 // What things are called.
 import ./puzzle { Puzzle }
+import ./rules/carrier { Journey }
 import ./rules/ramble { Ramble }
 
 const compass_points: List<Text> = [
@@ -62,4 +63,46 @@ pub fn hint(district: Puzzle, walker: Ramble) -> Text {
 
   is_there = walker.posts.arm_over(walker.at, clue.exit).names(clue.village)
   "{reason} {if is_there { "It's there now." } else { "It isn't there yet." }}"
+}
+
+pub fn mishap(district: Puzzle, walker: Ramble, journey: Journey) -> Text {
+  goal = place_name(district, walker, journey.goal)
+  end = place_name(district, walker, journey.end)
+  best = walker.posts.district.roads.distance(journey.from, journey.goal)
+  match journey.ending {
+    :on_time => "He reached {goal} in good time."
+    :late => "He reached {goal}, but it took {miles(journey.miles)} and should have been {best}."
+    :wrong_village => "He followed the signs for {goal}, and ended up in {end}."
+    :no_sign => "He followed the signs for {goal} to {end}, which doesn't mention it."
+    :in_circles => "He followed the signs for {goal}, and they brought him back to {end}."
+  }
+}
+
+// A journey only goes wrong if one of the posts that he followed is turned.
+pub fn suspects(district: Puzzle, walker: Ramble, journey: Journey) -> Text {
+  letters = journey.steps
+    .filter(step => not district.names.has(step.place))
+    .map(step => letter(walker, step.place))
+    .sorted()
+  last = letters.size - 1
+  if last == 0 { return "Post {letters[0]} misled him." }
+  "At least one of Posts {letters[..last].join(", ")} and {letters[last]} misled him."
+}
+
+pub fn summary(district: Puzzle, walker: Ramble) -> Text {
+  turned = district.posts.turns.count(turn => turn != 0)
+  hints = if walker.hinted.is_empty() {
+    "no hints"
+  } else {
+    walker.hinted.size.with_noun("hint", "hints")
+  }
+
+  carrier = match walker.wasted_trips {
+    0 => "The carrier never took a wrong turning."
+    1 => "The carrier went astray once before this."
+    else => "The carrier went astray {walker.wasted_trips} times before this."
+  }
+
+  "The gale had turned {turned} of the {walker.post_count()} posts. You set them right in "
+    + "{miles(walker.miles)}, with {hints}. {carrier}"
 }

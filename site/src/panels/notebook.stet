@@ -10,7 +10,7 @@ pub view Notebook() {
   <section class="notebook" aria-label="Notebook">
     <header>
       <h2>"Notes on {@name}"</h2>
-      if @place != game.walker.at and not game.walker.is_over {
+      if @place != game.walker.at {
         <button class="small ghost" aria-disabled={game.is_busy} on.click={game.walk_to(@place)}>
           <Icon name={icons.footprints}/>
           "Walk there"

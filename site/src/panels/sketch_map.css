@@ -30,12 +30,7 @@ text { fill: var(--ink); text-anchor: middle; }
 .place:focus-visible .halo { stroke: var(--green); stroke-width: 2; }
 
 .post { fill: #fff; stroke: var(--ink); stroke-width: 1.6; }
-.ticked .place { cursor: pointer; outline: none; }
-.halo { fill: #0000; }
-.place:hover .halo, .noted .halo { fill: #2f5f4530; }
-.place:focus-visible .halo { stroke: var(--green); stroke-width: 2; }
-
-.post { fill: #2b74b1; stroke: #1d4f7a; }
+.ticked .post { fill: #2b74b1; stroke: #1d4f7a; }
 .letter { font: 700 13px var(--font-sign); }
 .ticked .letter { fill: #fff; }
 .house { fill: #dba078; stroke: var(--ink); stroke-width: 1.4; }
@@ -50,3 +45,9 @@ text { fill: var(--ink); text-anchor: middle; }
 .gaze { fill: #f3c23e; opacity: 0.3; }
 .rambler { fill: none; stroke: var(--red); stroke-width: 2.5; pointer-events: none; }
 .rambler.walking { fill: var(--red); }
+
+.tracks { fill: none; stroke: #f3c23e; stroke-width: 15; }
+.tracks.earlier { stroke: #cfe3bd; }
+.cart { fill: var(--green); stroke: var(--paper); stroke-width: 1.2; pointer-events: none; }
+.cart circle { fill: var(--gold); stroke: var(--red); stroke-width: 2; }
+.spokes { stroke: var(--red); }

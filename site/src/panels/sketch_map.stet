@@ -1,5 +1,6 @@
 // The map that she sketches as she goes. It has only what she has seen, and north is at the top.
 import extra/zoomable { Zoomable }
+import ../delivery
 import ../game
 import ../land/point { Point, Trail }
 import ../words
@@ -7,17 +8,40 @@ import ./sheet
 
 live paper = sheet.fit(game.district.land)
 
+// Once she has won, the rest of the map is filled in.
+live explored = if game.has_won {
+  List.filled_by(game.district.land.sites.size, place => place)
+} else {
+  game.walker.found
+}
+
+// The carrier may call at villages that she never found.
+live places = {
+  var known = @explored
+  for i, journey in delivery.journeys {
+    is_done = i < delivery.current or (i == delivery.current and delivery.has_stopped)
+    if i <= delivery.current and not known.has(journey.from) { known.push(journey.from) }
+    if is_done and not known.has(journey.end) { known.push(journey.end) }
+  }
+
+  known
+}
+
 pub view SketchMap() {
   <section class="map">
     <Zoomable label="Your sketch map" fills most={3.0}>
       <svg viewBox="0 0 {sheet.width} {sheet.height}" role="group" aria-label="Places you've found">
-        for place in game.walker.found { <LanesFrom place={place}/> }
+        if game.is_watching { <Tracks/> } else { <Gaze/> }
+        for place in @explored { <LanesFrom place={place}/> }
         if game.stride is some(stride) {
           <Road line={part_of(middle_line(game.walker.at, stride.exit), stride.share)}/>
         }
-        <Gaze/>
-        for place in game.walker.found { <Place place={place}/> }
-        <Rambler/>
+        for place in @places { <Place place={place}/> }
+        if delivery.drive is some(drive) {
+          <Cart at={drive.path.at(delivery.metres)}/>
+        } else {
+          <Rambler/>
+        }
       </svg>
     </Zoomable>
     <span class="north" aria-hidden="true">"N ↑"</span>
@@ -39,7 +63,7 @@ fn part_of(line: Trail, share: F64) -> Trail {
 view LanesFrom(place: Int) {
   for exit, lane in game.district.land.exits[place] key exit {
     line = middle_line(place, exit)
-    if not game.walker.has_walked(place, exit) {
+    if not game.has_won and not game.walker.has_walked(place, exit) {
       <Stub place={place} exit={exit}/>
     } else if place < lane.to {
       <Road line={line}/>
@@ -71,7 +95,7 @@ view Place(place: Int) {
   <g
     class="place"
     class.ticked={game.walker.ticked.has(place)}
-    class.noted={place == game.noted_place}
+    class.noted={place == game.noted_place and not game.is_watching}
     transform="translate({@at.text()})"
     role="button"
     tabindex="0"
@@ -117,4 +141,25 @@ view Rambler() {
     transform="translate({rambler_spot().text()})"
     r={if game.stride is none { 15 } else { 5 }}
   />
+}
+
+view Tracks() {
+  for i, drive in delivery.drives key i {
+    if i > delivery.current { continue }
+    <path
+      class="tracks"
+      class.earlier={i < delivery.current}
+      d={@paper.path(drive.path.points)}
+      pathLength="1"
+      stroke-dasharray="{if i < delivery.current { 1.0 } else { delivery.metres / drive.path.length() }} 1"
+    />
+  }
+}
+
+view Cart(at: Point) {
+  <g class="cart" transform="translate({@paper.spot(at).text()})">
+    <path d="M-11 -10H11L9 0H-9Z"/>
+    <circle cy="1" r="6"/>
+    <path class="spokes" d="M-6 1H6M0 -5V7"/>
+  </g>
 }

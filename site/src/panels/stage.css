@@ -49,3 +49,18 @@
 .arrow { fill: #fffaf0; opacity: 0.55; cursor: pointer; }
 .arrow:hover { opacity: 1; }
 .arrow.faced { fill: var(--gold); stroke: #a67c1b; stroke-width: 1.2; opacity: 1; }
+
+.bunting { position: absolute; inset: 0 0 auto; width: 100%; }
+.string { fill: none; stroke: var(--ink); stroke-width: 2; }
+.flag { fill: var(--red); }
+.flag-1 { fill: var(--paper); }
+.flag-2 { fill: #2b74b1; }
+.flag-3 { fill: #f3c23e; }
+
+@media (prefers-reduced-motion: no-preference) {
+  .bunting { animation: hang 0.9s ease-out; }
+}
+
+@keyframes hang {
+  from { translate: 0 -100%; }
+}

@@ -1,5 +1,6 @@
 // The view of the lanes, and the controls that lie over it.
 import icons { Icon }
+import ../delivery
 import ../game
 import ../land/point { along }
 import ../scene/lane_view { LaneView }
@@ -10,19 +11,25 @@ pub view Stage() {
     <LaneView
       eye={game.eye}
       scenery={game.hedges}
-      label="The view at {game.name_of(game.walker.at)}"
+      traffic={delivery.drive?.cart(delivery.metres)}
+      label="The view: {whereabouts()}"
     >
       view sign(place) { <Sign place={place}/> }
       if not game.is_busy and game.walker.is_at_post() { <GroundArrows/> }
     </LaneView>
+    if game.has_won { <Bunting/> }
     <h2 class="where">{whereabouts()}</h2>
     <Compass bearing={game.eye.bearing}/>
-    <Controls/>
+    if not game.is_watching { <Controls/> }
   </section>
 }
 
 // On a lane, she counts off the miles.
 fn whereabouts() -> Text {
+  if delivery.journeys.get(delivery.current) is some(journey) {
+    return if delivery.has_stopped { game.name_of(journey.end) } else { "Following the carrier" }
+  }
+
   stride = game.stride else return game.name_of(game.walker.at)
   gone = F64(game.walker.lanes()[stride.exit].miles) * stride.share
   "Walking… mile {gone.ceil().to_int_clamped(1, 99)}"
@@ -70,6 +77,22 @@ view Sign(place: Int) {
       is_legible={@is_legible}
     />
   }
+}
+
+const flag_count = 21
+
+view Bunting() {
+  <svg class="bunting" viewBox="0 0 1000 130" aria-hidden="true">
+    <path class="string" d="M0 10Q500 130 1000 10"/>
+    for i in 0..flag_count {
+      t = (F64(i) + 0.5) / F64(flag_count)
+      <path
+        class="flag flag-{i % 4}"
+        transform="translate({1000.0 * t} {10.0 + 240.0 * t * (1.0 - t)}) rotate({13.5 - 27.0 * t})"
+        d="M-18 0H18L0 44Z"
+      />
+    }
+  </svg>
 }
 
 view Compass(bearing: F64) {

@@ -1,12 +1,19 @@
 // The view from the rambler's eyes.
 import ./camera { Camera }
-import ./scenery { Figure, Scenery, sight_range }
+import ./scenery { Figure, Prop, Scenery, sight_range }
 import ./sprites { Sprite }
 
 // `sign` draws the sign at a place, in centimetres, standing on its origin. The children lie on
 // the ground.
-pub view LaneView(eye: Camera, scenery: Scenery, label: Str, sign: view(Int), children: view()) {
-  live figures = scenery.figures(eye)
+pub view LaneView(
+  eye: Camera,
+  scenery: Scenery,
+  traffic: Prop?,
+  label: Str,
+  sign: view(Int),
+  children: view(),
+) {
+  live figures = scenery.figures(eye, traffic)
 
   <svg
     class="lane-view"

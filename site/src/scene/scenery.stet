@@ -139,27 +139,21 @@ pub data Figure {
 }
 
 // The props in view, from the farthest to the nearest, which is the order to paint them in.
-pub fn Scenery.figures(self, eye: Camera) -> List<Figure> {
-  var figures = List<Figure>()
-  for prop in @props {
-    range = (prop.at - eye.at).length()
-    if range > sight_range { continue }
-    seen = eye.sight(prop.at)
-    foot = seen.in_picture()
-    scale = seen.scale() * prop.size
-    if seen.depth < 1.0 or foot.x.abs() - prop.subject.reach() * scale > half_width { continue }
-    figures.push(Figure {
-      id: prop.id,
-      subject: prop.subject,
-      foot,
-      scale,
-      range,
-      is_mirrored: prop.is_mirrored,
-    })
-  }
-
+pub fn Scenery.figures(self, eye: Camera, traffic: Prop?) -> List<Figure> {
+  var figures = @props.filter_map(prop => prop.seen_from(eye))
+  if traffic?.seen_from(eye) is some(figure) { figures.push(figure) }
   figures.sort_by(figure => figure.range)
   without_hidden(figures).reversed()
+}
+
+fn Prop.seen_from(self, eye: Camera) -> Figure? {
+  range = (@at - eye.at).length()
+  if range > sight_range { return none }
+  seen = eye.sight(@at)
+  foot = seen.in_picture()
+  scale = seen.scale() * @size
+  if seen.depth < 1.0 or foot.x.abs() - @subject.reach() * scale > half_width { return none }
+  Figure { id: @id, subject: @subject, foot, scale, range, is_mirrored: @is_mirrored }
 }
 
 const strip_count = 100

@@ -16,6 +16,7 @@ pub table Sprite   | reach: F64 {
   thatched_cottage | 3.6
   brick_cottage    | 3.2
   church           | 5.2
+  cart             | 1.3
 }
 
 pub const hedges: List<Sprite> = [:hazel, :hawthorn, :hazel, :holly, :dog_rose]
@@ -40,6 +41,7 @@ fn paint(sprite: Sprite) -> List<Layer> {
     :thatched_cottage => thatched_cottage
     :brick_cottage => brick_cottage
     :church => church
+    :cart => cart
   }
 }
 
@@ -182,4 +184,40 @@ const church: List<Layer> = [
   },
   Layer { colour: "#39617a", path: "M-250 -480a55 55 0 1 1 0.1 0Z" },
   Layer { colour: "#f0d37a", path: "M-255 -578h10v38h30v10h-40Z" },
+]
+
+// From behind, with the horse's head beyond the carrier's shoulder.
+const cart: List<Layer> = [
+  Layer { colour: "#b9a06f", path: "M-125 0a125 11 0 1 0 0 -0.1Z" },
+  Layer {
+    colour: "#7b4b2a",
+    path: "M-26 -8l-4 -90h18l-2 90ZM14 -8l-2 -90h18l-4 90Z"
+      + "M8 -150q0 -60 22 -92l-2 -26l15 17l12 -1l12 -17l2 27q22 22 24 46q-10 14 -27 -2q-4 26 0 48Z",
+  },
+  Layer {
+    colour: "#33241a",
+    path: "M20 -150q-2 -66 26 -106q10 4 4 18q-16 36 -12 88ZM-92 -58H92v-11H-92Z",
+  },
+  Layer { colour: "#46698f", path: "M-68 -140q-4 -76 36 -80q42 2 38 80Z" },
+  Layer { colour: "#e0ac86", path: "M-32 -214a17 19 0 1 1 0.1 0Z" },
+  Layer {
+    colour: "#d9b85c",
+    path: "M-68 -236q6 -8 18 -9q0 -24 18 -24q18 0 18 24q12 1 18 9q-36 9 -72 0Z",
+  },
+  Layer { colour: "#c99c62", path: "M-74 -120v-52h56v52ZM22 -120q-10 -34 0 -68h46q10 34 0 68Z" },
+  Layer {
+    colour: "#efe3c4",
+    path: "M-22 -120q-6 -34 14 -42l-5 -12h24l-5 12q22 8 16 42ZM-49 -120v-52h5v52Z",
+  },
+  Layer { colour: "#5d4630", path: "M18 -172h54v5H18ZM17 -146h56v5H17Z" },
+  Layer { colour: "#2f5f45", path: "M-78 -66L-90 -134H90L78 -66Z" },
+  Layer {
+    colour: "#f0d37a",
+    path: "M-76 -122H76v3H-76ZM-70 -80H70v3H-70ZM0 -113l18 13l-18 13l-18 -13Z",
+  },
+  Layer { colour: "#b5382c", path: "M-99 0a11 63 0 1 1 0.1 0ZM99 0a11 63 0 1 1 0.1 0Z" },
+  Layer {
+    colour: "#33241a",
+    path: "M-99 0a4 63 0 1 1 0.1 0ZM99 0a4 63 0 1 1 0.1 0ZM-117 -57v-13h14v13ZM103 -57v-13h14v13Z",
+  },
 ]

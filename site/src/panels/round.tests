@@ -1,0 +1,78 @@
+import test_tabs { css, wait }
+import ../helpers { open_game, straighten_all_but_one, text_of, walk }
+
+with test_tabs
+
+test "the carrier won't come until she has found every post" {
+  tab = open_game()
+  walk(tab, [2, 0])
+  expect tab.is_disabled("Send for the carrier")
+  walk(tab, [0])
+  expect not tab.is_disabled("Send for the carrier")
+}
+
+test "with every post straight, the carrier goes round by the shortest roads" {
+  tab = open_game()
+  straighten_all_but_one(tab)
+  tab.click("Turn clockwise")
+  tab.click("Send for the carrier")
+  wait(2s)
+  expect text_of(tab, ".log li") == "Oakley to Ickford …"
+  expect not tab.is_visible("Every post is straight") and tab.count(css(".bunting")) == 0
+  wait(60s)
+  expect text_of(tab, ".log li")
+    == "Oakley to Ickford 6 miles | Ickford to Yarnton 9 miles | Yarnton to Wendle 9 miles"
+  expect text_of(tab, ".report h2") == "Every post is straight"
+  expect text_of(tab, ".report p")
+    == "The gale had turned 3 of the 4 posts. You set them right in 11 miles, with no hints. "
+      + "The carrier never took a wrong turning."
+  expect text_of(tab, ".where") == "Wendle"
+  expect text_of(tab, ".map .village") == "Oakley | Ickford | Yarnton | Wendle | Bramley"
+  expect tab.count(css(".mileage")) == 9 and tab.count(css(".bunting")) == 1
+}
+
+test "a turned post leads him astray, and she can mend it and try again" {
+  tab = open_game()
+  straighten_all_but_one(tab)
+  tab.click("Send for the carrier")
+  tab.click("Skip to the end")
+  expect text_of(tab, ".log .astray") == "Yarnton to Wendle led astray"
+  expect text_of(tab, ".report p")
+    == "He followed the signs for Wendle, and they brought him back to Post C. "
+      + "At least one of Posts C and D misled him."
+
+  tab.click("Back to the lanes")
+  expect text_of(tab, ".where") == "Post D"
+  expect text_of(tab, ".call p") == "At least one of Posts C and D misled him."
+  expect text_of(tab, ".map .village") == "Oakley"
+  for _ in 0..3 { tab.click("Hint") }
+  tab.click("Turn clockwise")
+  tab.click("Send for the carrier")
+  tab.click("Skip to the end")
+  expect text_of(tab, ".report p")
+    .ends_with("with 1 hint. The carrier went astray once before this.")
+}
+
+test "the first post alone is blamed if it sends him straight back" {
+  tab = open_game()
+  tab.click("Turn clockwise")
+  walk(tab, [2, 0, 0])
+  tab.click("Send for the carrier")
+  tab.click("Skip to the end")
+  expect text_of(tab, ".report p")
+    == "He followed the signs for Ickford, and ended up in Oakley. Post A misled him."
+}
+
+test "watching again starts from the first village, and counts for nothing" {
+  tab = open_game()
+  straighten_all_but_one(tab)
+  tab.click("Turn clockwise")
+  tab.click("Send for the carrier")
+  tab.click("Skip to the end")
+  summary = text_of(tab, ".report p")
+  tab.click("Watch again")
+  expect tab.count(css(".log li")) == 1
+  tab.click("Skip to the end")
+  wait(30s)
+  expect text_of(tab, ".report p") == summary and tab.count(css(".log li")) == 3
+}
