@@ -30,8 +30,5 @@ body { background: #efe8d4; color: var(--ink); }
   background: none;
 }
 
-.masthead { display: flex; flex-wrap: wrap; align-items: center; gap: 4px 20px; }
-.masthead h1 { margin: 0; font-size: 1.6rem; }
-
 .page > main { display: grid; grid-template: minmax(0, 1fr) / minmax(0, 1fr) clamp(320px, 32%, 480px); gap: 14px; }
 .outdoors, .satchel { display: grid; grid-template: minmax(0, 1fr) / minmax(0, 1fr); gap: 10px; }

@@ -1,5 +1,7 @@
 import ./game
 import ./panels/lane_cards { LaneCards }
+import ./panels/masthead { Masthead }
+import ./panels/new_district { NewDistrict }
 import ./panels/notebook { Notebook }
 import ./panels/post_bar { PostBar }
 import ./panels/round { CarrierCall, Report, RoundLog }
@@ -8,8 +10,8 @@ import ./panels/stage { Stage }
 
 view Page() {
   <div class="page light">
-    <header class="masthead"><h1>"The Swiveling Signposts"</h1></header>
-    <main>
+    <Masthead/>
+    <main key={(game.outing, game.number)}>
       <div class="outdoors">
         <Stage/>
         if game.is_watching {
@@ -29,5 +31,6 @@ view Page() {
         }
       </div>
     </main>
+    <NewDistrict/>
   </div>
 }

@@ -60,3 +60,15 @@ pub fn dismiss() {
   play.stop()
   @journeys = []
 }
+
+// Forgets the last round. A game that has been won opens at its end.
+pub fn reset() {
+  dismiss()
+  @mishap = none
+  if game.walker.is_over {
+    @journeys = carrier.drive_round(game.walker.posts, game.district.round)
+    show_end()
+  }
+}
+
+task open_saved_game { reset() }

@@ -1,19 +1,29 @@
 // The game that's being played, and the rambler's movements.
+import storage
 import ./delivery
 import ./land/point { mix_bearings }
-import ./puzzle
+import ./puzzle { Number, Outing }
+import ./record { Record }
 import ./rules/posts { Spin }
-import ./rules/ramble { Move, Ramble }
+import ./rules/ramble { Move }
 import ./scene/camera { Camera }
 import ./scene/poses
 import ./scene/scenery
 import ./scene/timer { Timer, ease, overshoot }
 import ./words
 
-pub live district = puzzle.make(:stroll, 1)
+// Every tab shows the same game.
+live saved = storage.slot("game", Record {}, on.outside_change: catch_up())
+
+pub var outing: Outing = @saved.value.outing
+pub var number: Number = @saved.value.number
+var moves: List<Move> = @saved.value.moves
+
+pub live district = puzzle.make(@outing, @number)
 pub live hedges = scenery.plant(@district.land)
 
-pub var walker = Ramble(@district.posts, @district.start)
+pub var walker = record.replay(@district, @moves)
+pub live is_under_way = not @moves.is_empty() and not @walker.is_over
 pub live site = @district.land.sites[@walker.at]
 
 // The exit that she's looking down.
@@ -51,6 +61,47 @@ pub fn direction_of(place: Int, exit: Int) -> Text {
 
 pub fn can(move: Move) -> Bool { not @is_busy and @walker.allows(move) }
 
+fn make(move: Move) {
+  if not @walker.allows(move) { return }
+  @walker.make(move)
+  @moves.push(move)
+  @saved.set(Record { outing: @outing, number: @number, moves: @moves })
+}
+
+pub fn start(size: Outing, district_number: Number) {
+  fresh = Record { outing: size, number: district_number }
+  load(fresh)
+  @saved.set(fresh)
+}
+
+fn catch_up() { load(@saved.value) }
+
+// Drops whatever she's in the middle of, and takes up another game.
+fn load(game: Record) {
+  walk.stop()
+  stand_still()
+  @outing = game.outing
+  @number = game.number
+  @moves = game.moves
+  @walker = record.replay(@district, @moves)
+  @chosen_place = none
+  arrive()
+  delivery.reset()
+}
+
+fn stand_still() {
+  step_round.stop()
+  settle_post.stop()
+  @swing = 0.0
+}
+
+fn arrive() {
+  @facing = poses.lane_ahead(@site, @walker.came_by)
+  @is_hint_shown = false
+  @moving_eye = none
+  @stride = none
+}
+
 // Steps round the post, to face the lane that's this many to the right.
 pub fn look(lanes: Int) {
   if not @is_busy { step_round(lanes) }
@@ -82,9 +133,7 @@ pub fn walk_to(place: Int) {
 action walk(exits: List<Int>) {
   skip if running
 
-  step_round.stop()
-  settle_post.stop()
-  @swing = 0.0
+  stand_still()
   for exit in exits { await walk_lane(exit) }
   @chosen_place = none
 }
@@ -104,16 +153,13 @@ fn walk_lane(exit: Int) {
     @stride = Stride { exit, share: ease(share) }
   }
 
-  @walker.make(:walk(exit))
-  @facing = ahead
-  @is_hint_shown = false
-  @moving_eye = none
-  @stride = none
+  make(:walk(exit))
+  arrive()
 }
 
 pub fn turn_post(spin: Spin) {
   if not can(:turn(spin)) { return }
-  @walker.make(:turn(spin))
+  make(:turn(spin))
   step = 360.0 / F64(@site.exit_count)
   settle_post(if spin == :clockwise { @swing - step } else { @swing + step })
 }
@@ -128,7 +174,7 @@ action settle_post(from: F64) {
 }
 
 pub fn tick_post() {
-  if can(:tick) { @walker.make(:tick) }
+  if can(:tick) { make(:tick) }
 }
 
 pub live can_hint = not @is_busy and @walker.is_at_post()
@@ -137,11 +183,11 @@ pub live can_hint = not @is_busy and @walker.is_at_post()
 pub fn toggle_hint() {
   if not @can_hint { return }
   @is_hint_shown = not @is_hint_shown
-  if @is_hint_shown { @walker.make(:ask_for_hint) }
+  if @is_hint_shown { make(:ask_for_hint) }
 }
 
 pub fn send_for_carrier() {
   if not can(:send_for_carrier) { return }
-  @walker.make(:send_for_carrier)
+  make(:send_for_carrier)
   delivery.begin()
 }

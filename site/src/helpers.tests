@@ -33,3 +33,10 @@ pub fn straighten_all_but_one(tab: BrowserTab) {
   tab.click("Turn clockwise")
   walk(tab, [0])
 }
+
+pub fn choose_district(tab: BrowserTab, title: Str, number: Int) {
+  tab.click("New district")
+  tab.click(title)
+  tab.type("District number", "{number}")
+  tab.click("Set off")
+}

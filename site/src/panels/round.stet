@@ -3,6 +3,7 @@ import icons { Icon }
 import ../delivery
 import ../game
 import ../words
+import ./new_district
 
 pub view CarrierCall() {
   live found = game.walker.posts_found().size
@@ -19,7 +20,6 @@ pub view CarrierCall() {
       }
     </p>
     <button
-      id="send"
       class="primary"
       aria-disabled={not game.can(:send_for_carrier)}
       on.click={game.send_for_carrier()}
@@ -72,9 +72,10 @@ pub view Report() {
         <h2>"Every post is straight"</h2>
         <p>{words.summary(game.district, game.walker)}</p>
       </div>
-      <button autofocus on.click={delivery.begin()}>
+      <button on.click={delivery.begin()}>
         <Icon name={icons.rotate_ccw}/>"Watch again"
       </button>
+      <button class="primary" autofocus on.click={new_district.open()}>"Another district"</button>
     }
   </section>
 }

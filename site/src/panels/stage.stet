@@ -49,6 +49,7 @@ view GroundArrows() {
 
     <path
       class="arrow"
+      role="presentation"
       class.faced={exit == game.facing}
       d={game.eye.ground_path(outline)}
       on.click={game.take_lane(exit)}

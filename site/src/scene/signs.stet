@@ -47,8 +47,9 @@ fn arm_height(tier: Int) -> F64 { -250.0 - 92.0 * F64(tier) }
 // The arms are at different heights, so that none hides another. An arm's height goes by the
 // lettering and not by the lane that it belongs over, or else it would give the answer away.
 fn tier(arms: [Arm], exit: Int) -> Int {
-  lowest = arms.min_by(arm => arm.lines.first()?.village else Int.max_value())
-  steps = (exit - (arms.find_where(arm => arm == lowest) else 0)).floor_mod(arms.size)
+  villages = arms.map(arm => arm.lines.first()?.village else Int.max_value())
+  lowest = villages.find_where(village => village == villages.min()) else 0
+  steps = (exit - lowest).floor_mod(arms.size)
   if arms.size == 4 { steps % 2 } else { steps }
 }
 

@@ -1,0 +1,22 @@
+// The title, how the game stands, and the way to a new one.
+import icons { Icon }
+import ../game
+import ../words
+import ./new_district
+
+pub view Masthead() {
+  <header>
+    <h1>"The Swiveling Signposts"</h1>
+    <p class="tally">
+      <span>"{game.outing.title}, No. {game.number}"</span>
+      <span>"{game.walker.posts_found().size} of {game.walker.post_count()} posts found"</span>
+      <span>"{words.miles(game.walker.miles)} walked"</span>
+    </p>
+    <nav>
+      <button class="ghost" aria-label="New district" on.click={new_district.open()}>
+        <Icon name={icons.map}/>
+        <span class="wide-only">"New district"</span>
+      </button>
+    </nav>
+  </header>
+}

@@ -1,0 +1,50 @@
+import test_tabs { css, wait }
+import ../helpers { open_game, choose_district, straighten_all_but_one, text_of, walk }
+
+with test_tabs
+
+test "a new district starts afresh, even from the middle of a lane" {
+  tab = open_game()
+  tab.click("Walk north-east")
+  wait(500ms)
+  choose_district(tab, "A trek", 42)
+  tally = text_of(tab, ".tally span")
+  expect tally.starts_with("A trek, No. 42 | 1 of 12 posts found")
+  wait(10s)
+  expect text_of(tab, ".tally span") == tally and text_of(tab, ".where") == "Post A"
+}
+
+test "a new district stops the carrier, and forgets who misled him" {
+  tab = open_game()
+  straighten_all_but_one(tab)
+  tab.click("Send for the carrier")
+  wait(2s)
+  choose_district(tab, "A stroll", 1)
+  wait(60s)
+  expect text_of(tab, ".tally span") == "A stroll, No. 1 | 1 of 4 posts found | 3 miles walked"
+  expect text_of(tab, ".call p") == "Find all 4 posts, and set them right for the carrier."
+}
+
+test "a number that's blank or out of range can't be used, and Cancel keeps the game" {
+  tab = open_game()
+  walk(tab, [2])
+  tab.click("New district")
+  expect tab.is_visible("This gives up the district that you're in.")
+  for typed in ["", "0", "1000", "ten"] {
+    tab.type("District number", typed)
+    expect tab.is_disabled("Set off")
+  }
+
+  tab.click("Cancel")
+  expect text_of(tab, ".tally span") == "A stroll, No. 1 | 2 of 4 posts found | 5 miles walked"
+}
+
+test "after a win, the next size up is suggested" {
+  tab = open_game()
+  straighten_all_but_one(tab)
+  tab.click("Turn clockwise")
+  tab.click("Send for the carrier")
+  tab.click("Skip to the end")
+  tab.click("Another district")
+  expect tab.is_checked("A ramble") and tab.count(css(".alert")) == 0
+}
