@@ -28,6 +28,7 @@ body { background: #efe8d4; color: var(--ink); }
   margin: auto;
   padding: 10px 16px 16px;
   background: none;
+  outline: none;
 }
 
 .page > main { display: grid; grid-template: minmax(0, 1fr) / minmax(0, 1fr) clamp(320px, 32%, 480px); gap: 14px; }

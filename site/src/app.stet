@@ -1,4 +1,6 @@
 import ./game
+import ./keys
+import ./panels/help { Help }
 import ./panels/lane_cards { LaneCards }
 import ./panels/masthead { Masthead }
 import ./panels/new_district { NewDistrict }
@@ -9,7 +11,7 @@ import ./panels/sketch_map { SketchMap }
 import ./panels/stage { Stage }
 
 view Page() {
-  <div class="page light">
+  <div class="page light" tabindex="-1" on.keydown={keys.press(event)}>
     <Masthead/>
     <main key={(game.outing, game.number)}>
       <div class="outdoors">
@@ -32,5 +34,6 @@ view Page() {
       </div>
     </main>
     <NewDistrict/>
+    <Help/>
   </div>
 }

@@ -2,6 +2,7 @@
 import icons { Icon }
 import ../game
 import ../words
+import ./help
 import ./new_district
 
 pub view Masthead() {
@@ -13,6 +14,10 @@ pub view Masthead() {
       <span>"{words.miles(game.walker.miles)} walked"</span>
     </p>
     <nav>
+      <button class="ghost" aria-label="How to play" on.click={help.open()}>
+        <Icon name={icons.book_open}/>
+        <span class="wide-only">"How to play"</span>
+      </button>
       <button class="ghost" aria-label="New district" on.click={new_district.open()}>
         <Icon name={icons.map}/>
         <span class="wide-only">"New district"</span>

@@ -1,0 +1,39 @@
+import test_tabs { css, wait }
+import ./helpers { open_game, text_of }
+
+with test_tabs
+
+test "the whole of a post can be dealt with from the keyboard" {
+  tab = open_game()
+  tab.press("q")
+  expect text_of(tab, ".lane .board") == "Wendle 7 | Oakley 3 | Ickford 3 Bramley 6"
+  tab.press("r")
+  expect tab.count(css(".ribbon")) == 1
+  tab.press("left")
+  tab.press("up")
+  wait(5s)
+  expect text_of(tab, ".lane:has(.came) .far-end") == "2 miles to Post A"
+  tab.press("down")
+  wait(5s)
+  tab.press("e")
+  tab.press("h")
+  expect text_of(tab, ".where") == "Post A"
+    and text_of(tab, ".prompt").ends_with("isn't there yet.")
+}
+
+test "keys do nothing to the game while the help is open" {
+  tab = open_game()
+  tab.press("?")
+  expect tab.is_visible("Where you came from")
+  tab.press("q")
+  tab.press("escape")
+  expect not tab.is_visible("Where you came from")
+  expect text_of(tab, ".lane .board") == "Ickford 3 Bramley 6 | Wendle 7 | Oakley 3"
+}
+
+test "the arrows still move her after she has chosen a place on the map" {
+  tab = open_game()
+  tab.click("Notes on Oakley")
+  tab.press("right")
+  expect tab.is_visible("Walk south-east")
+}
