@@ -33,3 +33,10 @@ body { background: #efe8d4; color: var(--ink); }
 
 .page > main { display: grid; grid-template: minmax(0, 1fr) / minmax(0, 1fr) clamp(320px, 32%, 480px); gap: 14px; }
 .outdoors, .satchel { display: grid; grid-template: minmax(0, 1fr) / minmax(0, 1fr); gap: 10px; }
+
+/* On a narrow screen the map goes below the lanes, and the page scrolls. */
+@media (width < 900px) {
+  .page { height: auto; max-height: none; padding: 6px 10px 16px; }
+  .page > main { grid-template: none / minmax(0, 1fr); }
+  .outdoors, .satchel { grid-template-rows: none; }
+}

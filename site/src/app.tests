@@ -98,3 +98,10 @@ test "the prompt says where she came from" {
   walk(tab, [2])
   expect text_of(tab, ".prompt") == "The lane ends at Ickford. It's 1 mile back to Post B."
 }
+
+test "the page fits a phone, even at a crossroads" {
+  tab = open_game()
+  tab.resize(360, 740)
+  walk(tab, [2])
+  expect not tab.overflows_horizontally(css("html"))
+}

@@ -127,7 +127,9 @@ pub fn take_lane(exit: Int) {
 }
 
 pub fn walk_to(place: Int) {
-  if not @is_busy and @walker.way_to(place) is some(exits) { walk(exits) }
+  if @is_busy { return }
+  walk(@walker.way_to(place) else return)
+  Window.scroll_into_view("stage")
 }
 
 action walk(exits: List<Int>) {
@@ -190,4 +192,5 @@ pub fn send_for_carrier() {
   if not can(:send_for_carrier) { return }
   make(:send_for_carrier)
   delivery.begin()
+  Window.scroll_into_view("stage")
 }

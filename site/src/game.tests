@@ -19,7 +19,7 @@ test "a reload in the middle of a lane goes back to its start" {
   tab.click("Walk north-east")
   wait(1s)
   tab.reload()
-  expect text_of(tab, ".tally span") == "A stroll, No. 1 | 1 of 4 posts found | 3 miles walked"
+  expect text_of(tab, ".tally li") == "A stroll, No. 1 | 1 of 4 posts found | 3 miles walked"
 }
 
 test "a game that's been won is still won after a reload" {
@@ -49,7 +49,7 @@ test "saved text that makes no sense gives the first stroll" {
   walk(tab, [2])
   tab.store(:local, "game", each("nonsense", `{"outing":"trek","number":0}`))
   tab.reload()
-  expect text_of(tab, ".tally span") == "A stroll, No. 1 | 1 of 4 posts found | 3 miles walked"
+  expect text_of(tab, ".tally li") == "A stroll, No. 1 | 1 of 4 posts found | 3 miles walked"
 }
 
 test "she can play on when nothing can be saved" {

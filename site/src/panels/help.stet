@@ -48,7 +48,8 @@ view Example() {
     <text class="miles" x="325" y="58">"2 miles"</text>
     for (x, miles) in [(250, 3), (400, 5)] key x {
       <g transform="translate({x} 0)">
-        <path class="board" d="M0 8H-82L-94 21L-82 34H0ZM-3 2H3V70H-3Z"/>
+        <path class="board" d="M0 8H-82L-94 21L-82 34H0Z"/>
+        <path class="board" d="M-3 2H3V70H-3Z"/>
         <text class="lettering" x="-44" y="26">"ASHBY {miles}"</text>
       </g>
     }

@@ -56,3 +56,12 @@
 .board i { font-weight: 400; text-align: center; }
 .worn { padding: 0 5px; border-radius: 60% 45% 55% 40%; background: #c2cb8a; }
 .far-end { color: var(--pencil); font-size: 0.875rem; }
+
+@media (width < 700px) {
+  .lanes { display: grid; grid-template-columns: 1fr 1fr; gap: 6px; }
+  .lanes li { max-width: none; }
+  .lane { gap: 3px; padding: 6px; }
+  .came { padding: 0 4px; font-size: 0.62rem; }
+  .board { height: 42px; font-size: 0.875rem; }
+  .direction, .far-end { gap: 1px; font-size: 0.78rem; }
+}

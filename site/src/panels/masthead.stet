@@ -8,11 +8,11 @@ import ./new_district
 pub view Masthead() {
   <header>
     <h1>"The Swiveling Signposts"</h1>
-    <p class="tally">
-      <span>"{game.outing.title}, No. {game.number}"</span>
-      <span>"{game.walker.posts_found().size} of {game.walker.post_count()} posts found"</span>
-      <span>"{words.miles(game.walker.miles)} walked"</span>
-    </p>
+    <ul class="tally">
+      <li>"{game.outing.title}, No. {game.number}"</li>
+      <li>"{game.walker.posts_found().size} of {game.walker.post_count()} posts found"</li>
+      <li>"{words.miles(game.walker.miles)} walked"</li>
+    </ul>
     <nav>
       <button class="ghost" aria-label="How to play" on.click={help.open()}>
         <Icon name={icons.book_open}/>

@@ -8,10 +8,10 @@ test "a new district starts afresh, even from the middle of a lane" {
   tab.click("Walk north-east")
   wait(500ms)
   choose_district(tab, "A trek", 42)
-  tally = text_of(tab, ".tally span")
+  tally = text_of(tab, ".tally li")
   expect tally.starts_with("A trek, No. 42 | 1 of 12 posts found")
   wait(10s)
-  expect text_of(tab, ".tally span") == tally and text_of(tab, ".where") == "Post A"
+  expect text_of(tab, ".tally li") == tally and text_of(tab, ".where") == "Post A"
 }
 
 test "a new district stops the carrier, and forgets who misled him" {
@@ -21,7 +21,7 @@ test "a new district stops the carrier, and forgets who misled him" {
   wait(2s)
   choose_district(tab, "A stroll", 1)
   wait(60s)
-  expect text_of(tab, ".tally span") == "A stroll, No. 1 | 1 of 4 posts found | 3 miles walked"
+  expect text_of(tab, ".tally li") == "A stroll, No. 1 | 1 of 4 posts found | 3 miles walked"
   expect text_of(tab, ".call p") == "Find all 4 posts, and set them right for the carrier."
 }
 
@@ -36,7 +36,7 @@ test "a number that's blank or out of range can't be used, and Cancel keeps the 
   }
 
   tab.click("Cancel")
-  expect text_of(tab, ".tally span") == "A stroll, No. 1 | 2 of 4 posts found | 5 miles walked"
+  expect text_of(tab, ".tally li") == "A stroll, No. 1 | 2 of 4 posts found | 5 miles walked"
 }
 
 test "after a win, the next size up is suggested" {

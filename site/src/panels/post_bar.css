@@ -15,3 +15,10 @@
 
 .tools button:hover { border-color: var(--green); }
 .tools button[aria-pressed="true"] { border-color: #1d4f7a; background: #d6eafa; color: #1d4f7a; }
+
+@media (width < 560px) {
+  .post-bar { flex-wrap: wrap; }
+  .prompt { flex-basis: 100%; min-height: 3.9em; font-size: 0.95rem; }
+  .tools { flex: 1; }
+  .tools button { flex: auto; height: 50px; }
+}

@@ -51,3 +51,7 @@ text { fill: var(--ink); text-anchor: middle; }
 .cart { fill: var(--green); stroke: var(--paper); stroke-width: 1.2; pointer-events: none; }
 .cart circle { fill: var(--gold); stroke: var(--red); stroke-width: 2; }
 .spokes { stroke: var(--red); }
+
+@media (width < 900px) {
+  .map { height: min(100vw, 480px); }
+}

@@ -64,3 +64,13 @@
 @keyframes hang {
   from { translate: 0 -100%; }
 }
+
+@media (width < 900px) {
+  .stage { height: min(76vw, 460px); }
+}
+
+@media (width < 560px) {
+  .where { font-size: 0.9rem; }
+  .compass { width: 42px; }
+  .controls { inset: auto 8px 8px; justify-content: space-between; }
+}

@@ -7,7 +7,7 @@ import ../scene/lane_view { LaneView }
 import ../scene/signs { NameBoard, Signpost }
 
 pub view Stage() {
-  <section class="stage" aria-label="The lanes">
+  <section id="stage" class="stage" aria-label="The lanes">
     <LaneView
       eye={game.eye}
       scenery={game.hedges}

@@ -12,7 +12,8 @@ pub view Signpost(
   is_ticked: Bool,
   is_legible: Bool,
 ) {
-  live top = arm_height(if arms.size == 4 { 1 } else { 2 }) - 62.0
+  live gap = if arms.size == 4 { 112.0 } else { 92.0 }
+  live top = -312.0 - @gap * if arms.size == 4 { 1.0 } else { 2.0 }
 
   <g class="signpost">
     <ellipse class="shadow" cx="30" rx="70" ry="9"/>
@@ -20,7 +21,7 @@ pub view Signpost(
       <Finger
         arm={arm}
         angle={angle + 360.0 * F64(exit) / F64(arms.size)}
-        height={arm_height(tier(arms, exit))}
+        height={-250.0 - @gap * F64(tier(arms, exit))}
         is_faced={faced == exit}
         names={names}
         is_legible={is_legible}
@@ -41,8 +42,6 @@ view Ribbon() {
     d="M-13 -180v-12h26v12ZM12 -186q26 -34 38 -16q4 16 -38 16q40 2 62 34l-16 0l-2 12q-14 -34 -44 -46Z"
   />
 }
-
-fn arm_height(tier: Int) -> F64 { -250.0 - 92.0 * F64(tier) }
 
 // The arms are at different heights, so that none hides another. An arm's height goes by the
 // lettering and not by the lane that it belongs over, or else it would give the answer away.
