@@ -1,5 +1,6 @@
 import test_tabs { css, wait }
-import ./helpers { open_game, text_of, walk }
+import ./helpers { choose_district, open_game, text_of, walk }
+import ./playthrough
 
 with test_tabs
 
@@ -104,4 +105,24 @@ test "the page fits a phone, even at a crossroads" {
   tab.resize(360, 740)
   walk(tab, [2])
   expect not tab.overflows_horizontally(css("html"))
+}
+
+test "a district can be solved from what the page shows, lichen and all" {
+  set_time_limit(120s)
+  (title, posts) = each(("A ramble", 8), ("A trek", 12))
+  tab = open_game()
+  tab.set_frame_rate(1)
+  choose_district(tab, title, 42)
+  (turned, miles) = playthrough.solve(tab)
+  tab.click("Send for the carrier")
+  tab.click("Skip to the end")
+  expect text_of(tab, ".report p")
+    == "The gale had turned {turned} of the {posts} posts. You set them right in {miles} miles, "
+      + "with no hints. The carrier never took a wrong turning."
+}
+
+test "clicking about at random breaks nothing" {
+  set_time_limit(120s)
+  tab = open_game()
+  tab.run_random_steps(150)
 }

@@ -11,11 +11,20 @@
 }
 
 .map :global(.zoomable-frame) { background: none; }
-svg { display: block; width: 100%; height: 100%; }
+/* The bottom strip is kept for the title and the zoom buttons. */
+svg { display: block; width: 100%; height: 100%; padding-bottom: 36px; }
 path { stroke-linecap: round; stroke-linejoin: round; }
 text { fill: var(--ink); text-anchor: middle; }
 
-.north { position: absolute; inset: 8px auto auto 12px; color: var(--pencil); font: italic 1rem var(--font-heading); }
+h2 {
+  position: absolute;
+  inset: auto auto 12px 12px;
+  margin: 0;
+  font: italic 600 1.1rem var(--font-heading);
+  pointer-events: none;
+}
+
+small { margin-left: 0.5em; color: var(--pencil); font-weight: 400; }
 
 .road-edge { fill: none; stroke: var(--pencil); stroke-width: 7; }
 .road { fill: none; stroke: #f3e3b5; stroke-width: 4.6; }

@@ -3,10 +3,9 @@ import extra/zoomable { Zoomable }
 import ../delivery
 import ../game
 import ../land/point { Point, Trail }
+import ../scene/timer { Timer, ease }
 import ../words
 import ./sheet
-
-live paper = sheet.fit(game.district.land)
 
 // Once she has won, the rest of the map is filled in.
 live explored = if game.has_won {
@@ -27,6 +26,25 @@ live places = {
   known
 }
 
+// The sheet makes room for wherever she or the carrier is heading.
+live wanted_paper = {
+  var shown = copy @places
+  if game.stride is some(stride) { shown.push(game.walker.lanes()[stride.exit].to) }
+  if delivery.journeys.get(delivery.current) is some(journey) { shown.push(journey.end) }
+  sheet.fit(shown.map(place => game.district.land.sites[place].at))
+}
+
+var paper = @wanted_paper
+
+task refit {
+  restart on @wanted_paper
+
+  from = @paper
+  var clock = Timer(if from == @wanted_paper { 0.0 } else { 900.0 })
+  while await clock.next() is some(share) { @paper = from.mix(@wanted_paper, ease(share)) }
+  @paper = @wanted_paper
+}
+
 pub view SketchMap() {
   <section class="map">
     <Zoomable label="Your sketch map" fills most={3.0}>
@@ -44,7 +62,7 @@ pub view SketchMap() {
         }
       </svg>
     </Zoomable>
-    <span class="north" aria-hidden="true">"N ↑"</span>
+    <h2>"Your sketch map " <small>"North ↑"</small></h2>
   </section>
 }
 

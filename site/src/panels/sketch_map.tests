@@ -27,10 +27,20 @@ fn spot_of(tab: BrowserTab, selector: Str, text: Str = "") -> Point {
 
 test "north is at the top, and she's marked where she is" {
   tab = open_game()
-  start = spot_of(tab, ".rambler")
+  expect spot_of(tab, ".rambler") == spot_of(tab, ".place", text: "A")
+  walk(tab, [2])
+  start = spot_of(tab, ".place", text: "A")
   oakley = spot_of(tab, ".place", text: "Oakley")
   expect oakley.x > start.x and oakley.y > start.y
-  walk(tab, [2])
   expect spot_of(tab, ".rambler") == spot_of(tab, ".place", text: "B")
   expect words.compass((spot_of(tab, ".rambler") - start).bearing()) == "west"
+}
+
+test "the map shrinks to keep every place on the sheet" {
+  tab = open_game()
+  walk(tab, [2, 3, 0, 0, 0, 0])
+  for name in ["Oakley", "Bramley", "Wendle"] {
+    spot = spot_of(tab, ".place", text: name)
+    expect 30.0 < spot.x < sheet.width - 30.0 and 30.0 < spot.y < sheet.height - 30.0
+  }
 }
