@@ -61,7 +61,7 @@ view Sky(eye: Camera) {
 }
 
 view Ground(eye: Camera, scenery: Scenery) {
-  live patches = scenery.patches.filter(patch => (patch.centre - eye.at).length() < sight_range)
+  live patches = scenery.patches_near(eye)
 
   <linearGradient id="grass" gradientUnits="userSpaceOnUse" x2="0" y2="200">
     <stop stop-color="#c2d3a0"/>

@@ -27,7 +27,10 @@ const road_edge = 1.5
 const verge_edge = 2.7
 const hedge_line = 4.0
 
-pub const sight_range = 60.0
+pub const sight_range = 52.0
+
+// Flowers and pebbles are too small to be worth drawing from any farther than this.
+const detail_range = 22.0
 
 pub fn plant(lanes: Land) -> Scenery {
   var rng = random.new(0)
@@ -128,6 +131,14 @@ fn disc(centre: Point, radius: F64) -> List<Point> {
   List.filled_by(36, i => centre + along(10.0 * F64(i), radius))
 }
 
+// The lanes and clearings whose ground may be in view.
+pub fn Scenery.patches_near(self, eye: Camera) -> List<Patch> {
+  @patches.filter(patch => {
+    seen = eye.sight(patch.centre)
+    (patch.centre - eye.at).length() < sight_range + 10.0 and seen.side.abs() < seen.depth + 38.0
+  })
+}
+
 // A prop as it appears: where its foot is, and how long a metre of it is.
 pub data Figure {
   key id: Int,
@@ -148,7 +159,7 @@ pub fn Scenery.figures(self, eye: Camera, traffic: Prop?) -> List<Figure> {
 
 fn Prop.seen_from(self, eye: Camera) -> Figure? {
   range = (@at - eye.at).length()
-  if range > sight_range { return none }
+  if range > sight_range or (range > detail_range and @subject.reach() < 1.0) { return none }
   seen = eye.sight(@at)
   foot = seen.in_picture()
   scale = seen.scale() * @size
@@ -166,7 +177,7 @@ fn without_hidden(figures: [Figure]) -> List<Figure> {
   for figure in figures {
     (left, right) = strips_under(figure, figure.subject.reach())
     is_tall = figure.subject is :cutout(:oak) | :cutout(:church)
-    if not is_tall and hedge_ranges[left..=right].all(range => range < figure.range * 0.7) {
+    if not is_tall and hedge_ranges[left..=right].all(range => range < figure.range * 0.8) {
       continue
     }
 
