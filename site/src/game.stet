@@ -45,8 +45,6 @@ pub var swing = 0.0
 var chosen_place: Int? = none
 pub live noted_place = @chosen_place else @walker.lanes()[@walker.came_by].to
 
-pub fn open_notes(place: Int) { @chosen_place = place }
-
 pub var is_hint_shown = false
 
 pub live is_watching = not delivery.journeys.is_empty()
@@ -57,6 +55,11 @@ pub fn name_of(place: Int) -> Text { words.place_name(@district, @walker, place)
 
 pub fn direction_of(place: Int, exit: Int) -> Text {
   words.compass(@district.land.sites[place].bearing(exit))
+}
+
+// While the carrier is out, the map has villages that she hasn't been to.
+pub fn open_notes(place: Int) {
+  if @walker.found.has(place) { @chosen_place = place }
 }
 
 pub fn can(move: Move) -> Bool { not @is_busy and @walker.allows(move) }

@@ -37,3 +37,12 @@ test "the arrows still move her after she has chosen a place on the map" {
   tab.press("right")
   expect tab.is_visible("Walk south-east")
 }
+
+test "an arrow that pans the zoomed map doesn't move her as well" {
+  tab = open_game()
+  tab.click("Zoom in")
+  wait(1s)
+  tab.press_in(css(".zoomable-frame"), "up")
+  wait(5s)
+  expect text_of(tab, ".where") == "Post A"
+}

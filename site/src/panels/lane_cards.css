@@ -54,6 +54,7 @@
 
 .line { display: flex; justify-content: space-between; text-transform: uppercase; }
 .board i { font-weight: 400; text-align: center; }
+.only-way { font: italic 1.15rem var(--font-heading); }
 .worn { padding: 0 5px; border-radius: 60% 45% 55% 40%; background: #c2cb8a; }
 .far-end { color: var(--pencil); font-size: 0.875rem; }
 

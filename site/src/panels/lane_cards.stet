@@ -21,7 +21,11 @@ pub view LaneCards() {
             <Heading place={@place} exit={exit}/>
             if exit == game.walker.came_by { <span class="came">"way you came"</span> }
           </span>
-          if game.walker.is_at_post() { <Board arm={game.walker.posts.arm_over(@place, exit)}/> }
+          if game.walker.is_at_post() {
+            <Board arm={game.walker.posts.arm_over(@place, exit)}/>
+          } else {
+            <i class="only-way">"The only way out"</i>
+          }
           <span class="far-end">{far_end(@place, exit)}</span>
         </button>
       </li>

@@ -1,5 +1,5 @@
-import test_tabs
-import ../helpers { open_game, text_of, walk }
+import test_tabs { css }
+import ../helpers { choose_district, open_game, text_of, walk }
 
 with test_tabs
 
@@ -28,4 +28,15 @@ test "a hint isn't carried on to the next post" {
   expect text_of(tab, ".prompt").starts_with("You've come 2 miles")
   walk(tab, [2])
   expect tab.is_disabled("Hint")
+}
+
+test "a hint says so when lichen has left nothing to match" {
+  tab = open_game()
+  choose_district(tab, "A trek", 42)
+  expect text_of(tab, ".lane .board").contains("Dunmow ? Wendle ?")
+  expect tab.count(css(".finger .lichen")) == 2
+  walk(tab, [2])
+  tab.click("Hint")
+  expect text_of(tab, ".prompt")
+    == "No mileages match along the lanes that you've walked from here. Try another lane."
 }

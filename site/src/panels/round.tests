@@ -76,3 +76,13 @@ test "watching again starts from the first village, and counts for nothing" {
   wait(30s)
   expect text_of(tab, ".report p") == summary and tab.count(css(".log li")) == 3
 }
+
+test "a village that only the carrier has been to doesn't get into her notebook" {
+  tab = open_game()
+  straighten_all_but_one(tab)
+  tab.click("Send for the carrier")
+  tab.click("Skip to the end")
+  tab.click("Notes on Ickford")
+  tab.click("Back to the lanes")
+  expect text_of(tab, ".notebook h2") == "Notes on Post C"
+}
