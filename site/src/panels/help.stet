@@ -29,7 +29,10 @@ pub view Help() {
         "The last post said Ashby 3. You've walked 2 miles, and this one says Ashby 5. So the way "
         "to Ashby is back along that lane. This works even if the last post is still turned."
       </p>
-      <p>"If nothing matches, try another lane. Every post has a clue on at least one."</p>
+      <p>
+        "An arm names only its nearest two villages, and lichen can hide a figure. If nothing "
+        "matches, try another lane. Every post has a clue on at least one."
+      </p>
       <div class="wide-only">
         <h3>"Keys"</h3>
         <shortcuts.Sheet commands={keys.commands}/>

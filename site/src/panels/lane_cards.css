@@ -8,9 +8,10 @@
   list-style: none;
 }
 
-.lanes li { display: grid; flex: 1; min-width: 0; max-width: 320px; margin: 0; }
+.lanes li { container-type: inline-size; display: grid; flex: 1; min-width: 0; max-width: 320px; margin: 0; }
 
 .lane {
+  position: relative;
   display: grid;
   grid-template-columns: minmax(0, 1fr);
   align-content: space-between;
@@ -27,11 +28,13 @@
 .lane:hover { border-color: var(--green); }
 .lane.faced .board { background: var(--gold); }
 
-.heading { display: flex; flex-wrap: wrap; align-items: center; justify-content: space-between; }
+.heading { display: flex; }
 .direction { display: inline-flex; align-items: center; gap: 4px; font-weight: 600; white-space: nowrap; }
 .needle { display: inline-grid; color: var(--green); }
 
 .came {
+  position: absolute;
+  inset: -9px 8px auto auto;
   padding: 0 6px;
   border-radius: 99px;
   background: var(--green);
@@ -58,11 +61,16 @@
 .worn { padding: 0 5px; border-radius: 60% 45% 55% 40%; background: #c2cb8a; }
 .far-end { color: var(--pencil); font-size: 0.875rem; }
 
+@container (width < 165px) {
+  .lane { padding-inline: 6px; }
+  .board { padding: 0 5px; font-size: 0.78rem; }
+  .far-end { font-size: 0.75rem; }
+}
+
 @media (width < 700px) {
-  .lanes { display: grid; grid-template-columns: 1fr 1fr; gap: 6px; }
+  .lanes { display: grid; grid-template-columns: 1fr 1fr; gap: 10px 6px; }
   .lanes li { max-width: none; }
   .lane { gap: 3px; padding: 6px; }
-  .came { padding: 0 4px; font-size: 0.62rem; }
   .board { height: 42px; font-size: 0.875rem; }
   .direction, .far-end { gap: 1px; font-size: 0.78rem; }
 }

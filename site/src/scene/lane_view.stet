@@ -60,6 +60,8 @@ view Sky(eye: Camera) {
   }
 }
 
+const far_hedge = "M-500 14V-28" + "a12 14 0 0 1 22 -4a11 12 0 0 1 18 4".repeat(25) + "V14Z"
+
 view Ground(eye: Camera, scenery: Scenery) {
   live patches = scenery.patches_near(eye)
 
@@ -76,7 +78,7 @@ view Ground(eye: Camera, scenery: Scenery) {
   <rect x="-500" width="1000" height="230" fill="#41693a"/>
 
   // This stands in for the hedges that are too far off to draw.
-  <rect x="-500" y="-38" width="1000" height="54" fill="#adc4a2"/>
+  <path fill="#adc4a2" d={far_hedge}/>
   <path fill="url(#grass)" d={@patches.map(patch => eye.ground_path(patch.verge)).join("")}/>
   <path fill="url(#road)" d={@patches.map(patch => eye.ground_path(patch.road)).join("")}/>
   <path fill="url(#grass)" d={@patches.map(patch => eye.ground_path(patch.turf)).join("")}/>

@@ -27,7 +27,7 @@ const road_edge = 1.5
 const verge_edge = 2.7
 const hedge_line = 4.0
 
-pub const sight_range = 52.0
+pub const sight_range = 64.0
 
 // Flowers and pebbles are too small to be worth drawing from any farther than this.
 const detail_range = 22.0
