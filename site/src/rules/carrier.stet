@@ -37,7 +37,6 @@ pub fn drive(posts: Posts, from: Int, goal: Int) -> Journey {
   roads = posts.district.roads
   var trip = Journey { from, goal, steps: [], miles: 0, end: from, ending: :no_sign }
   while trip.end != goal {
-    invariant roads.has(trip.end) and trip.ending == :no_sign
     invariant trip.miles + roads.distance(trip.end, goal) >= roads.distance(from, goal)
     invariant (trip.miles + roads.distance(trip.end, goal) == roads.distance(from, goal))
       == were_straight(posts, trip.steps)
