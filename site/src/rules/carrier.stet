@@ -33,10 +33,12 @@ pub fn drive(posts: Posts, from: Int, goal: Int) -> Journey {
   // He's on time just when he gets there and every post that he followed was straight.
   claim (result.ending == :on_time) == (result.end == goal and were_straight(posts, result.steps))
   claim if result.ending == :on_time { result.miles == posts.district.roads.distance(from, goal) }
+  claim result.miles == result.steps.sum(step => miles_of(posts, step))
 
   roads = posts.district.roads
   var trip = Journey { from, goal, steps: [], miles: 0, end: from, ending: :no_sign }
   while trip.end != goal {
+    invariant trip.miles == trip.steps.sum(step => miles_of(posts, step))
     invariant trip.miles + roads.distance(trip.end, goal) >= roads.distance(from, goal)
     invariant (trip.miles + roads.distance(trip.end, goal) == roads.distance(from, goal))
       == were_straight(posts, trip.steps)
@@ -61,6 +63,10 @@ pub fn drive(posts: Posts, from: Int, goal: Int) -> Journey {
     ..trip,
     ending: if trip.miles == roads.distance(from, goal) { :on_time } else { :late },
   }
+}
+
+spec fn miles_of(posts: Posts, step: Step) -> Int {
+  posts.district.roads.exits.get(step.place)?.get(step.exit)?.miles else 0
 }
 
 spec fn were_straight(posts: Posts, steps: [Step]) -> Bool {

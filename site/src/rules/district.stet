@@ -103,5 +103,12 @@ pub proof fn mileages_are_shortest(district: District, place: Int, exit: Int, li
   require district.roads.has_exit(place, exit) and district.arms[place][exit].lines.has(line)
   claim if line.miles is some(miles) { is_shortest(district.roads, place, line.village, miles) }
 
+  // Nobody who follows a straight arm goes a yard too far, and any other lane would be longer.
+  claim every other, lane in district.roads.exits[place] {
+    by_lane = lane.miles + district.roads.distance(lane.to, line.village)
+    best = district.roads.distance(place, line.village)
+    if other == exit { by_lane == best } else { by_lane > best }
+  }
+
   distance_is_shortest(district.roads, place, line.village)
 }

@@ -65,6 +65,7 @@ pub fn Ramble.make(edit self, move: Move) {
     turn == old @posts.turns[place] or (move is :turn(_) and place == old @at)
   }
 
+  claim if old @is_over { identical(self, old self) }
   claim if move == :send_for_carrier and (old self).allows(move) {
     @is_over == @posts.are_straight()
   }
