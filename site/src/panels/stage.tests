@@ -36,3 +36,16 @@ test "someone who has asked for less motion arrives at once" {
   tab.click("Walk north-east")
   expect text_of(tab, ".where") == "Post B"
 }
+
+test "the arms, the compass and the cards' arrows agree about north as she steps round" {
+  tab = open_game()
+  expect tab.attribute(css(".compass g"), "transform") == "rotate(14.5)"
+  expect (tab.attribute(css(".lane.faced .needle"), "style") else "").contains(" 28deg")
+
+  // Now she's looking east, so the north-east lane is on her left.
+  tab.click("Look right")
+  wait(2s)
+  expect tab.attribute(css(".compass g"), "transform") == "rotate(-105.5)"
+  expect ["Oakley", "Ickford", "Wendle"].map(name => Text(side_of(tab, name)))
+    == ["right", "left", "right"]
+}
