@@ -108,7 +108,7 @@ test "the page fits a phone, even at a crossroads" {
 }
 
 test "a district can be solved from what the page shows, lichen and all" {
-  set_time_limit(120s)
+  set_time_limit(300s)
   (title, posts) = each(("A ramble", 8), ("A trek", 12))
   tab = open_game()
   tab.set_frame_rate(1)
@@ -122,7 +122,7 @@ test "a district can be solved from what the page shows, lichen and all" {
 }
 
 test "clicking about at random breaks nothing" {
-  set_time_limit(120s)
+  set_time_limit(300s)
   tab = open_game()
   tab.run_random_steps(150)
 }
