@@ -1,4 +1,4 @@
-import test_tabs { css, wait }
+import test_tabs { css, open_tab, wait }
 import ./helpers { open_game, choose_district, straighten_all_but_one, text_of, walk }
 
 with test_tabs
@@ -12,6 +12,26 @@ test "a reload keeps the district, the map, the turns and the ribbons" {
   before = tab.screen()
   tab.reload()
   expect tab.screen() == before and tab.count(css(".ticked")) == 1
+}
+
+// The moves are as they were first published too, since people have them saved.
+test "a game is saved in the same words as ever, and opens where it was left" {
+  played = `[{"turn":"clockwise"},"tick","ask_for_hint",{"walk":1},{"turn":"anticlockwise"}]`
+  stored_text = `{"outing":"ramble","number":7,"moves":` + played + "}"
+  tab = open_game()
+  choose_district(tab, "A ramble", 7)
+  for control in ["Turn clockwise", "Looks right", "Hint"] { tab.click(control) }
+  walk(tab, [1])
+  tab.click("Turn anticlockwise")
+  expect tab.stored(:local, "game") == stored_text
+
+  friend = open_tab("/", browser: "friend")
+  friend.store(:local, "game", stored_text, is_heard: false)
+  friend.reload()
+  expect text_of(friend, ".tally li") == "A ramble, No. 7 | 2 of 8 posts found | 8 miles walked"
+  expect text_of(friend, ".lane .board") == "Bramley 13 | Yarnton 8 Lydden 15 | Marden ? Ashby ?"
+  expect text_of(friend, ".notebook .arm") == "Lydden 10 Wendle ? | Yarnton 3 | Marden 12 Ashby 14"
+  expect text_of(friend, ".ticked") == "A"
 }
 
 test "a reload in the middle of a lane goes back to its start" {
