@@ -9,6 +9,8 @@
 // She starts at junction 0, having come from Oakley. That post is turned clockwise by one lane,
 // posts 2 and 3 are turned by two, and post 1 is straight.
 import test_tabs { BrowserTab, css, open_tab, wait }
+import ./puzzle { Number, Outing, Puzzle }
+import ./rules/carrier { Step }
 
 pub fn open_game() -> BrowserTab {
   tab = open_tab("/")
@@ -39,4 +41,39 @@ pub fn choose_district(tab: BrowserTab, title: Str, number: Int) {
   tab.click(title)
   tab.type("District number", "{number}")
   tab.click("Set off")
+}
+
+// Also returns the district as it was made, to compare with what the page shows of it.
+pub fn open_district(outing: Outing, number: Number) -> (BrowserTab, Puzzle) {
+  tab = open_game()
+  tab.set_frame_rate(1)
+  choose_district(tab, outing.title, number)
+  (tab, puzzle.make(outing, number))
+}
+
+// A walk from her first post that goes up and down every lane, apart from the one that she came by.
+pub fn grand_tour(district: Puzzle) -> List<Step> {
+  first = district.land.exits[district.start.place][0]
+  var steps = List<Step>()
+  tour_from(district, Step { place: first.to, exit: first.back }, edit steps)
+  steps
+}
+
+fn tour_from(district: Puzzle, way_back: Step, edit steps: List<Step>) {
+  for exit, lane in district.land.exits[way_back.place] {
+    (out, back) = (Step { place: way_back.place, exit }, Step { place: lane.to, exit: lane.back })
+    if out == way_back or steps.has(out) or steps.has(back) { continue }
+    is_new = not steps.any(step => step.place == lane.to)
+    steps.push(out)
+    if is_new { tour_from(district, back, edit steps) }
+    steps.push(back)
+  }
+}
+
+// The numbers in an attribute such as "translate(3 -4.5)" or "M0 1L2 3Z".
+pub fn numbers_in(tab: BrowserTab, target: Str, attribute: Str) -> List<F64> {
+  text = tab.attribute(target, attribute) else panic("it has no {attribute}")
+  var spaced = Text(text.cut('(').1 else text)
+  for mark in [")", "M", "L", "Z"] { spaced = spaced.replace(mark, " ") }
+  spaced.words().list().map(word => word.to_float() else panic("{word} isn't a number"))
 }

@@ -1,5 +1,7 @@
 import test_tabs { BrowserTab, css, open_tab, wait }
-import ../helpers { open_game, text_of }
+import ../helpers { grand_tour, numbers_in, open_district, open_game, text_of, walk }
+import ../puzzle { Outing, Puzzle }
+import ../rules/district { Arm }
 
 with test_tabs
 
@@ -48,4 +50,109 @@ test "the arms, the compass and the cards' arrows agree about north as she steps
   expect tab.attribute(css(".compass g"), "transform") == "rotate(-105.5)"
   expect ["Oakley", "Ickford", "Wendle"].map(name => Text(side_of(tab, name)))
     == ["right", "left", "right"]
+}
+
+// An arm as it's drawn. `angle` is clockwise from pointing straight away from her.
+data DrawnArm { lettering: Text, angle: F64, height: F64 }
+
+// Only the post that she's standing at has any lettering.
+const near_arms = ".signpost:has(text) .finger"
+
+fn read_arm(tab: BrowserTab, index: Int) -> DrawnArm {
+  finger = "{near_arms}:nth-of-type({index + 1})"
+  [width, slope, _, _, _, height] =
+    numbers_in(tab, css(finger), "transform") else panic("no matrix")
+  side = numbers_in(tab, css("{finger} .paint"), "transform")[0]
+
+  // The lettering is on the board, and the board is broadside enough to read.
+  expect numbers_in(tab, css("{finger} > g"), "transform")[0] * side > 0.0 and width > 0.5
+
+  // The arms are above her eyes, so one that points away from her droops toward the horizon.
+  away = (1.0 - width * width).sqrt() * if slope * side > 0.0 { 1.0 } else { -1.0 }
+  angle = (width * side).atan2(away).to_degrees().floor_mod(360.0)
+  DrawnArm { lettering: read_lettering(tab, finger), angle, height }
+}
+
+// Reads each name with whatever is level with it, as in "Ashby 12, Hatch ?".
+fn read_lettering(tab: BrowserTab, finger: Str) -> Text {
+  lines = tab.texts(css("{finger} .name")).map(name => {
+    y = tab.attribute(css("{finger} .name", text: name), "y") else panic("it has no y")
+    "{name} {tab.texts(css("{finger} .miles[y='{y}']")).first() else "?"}"
+  })
+
+  expect tab.count(css("{finger} .lichen")) == lines.count(line => line.ends_with("?"))
+  if lines.is_empty() { text_of(tab, finger) } else { lines.join(", ") }
+}
+
+fn lettering_of(district: Puzzle, arm: Arm) -> Text {
+  if arm.lines.is_empty() { return "By-road" }
+  arm.lines
+    .map(line => "{district.names[line.village]} {line.miles.map(n => "{n}") else "?"}")
+    .join(", ")
+}
+
+// Compares the post in the view with the one that was put up there, and then turned clockwise.
+fn check_post(tab: BrowserTab, district: Puzzle, place: Int, turned: Int) {
+  site = district.land.sites[place]
+  put_up = district.posts.district.arms[place].map(arm => lettering_of(district, arm))
+  over = List.filled_by(put_up.size, exit => put_up[(exit - turned).floor_mod(put_up.size)])
+
+  // The arms and the lanes, each going clockwise from her line of sight.
+  expect tab.count(css(near_arms)) == put_up.size
+  arms = List.filled_by(put_up.size, i => read_arm(tab, i)).sorted_by(arm => arm.angle)
+  north = numbers_in(tab, css(".compass g"), "transform")[0]
+  lanes = List
+    .filled_by(put_up.size, exit => ((north + site.bearing(exit)).floor_mod(360.0), exit))
+    .sorted()
+
+  for i, (angle, exit) in lanes {
+    expect arms[i].lettering == over[exit]
+
+    // It points to the same side as its lane, and toward her or away as the lane does.
+    expect (arms[i].angle / 90.0).floor() == (angle / 90.0).floor()
+  }
+
+  // No arm hides another.
+  expect Set.of(arms.map(arm => "{arm.angle < 180.0} {arm.height}")).size == arms.size
+
+  // The arm that's picked out is over the lane that she faces, and the cards agree with the view.
+  faced = tab.texts(css(".lane .direction")).find(text_of(tab, ".lane.faced .direction"))
+  expect read_lettering(tab, ".finger.faced") == over[faced else panic("she faces no lane")]
+  expect tab.texts(css(".lane .board")) == over.map(arm => arm.replace(",", ""))
+}
+
+test "every post is drawn with its true figures, and each arm points down the lane that it's over" {
+  set_time_limit(300s)
+  (outing, number) = each((Outing.ramble, 7), (Outing.trek, 42))
+  (tab, district) = open_district(outing, number)
+  var checked = Set<Int>()
+  for step in grand_tour(district) {
+    if not district.names.has(step.place) and not checked.has(step.place) {
+      checked.add(step.place)
+
+      // She steps right round the post, and then turns it right round.
+      gale = district.posts.turns[step.place]
+      arm_count = district.land.exits[step.place].size
+      for _ in 0..arm_count {
+        tab.click("Look right")
+        wait(3s)
+        check_post(tab, district, step.place, gale)
+      }
+
+      for turns in 1..=arm_count {
+        tab.click("Turn clockwise")
+        wait(3s)
+        check_post(tab, district, step.place, gale + turns)
+      }
+    }
+
+    walk(tab, [step.exit])
+  }
+
+  // She has seen every post, and between them they have all that a post can have.
+  posts = district.posts.district.arms[..outing.junctions]
+  lines = posts.flat_map(post => post).flat_map(arm => arm.lines)
+  expect checked.size == posts.size
+  expect posts.any(post => post.size == 3) and posts.any(post => post.size == 4)
+  expect lines.any(line => line.miles is none) and lines.any(line => (line.miles else 0) >= 10)
 }
