@@ -70,6 +70,17 @@ fn tour_from(district: Puzzle, way_back: Step, edit steps: List<Step>) {
   }
 }
 
+// What the page should call each place, given the places that she has been to, in order.
+pub fn names_for(district: Puzzle, visits: [Int]) -> Map<Int, Text> {
+  var names = district.names
+  for place in visits {
+    letter = Char(u8(65 + names.size - district.names.size))
+    if not names.has(place) { names[place] = "Post {letter}" }
+  }
+
+  names
+}
+
 // The numbers in an attribute such as "translate(3 -4.5)" or "M0 1L2 3Z".
 pub fn numbers_in(tab: BrowserTab, target: Str, attribute: Str) -> List<F64> {
   text = tab.attribute(target, attribute) else panic("it has no {attribute}")

@@ -1,5 +1,5 @@
 import test_tabs { css, wait }
-import ../helpers { open_game, text_of, walk }
+import ../helpers { grand_tour, names_for, open_district, open_game, text_of, walk }
 
 with test_tabs
 
@@ -35,4 +35,30 @@ test "she walks to a far place by the lanes that she knows, and finds nothing ne
   wait(15s)
   expect text_of(tab, ".where") == "Oakley"
   expect text_of(tab, ".mileage") == "4 | 3 | 2 | 4"
+}
+
+test "after a whole ramble, the notes on each post have its arms as they stand, and its lanes" {
+  set_time_limit(300s)
+  (tab, district) = open_district(:ramble, 7)
+  steps = grand_tour(district)
+  walk(tab, steps.map(step => step.exit))
+
+  // Post 0 is the only crossroads, and the gale has turned it by two lanes.
+  names = names_for(district, steps.map(step => step.place))
+  tab.click("Notes on {names[0]}")
+  expect text_of(tab, ".notebook .direction") == "East | South | West | North"
+  expect text_of(tab, ".notebook .arm")
+    == "By-road | Wendle 8 | Lydden ? Pluckley 8 | Yarnton 6 Marden 15"
+
+  for post, lanes in district.posts.district.roads.exits[..8] {
+    tab.click("Notes on {names[post]}")
+    arms = district.posts.district.arms[post]
+    for exit, lane in lanes {
+      arm = arms[(exit - district.posts.turns[post]).floor_mod(arms.size)]
+      lines = arm.lines.map(line => "{names[line.village]} {line.miles.map(n => "{n}") else "?"}")
+      expect tab.texts(css(".notebook .arm"))[exit]
+        == if lines.is_empty() { "By-road" } else { lines.join(" ") }
+      expect tab.texts(css(".notebook small"))[exit] == "{lane.miles} miles to {names[lane.to]}"
+    }
+  }
 }

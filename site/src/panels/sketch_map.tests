@@ -1,5 +1,6 @@
 import test_tabs { BrowserTab, css }
-import ../helpers { open_game, text_of, walk }
+import ../helpers { grand_tour, names_for, numbers_in, open_district, open_game, text_of, walk }
+import ../puzzle { Outing }
 
 with test_tabs
 
@@ -43,4 +44,59 @@ test "the map shrinks to keep every place on the sheet" {
     spot = spot_of(tab, ".place", text: name)
     expect 30.0 < spot.x < sheet.width - 30.0 and 30.0 < spot.y < sheet.height - 30.0
   }
+}
+
+fn points_in(tab: BrowserTab, target: Str, attribute: Str) -> List<Point> {
+  numbers = numbers_in(tab, target, attribute)
+  List.filled_by(numbers.size / 2, i => Point { x: numbers[2 * i], y: numbers[2 * i + 1] })
+}
+
+fn lane_text(one_end: Str, other_end: Str, miles: Str) -> Text {
+  "{[one_end, other_end].sorted().join(" to ")}: {miles}"
+}
+
+// Each road on the map, by the places that are marked at its ends and the figure that's on it.
+fn read_roads(tab: BrowserTab) -> List<Text> {
+  marks = tab.texts(css(".map .place")).map(label => (spot_of(tab, ".place", text: label), label))
+  var roads = List<Text>()
+  for i, miles in tab.texts(css(".mileage")) {
+    figure = ".mileage:nth-of-type({i + 1})"
+    road = points_in(tab, css(".road:has(+ {figure})"), "d")
+    spot = spot_of(tab, figure)
+    expect road[1..road.size - 1].any(point => (point - spot).length() < 4.0)
+    ends = [road[0], road[road.size - 1]].map(end => {
+      Text(marks.first_where(mark => mark.0 == end)?.1 else "nowhere")
+    })
+
+    roads.push(lane_text(ends[0], ends[1], miles))
+  }
+
+  roads.sorted()
+}
+
+test "the map has just the lanes that she has walked, between the right places and with their miles" {
+  set_time_limit(300s)
+  (outing, number) = each((Outing.ramble, 7), (Outing.trek, 42))
+  (tab, district) = open_district(outing, number)
+  roads = district.posts.district.roads
+  steps = [district.start] + grand_tour(district)
+  var visits: List<Int> = [district.start.place], walked = List<Text>()
+  for i, step in steps {
+    if i > 0 { walk(tab, [step.exit]) }
+    lane = roads.lane(step.place, step.exit)
+    if not visits.has(lane.to) { visits.push(lane.to) }
+    names = names_for(district, visits)
+    ends = [step.place, lane.to].map(place => names[place].replace("Post ", ""))
+    road = lane_text(ends[0], ends[1], "{lane.miles}")
+    if walked.has(road) { continue }
+
+    walked.push(road)
+    expect read_roads(tab) == walked.sorted()
+    expect tab.count(css(".map .place")) == visits.size
+    expect tab.count(css(".stub")) == visits.sum(place => roads.exits[place].size) - 2 * walked.size
+  }
+
+  // She has walked them all, and some are longer than any in the first stroll.
+  expect tab.count(css(".stub")) == 0
+  expect roads.exits.any(lanes => lanes.any(lane => lane.miles > 5))
 }
