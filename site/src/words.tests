@@ -1,3 +1,4 @@
+import random
 import ./rules/carrier { Step }
 
 test "a mishap is told with the right places and miles" {
@@ -13,4 +14,66 @@ test "a mishap is told with the right places and miles" {
   expect suspects(district, walker, late) == "At least one of Posts A, B, C and D misled him."
   expect mishap(district, walker, Journey { ..late, end: 3, ending: :no_sign })
     == "He followed the signs for Ickford to Post D, which doesn't mention it."
+}
+
+// The figures that can be read at a place, by village.
+fn figures_at(district: Puzzle, place: Int) -> Map<Int, Int> {
+  var figures = Map<Int, Int>()
+  if district.names.has(place) { figures[place] = 0 }
+  for line in district.posts.district.arms[place].flat_map(arm => arm.lines) {
+    if line.miles is some(figure) { figures[line.village] = figure }
+  }
+
+  figures
+}
+
+// Everything that a hint could truly say where she stands, given the lanes that she has walked.
+fn true_hints(district: Puzzle, walker: Ramble, walked: [Step]) -> List<Text> {
+  verdict = if walker.posts.turns[walker.at] == 0 {
+    "It's there now."
+  } else {
+    "It isn't there yet."
+  }
+
+  var hints = List<Text>()
+  for exit, lane in district.land.exits[walker.at] {
+    if not walked.any(step => step == Step { place: walker.at, exit }) { continue }
+    direction = compass(district.land.sites[walker.at].bearing(exit))
+    for village, there in figures_at(district, lane.to) {
+      here = there + lane.miles
+      if figures_at(district, walker.at).get(village) != here { continue }
+      name = district.names[village]
+      reason = if there == 0 {
+        "The {direction} lane goes straight to {name}"
+      } else {
+        "{name} is {here} miles from here, and {there} from Post {letter(walker, lane.to)}. "
+          + "The {direction} lane makes up the other {lane.miles}"
+      }
+
+      hints.push("{reason}, so that's where its arm belongs. {verdict}")
+    }
+  }
+
+  hints
+}
+
+test "on a long wander, each hint is true, and says that nothing matches only if nothing does" {
+  number = each(1..=10)
+  district = puzzle.make(:trek, number)
+  first = district.land.exits[district.start.place][0]
+  var walker = Ramble(district.posts, district.start), rng = random.new(number)
+  var walked: List<Step> = [Step { place: first.to, exit: first.back }]
+  for _ in 0..100 {
+    if walker.is_at_post() {
+      if rng.chance(0.3) { walker.make(:turn(:clockwise)) }
+      hints = true_hints(district, walker, walked)
+      said = hint(district, walker)
+      expect if hints.is_empty() { said.starts_with("No mileages match") } else { hints.has(said) }
+    }
+
+    exit = rng.below(district.land.exits[walker.at].size)
+    lane = district.land.exits[walker.at][exit]
+    walked.extend([Step { place: walker.at, exit }, Step { place: lane.to, exit: lane.back }])
+    walker.make(:walk(exit))
+  }
 }

@@ -7,7 +7,11 @@ pub data Line { village: Int, miles: Int? }
 // An arm with no lines is on a by-road, which isn't the best way to any village.
 pub data Arm { lines: List<Line> }
 
-pub fn Arm.names(self, village: Int) -> Bool { @lines.any(line => line.village == village) }
+pub fn Arm.names(self, village: Int) -> Bool {
+  claim result == any line in @lines { line.village == village }
+
+  @lines.any(line => line.village == village)
+}
 
 // `arms[place][exit]` belongs over that exit. A village has no post, so its one arm is blank.
 pub type District { pub readonly roads: Roads, pub readonly arms: List<List<Arm>> }
@@ -18,12 +22,22 @@ pub type District { pub readonly roads: Roads, pub readonly arms: List<List<Arm>
       every line in arm.lines { is_true(@roads, place, exit, line) }
     }
   }
+  claim every post in @arms {
+    every arm in post { names_each_once(arm.lines) }
+  }
 
 spec fn is_true(roads: Roads, place: Int, exit: Int, line: Line) -> Bool {
   roads.has_exit(place, exit)
+    and not roads.is_village(place)
     and roads.is_village(line.village)
     and is_only_best_way(roads, place, exit, line.village)
     and (line.miles is none or line.miles == roads.distance(place, line.village))
+}
+
+spec fn names_each_once(lines: [Line]) -> Bool {
+  every later in 0..lines.size {
+    every earlier in 0..later { lines[earlier].village != lines[later].village }
+  }
 }
 
 // A village that two lanes reach equally soon isn't named, since neither arm would be wrong.
@@ -51,6 +65,8 @@ fn letter_post(roads: Roads, place: Int) -> List<Arm> {
     every line in arm.lines { is_true(roads, place, exit, line) }
   }
 
+  claim every arm in result { names_each_once(arm.lines) }
+
   List.filled_by(roads.exits[place].size, exit => letter_arm(roads, place, exit))
 }
 
@@ -58,6 +74,7 @@ fn letter_post(roads: Roads, place: Int) -> List<Arm> {
 fn letter_arm(roads: Roads, place: Int, exit: Int) -> Arm {
   require roads.has_exit(place, exit)
   claim every line in result.lines { is_true(roads, place, exit, line) }
+  claim names_each_once(result.lines)
 
   var lines = List<Line>()
   if roads.is_village(place) { return Arm { lines } }
@@ -86,6 +103,13 @@ pub fn District.reading(self, place: Int, village: Int) -> Int? {
   claim if result is some(miles) { miles == @roads.distance(place, village) }
   claim if result is some(miles) and place != village {
     any arm in @arms[place] { arm.lines.has(Line { village, miles }) }
+  }
+
+  // Nothing that she could read there is overlooked.
+  claim if result is none {
+    place != village and every arm in @arms[place] {
+      every line in arm.lines { line.village != village or line.miles is none }
+    }
   }
 
   if place == village { return 0 }

@@ -101,7 +101,19 @@ pub fn Ramble.known_clue(self) -> Clue? {
     clues.is_clue(@posts.district, @at, clue) and @has_walked(@at, clue.exit)
   }
 
+  // Hint only says that no mileages match if there's no clue on any lane that she has walked.
+  claim if result is none {
+    every clue: Clue {
+      not (clues.is_clue(@posts.district, @at, clue) and @has_walked(@at, clue.exit))
+    }
+  }
+
   for i in 0..@lanes().size {
+    invariant every clue: Clue {
+      is_tried = @came_by <= clue.exit < @came_by + i or clue.exit < @came_by + i - @lanes().size
+      not (is_tried and clues.is_clue(@posts.district, @at, clue) and @has_walked(@at, clue.exit))
+    }
+
     exit = (@came_by + i) % @lanes().size
     if @has_walked(@at, exit) and clues.clue_along(@posts.district, @at, exit) is some(clue) {
       return clue

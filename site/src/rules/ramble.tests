@@ -44,6 +44,13 @@ test "a hint comes only from lanes that she has walked" {
   expect after([:walk(2), :walk(2), :walk(0)]).known_clue()?.village == 5
 }
 
+test "a hint looks down every lane that she has walked, and not just the one that she came by" {
+  // She has been from post 2 to village 5, and has now come back to it by the by-road.
+  ramble = after([:walk(2), :walk(2), :walk(0), :walk(0), :walk(2)])
+  expect (ramble.at, ramble.came_by) == (2, 0)
+  expect ramble.known_clue() == Clue { exit: 2, village: 5, miles_here: 4, miles_there: 0 }
+}
+
 test "she finds her way by the shortest lanes that she knows" {
   expect after([:walk(2)]).way_to(3) == [0, 0]
   expect after([:walk(2), :walk(1), :walk(0)]).way_to(2) == [1, 2]
