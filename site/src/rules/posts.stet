@@ -17,7 +17,11 @@ pub fn Posts.new(take district: District) -> Posts {
   Posts { turns: List.filled(district.roads.size(), 0), district }
 }
 
-pub fn Posts.are_straight(self) -> Bool { @turns.all(turn => turn == 0) }
+pub fn Posts.are_straight(self) -> Bool {
+  claim result == every place in 0..@district.roads.size() { @turns[place] == 0 }
+
+  @turns.all(turn => turn == 0)
+}
 
 // The arm that now points down an exit.
 pub fn Posts.arm_over(self, place: Int, exit: Int) -> Arm {

@@ -22,16 +22,34 @@ pub type Ramble {
   pub readonly is_over: Bool = false,
 }
   claim @posts.district.roads.has_exit(@at, @came_by)
+  claim @found.has(@at)
+  // She has been to both ends of each lane that she has walked, so she has seen what a hint quotes.
+  claim every step in @walked {
+    roads = @posts.district.roads
+    roads.has_exit(step.place, step.exit)
+      and @found.has(step.place)
+      and @found.has(roads.exits[step.place][step.exit].to)
+  }
   // Nobody wins while a post is still turned, or can turn one afterward.
   claim if @is_over { @posts.are_straight() }
 
 // She begins by walking the lane `start`.
 pub fn Ramble.new(take posts: Posts, start: Step) -> Ramble {
   require posts.district.roads.has_exit(start.place, start.exit)
+  claim result.posts == old posts and not result.is_over
+  spec lane = (old posts).district.roads.exits[start.place][start.exit]
+  claim every step: Step {
+    result.has_walked(step.place, step.exit) == is_either_end(step, start, lane)
+  }
 
   var ramble = Ramble { posts, at: start.place, came_by: start.exit, found: [start.place] }
   ramble.walk(start.exit)
   ramble
+}
+
+// Whether `step` is one end or the other of the lane that `out` sets off along.
+spec fn is_either_end(step: Step, out: Step, lane: Lane) -> Bool {
+  step == out or step == Step { place: lane.to, exit: lane.back }
 }
 
 pub fn Ramble.lanes(self) -> read List<Lane> { @posts.district.roads.exits[@at] }
@@ -49,11 +67,26 @@ pub fn Ramble.post_count(self) -> Int {
 }
 
 pub fn Ramble.allows(self, move: Move) -> Bool {
+  // Until she wins, she can take any lane and turn any post that she's at, so she's never stuck.
+  spec roads = @posts.district.roads
+  claim if move is :walk(exit) {
+    result == (not @is_over and 0 <= exit < roads.exits[@at].size)
+  }
+
+  claim if move is :turn(_) { result == (not @is_over and not roads.is_village(@at)) }
+  claim if move == :send_for_carrier {
+    result
+      == (not @is_over
+        and every place in 0..roads.size() { roads.is_village(place) or @found.has(place) })
+  }
+
   not @is_over and match move {
     :walk(exit) => @posts.district.roads.has_exit(@at, exit)
     :turn(_) | :tick => @is_at_post()
     :ask_for_hint => @known_clue() is not none
-    :send_for_carrier => @posts_found().size == @post_count()
+    :send_for_carrier => every place, lanes in @posts.district.roads.exits {
+      lanes.size == 1 or @found.has(place)
+    }
   }
 }
 
@@ -65,7 +98,29 @@ pub fn Ramble.make(edit self, move: Move) {
     turn == old @posts.turns[place] or (move is :turn(_) and place == old @at)
   }
 
+  claim if move is :turn(spin) and (old self).allows(move) {
+    step = if spin == :clockwise { 1 } else { -1 }
+    @posts.turns[@at] == (old @posts.turns[@at] + step).floor_mod(@lanes().size)
+  }
+
+  // A lane counts as walked, and a place as found, just when she has walked there.
+  claim if move is :walk(exit) and (old self).allows(move) {
+    lane = (old self).lanes()[exit]
+    (@at, @came_by, @miles) == (lane.to, lane.back, old @miles + lane.miles)
+      and @found == (if old @found.has(lane.to) { old @found } else { old @found + [lane.to] })
+      and every step: Step {
+        @has_walked(step.place, step.exit)
+          == ((old self).has_walked(step.place, step.exit)
+            or is_either_end(step, Step { place: old @at, exit }, lane))
+      }
+  } else {
+    (@at, @came_by, @miles) == old (@at, @came_by, @miles)
+      and @found == old @found
+      and @walked == old @walked
+  }
+
   claim if old @is_over { identical(self, old self) }
+  claim if @is_over and not old @is_over { move == :send_for_carrier }
   claim if move == :send_for_carrier and (old self).allows(move) {
     @is_over == @posts.are_straight()
   }

@@ -56,3 +56,31 @@ test "she finds her way by the shortest lanes that she knows" {
   expect after([:walk(2), :walk(1), :walk(0)]).way_to(2) == [1, 2]
   expect after([]).way_to(1) is none
 }
+
+type Exit = Int where 0 <= it < 4
+
+// The fewest miles to `goal` by lanes that she has walked, found by trying every way.
+fn known_miles(ramble: Ramble, from: Int, goal: Int, passed: [Int]) -> Int? {
+  if from == goal { return 0 }
+  var lengths = List<Int>()
+  for exit, lane in ramble.posts.district.roads.exits[from] {
+    if not ramble.has_walked(from, exit) or passed.has(lane.to) { continue }
+    if known_miles(ramble, lane.to, goal, passed + [from]) is some(rest) {
+      lengths.push(lane.miles + rest)
+    }
+  }
+
+  lengths.min()
+}
+
+test "her way to any place is the shortest that keeps to lanes she has walked" (exits: List<Exit>) {
+  before = after(exits.map(exit => Move.walk(exit)))
+  for goal in 0..7 {
+    way = before.way_to(goal)
+    expect (way is not none) == before.found.has(goal)
+    var ramble = copy before
+    for exit in way else continue { ramble.make(:walk(exit)) }
+    expect ramble.at == goal and ramble.walked == before.walked
+    expect ramble.miles - before.miles == known_miles(before, before.at, goal, [])
+  }
+}
