@@ -10,6 +10,8 @@ pub type Ending = on_time | late | wrong_village | no_sign | in_circles
 // A drive from one village toward `goal`, which stops at the place `end`.
 pub data Journey { from: Int, goal: Int, steps: List<Step>, miles: Int, end: Int, ending: Ending }
 
+pub fn Journey.passes(self, place: Int) -> Bool { @steps.any(step => step.place == place) }
+
 // The exit under the arm that names the goal. There's only one way out of a village.
 fn exit_toward(posts: Posts, place: Int, goal: Int) -> Int? {
   require posts.district.roads.has(place) and posts.district.roads.has(goal) and place != goal
@@ -17,14 +19,57 @@ fn exit_toward(posts: Posts, place: Int, goal: Int) -> Int? {
   claim if result is some(exit) {
     roads.has_exit(place, exit)
       and roads.leads_toward(place, exit, goal) == (posts.turns[place] == 0)
+      and (roads.is_village(place) or posts.arm_over(place, exit).names(goal))
   }
+
+  claim (result is none) == (signed_exit(posts.district, place, goal) is none)
+  claim if posts.turns[place] == 0 { result == signed_exit(posts.district, place, goal) }
 
   if posts.district.roads.is_village(place) { return 0 }
   for exit in 0..posts.district.arms[place].size {
     if posts.arm_over(place, exit).names(goal) { return exit }
   }
 
+  // However the post stands, each of its arms is over some exit.
+  spec arms = posts.district.arms[place]
+  prove every home, arm in arms {
+    exit = home + posts.turns[place]
+    posts.arm_over(place, if exit < arms.size { exit } else { exit - arms.size }) == arm
+      and not arm.names(goal)
+  }
+
   none
+}
+
+// The exit that he'd take if the post were straight.
+spec fn signed_exit(district: District, place: Int, goal: Int) -> Int? {
+  require district.roads.has(place) and district.roads.has(goal) and place != goal
+  claim if result is some(exit) {
+    district.roads.has_exit(place, exit) and district.roads.leads_toward(place, exit, goal)
+  }
+
+  if district.roads.is_village(place) { return 0 }
+  district.arms[place].find_where(arm => arm.names(goal))
+}
+
+// Whether straight posts would take him all the way to the goal.
+pub spec fn is_signed(district: District, from: Int, goal: Int) -> Bool {
+  require district.roads.has(from) and district.roads.has(goal)
+  decreases district.roads.distance(from, goal)
+
+  if from == goal { return true }
+  exit = signed_exit(district, from, goal) else return false
+  is_signed(district, district.roads.exits[from][exit].to, goal)
+}
+
+// Whether straight posts would send him through `place` on the way.
+pub spec fn is_on_way(district: District, from: Int, goal: Int, place: Int) -> Bool {
+  require district.roads.has(from) and district.roads.has(goal)
+  decreases district.roads.distance(from, goal)
+
+  if from == goal { return false }
+  exit = signed_exit(district, from, goal) else return false
+  from == place or is_on_way(district, district.roads.exits[from][exit].to, goal, place)
 }
 
 pub fn drive(posts: Posts, from: Int, goal: Int) -> Journey {
@@ -34,6 +79,26 @@ pub fn drive(posts: Posts, from: Int, goal: Int) -> Journey {
   claim (result.ending == :on_time) == (result.end == goal and were_straight(posts, result.steps))
   claim if result.ending == :on_time { result.miles == posts.district.roads.distance(from, goal) }
   claim result.miles == result.steps.sum(step => miles_of(posts, step))
+  claim result.from == from and result.goal == goal and follows_signs(posts, result)
+
+  // Where the signs go all the way, nothing but a turned post can spoil his journey.
+  spec district = posts.district
+  claim (result.ending == :on_time)
+    == (is_signed(district, from, goal) and were_straight(posts, result.steps))
+  claim if result.ending == :on_time {
+    every place: Int {
+      is_on_way(district, from, goal, place) == result.passes(place)
+    }
+  }
+
+  // What's said to have gone wrong did happen.
+  claim match result.ending {
+    :on_time => result.end == goal
+    :late => result.end == goal and result.miles > district.roads.distance(from, goal)
+    :wrong_village => result.end != goal and district.roads.is_village(result.end)
+    :no_sign => every arm in district.arms[result.end] { not arm.names(goal) }
+    :in_circles => result.passes(result.end)
+  }
 
   roads = posts.district.roads
   var trip = Journey { from, goal, steps: [], miles: 0, end: from, ending: :no_sign }
@@ -42,16 +107,34 @@ pub fn drive(posts: Posts, from: Int, goal: Int) -> Journey {
     invariant trip.miles + roads.distance(trip.end, goal) >= roads.distance(from, goal)
     invariant (trip.miles + roads.distance(trip.end, goal) == roads.distance(from, goal))
       == were_straight(posts, trip.steps)
+    invariant follows_signs(posts, trip)
+    invariant if were_straight(posts, trip.steps) {
+      is_signed(district, from, goal) == is_signed(district, trip.end, goal)
+    }
+
+    invariant if were_straight(posts, trip.steps) {
+      every place: Int {
+        is_on_way(district, from, goal, place)
+          == (trip.passes(place) or is_on_way(district, trip.end, goal, place))
+      }
+    }
+
+    invariant if were_straight(posts, trip.steps) {
+      every step in trip.steps {
+        roads.distance(step.place, goal) > roads.distance(trip.end, goal)
+      }
+    }
+
+    invariant if were_straight(posts, trip.steps) and not trip.steps.is_empty() {
+      trip.end == goal or not roads.is_village(trip.end)
+    }
 
     place = trip.end
     if roads.is_village(place) and not trip.steps.is_empty() {
       return Journey { ..trip, ending: :wrong_village }
     }
 
-    if trip.steps.any(step => step.place == place) {
-      return Journey { ..trip, ending: :in_circles }
-    }
-
+    if trip.passes(place) { return Journey { ..trip, ending: :in_circles } }
     exit = exit_toward(posts, place, goal) else return trip
     lane = roads.lane(place, exit)
     trip.steps.push(Step { place, exit })
@@ -63,6 +146,19 @@ pub fn drive(posts: Posts, from: Int, goal: Int) -> Journey {
     ..trip,
     ending: if trip.miles == roads.distance(from, goal) { :on_time } else { :late },
   }
+}
+
+// Each step begins where the last one ended, and leaves a post by the lane under the goal's arm.
+spec fn follows_signs(posts: Posts, journey: Journey) -> Bool {
+  roads = posts.district.roads
+  (journey.steps.first()?.place else journey.end) == journey.from
+    and every i, step in journey.steps {
+      roads.has_exit(step.place, step.exit)
+        and roads.exits[step.place][step.exit].to
+          == (journey.steps.get(i + 1)?.place else journey.end)
+        and (roads.is_village(step.place)
+          or posts.arm_over(step.place, step.exit).names(journey.goal))
+    }
 }
 
 spec fn miles_of(posts: Posts, step: Step) -> Int {
