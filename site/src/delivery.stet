@@ -19,6 +19,9 @@ pub live is_playing = play.running
 // The journey that went wrong the last time that he was out.
 pub var mishap: Journey? = none
 
+// The round that she watches goes well just when she has won.
+tested claim @journeys.is_empty() or carrier.went_well(@journeys) == game.walker.is_over
+
 pub fn begin() {
   @journeys = carrier.drive_round(game.walker.posts, game.district.round)
   @mishap = none
@@ -52,7 +55,7 @@ fn show_end() {
   @current = @journeys.size - 1
   @metres = @drives[@current].metres(1.0)
   @has_stopped = true
-  @mishap = if last.ending == :on_time { none } else { last }
+  @mishap = if carrier.went_well(@journeys) { none } else { last }
 }
 
 // Goes back to the rambler.

@@ -20,13 +20,14 @@ pub Outing is Json
 
 pub type Number = Int where 1 <= it <= 999, "Districts are numbered from 1 to 999."
 
-pub data Puzzle {
-  land: Land,
-  posts: Posts,           // As the gale left them.
-  names: Map<Int, Text>,  // The villages' names.
-  start: Step,            // The rambler has just walked this lane, out of a village.
-  round: List<Int>,       // The villages that the carrier calls at.
+pub type Puzzle {
+  pub readonly land: Land,
+  pub readonly posts: Posts,           // As the gale left them.
+  pub readonly names: Map<Int, Text>,  // The villages' names.
+  pub readonly start: Step,            // The rambler has just walked this lane, out of a village.
+  pub readonly round: List<Int>,       // The villages that the carrier calls at.
 }
+  claim carrier.is_full_round(@posts.district, @round)
 
 // No two begin with the same letter, so they're easy to tell apart at a glance.
 const village_names: List<Text> = [
@@ -49,6 +50,7 @@ fn try_puzzle(edit rng: Rng, outing: Outing) -> Puzzle? {
   if not is_well_signed(signs) { return none }
   round = try carrier.plan_round(signs)
   grow_lichen(edit rng, edit signs, outing.lichen)
+  if not carrier.check_round(signs, round) { return none }
 
   start = Step { place: outing.junctions + rng.below(outing.villages), exit: 0 }
   first_post = signs.roads.lane(start.place, start.exit).to

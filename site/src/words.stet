@@ -78,12 +78,10 @@ pub fn mishap(district: Puzzle, walker: Ramble, journey: Journey) -> Text {
   }
 }
 
-// A journey only goes wrong if one of the posts that he followed is turned.
+// `carrier.a_turned_post_misled_him` proves that one of these is turned.
 pub fn suspects(district: Puzzle, walker: Ramble, journey: Journey) -> Text {
-  letters = journey.steps
-    .filter(step => not district.names.has(step.place))
-    .map(step => letter(walker, step.place))
-    .sorted()
+  letters =
+    journey.posts_followed(district.posts.district).map(place => letter(walker, place)).sorted()
   last = letters.size - 1
   if last == 0 { return "Post {letters[0]} misled him." }
   "At least one of Posts {letters[..last].join(", ")} and {letters[last]} misled him."

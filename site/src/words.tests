@@ -1,4 +1,6 @@
 import random
+import ./helpers { grand_tour }
+import ./puzzle { Number, Outing }
 import ./rules/carrier { Step }
 
 test "a mishap is told with the right places and miles" {
@@ -76,4 +78,56 @@ test "on a long wander, each hint is true, and says that nothing matches only if
     walked.extend([Step { place: walker.at, exit }, Step { place: lane.to, exit: lane.back }])
     walker.make(:walk(exit))
   }
+}
+
+// She has been everywhere, and has left each post turned by this many lanes.
+fn left_turned(district: Puzzle, turns: [Int]) -> Ramble {
+  var walker = Ramble(district.posts, district.start)
+  for step in grand_tour(district) {
+    while walker.is_at_post() and walker.posts.turns[step.place] != turns[step.place] {
+      walker.make(:turn(:clockwise))
+    }
+
+    walker.make(:walk(step.exit))
+  }
+
+  walker
+}
+
+// Sends for the carrier, and returns the posts that the page would blame.
+fn blamed(district: Puzzle, turns: [Int]) -> List<Int> {
+  var walker = left_turned(district, turns)
+  walker.make(:send_for_carrier)
+  journeys = carrier.drive_round(walker.posts, district.round)
+  expect walker.is_over == turns.all(turn => turn == 0)
+  expect walker.is_over == journeys.all(journey => journey.ending == :on_time)
+  if walker.is_over { return [] }
+  said = suspects(district, walker, journeys[journeys.size - 1]).replace(",", "").words().list()
+  walker.posts_found().filter(post => said.has(letter(walker, post)))
+}
+
+test "if she leaves just one post turned, by any amount, it's among those that are blamed" {
+  outing = each(Outing.stroll, Outing.ramble, Outing.trek)
+  district = puzzle.make(outing, each(1..=10))
+  for post in 0..outing.junctions {
+    for lanes in 1..district.land.exits[post].size {
+      turns = List.filled_by(outing.junctions, other => if other == post { lanes } else { 0 })
+      expect blamed(district, turns).has(post)
+    }
+  }
+}
+
+test "however she leaves the posts, she wins or a turned one is blamed" (
+  outing: Outing,
+  number: Number,
+  spins: List<(u8, u8)>,
+) {
+  district = puzzle.make(outing, number)
+  var turns = List.filled(outing.junctions, 0)
+  for (which, lanes) in spins {
+    post = Int(which) % outing.junctions
+    turns[post] = Int(lanes) % district.land.exits[post].size
+  }
+
+  expect blamed(district, turns).any(post => turns[post] != 0) == turns.any(turn => turn != 0)
 }

@@ -80,18 +80,10 @@ pub fn drive(posts: Posts, from: Int, goal: Int) -> Journey {
   claim if result.ending == :on_time { result.miles == posts.district.roads.distance(from, goal) }
   claim result.miles == result.steps.sum(step => miles_of(posts, step))
   claim result.from == from and result.goal == goal and follows_signs(posts, result)
-
-  // Where the signs go all the way, nothing but a turned post can spoil his journey.
-  spec district = posts.district
-  claim (result.ending == :on_time)
-    == (is_signed(district, from, goal) and were_straight(posts, result.steps))
-  claim if result.ending == :on_time {
-    every place: Int {
-      is_on_way(district, from, goal, place) == result.passes(place)
-    }
-  }
+  claim tries_the_posts(posts, result)
 
   // What's said to have gone wrong did happen.
+  spec district = posts.district
   claim match result.ending {
     :on_time => result.end == goal
     :late => result.end == goal and result.miles > district.roads.distance(from, goal)
@@ -161,6 +153,19 @@ spec fn follows_signs(posts: Posts, journey: Journey) -> Bool {
     }
 }
 
+// Where the signs go all the way, nothing but a turned post can spoil his journey. If nothing does,
+// he passes every place that's on the way.
+spec fn tries_the_posts(posts: Posts, journey: Journey) -> Bool {
+  (district, from, goal) = (posts.district, journey.from, journey.goal)
+  is_on_time = journey.ending == :on_time
+  district.roads.has(from)
+    and district.roads.has(goal)
+    and is_on_time == (is_signed(district, from, goal) and were_straight(posts, journey.steps))
+    and (not is_on_time or every place: Int {
+      is_on_way(district, from, goal, place) == journey.passes(place)
+    })
+}
+
 spec fn miles_of(posts: Posts, step: Step) -> Int {
   posts.district.roads.exits.get(step.place)?.get(step.exit)?.miles else 0
 }
@@ -169,8 +174,34 @@ spec fn were_straight(posts: Posts, steps: [Step]) -> Bool {
   every step in steps { posts.turns.get(step.place) == 0 }
 }
 
+// Straight posts would take him from each of these villages to the next, and past every post.
+pub spec fn is_full_round(district: District, stops: [Int]) -> Bool {
+  roads = district.roads
+  stops.size >= 2
+    and (every stop in stops { roads.is_village(stop) })
+    and (every i in 1..stops.size {
+      stops[i - 1] != stops[i] and is_signed(district, stops[i - 1], stops[i])
+    })
+    and every place in 0..roads.size() {
+      roads.is_village(place)
+        or any i in 1..stops.size { is_on_way(district, stops[i - 1], stops[i], place) }
+    }
+}
+
 // Drives from each stop to the next, and gives up after the first journey that goes wrong.
 pub fn drive_round(posts: Posts, stops: [Int]) -> List<Journey> {
+  require stops.size >= 2 and every stop in stops { posts.district.roads.has(stop) }
+  claim 1 <= result.size < stops.size
+  claim every i, journey in result {
+    (journey.from, journey.goal) == (stops[i], stops[i + 1])
+      and follows_signs(posts, journey)
+      and tries_the_posts(posts, journey)
+  }
+
+  claim every journey in result[..result.size - 1] { journey.ending == :on_time }
+  spec last = result[result.size - 1]
+  claim last.ending != :on_time or result.size == stops.size - 1
+
   var journeys = List<Journey>()
   for i in 1..stops.size {
     journey = drive(posts, stops[i - 1], stops[i])
@@ -181,8 +212,47 @@ pub fn drive_round(posts: Posts, stops: [Int]) -> List<Journey> {
   journeys
 }
 
+// A full round goes well just when every post is straight.
+pub proof fn round_tries_every_post(posts: Posts, stops: [Int]) {
+  require is_full_round(posts.district, stops)
+  claim went_well(drive_round(posts, stops)) == posts.are_straight()
+}
+
+// If it goes wrong, then a post that he followed on that very journey is turned.
+pub proof fn a_turned_post_misled_him(posts: Posts, stops: [Int], journey: Journey) {
+  require is_full_round(posts.district, stops)
+  require drive_round(posts, stops).has(journey) and journey.ending != :on_time
+  claim any place in journey.posts_followed(posts.district) {
+    0 <= place < posts.turns.size and posts.turns[place] != 0
+  }
+}
+
+// The page tells of his last journey, and calls it a win if that was on time.
+pub fn went_well(journeys: [Journey]) -> Bool { journeys.last()?.ending == :on_time }
+
+pub fn Journey.posts_followed(self, district: District) -> List<Int> {
+  claim every place: Int {
+    result.has(place) == (@passes(place) and not district.roads.is_village(place))
+  }
+
+  @steps.map(step => step.place).filter(place => not district.roads.is_village(place))
+}
+
+// Tries a round out, with every post straight.
+pub fn check_round(district: District, stops: [Int]) -> Bool {
+  claim if result { is_full_round(district, stops) }
+
+  roads = district.roads
+  if stops.size < 2 or not stops.all(stop => roads.is_village(stop)) { return false }
+  journeys = drive_round(Posts(district), stops)
+  journeys.all(journey => journey.ending == :on_time and journey.from != journey.goal)
+    and every place in 0..roads.size() {
+      roads.is_village(place) or journeys.any(journey => journey.passes(place))
+    }
+}
+
 // Finds a short list of villages for him to call at, such that straight signs will take him from
-// each to the next and past every post. His round then goes well only when they're all straight.
+// each to the next and past every post. It needs no proof, since `check_round` tries its answer.
 pub fn plan_round(district: District) -> List<Int>? {
   posts = Posts(district)
   roads = district.roads

@@ -48,3 +48,11 @@ test "there's no round if a post is on nobody's way" {
   roads = Roads.survey(exits_of(5, lanes)) else panic("it's joined up")
   expect plan_round(District(roads)) is none
 }
+
+test "a round is refused if it misses a post, isn't signed, or doesn't go between villages" {
+  district = District(triangle())
+  expect check_round(district, [3, 5]) and check_round(district, [3, 4, 5])
+  expect not check_round(district, [3, 4]) and not check_round(district, [5, 3])
+  expect not check_round(district, [3, 3, 5]) and not check_round(district, [0, 5])
+  expect not check_round(district, [3]) and not check_round(district, [])
+}
