@@ -4,7 +4,7 @@ import random { Rng }
 import ./land/grid
 import ./land/land { Land }
 import ./rules/carrier { Step }
-import ./rules/clues { Gust }
+import ./rules/clues { Clue, Gust }
 import ./rules/district { District }
 import ./rules/posts { Posts }
 import ./rules/roads { Roads }
@@ -27,7 +27,17 @@ pub type Puzzle {
   pub readonly start: Step,            // The rambler has just walked this lane, out of a village.
   pub readonly round: List<Int>,       // The villages that the carrier calls at.
 }
+  // The map and the cards show the very lanes that the figures were measured along.
+  claim @land.exits == @posts.district.roads.exits
+  // The brief's third rule, and more: every post has a clue, whether or not it's turned.
+  claim has_clues_throughout(@posts.district)
   claim carrier.is_full_round(@posts.district, @round)
+
+spec fn has_clues_throughout(signs: District) -> Bool {
+  every place in 0..signs.roads.size() {
+    signs.roads.is_village(place) or any clue: Clue { clues.is_clue(signs, place, clue) }
+  }
+}
 
 // No two begin with the same letter, so they're easy to tell apart at a glance.
 const village_names: List<Text> = [
@@ -62,6 +72,8 @@ fn try_puzzle(edit rng: Rng, outing: Outing) -> Puzzle? {
 
 // The gale would spare a post that had no clue, but a rambler could never be sure of it.
 fn is_well_signed(signs: District) -> Bool {
+  claim if result { has_clues_throughout(signs) }
+
   every place, arms in signs.arms {
     signs.roads.is_village(place)
       or (clues.has_clue(signs, place) and arms.count(arm => arm.lines.is_empty()) <= 1)
@@ -71,6 +83,9 @@ fn is_well_signed(signs: District) -> Bool {
 // Lichen spares the figure for a village that's just down the lane, and any that a post's last
 // clue needs.
 fn grow_lichen(edit rng: Rng, edit signs: District, chance: F64) {
+  proved require has_clues_throughout(signs)
+  claim signs.roads == old signs.roads and has_clues_throughout(signs)
+
   for place, arms in copy signs.arms {
     for exit, arm in arms {
       if signs.roads.is_village(signs.roads.lane(place, exit).to) { continue }

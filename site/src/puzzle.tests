@@ -1,3 +1,5 @@
+import ./words
+
 test "a size and a number always make the same district" {
   expect make(:ramble, 7) == make(:ramble, 7)
   expect make(:ramble, 7).land != make(:ramble, 8).land
@@ -34,6 +36,38 @@ fn check_figures(puzzle: Puzzle) {
   }
 }
 
+// Each arm names the nearest two of the villages that its lane reaches sooner than any other does.
+fn check_names(puzzle: Puzzle, outing: Outing) {
+  miles = plain_distances(puzzle.land)
+  for place, lanes in puzzle.land.exits[..outing.junctions] {
+    for exit, lane in lanes {
+      its_way = puzzle.names.keys().filter(village => {
+        by_lane = lane.miles + miles[lane.to][village]
+        lanes.count(other => other.miles + miles[other.to][village] <= by_lane) == 1
+      })
+
+      nearest = its_way.sorted_by(village => (miles[place][village], village))
+      expect puzzle.posts.district.arms[place][exit].lines.map(line => line.village)
+        == nearest[..min(2, nearest.size)]
+    }
+  }
+}
+
+fn check_places(puzzle: Puzzle, outing: Outing) {
+  expect puzzle.land.exits.size == outing.junctions + outing.villages
+  expect Set.of(puzzle.names.values().map(name => name[0])).size == outing.villages
+  expect puzzle.names.has(puzzle.start.place)
+  for place, lanes in puzzle.land.exits {
+    expect puzzle.names.has(place) == (place >= outing.junctions)
+    expect if puzzle.names.has(place) { lanes.size == 1 } else { 3 <= lanes.size <= 4 }
+    expect puzzle.land.sites[place].exit_count == lanes.size
+
+    // A hint names a lane by its direction, so no two can share one.
+    bearings = List.filled_by(lanes.size, exit => puzzle.land.sites[place].bearing(exit))
+    expect Set.of(bearings.map(words.compass)).size == lanes.size
+  }
+}
+
 fn check_round(puzzle: Puzzle, outing: Outing) {
   journeys = carrier.drive_round(Posts(puzzle.posts.district), puzzle.round)
   expect journeys.all(journey => journey.ending == :on_time)
@@ -49,6 +83,8 @@ test "every district has true figures, a clue for each post, and a round that pa
   outing = each(Outing.stroll, Outing.ramble, Outing.trek)
   for number in 1..=999 {
     puzzle = make(outing, number)
+    check_places(puzzle, outing)
+    check_names(puzzle, outing)
     check_figures(puzzle)
     check_round(puzzle, outing)
     expect every place in 0..outing.junctions { clues.has_clue(puzzle.posts.district, place) }

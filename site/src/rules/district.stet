@@ -92,6 +92,7 @@ fn letter_arm(roads: Roads, place: Int, exit: Int) -> Arm {
 // Lets lichen grow over one figure.
 pub fn District.wear(edit self, place: Int, exit: Int, row: Int) {
   require @roads.has_exit(place, exit) and 0 <= row < @arms[place][exit].lines.size
+  claim @roads == old @roads
 
   @arms[place][exit].lines[row].miles = none
 }
