@@ -81,10 +81,11 @@ pub fn names_for(district: Puzzle, visits: [Int]) -> Map<Int, Text> {
   names
 }
 
-// The numbers in an attribute such as "translate(3 -4.5)" or "M0 1L2 3Z".
+// The numbers in an attribute such as "translate(3 -4.5)" or "M0 1L2 3Z". Of several transforms,
+// it reads the first.
 pub fn numbers_in(tab: BrowserTab, target: Str, attribute: Str) -> List<F64> {
   text = tab.attribute(target, attribute) else panic("it has no {attribute}")
-  var spaced = Text(text.cut('(').1 else text)
-  for mark in [")", "M", "L", "Z"] { spaced = spaced.replace(mark, " ") }
+  var spaced = Text((text.cut('(').1 else text).cut(')').0)
+  for mark in ["M", "L", "Z"] { spaced = spaced.replace(mark, " ") }
   spaced.words().list().map(word => word.to_float() else panic("{word} isn't a number"))
 }

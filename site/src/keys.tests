@@ -46,3 +46,11 @@ test "an arrow that pans the zoomed map doesn't move her as well" {
   wait(5s)
   expect text_of(tab, ".where") == "Post A"
 }
+
+test "a key that's held down acts only once" {
+  tab = open_game()
+  tab.key_down("q")
+  tab.key_repeat("q")
+  tab.key_up("q")
+  expect text_of(tab, ".lane .board") == "Wendle 7 | Oakley 3 | Ickford 3 Bramley 6"
+}

@@ -1,5 +1,5 @@
 import test_tabs { css, wait }
-import ../helpers { open_game, straighten_all_but_one, text_of, walk }
+import ../helpers { grand_tour, open_district, open_game, straighten_all_but_one, text_of, walk }
 
 with test_tabs
 
@@ -85,4 +85,45 @@ test "a village that only the carrier has been to doesn't get into her notebook"
   tab.click("Notes on Ickford")
   tab.click("Back to the lanes")
   expect text_of(tab, ".notebook h2") == "Notes on Post C"
+}
+
+test "every wasted trip is counted, and one that he refused to make isn't" {
+  tab = open_game()
+  tab.click("Send for the carrier")
+  expect tab.count(css(".report")) == 0
+  straighten_all_but_one(tab)
+  for _ in 0..2 {
+    tab.click("Send for the carrier")
+    tab.click("Skip to the end")
+    tab.click("Back to the lanes")
+  }
+
+  tab.click("Turn clockwise")
+  tab.click("Send for the carrier")
+  tab.click("Skip to the end")
+  expect text_of(tab, ".report p").ends_with("The carrier went astray 2 times before this.")
+}
+
+test "the log of a ramble's round has each journey's shortest distance" {
+  set_time_limit(120s)
+  (tab, district) = open_district(:ramble, 7)
+  var mended = Set<Int>()
+  for step in grand_tour(district) {
+    if not mended.has(step.place) {
+      for _ in 0..district.posts.turns[step.place] { tab.click("Turn anticlockwise") }
+      mended.add(step.place)
+    }
+
+    walk(tab, [step.exit])
+  }
+
+  // These were added up by hand, from the lanes that are listed in record.tests.
+  tab.click("Send for the carrier")
+  tab.click("Skip to the end")
+  expect tab.texts(css(".log li")) == [
+    "Bramley to Ashby 22 miles",
+    "Ashby to Yarnton 17 miles",
+    "Yarnton to Wendle 14 miles",
+    "Wendle to Lydden 15 miles",
+  ]
 }

@@ -130,19 +130,12 @@ test "every post is drawn with its true figures, and each arm points down the la
     if not district.names.has(step.place) and not checked.has(step.place) {
       checked.add(step.place)
 
-      // She steps right round the post, and then turns it right round.
-      gale = district.posts.turns[step.place]
-      arm_count = district.land.exits[step.place].size
-      for _ in 0..arm_count {
-        tab.click("Look right")
-        wait(3s)
-        check_post(tab, district, step.place, gale)
-      }
-
-      for turns in 1..=arm_count {
+      // She steps right round the post one way, while she turns it right round the other.
+      for turns in 1..=district.land.exits[step.place].size {
+        tab.click("Look left")
         tab.click("Turn clockwise")
         wait(3s)
-        check_post(tab, district, step.place, gale + turns)
+        check_post(tab, district, step.place, district.posts.turns[step.place] + turns)
       }
     }
 
@@ -155,4 +148,39 @@ test "every post is drawn with its true figures, and each arm points down the la
   expect checked.size == posts.size
   expect posts.any(post => post.size == 3) and posts.any(post => post.size == 4)
   expect lines.any(line => line.miles is none) and lines.any(line => (line.miles else 0) >= 10)
+}
+
+// The arrows on the ground are drawn in the order of the exits.
+fn arrow(exit: Int) -> Text { css(":not(.arrow)" + " + .arrow".repeat(exit + 1)) }
+
+test "each arrow on the ground points down its lane, and takes her along it" {
+  // At this crossroads she looks south-west. The lanes go north, east, south and west.
+  (tab, _) = open_district(:trek, 42)
+  walk(tab, [2])
+  foot = numbers_in(tab, css("g:has(> .signpost text)"), "transform")
+  pointing = List.filled_by(4, exit => {
+    tip = numbers_in(tab, arrow(exit), "d")[6..8]
+    across = if tip[0] < foot[0] { "left" } else { "right" }
+    "{if tip[1] < foot[1] { "far" } else { "near" }} {across}"
+  })
+
+  expect pointing == ["near right", "near left", "far left", "far right"]
+  tab.fire_event(arrow(1), "click")
+  wait(5s)
+  expect text_of(tab, ".where") == "Post A"
+}
+
+test "the miles that she counts off come to the lane's length, and each village has its own name" {
+  tab = open_game()
+  walk(tab, [2])
+  tab.set_frame_rate(10)
+  tab.click(css(".lanes li:nth-child(4) button"))
+  var seen = List<Text>()
+  for _ in 0..50 {
+    wait(100ms)
+    if not seen.has(text_of(tab, ".where")) { seen.push(text_of(tab, ".where")) }
+  }
+
+  expect seen == [1, 2, 3, 4].map(mile => "Walking… mile {mile}") + ["Bramley"]
+  expect text_of(tab, ".name-board text") == "Bramley"
 }
