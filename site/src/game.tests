@@ -64,6 +64,24 @@ test "two tabs share one game, and a walk in one gives way to a move in the othe
   expect text_of(second, ".where") == "Post B"
 }
 
+// A tab that's frozen, or in the browser's back/forward cache, isn't told what the others save.
+test "a tab that has been asleep doesn't save its old game over the one that's under way" {
+  under_way = `{"outing":"ramble","number":7,"moves":[{"walk":1}]}`
+  tab = open_game()
+  tab.store(:local, "game", under_way, is_heard: false)
+  tab.click("Turn clockwise")
+  expect tab.stored(:local, "game") == under_way
+  expect text_of(tab, ".tally li") == "A ramble, No. 7 | 2 of 8 posts found | 8 miles walked"
+}
+
+test "a tab that wakes up shows the game as it now stands" {
+  tab = open_game()
+  tab.hide()
+  tab.store(:local, "game", `{"outing":"ramble","number":7,"moves":[{"walk":1}]}`, is_heard: false)
+  tab.show()
+  expect text_of(tab, ".tally li") == "A ramble, No. 7 | 2 of 8 posts found | 8 miles walked"
+}
+
 test "saved text that makes no sense gives the first stroll" {
   tab = open_game()
   walk(tab, [2])
