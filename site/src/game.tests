@@ -1,4 +1,5 @@
-import test_tabs { css, open_tab, wait }
+import json
+import test_tabs { BrowserTab, css, open_tab, wait }
 import ./helpers { open_game, choose_district, straighten_all_but_one, text_of, walk }
 
 with test_tabs
@@ -95,4 +96,74 @@ test "she can play on when nothing can be saved" {
   tab.set_storage_full(true)
   walk(tab, [2, 0])
   expect text_of(tab, ".where") == "Post C"
+}
+
+// Each way that she can add to a game. Every post has at least three lanes.
+type Exit = Int where 0 <= it < 3
+type Deed = take_lane(Exit) | walk_there | turn | tie_ribbon | read_hint | watch_carrier
+
+fn perform(tab: BrowserTab, deed: Deed) {
+  match deed {
+    :take_lane(exit) => if exit < tab.count(css(".lane")) { walk(tab, [exit]) }
+    :walk_there => press_if_shown(tab, "Walk there")
+    :turn => press_if_shown(tab, "Turn clockwise")
+    :tie_ribbon => press_if_shown(tab, "Looks right")
+    :read_hint => for _ in 0..2 { press_if_shown(tab, "Hint") }
+    :watch_carrier => {
+      for control in ["Send for the carrier", "Skip to the end", "Back to the lanes"] {
+        press_if_shown(tab, control)
+      }
+    }
+  }
+}
+
+fn press_if_shown(tab: BrowserTab, control: Str) {
+  if not tab.is_visible(control) { return }
+  tab.click(control)
+  wait(5s)
+}
+
+// She has found every post of the first stroll, and the one that she's at is still turned.
+fn open_near_end() -> BrowserTab {
+  tab = open_game()
+  tab.set_frame_rate(1)
+  straighten_all_but_one(tab)
+  tab
+}
+
+fn stored_game(tab: BrowserTab) -> Record {
+  json.decode<Record>(tab.stored(:local, "game") else panic("nothing is saved"))
+}
+
+// The moves that are made `elsewhere` are in another tab, and this one isn't told of them.
+type Happening = here(Deed) | elsewhere(Exit) | start_afresh
+type Happenings = List<Happening> where it.size <= 6
+
+test "a move that's been saved stays saved, unless she's warned and gives the district up" (
+  happenings: Happenings,
+) {
+  set_time_limit(300s)
+  tab = open_near_end()
+  for happening in happenings {
+    before = stored_game(tab)
+    match happening {
+      :here(deed) => perform(tab, deed)
+      :elsewhere(exit) => {
+        ahead = Record { ..before, moves: before.moves + [Move.walk(exit)] }
+        tab.store(:local, "game", json.encode(ahead), is_heard: false)
+      }
+      :start_afresh => {
+        tab.click("New district")
+        is_warned = tab.is_visible("This gives up the district that you're in.")
+        tab.click("Set off")
+        press_if_shown(tab, "Cancel")
+        is_won = record.replay(puzzle.make(before.outing, before.number), before.moves).is_over
+        if is_warned or is_won or before.moves.is_empty() { continue }
+      }
+    }
+
+    after = stored_game(tab)
+    expect Record { ..after, moves: after.moves[..min(after.moves.size, before.moves.size)] }
+      == before
+  }
 }
