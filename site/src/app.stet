@@ -10,6 +10,9 @@ import ./panels/round { CarrierCall, Report, RoundLog }
 import ./panels/sketch_map { SketchMap }
 import ./panels/stage { Stage }
 
+// Any other way of saving could wipe out moves that this tab hasn't heard of.
+claim never uses Storage.set except [game.save]
+
 view Page() {
   <div class="page light" tabindex="-1" on.keydown={keys.press(event)}>
     <Masthead/>

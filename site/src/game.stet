@@ -18,6 +18,7 @@ live saved = storage.slot("game", Record {}, on.outside_change: catch_up())
 pub var outing: Outing = @saved.value.outing
 pub var number: Number = @saved.value.number
 var moves: List<Move> = @saved.value.moves
+live shown_game = Record { outing: @outing, number: @number, moves: @moves }
 
 pub live district = puzzle.make(@outing, @number)
 pub live hedges = scenery.plant(@district.land)
@@ -64,20 +65,46 @@ pub fn open_notes(place: Int) {
 
 pub fn can(move: Move) -> Bool { not @is_busy and @walker.allows(move) }
 
-fn make(move: Move) {
-  if not @walker.allows(move) { return }
+// Returns false if it wasn't made.
+fn make(move: Move) -> Bool {
+  if not @walker.allows(move) { return false }
+  if not save(Record { ..@shown_game, moves: @moves + [move] }) { return false }
   @walker.make(move)
   @moves.push(move)
-  @saved.set(Record { outing: @outing, number: @number, moves: @moves })
+  true
 }
 
-pub fn start(size: Outing, district_number: Number) {
+// Returns false if another tab has moved since she was shown what she'd be giving up.
+pub fn start(size: Outing, district_number: Number) -> Bool {
   fresh = Record { outing: size, number: district_number }
+  if not save(fresh) { return false }
   load(fresh)
-  @saved.set(fresh)
+  true
+}
+
+// Replaces the game that this tab is showing. If another tab has saved something since, this takes
+// that up instead, and returns false.
+fn save(next: Record) -> Bool {
+  shown = @shown_game
+  is_current = @saved.change(it => {
+    if it != shown { return false }
+    it = copy next
+    true
+  })
+
+  if not is_current { catch_up() }
+  is_current
 }
 
 fn catch_up() { load(@saved.value) }
+
+// A tab that's frozen, or in the browser's back/forward cache, isn't told what the others save.
+task wake_up {
+  loop {
+    await Window.wait_for(["visibilitychange"])
+    @saved.read_again()
+  }
+}
 
 // Drops whatever she's in the middle of, and takes up another game.
 fn load(game: Record) {
@@ -139,11 +166,17 @@ action walk(exits: List<Int>) {
   skip if running
 
   stand_still()
-  for exit in exits { await walk_lane(exit) }
+  for exit in exits {
+    await walk_lane(exit)
+
+    // The move is only made when she gets there, so nothing is given away early.
+    if not make(:walk(exit)) { return }
+    arrive()
+  }
+
   @chosen_place = none
 }
 
-// The move is only made when she gets there, so nothing is given away early.
 fn walk_lane(exit: Int) {
   lane = @walker.lanes()[exit]
   far = @district.land.sites[lane.to]
@@ -157,14 +190,10 @@ fn walk_lane(exit: Int) {
     @moving_eye = plan.eye(share)
     @stride = Stride { exit, share: ease(share) }
   }
-
-  make(:walk(exit))
-  arrive()
 }
 
 pub fn turn_post(spin: Spin) {
-  if not can(:turn(spin)) { return }
-  make(:turn(spin))
+  if @is_busy or not make(:turn(spin)) { return }
   step = 360.0 / F64(@site.exit_count)
   settle_post(if spin == :clockwise { @swing - step } else { @swing + step })
 }
@@ -179,7 +208,7 @@ action settle_post(from: F64) {
 }
 
 pub fn tick_post() {
-  if can(:tick) { make(:tick) }
+  if not @is_busy { _ = make(:tick) }
 }
 
 pub live can_hint = not @is_busy and @walker.is_at_post()
@@ -188,12 +217,11 @@ pub live can_hint = not @is_busy and @walker.is_at_post()
 pub fn toggle_hint() {
   if not @can_hint { return }
   @is_hint_shown = not @is_hint_shown
-  if @is_hint_shown { make(:ask_for_hint) }
+  if @is_hint_shown { _ = make(:ask_for_hint) }
 }
 
 pub fn send_for_carrier() {
-  if not can(:send_for_carrier) { return }
-  make(:send_for_carrier)
+  if @is_busy or not make(:send_for_carrier) { return }
   delivery.begin()
   Window.scroll_into_view("stage")
 }

@@ -1,5 +1,5 @@
 import json
-import test_tabs { BrowserTab, css, open_tab, wait }
+import test_tabs { BrowserTab, css, open_blank_tab, open_tab, wait }
 import ./helpers { open_game, choose_district, straighten_all_but_one, text_of, walk }
 
 with test_tabs
@@ -98,6 +98,52 @@ test "she can play on when nothing can be saved" {
   expect text_of(tab, ".where") == "Post C"
 }
 
+test "moves that couldn't be saved outlast a look at another tab, and are saved with the next" {
+  tab = open_game()
+  walk(tab, [2])
+  tab.set_storage_full(true)
+  walk(tab, [0])
+  tab.click("Looks right")
+  tab.hide()
+  tab.show()
+  expect text_of(tab, ".where") == "Post C"
+  tab.set_storage_full(false)
+  walk(tab, [0])
+  tab.reload()
+  expect text_of(tab, ".where") == "Post D" and text_of(tab, ".ticked") == "C"
+}
+
+test "a look at another tab doesn't stop her walk" {
+  tab = open_game()
+  tab.click("Turn clockwise")
+  tab.click("Walk north-east")
+  tab.hide()
+  tab.show()
+  wait(5s)
+  expect text_of(tab, ".where") == "Post B"
+}
+
+test "a walk of several lanes is dropped whole, if the game has gone on without this tab" {
+  under_way = `{"outing":"ramble","number":7,"moves":[{"walk":1}]}`
+  tab = open_game()
+  tab.set_reduced_motion(each(false, true))
+  walk(tab, [2, 0])
+  tab.click("Notes on Oakley")
+  tab.store(:local, "game", under_way, is_heard: false)
+  tab.click("Walk there")
+  wait(15s)
+  expect tab.stored(:local, "game") == under_way and text_of(tab, ".where") == "Post B"
+}
+
+test "she's warned before she gives up a game that this tab hadn't heard of" {
+  tab = open_game()
+  tab.store(:local, "game", `{"outing":"ramble","number":7,"moves":[{"walk":1}]}`, is_heard: false)
+  choose_district(tab, "A trek", 42)
+  expect tab.is_visible("This gives up the district that you're in.")
+  tab.click("Set off")
+  expect text_of(tab, ".tally li").starts_with("A trek, No. 42")
+}
+
 // Each way that she can add to a game. Every post has at least three lanes.
 type Exit = Int where 0 <= it < 3
 type Deed = take_lane(Exit) | walk_there | turn | tie_ribbon | read_hint | watch_carrier
@@ -125,9 +171,11 @@ fn press_if_shown(tab: BrowserTab, control: Str) {
 
 // She has found every post of the first stroll, and the one that she's at is still turned.
 fn open_near_end() -> BrowserTab {
-  tab = open_game()
+  so_far: List<Move> = [:turn(:anticlockwise), :walk(2), :walk(0), :turn(:clockwise), :walk(0)]
+  tab = open_blank_tab()
   tab.set_frame_rate(1)
-  straighten_all_but_one(tab)
+  tab.store(:local, "game", json.encode(Record { moves: so_far }))
+  tab.visit("/")
   tab
 }
 

@@ -17,8 +17,7 @@ pub fn open() {
 
 fn set_off() {
   chosen = @number else return
-  game.start(@outing, chosen)
-  @is_open = false
+  if game.start(@outing, chosen) { @is_open = false }
 }
 
 table blurb(choice: Outing) -> Str {
