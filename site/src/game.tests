@@ -52,6 +52,15 @@ test "a game that's been won is still won after a reload" {
   expect text_of(tab, ".report h2") == "Every post is straight"
 }
 
+test "who misled the carrier is still known after a reload, even one in the middle of his round" {
+  tab = open_game()
+  straighten_all_but_one(tab)
+  tab.click("Send for the carrier")
+  wait(each(2s, 60s))
+  tab.reload()
+  expect text_of(tab, ".call p") == "At least one of Posts C and D misled him."
+}
+
 test "two tabs share one game, and a walk in one gives way to a move in the other" {
   first = open_game()
   second = open_game()
