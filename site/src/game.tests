@@ -224,3 +224,21 @@ test "a move that's been saved stays saved, unless she's warned and gives the di
       == before
   }
 }
+
+const deeds: List<Deed> = [
+  :take_lane(0), :take_lane(2), :walk_there, :turn, :tie_ribbon, :read_hint, :watch_carrier,
+]
+
+test "whatever she has just done, another tab and a reloaded one show all that hers does" {
+  tab = open_near_end()
+  other = open_game()
+  other.set_frame_rate(1)
+  for deed in [deeds[each(0..7)], deeds[each(0..7)]] {
+    perform(tab, deed)
+    expect other.screen() == tab.screen()
+  }
+
+  shown = tab.screen()
+  tab.reload()
+  expect tab.screen() == shown
+}
