@@ -1,11 +1,16 @@
 // The carrier's round, while it's being watched and until its report is put away.
 import ./game
+import ./record
 import ./rules/carrier { Journey }
 import ./scene/cart { Drive }
 import ./scene/timer { Timer }
 
-// All of the round is worked out before he sets off. It's empty when there's nothing to show.
-pub var journeys: List<Journey> = []
+// His round follows from the saved game, so it's the same after a reload and in every tab.
+live last_round = record.last_round(game.district, game.walker)
+var is_shown = false
+
+// It's empty when there's nothing to show.
+pub live journeys: List<Journey> = if @is_shown { @last_round } else { [] }
 
 // The journey that he's on, how far along it he is, and whether he has pulled up at its end.
 pub var current = 0
@@ -17,14 +22,13 @@ pub live drive: Drive? = @drives.get(@current)
 pub live is_playing = play.running
 
 // The journey that went wrong the last time that he was out.
-pub var mishap: Journey? = none
+pub live mishap = @last_round.last_where(journey => journey.ending != :on_time)
 
 // The round that she watches goes well just when she has won.
 tested claim @journeys.is_empty() or carrier.went_well(@journeys) == game.walker.is_over
 
 pub fn begin() {
-  @journeys = carrier.drive_round(game.walker.posts, game.district.round)
-  @mishap = none
+  @is_shown = true
   play()
 }
 
@@ -51,27 +55,22 @@ pub fn skip_to_end() {
 }
 
 fn show_end() {
-  last = @journeys.last() else return
   @current = @journeys.size - 1
   @metres = @drives[@current].metres(1.0)
   @has_stopped = true
-  @mishap = if carrier.went_well(@journeys) { none } else { last }
 }
 
 // Goes back to the rambler.
 pub fn dismiss() {
   play.stop()
-  @journeys = []
+  @is_shown = false
 }
 
-// Forgets the last round. A game that has been won opens at its end.
+// Stops showing the round, unless the game has been won. Then it opens at its end.
 pub fn reset() {
-  dismiss()
-  @mishap = none
-  if game.walker.is_over {
-    @journeys = carrier.drive_round(game.walker.posts, game.district.round)
-    show_end()
-  }
+  play.stop()
+  @is_shown = game.walker.is_over
+  if @is_shown { show_end() }
 }
 
 task open_saved_game { reset() }

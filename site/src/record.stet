@@ -2,7 +2,7 @@
 // written in the browser's storage can make a game that breaks them.
 import json { Json }
 import ./puzzle { Number, Outing, Puzzle }
-import ./rules/carrier
+import ./rules/carrier { Journey }
 import ./rules/ramble { Move, Ramble }
 
 pub data Record { outing: Outing = :stroll, number: Number = 1, moves: List<Move> = [] }
@@ -16,13 +16,20 @@ pub fn replay(district: Puzzle, moves: [Move]) -> Ramble {
   walker
 }
 
-// After any moves in any district, the carrier's round goes well just when sending for him wins.
-pub fn round_agrees_with_game(district: Puzzle, moves: [Move]) -> Bool {
+// The carrier's journeys the last time that she sent for him, if she has.
+pub fn last_round(district: Puzzle, walker: Ramble) -> List<Journey> {
+  require walker.posts.district == district.posts.district
   claim result
+    == if walker.posts_when_sent is some(sent) {
+      carrier.drive_round(sent, district.round)
+    } else {
+      []
+    }
 
-  var walker = replay(district, moves)
-  if not walker.allows(:send_for_carrier) { return true }
-  walker.make(:send_for_carrier)
-  proof carrier.round_tries_every_post(walker.posts, district.round)
-  carrier.went_well(carrier.drive_round(walker.posts, district.round)) == walker.is_over
+  // After any moves in any district, it went well just when she has won.
+  claim carrier.went_well(result) == walker.is_over
+
+  posts = walker.posts_when_sent else return []
+  proof carrier.round_tries_every_post(posts, district.round)
+  carrier.drive_round(posts, district.round)
 }

@@ -53,6 +53,19 @@ test "a turned post leads him astray, and she can mend it and try again" {
     .ends_with("with 1 hint. The carrier went astray once before this.")
 }
 
+test "the posts that are blamed are those of his last trip, whatever she has turned since" {
+  tab = open_game()
+  straighten_all_but_one(tab)
+  for control in ["Send for the carrier", "Skip to the end", "Back to the lanes"] {
+    tab.click(control)
+  }
+
+  // That straightens the last one, and the page mustn't let on.
+  tab.click("Turn clockwise")
+  tab.reload()
+  expect text_of(tab, ".call p") == "At least one of Posts C and D misled him."
+}
+
 test "the first post alone is blamed if it sends him straight back" {
   tab = open_game()
   tab.click("Turn clockwise")

@@ -18,7 +18,8 @@ pub type Ramble {
   pub readonly ticked: Set<Int> = Set(),  // The posts that she has marked as right.
   pub readonly hinted: Set<Int> = Set(),  // The posts that have been explained to her.
   pub readonly miles: Int = 0,
-  pub readonly wasted_trips: Int = 0,  // How often the carrier has been led astray.
+  pub readonly wasted_trips: Int = 0,           // How often the carrier has been led astray.
+  pub readonly posts_when_sent: Posts? = none,  // As they stood when she last sent for him.
   pub readonly is_over: Bool = false,
 }
   claim @posts.district.roads.has_exit(@at, @came_by)
@@ -32,6 +33,11 @@ pub type Ramble {
   }
   // Nobody wins while a post is still turned, or can turn one afterward.
   claim if @is_over { @posts.are_straight() }
+  claim if @posts_when_sent is some(sent) {
+    sent.district == @posts.district and sent.are_straight() == @is_over
+  } else {
+    not @is_over
+  }
 
 // She begins by walking the lane `start`.
 pub fn Ramble.new(take posts: Posts, start: Step) -> Ramble {
@@ -122,7 +128,9 @@ pub fn Ramble.make(edit self, move: Move) {
   claim if old @is_over { identical(self, old self) }
   claim if @is_over and not old @is_over { move == :send_for_carrier }
   claim if move == :send_for_carrier and (old self).allows(move) {
-    @is_over == @posts.are_straight()
+    @is_over == @posts.are_straight() and @posts_when_sent == @posts
+  } else {
+    @posts_when_sent == old @posts_when_sent
   }
 
   if not @allows(move) { return }
@@ -134,7 +142,10 @@ pub fn Ramble.make(edit self, move: Move) {
     }
     :tick => if @ticked.has(@at) { @ticked.swap_remove(@at) } else { @ticked.add(@at) }
     :ask_for_hint => @hinted.add(@at)
-    :send_for_carrier => if @posts.are_straight() { @is_over = true } else { @wasted_trips += 1 }
+    :send_for_carrier => {
+      @posts_when_sent = @posts
+      if @posts.are_straight() { @is_over = true } else { @wasted_trips += 1 }
+    }
   }
 }
 
