@@ -47,6 +47,15 @@ test "an arrow that pans the zoomed map doesn't move her as well" {
   expect text_of(tab, ".where") == "Post A"
 }
 
+test "panning the map to its edge doesn't send her off down a lane" {
+  tab = open_game()
+  tab.click("Zoom in")
+  wait(1s)
+  for _ in 0..10 { tab.press_in(css(".zoomable-frame"), "up") }
+  wait(5s)
+  expect text_of(tab, ".where") == "Post A"
+}
+
 test "a key that's held down acts only once" {
   tab = open_game()
   tab.key_down("q")
