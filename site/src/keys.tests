@@ -1,4 +1,4 @@
-import test_tabs { css, wait }
+import test_tabs { BrowserTab, css, wait }
 import ./helpers { open_game, text_of }
 
 with test_tabs
@@ -54,6 +54,40 @@ test "panning the map to its edge doesn't send her off down a lane" {
   for _ in 0..10 { tab.press_in(css(".zoomable-frame"), "up") }
   wait(5s)
   expect text_of(tab, ".where") == "Post A"
+}
+
+// Where she is, which way she faces and how far she has walked.
+fn whereabouts(tab: BrowserTab) -> Text { text_of(tab, ".tally li, .where, .go") }
+
+test "on the map, the arrows are all the map's while it's zoomed, and all hers while it isn't" {
+  set_time_limit(120s)
+  (key, zooms) = (each("up", "down", "left", "right"), each(1, 2))
+  frame = css(".zoomable-frame")
+  tab = open_game()
+  before = whereabouts(tab)
+  for _ in 0..zooms { tab.press_in(frame, "+") }
+  wait(1s)
+  centred = tab.bounding_box(css(".rambler"))
+  for _ in 0..16 {
+    tab.press_in(frame, key)
+    wait(250ms)
+    expect whereabouts(tab) == before
+  }
+
+  // It did pan, and has now come to its edge.
+  wait(1s)
+  at_edge = tab.bounding_box(css(".rambler"))
+  tab.press_in(frame, key)
+  wait(1s)
+  expect at_edge != centred and tab.bounding_box(css(".rambler")) == at_edge
+
+  // Her other keys still work there.
+  tab.press_in(frame, "r")
+  expect tab.count(css(".ribbon")) == 1
+  tab.press_in(frame, "0")
+  tab.press_in(frame, key)
+  wait(5s)
+  expect whereabouts(tab) != before
 }
 
 test "a key that's held down acts only once" {
