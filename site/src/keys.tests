@@ -38,6 +38,14 @@ test "the arrows still move her after she has chosen a place on the map" {
   expect tab.is_visible("Walk south-east")
 }
 
+test "the arrows still move her from a zoomed map's buttons and places, where they don't pan it" {
+  tab = open_game()
+  tab.click("Zoom in")
+  wait(1s)
+  tab.press_in(each("Zoom in", "Notes on Post A"), "right")
+  expect tab.is_visible("Walk south-east")
+}
+
 test "an arrow that pans the zoomed map doesn't move her as well" {
   tab = open_game()
   tab.click("Zoom in")

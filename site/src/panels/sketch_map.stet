@@ -1,5 +1,5 @@
 // The map that she sketches as she goes. It has only what she has seen, and north is at the top.
-import extra/zoomable { Zoomable }
+import extra/zoomable { Zoom, Zoomable }
 import ../delivery
 import ../game
 import ../land/point { Point, Trail }
@@ -46,8 +46,16 @@ task refit {
 }
 
 pub view SketchMap() {
+  var zoom = Zoom.new()
+
+  // Zoomable lets go of an arrow once it can pan no farther, and that would send her down a lane.
+  fn keep_arrows(event: KeyEvent) {
+    is_panning = @zoom.scale > 1.0 and not Window.find(".zoomable-frame:focus", "class").is_empty()
+    if is_panning and event.key.starts_with("Arrow") { event.stop_propagation() }
+  }
+
   <section class="map">
-    <Zoomable label="Your sketch map" fills most={3.0}>
+    <Zoomable label="Your sketch map" zoom={edit @zoom} fills most={3.0} on.keydown={keep_arrows(event)}>
       <svg viewBox="0 0 {sheet.width} {sheet.height}" role="group" aria-label="Places you've found">
         if game.is_watching { <Tracks/> } else { <Gaze/> }
         for place in @explored { <LanesFrom place={place}/> }
