@@ -1,4 +1,4 @@
-import test_tabs { BrowserTab, css, open_tab, wait }
+import test_tabs { BoundingBox, BrowserTab, css, open_tab, wait }
 import ../helpers { grand_tour, numbers_in, open_district, open_game, text_of, walk }
 import ../puzzle { Outing, Puzzle }
 import ../rules/district { Arm }
@@ -183,4 +183,19 @@ test "the miles that she counts off come to the lane's length, and each village 
 
   expect seen == [1, 2, 3, 4].map(mile => "Walking… mile {mile}") + ["Bramley"]
   expect text_of(tab, ".name-board text") == "Bramley"
+}
+
+fn is_within(inner: BoundingBox, outer: BoundingBox) -> Bool {
+  outer.x <= inner.x
+    and outer.y <= inner.y
+    and inner.x + inner.width <= outer.x + outer.width
+    and inner.y + inner.height <= outer.y + outer.height
+}
+
+test "the whole post is in view in a tall window, and in a wide one" {
+  (width, height) = each((912, 1368), (1600, 660))
+  tab = open_game()
+  tab.resize(width, height)
+  stage = tab.bounding_box(css(".stage"))
+  for arm in tab.bounding_boxes(css(near_arms)) { expect is_within(arm, stage) }
 }
