@@ -199,3 +199,45 @@ test "the whole post is in view in a tall window, and in a wide one" {
   stage = tab.bounding_box(css(".stage"))
   for arm in tab.bounding_boxes(css(near_arms)) { expect is_within(arm, stage) }
 }
+
+// The tallest and the lowest windows of each layout, where the view is cropped the most.
+const windows = [
+  (320, 1400), (559, 400), (899, 400), (900, 400), (900, 1400), (1079, 1400), (1280, 1400),
+  (1366, 400), (1536, 730), (2560, 400), (2560, 1400),
+]
+
+test "in a window of any shape, each arm is in view, and nothing lies over its lettering" {
+  set_time_limit(300s)
+
+  // The first post is a fork and the second a crossroads. A hint can take a little of the room.
+  tab = open_game()
+  tab.set_reduced_motion(true)
+  if each(false, true) { walk(tab, [2]) }
+  tab.click("Hint")
+  var faults = List<Text>()
+  for (width, height) in windows {
+    tab.resize(width, height)
+    for _ in 0..tab.count(css(".lane")) {
+      tab.press("e")
+      faults.extend(faults_in_view(tab).map(fault => "{width} by {height}: {fault}"))
+    }
+  }
+
+  expect faults == []
+}
+
+fn faults_in_view(tab: BrowserTab) -> List<Text> {
+  stage = tab.bounding_box(css(".stage"))
+  overlays = tab.bounding_boxes(css(".where, .compass, .controls button"))
+  var faults = List<Text>()
+  if not tab.bounding_boxes(css(near_arms)).all(arm => is_within(arm, stage)) {
+    faults.push("an arm is cut off")
+  }
+
+  for lettering in tab.bounding_boxes(css("{near_arms} text")) {
+    if overlays.any(overlay => overlay.overlaps(lettering)) { faults.push("lettering is covered") }
+  }
+
+  if tab.overflows_horizontally(css("html, .lane .board")) { faults.push("something spills out") }
+  faults
+}
