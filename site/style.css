@@ -15,16 +15,17 @@
   --lift: 0 1px 2px #3a2d1024, 0 4px 14px #3a2d1014;
 }
 
-body { background: #efe8d4; color: var(--ink); }
+html, body { background: #efe8d4; color: var(--ink); }
 
+/* The view is cropped to fill its box, so a page that's too tall or too wide would cut the post off. */
 .page {
   display: grid;
   grid-template: auto minmax(0, 1fr) / minmax(0, 1fr);
   gap: 10px;
-  max-width: 1560px;
+  max-width: clamp(1366px, 207dvh, 1560px);
   height: 100dvh;
   min-height: 660px;
-  max-height: 1060px;
+  max-height: min(200px + 66vw, 1060px);
   margin: auto;
   padding: 10px 16px 16px;
   background: none;
