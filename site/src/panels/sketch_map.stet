@@ -55,7 +55,13 @@ pub view SketchMap() {
   }
 
   <section class="map">
-    <Zoomable label="Your sketch map" zoom={edit @zoom} fills most={3.0} on.keydown={keep_arrows(event)}>
+    <Zoomable
+      label="Your sketch map"
+      zoom={edit @zoom}
+      fills
+      most={3.0}
+      on.keydown={keep_arrows(event)}
+    >
       <svg viewBox="0 0 {sheet.width} {sheet.height}" role="group" aria-label="Places you've found">
         if game.is_watching { <Tracks/> } else { <Gaze/> }
         for place in @explored { <LanesFrom place={place}/> }

@@ -1,6 +1,9 @@
-import test_tabs { BrowserTab, css }
+import json
+import test_tabs { BrowserTab, css, open_blank_tab }
 import ../helpers { grand_tour, names_for, numbers_in, open_district, open_game, text_of, walk }
 import ../puzzle { Outing }
+import ../record { Record }
+import ../rules/ramble { Move }
 
 with test_tabs
 
@@ -99,4 +102,15 @@ test "the map has just the lanes that she has walked, between the right places a
   // She has walked them all, and some are longer than any in the first stroll.
   expect tab.count(css(".stub")) == 0
   expect roads.exits.any(lanes => lanes.any(lane => lane.miles > 5))
+}
+
+test "on a crowded map, no village's name is written over another" {
+  number = each(136, 251, 275, 827)
+  moves = grand_tour(puzzle.make(:trek, number)).map(step => Move.walk(step.exit))
+  tab = open_blank_tab()
+  tab.store(:local, "game", json.encode(Record { outing: :trek, number, moves }))
+  tab.visit("/")
+  names = tab.bounding_boxes(css(".village"))
+  expect names.size == 8
+  for i, name in names { expect not names[..i].any(other => other.overlaps(name)) }
 }
