@@ -21,6 +21,12 @@ pub fn Site.mouth(self, exit: Int) -> Point { @at + along(@bearing(exit), cleari
 // `trails[place][exit]` runs from that exit's mouth to the mouth at the far end.
 pub data Land { sites: List<Site>, trails: List<List<Trail>>, exits: List<List<Lane>> }
 
+// A lane from the middle of one place to the middle of the next.
+pub fn Land.middle_line(self, place: Int, exit: Int) -> Trail {
+  (from, to) = (@sites[place].at, @sites[@exits[place][exit].to].at)
+  Trail { points: [from] + @trails[place][exit].points + [to] }
+}
+
 pub fn lay_out(edit rng: Rng, plan: Grid) -> Land {
   points = scatter(edit rng, plan.cells)
   neighbours = List.filled_by(points.size, place => clockwise_from(place, plan, points))

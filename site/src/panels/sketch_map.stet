@@ -5,6 +5,7 @@ import ../game
 import ../land/point { Point, Trail }
 import ../scene/timer { Timer, ease }
 import ../words
+import ./labels
 import ./sheet
 
 // Once she has won, the rest of the map is filled in.
@@ -35,6 +36,7 @@ live wanted_paper = {
 }
 
 var paper = @wanted_paper
+live name_offsets = labels.place_names(game.district, @places, @wanted_paper)
 
 task refit {
   restart on @wanted_paper
@@ -66,7 +68,7 @@ pub view SketchMap() {
         if game.is_watching { <Tracks/> } else { <Gaze/> }
         for place in @explored { <LanesFrom place={place}/> }
         if game.stride is some(stride) {
-          <Road line={part_of(middle_line(game.walker.at, stride.exit), stride.share)}/>
+          <Road line={part_of(game.district.land.middle_line(game.walker.at, stride.exit), stride.share)}/>
         }
         for place in @places { <Place place={place}/> }
         if delivery.drive is some(drive) {
@@ -80,13 +82,6 @@ pub view SketchMap() {
   </section>
 }
 
-// A lane from the middle of one place to the middle of the next.
-fn middle_line(place: Int, exit: Int) -> Trail {
-  lanes = game.district.land
-  (from, to) = (lanes.sites[place].at, lanes.sites[lanes.exits[place][exit].to].at)
-  Trail { points: [from] + lanes.trails[place][exit].points + [to] }
-}
-
 fn part_of(line: Trail, share: F64) -> Trail {
   metres = line.length() * share
   Trail { points: List.filled_by(21, i => line.at(metres * F64(i) / 20.0)) }
@@ -94,7 +89,7 @@ fn part_of(line: Trail, share: F64) -> Trail {
 
 view LanesFrom(place: Int) {
   for exit, lane in game.district.land.exits[place] key exit {
-    line = middle_line(place, exit)
+    line = game.district.land.middle_line(place, exit)
     if not game.has_won and not game.walker.has_walked(place, exit) {
       <Stub place={place} exit={exit}/>
     } else if place < lane.to {
@@ -139,11 +134,7 @@ view Place(place: Int) {
     <circle class="halo" r="18"/>
     if game.district.names.get(place) is some(name) {
       <path class="house" d="M-8 8V-2L0 -10L8 -2V8Z"/>
-      // The name goes on the side that's away from the lane.
-      is_below = game.district.land.sites[place].mouth(0).y < game.district.land.sites[place].at.y
-      <text class="village" y={if is_below { 23 } else { -15 }}>
-        {name}
-      </text>
+      <text class="village" y="5" transform="translate({@name_offsets[place].text()})">{name}</text>
     } else {
       <circle class="post" r="11"/>
       <text class="letter" y="4.5">{words.letter(game.walker, place)}</text>
@@ -154,7 +145,7 @@ view Place(place: Int) {
 // She's marked at the middle of a place while she's there, and along the lane as she walks.
 fn rambler_spot() -> Point {
   stride = game.stride else return @paper.spot(game.site.at)
-  line = middle_line(game.walker.at, stride.exit)
+  line = game.district.land.middle_line(game.walker.at, stride.exit)
   @paper.spot(line.at(line.length() * stride.share))
 }
 

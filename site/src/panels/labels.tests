@@ -1,0 +1,71 @@
+import ../helpers { grand_tour }
+import ../puzzle { Outing }
+
+// Something that's drawn on the map, as a box round it.
+data Mark { what: Text, low: Point, high: Point }
+
+fn mark(what: Str, middle: Point, width: F64, height: F64) -> Mark {
+  half = Point { x: width, y: height } / 2.0
+  Mark { what, low: middle - half, high: middle + half }
+}
+
+fn touch(a: Mark, b: Mark) -> Bool {
+  a.low.x < b.high.x and b.low.x < a.high.x and a.low.y < b.high.y and b.low.y < a.high.y
+}
+
+// What would make a name hard to read, or to match with its house, on a map of these places.
+fn faults(district: Puzzle, places: [Int]) -> List<Text> {
+  paper = sheet.fit(places.map(place => district.land.sites[place].at))
+  offsets = place_names(district, places, paper)
+  var marks = List<Mark>(), names = List<Mark>(), found = List<Text>()
+  for place in places {
+    spot = paper.spot(district.land.sites[place].at)
+    marks.push(mark("place {place}", spot, 16.0, 16.0))
+    for exit, lane in district.land.exits[place] {
+      if not places.has(lane.to) { continue }
+      line = district.land.middle_line(place, exit)
+      marks.push(mark("a mileage", paper.spot(line.at(line.length() / 2.0)), 8.0, 10.0))
+    }
+
+    name = district.names.get(place) else continue
+    names.push(mark(name, spot + offsets[place], name_width(name), name_height))
+    if not touch(names[names.size - 1], mark("", spot, 8.0, 32.0)) {
+      found.push("{name} isn't just above or below its house")
+    }
+  }
+
+  for i, name in names {
+    for other in marks + names[..i] {
+      if touch(name, other) { found.push("{name.what} is over {other.what}") }
+    }
+
+    if name.low.x < 0.0
+        or name.low.y < 0.0
+        or name.high.x > sheet.width
+        or name.high.y > sheet.height {
+      found.push("{name.what} is off the sheet")
+    }
+  }
+
+  found
+}
+
+test "in every district, each name stays by its house and clear of all else as the map grows" {
+  set_time_limit(300s)
+  outing = each(Outing.stroll, Outing.ramble, Outing.trek)
+  var spoiled = List<Text>()
+  for number in 1..=999 {
+    district = puzzle.make(outing, number)
+    var places: List<Int> = [district.start.place]
+    for step in grand_tour(district) {
+      if places.has(step.place) { continue }
+      places.push(step.place)
+      if faults(district, places).first() is some(fault) {
+        spoiled.push("No. {number}: {fault}")
+        break
+      }
+    }
+  }
+
+  expect spoiled == []
+}
