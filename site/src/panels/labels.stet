@@ -1,4 +1,5 @@
 // Where the villages' names go on the map.
+import ../land/land { Land, Site }
 import ../land/point { Point }
 import ../puzzle { Puzzle }
 import ./sheet { Sheet }
@@ -14,11 +15,68 @@ table letter_width(letter: u8) -> F64 {
   else                            => 8.0
 }
 
-// For each village among `places`, how far the middle of its name is from its house.
-pub fn place_names(district: Puzzle, places: [Int], _paper: Sheet) -> Map<Int, Point> {
-  villages = places.filter(place => district.names.has(place))
-  Map.of(villages, village => {
-    site = district.land.sites[village]
-    (village, Point { y: if site.mouth(0).y < site.at.y { 18.0 } else { -20.0 } })
+// The room that something takes up on the sheet.
+data Patch { middle: Point, size: Point }
+
+// How much of the others' area it lies over.
+fn Patch.covers(self, others: [Patch]) -> F64 {
+  others.sum(other => {
+    (reach, apart) = ((@size + other.size) / 2.0, @middle - other.middle)
+    max(reach.x - apart.x.abs(), 0.0) * max(reach.y - apart.y.abs(), 0.0)
   })
+}
+
+// The places and the mileages between them.
+fn marks_on(lanes: Land, places: [Int], paper: Sheet) -> List<Patch> {
+  var marks = List<Patch>()
+  for place in places {
+    marks.push(Patch {
+      middle: paper.spot(lanes.sites[place].at),
+      size: Point { x: 18.0, y: 18.0 },
+    })
+
+    for exit, lane in lanes.exits[place] {
+      if lane.to < place or not places.has(lane.to) { continue }
+      line = lanes.middle_line(place, exit)
+      middle = paper.spot(line.at(line.length() / 2.0))
+      marks.push(Patch { middle, size: Point { x: 10.0, y: 12.0 } })
+    }
+  }
+
+  marks
+}
+
+// Where a name could go, best first. The best is centred, on the side away from the lane.
+fn choices_for(name: Str, site: Site, paper: Sheet) -> List<Patch> {
+  size = Point { x: name_width(name), y: name_height }
+  sides = if site.mouth(0).y < site.at.y { [18.0, -20.0] } else { [-20.0, 18.0] }
+  [0.0, -0.15, 0.15, -0.3, 0.3, -0.45, 0.45, -0.55, 0.55]
+    .flat_map(shift => sides.map(y => paper.spot(site.at) + Point { x: size.x * shift, y }))
+    .filter(middle => size.x / 2.0 <= middle.x <= sheet.width - size.x / 2.0)
+    .map(middle => Patch { middle, size })
+}
+
+// For each village among `places`, how far the middle of its name is from its house. Each name
+// takes the first choice that covers least, and then chooses again once it has seen where the
+// others went.
+pub fn place_names(district: Puzzle, places: [Int], paper: Sheet) -> Map<Int, Point> {
+  marks = marks_on(district.land, places, paper)
+  var taken = Map<Int, Patch>(), offsets = Map<Int, Point>()
+  for _ in 0..3 {
+    for village in places {
+      name = district.names.get(village) else continue
+      site = district.land.sites[village]
+      taken.swap_remove(village)
+
+      // Another name can move out of the way, and a mark can't.
+      names = taken.values()
+      choices = choices_for(name, site, paper)
+      best = choices.min_by(choice => (choice.covers(marks), choice.covers(names)))
+        else panic("the sheet's margins leave room for a name")
+      taken[village] = best
+      offsets[village] = best.middle - paper.spot(site.at)
+    }
+  }
+
+  offsets
 }

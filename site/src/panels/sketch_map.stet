@@ -68,7 +68,8 @@ pub view SketchMap() {
         if game.is_watching { <Tracks/> } else { <Gaze/> }
         for place in @explored { <LanesFrom place={place}/> }
         if game.stride is some(stride) {
-          <Road line={part_of(game.district.land.middle_line(game.walker.at, stride.exit), stride.share)}/>
+          line = game.district.land.middle_line(game.walker.at, stride.exit)
+          <Road line={part_of(line, stride.share)}/>
         }
         for place in @places { <Place place={place}/> }
         if delivery.drive is some(drive) {
