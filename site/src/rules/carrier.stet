@@ -198,6 +198,8 @@ pub fn drive_round(posts: Posts, stops: [Int]) -> List<Journey> {
       and tries_the_posts(posts, journey)
   }
 
+  // So all that's claimed of one drive holds for each journey that the page tells of.
+  claim every journey in result { journey == drive(posts, journey.from, journey.goal) }
   claim every journey in result[..result.size - 1] { journey.ending == :on_time }
   spec last = result[result.size - 1]
   claim last.ending != :on_time or result.size == stops.size - 1

@@ -44,6 +44,12 @@ pub fn Ramble.new(take posts: Posts, start: Step) -> Ramble {
   require posts.district.roads.has_exit(start.place, start.exit)
   claim result.posts == old posts and not result.is_over
   spec lane = (old posts).district.roads.exits[start.place][start.exit]
+  claim (result.at, result.came_by, result.miles) == (lane.to, lane.back, lane.miles)
+  claim every place: Int {
+    result.found.has(place) == (place == start.place or place == lane.to)
+  }
+
+  claim result.posts_when_sent is none
   claim every step: Step {
     result.has_walked(step.place, step.exit) == is_either_end(step, start, lane)
   }
