@@ -158,7 +158,7 @@ pub fn take_lane(exit: Int) {
 
 pub fn walk_to(place: Int) {
   if @is_busy { return }
-  walk(@walker.way_to(place) else return)
+  walk(@walker.way_to(place) else panic("the notebook only has places that she has walked to"))
   Window.scroll_into_view("stage")
 }
 

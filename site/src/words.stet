@@ -19,7 +19,7 @@ pub fn miles(count: Int) -> Text { count.with_noun("mile", "miles") }
 
 // Posts are lettered in the order that she finds them.
 pub fn letter(walker: Ramble, place: Int) -> Text {
-  index = walker.posts_found().find(place) else return "?"
+  index = walker.posts_found().find(place) else panic("only a post that she has found is named")
   "ABCDEFGHIJKLMNOPQRSTUVWXYZ"[index..index + 1]
 }
 

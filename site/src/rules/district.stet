@@ -4,7 +4,7 @@ import ./roads { Roads, distance_is_shortest, is_shortest }
 // A line of lettering. It has no miles if lichen has grown over the figure.
 pub data Line { village: Int, miles: Int? }
 
-// An arm with no lines is on a by-road, which isn't the best way to any village.
+// An arm with no lines is on a by-road, which isn't the one best way to any village.
 pub data Arm { lines: List<Line> }
 
 pub fn Arm.names(self, village: Int) -> Bool {

@@ -202,7 +202,7 @@ pub fn Ramble.way_to(self, place: Int) -> List<Int>? {
   for step in @walked { steps.push(step) }
   edges = steps.map(step => (step.place, roads.lane(step.place, step.exit).to))
   costs = steps.map(step => u32(roads.lane(step.place, step.exit).miles))
-  network = try graph.Network.from_edges(roads.size(), edges)
+  network = graph.Network.from_edges(roads.size(), edges) else panic("each lane joins two places")
   path = try network.shortest_path(@at, place, costs)
   path.edges.map(edge => steps[edge].exit)
 }

@@ -52,7 +52,8 @@ fn pace(lanes: Land, path: Trail) -> List<F64> {
   while metres < length {
     marks.push(metres)
     at = path.at(metres - gap / 2.0)
-    to_nearest = lanes.sites.map(site => (site.at - at).length()).min() else 0.0
+    to_nearest =
+      lanes.sites.map(site => (site.at - at).length()).min() else panic("a district has places")
     metres += (to_nearest * 0.2).clamp(1.2, 3.0)
   }
 

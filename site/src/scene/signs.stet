@@ -47,7 +47,7 @@ view Ribbon() {
 // lettering and not by the lane that it belongs over, or else it would give the answer away.
 fn tier(arms: [Arm], exit: Int) -> Int {
   villages = arms.map(arm => arm.lines.first()?.village else Int.max_value())
-  lowest = villages.find_where(village => village == villages.min()) else 0
+  lowest = villages.find_where(village => village == villages.min()) else panic("a post has arms")
   steps = (exit - lowest).floor_mod(arms.size)
   if arms.size == 4 { steps % 2 } else { steps }
 }
