@@ -1,6 +1,6 @@
 import json
-import test_tabs { BrowserTab, css, open_blank_tab, open_tab, wait }
-import ./helpers { open_game, choose_district, straighten_all_but_one, text_of, walk }
+import test_tabs { BrowserTab, css, open_tab, wait }
+import ./helpers { open_game, open_near_end, choose_district, straighten_all_but_one, text_of, walk }
 
 with test_tabs
 
@@ -176,16 +176,6 @@ fn press_if_shown(tab: BrowserTab, control: Str) {
   if not tab.is_visible(control) { return }
   tab.click(control)
   wait(5s)
-}
-
-// She has found every post of the first stroll, and the one that she's at is still turned.
-fn open_near_end() -> BrowserTab {
-  so_far: List<Move> = [:turn(:anticlockwise), :walk(2), :walk(0), :turn(:clockwise), :walk(0)]
-  tab = open_blank_tab()
-  tab.set_frame_rate(1)
-  tab.store(:local, "game", json.encode(Record { moves: so_far }))
-  tab.visit("/")
-  tab
 }
 
 fn stored_game(tab: BrowserTab) -> Record {

@@ -8,14 +8,38 @@
 //
 // She starts at junction 0, having come from Oakley. That post is turned clockwise by one lane,
 // posts 2 and 3 are turned by two, and post 1 is straight.
-import test_tabs { BrowserTab, css, open_tab, wait }
+import json
+import test_tabs { BrowserTab, css, open_blank_tab, open_tab, wait }
 import ./puzzle { Number, Outing, Puzzle }
+import ./record { Record }
 import ./rules/carrier { Step }
+import ./rules/ramble { Move }
 
 pub fn open_game() -> BrowserTab {
   tab = open_tab("/")
   tab.set_frame_rate(4)
   tab
+}
+
+// Opens the page in a browser that has this game saved.
+pub fn open_saved(game: Record, browser: Str = "tab") -> BrowserTab {
+  tab = open_blank_tab(browser: browser)
+  tab.set_frame_rate(1)
+  tab.store(:local, "game", json.encode(game))
+  tab.visit("/")
+  tab
+}
+
+// She has found every post of the first stroll, and the one that she's at is still turned.
+pub fn open_near_end() -> BrowserTab {
+  so_far: List<Move> = [:turn(:anticlockwise), :walk(2), :walk(0), :turn(:clockwise), :walk(0)]
+  open_saved(Record { moves: so_far })
+}
+
+// Sends for the carrier, and skips to his report.
+pub fn hear_report(tab: BrowserTab) {
+  tab.click("Send for the carrier")
+  tab.click("Skip to the end")
 }
 
 // Walks some lanes, each given by its place among the cards, from 0.

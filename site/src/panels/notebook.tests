@@ -1,5 +1,7 @@
-import test_tabs { css, wait }
-import ../helpers { grand_tour, names_for, open_district, open_game, text_of, walk }
+import test_tabs { BrowserTab, css, wait }
+import ../helpers {
+  grand_tour, hear_report, names_for, open_district, open_game, open_near_end, text_of, walk,
+}
 
 with test_tabs
 
@@ -61,4 +63,64 @@ test "after a whole ramble, the notes on each post have its arms as they stand, 
       expect tab.texts(css(".notebook small"))[exit] == "{lane.miles} miles to {names[lane.to]}"
     }
   }
+}
+
+// The place that the notes are on, and each of its arms with the way that it points.
+fn read_notes(tab: BrowserTab) -> Text { text_of(tab, ".notebook :is(h2, .direction, .arm)") }
+
+test "she can read her notes while the carrier's report is up" {
+  tab = open_near_end()
+  hear_report(tab)
+  tab.click("Notes on Post D")
+  expect read_notes(tab)
+    == "Notes on Post D | North-east | Oakley 7 | South-east | Yarnton 6 | West | Wendle 3"
+  expect text_of(tab, ".report p").ends_with("At least one of Posts C and D misled him.")
+}
+
+test "she can read her notes while he drives, and they stay open until his round is over" {
+  on_b =
+    "Notes on Post B | North | Yarnton 8 | East | Oakley 5 | South | Ickford 1 | West | Bramley 4"
+  tab = open_near_end()
+  tab.click("Send for the carrier")
+  wait(2s)
+  expect text_of(tab, ".log li") == "Oakley to Ickford …"
+  tab.click("Notes on Post B")
+  expect read_notes(tab) == on_b and tab.is_disabled("Walk there")
+  tab.click("Walk there")
+  wait(60s)
+  expect text_of(tab, ".report h2") == "Led astray" and read_notes(tab) == on_b
+  expect text_of(tab, ".tally li").ends_with("| 11 miles walked")
+  tab.click("His log")
+  expect text_of(tab, ".log li")
+    == "Oakley to Ickford 6 miles | Ickford to Yarnton 9 miles | Yarnton to Wendle led astray"
+}
+
+test "she can read her notes after a win, but can't walk anywhere" {
+  tab = open_near_end()
+  hear_report(tab)
+  tab.click("Back to the lanes")
+  tab.click("Turn clockwise")
+  hear_report(tab)
+  at_win = tab.stored(:local, "game")
+  tab.click("Notes on Post D")
+  expect read_notes(tab)
+    == "Notes on Post D | North-east | Wendle 3 | South-east | Oakley 7 | West | Yarnton 6"
+  tab.click("Notes on Post A")
+  expect tab.is_disabled("Walk there")
+  tab.click("Walk there")
+  wait(15s)
+  expect text_of(tab, ".report h2") == "Every post is straight"
+  expect text_of(tab, ".tally li").ends_with("| 11 miles walked")
+  expect tab.stored(:local, "game") == at_win
+}
+
+test "once he has been led astray, Walk there puts his report away and takes her there" {
+  tab = open_near_end()
+  hear_report(tab)
+  tab.click("Notes on Post C")
+  tab.click("Walk there")
+  expect tab.count(css(".report")) == 0
+  wait(5s)
+  expect text_of(tab, ".where") == "Post C"
+  expect text_of(tab, ".tally li").ends_with("| 13 miles walked")
 }
