@@ -94,6 +94,23 @@ fn tour_from(district: Puzzle, way_back: Step, edit steps: List<Step>) {
   }
 }
 
+// The moves of a grand tour that leaves out every other village, and the places that it visits.
+pub fn partial_tour(district: Puzzle, mends_posts: Bool) -> (List<Move>, List<Int>) {
+  var moves = List<Move>(), visits: List<Int> = [district.start.place]
+  for step in grand_tour(district) {
+    ends = [step.place, district.land.exits[step.place][step.exit].to]
+    if ends.any(place => district.names.has(place) and place % 2 == 1) { continue }
+    if not visits.has(step.place) {
+      visits.push(step.place)
+      if mends_posts { moves.grow_by(district.posts.turns[step.place], :turn(:anticlockwise)) }
+    }
+
+    moves.push(:walk(step.exit))
+  }
+
+  (moves, visits)
+}
+
 // What the page should call each place, given the places that she has been to, in order.
 pub fn names_for(district: Puzzle, visits: [Int]) -> Map<Int, Text> {
   var names = district.names

@@ -1,7 +1,10 @@
 import test_tabs { BrowserTab, css, wait }
 import ../helpers {
-  grand_tour, hear_report, names_for, open_district, open_game, open_near_end, text_of, walk,
+  grand_tour, hear_report, names_for, open_district, open_game, open_near_end, open_saved,
+  partial_tour, text_of, walk,
 }
+import ../puzzle { Outing }
+import ../record { Record }
 
 with test_tabs
 
@@ -123,4 +126,73 @@ test "once he has been led astray, Walk there puts his report away and takes her
   wait(5s)
   expect text_of(tab, ".where") == "Post C"
   expect text_of(tab, ".tally li").ends_with("| 13 miles walked")
+}
+
+table Time       | is_mended: Bool | presses: List<Text> {
+  in_the_lanes   | false           | []
+  driving        | false           | ["Send for the carrier"]
+  led_astray     | false           | ["Send for the carrier", "Skip to the end"]
+  won            | true            | ["Send for the carrier", "Skip to the end"]
+  watching_again | true            | ["Send for the carrier", "Skip to the end", "Watch again"]
+}
+
+test "at any time, a place is a button just if she has been there, and then it opens its notes" {
+  set_time_limit(300s)
+  (outing, number) = each((Outing.stroll, 1), (Outing.ramble, 7))
+  time = Time.all[each(0..5)]
+  district = puzzle.make(outing, number)
+  (moves, visits) = partial_tour(district, time.is_mended)
+  names = names_for(district, visits)
+  tab = open_saved(Record { outing, number, moves })
+  for control in time.presses { tab.click(control) }
+  saved = tab.stored(:local, "game")
+
+  labels = visits.map(place => names[place].replace("Post ", ""))
+  for buttons in [".map svg [role=button]", ".map svg [tabindex]"] {
+    expect tab.texts(css(buttons)).sorted() == labels.sorted()
+  }
+
+  for i, place in visits {
+    title = "Notes on {names[place]}"
+    match i % 3 {
+      0 => tab.fire_event(title, "click")
+      1 => tab.press_in(title, "enter")
+      else => tab.press_in(title, "space")
+    }
+
+    expect text_of(tab, ".notebook h2") == title and text_of(tab, ".noted") == labels[i]
+  }
+
+  expect tab.stored(:local, "game") == saved
+}
+
+// She chooses one of the five places that she has been to, or his log, and then some seconds pass.
+type Choice = Int where 0 <= it <= 5
+type Pause = Int where 0 <= it <= 12
+type Readings = List<(Choice, Pause)> where it.size <= 5
+
+test "whatever she reads while he's out, his round goes just as if she'd only watched" (
+  is_mended: Bool,
+  readings: Readings,
+) {
+  set_time_limit(300s)
+  game = Record { moves: partial_tour(puzzle.make(:stroll, 1), is_mended).0 }
+  (reader, watcher) = (open_saved(game), open_saved(game, browser: "friend"))
+  for tab in [reader, watcher] { tab.click("Send for the carrier") }
+  places = ["Oakley", "Post A", "Post B", "Post C", "Post D"]
+  for (choice, pause) in readings {
+    title = places.get(choice).map(place => "Notes on {place}")
+    reader.click(title else "His log")
+    wait(1s * pause)
+    if title is some(notes) {
+      expect text_of(reader, ".notebook h2") == notes
+    } else {
+      expect text_of(reader, ".log li") == text_of(watcher, ".log li")
+    }
+
+    expect text_of(reader, ".tally, .where, .report") == text_of(watcher, ".tally, .where, .report")
+    expect reader.attribute(css(".cart"), "transform")
+      == watcher.attribute(css(".cart"), "transform")
+    expect reader.stored(:local, "game") == watcher.stored(:local, "game")
+  }
 }
