@@ -6,7 +6,7 @@ import ./panels/masthead { Masthead }
 import ./panels/new_district { NewDistrict }
 import ./panels/notebook { Notebook }
 import ./panels/post_bar { PostBar }
-import ./panels/round { CarrierCall, Report, RoundLog }
+import ./panels/round { CarrierCall, LogOrNotes, Report }
 import ./panels/sketch_map { SketchMap }
 import ./panels/stage { Stage }
 
@@ -29,7 +29,7 @@ view Page() {
       <div class="satchel">
         <SketchMap/>
         if game.is_watching {
-          <RoundLog/>
+          <LogOrNotes/>
         } else {
           <Notebook/>
           <CarrierCall/>

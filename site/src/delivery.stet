@@ -24,11 +24,22 @@ pub live is_playing = play.running
 // The journey that went wrong the last time that he was out.
 pub live mishap = @last_round.last_where(journey => journey.ending != :on_time)
 
+// What's open beside the map. It's his log until she asks for her notes.
+pub table Leaf | title: Str {
+  log | "His log"
+  notes | "Your notes"
+}
+
+pub var leaf = Leaf.log
+
+pub fn turn_to(chosen: Leaf) { @leaf = chosen }
+
 // The round that she watches goes well just when she has won.
 tested claim @journeys.is_empty() or carrier.went_well(@journeys) == game.walker.is_over
 
 pub fn begin() {
   @is_shown = true
+  @leaf = :log
   play()
 }
 
@@ -70,6 +81,7 @@ pub fn dismiss() {
 pub fn reset() {
   play.stop()
   @is_shown = game.walker.is_over
+  @leaf = :log
   if @is_shown { show_end() }
 }
 

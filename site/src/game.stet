@@ -45,6 +45,7 @@ pub var swing = 0.0
 // The notebook is open at the place that she came from, unless she has chosen another.
 var chosen_place: Int? = none
 pub live noted_place = @chosen_place else @walker.lanes()[@walker.came_by].to
+tested claim @walker.found.has(@noted_place)
 
 pub var is_hint_shown = false
 
@@ -58,9 +59,20 @@ pub fn direction_of(place: Int, exit: Int) -> Text {
   words.compass(@district.land.sites[place].bearing(exit))
 }
 
-// While the carrier is out, the map has villages that she hasn't been to.
+// While the carrier is out, and after a win, the map also has villages that she hasn't been to.
+pub fn has_notes(place: Int) -> Bool { @walker.found.has(place) }
+
 pub fn open_notes(place: Int) {
-  if @walker.found.has(place) { @chosen_place = place }
+  // Reading makes no move, and neither stops his round nor starts it again.
+  claim never uses Storage.set
+  claim make never called and delivery.begin never called and delivery.dismiss never called
+
+  if not has_notes(place) { return }
+  @chosen_place = place
+  if @is_watching {
+    delivery.turn_to(:notes)
+    Window.scroll_into_view("leaves")
+  }
 }
 
 pub fn can(move: Move) -> Bool { not @is_busy and @walker.allows(move) }
@@ -156,8 +168,12 @@ pub fn take_lane(exit: Int) {
   if can(:walk(exit)) { walk([exit]) }
 }
 
+// The report of a mishap doesn't hold her back, since setting off puts it away.
+pub live can_walk_to = not walk.running and not delivery.is_playing and not @walker.is_over
+
 pub fn walk_to(place: Int) {
-  if @is_busy { return }
+  if not @can_walk_to { return }
+  delivery.dismiss()
   walk(@walker.way_to(place) else panic("the notebook only has places that she has walked to"))
   Window.scroll_into_view("stage")
 }

@@ -11,7 +11,11 @@ pub view Notebook() {
     <header>
       <h2>"Notes on {@name}"</h2>
       if @place != game.walker.at {
-        <button class="small ghost" aria-disabled={game.is_busy} on.click={game.walk_to(@place)}>
+        <button
+          class="small ghost"
+          aria-disabled={not game.can_walk_to}
+          on.click={game.walk_to(@place)}
+        >
           <Icon name={icons.footprints}/>
           "Walk there"
         </button>

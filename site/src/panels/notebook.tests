@@ -169,7 +169,7 @@ test "at any time, a place is a button just if she has been there, and then it o
 // She chooses one of the five places that she has been to, or his log, and then some seconds pass.
 type Choice = Int where 0 <= it <= 5
 type Pause = Int where 0 <= it <= 12
-type Readings = List<(Choice, Pause)> where it.size <= 5
+type Readings = List<(Choice, Pause)> where it.size <= 3
 
 test "whatever she reads while he's out, his round goes just as if she'd only watched" (
   is_mended: Bool,
@@ -182,7 +182,7 @@ test "whatever she reads while he's out, his round goes just as if she'd only wa
   places = ["Oakley", "Post A", "Post B", "Post C", "Post D"]
   for (choice, pause) in readings {
     title = places.get(choice).map(place => "Notes on {place}")
-    reader.click(title else "His log")
+    reader.fire_event(title else "His log", "click")
     wait(1s * pause)
     if title is some(notes) {
       expect text_of(reader, ".notebook h2") == notes

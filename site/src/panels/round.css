@@ -3,7 +3,11 @@
 
 .log, .report { border-radius: 14px; background: var(--paper); box-shadow: var(--lift); }
 
-.log { min-height: 190px; padding: 12px; }
+/* These are as tall as the notebook and the call together, so the map keeps still as she chooses. */
+.leaves { display: grid; grid-template: 44px minmax(216px, auto) / minmax(0, 1fr); gap: 10px; }
+.leaves > :global([role="tabpanel"]) { display: grid; margin: 0; padding: 0; }
+
+.log { padding: 12px; }
 .log h2 { margin: 0 0 6px; font: italic 600 1.1rem var(--font-heading); }
 ol { margin: 0; padding: 0; list-style: none; }
 

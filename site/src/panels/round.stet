@@ -1,9 +1,11 @@
 // Sending for the carrier, the log of his round, and how it turned out.
 import icons { Icon }
-import ../delivery
+import widgets/tabs
+import ../delivery { Leaf }
 import ../game
 import ../words
 import ./new_district
+import ./notebook { Notebook }
 
 pub view CarrierCall() {
   live found = game.walker.posts_found().size
@@ -29,7 +31,27 @@ pub view CarrierCall() {
   </div>
 }
 
-pub view RoundLog() {
+pub view LogOrNotes() {
+  <div id="leaves" class="leaves">
+    <tabs.Tabs
+      id="leaf"
+      aria-label="His log or your notes"
+      items={Leaf.all}
+      selected={delivery.leaf}
+      on.select={delivery.turn_to(value)}
+    >
+      view label(leaf) { {leaf.title} }
+    </tabs.Tabs>
+    <tabs.Panel id="leaf">
+      match delivery.leaf {
+        :log => <RoundLog/>
+        :notes => <Notebook/>
+      }
+    </tabs.Panel>
+  </div>
+}
+
+view RoundLog() {
   <section class="log">
     <h2>"The carrier's round"</h2>
     <ol>
@@ -56,28 +78,37 @@ pub view RoundLog() {
 
 pub view Report() {
   <section class="report" aria-label="The carrier" aria-live="polite">
-    if delivery.is_playing {
-      <Progress/>
-    } else if delivery.mishap is some(journey) {
-      <div>
-        <h2>"Led astray"</h2>
-        <p>
-          "{words.mishap(game.district, game.walker, journey)} "
-          {words.suspects(game.district, game.walker, journey)}
-        </p>
-      </div>
-      <button class="primary" autofocus on.click={delivery.dismiss()}>"Back to the lanes"</button>
-    } else {
-      <div>
-        <h2>"Every post is straight"</h2>
-        <p>{words.summary(game.district, game.walker)}</p>
-      </div>
-      <button on.click={delivery.begin()}>
-        <Icon name={icons.rotate_ccw}/>"Watch again"
-      </button>
-      <button class="primary" autofocus on.click={new_district.open()}>"Another district"</button>
-    }
+    if delivery.is_playing { <Progress/> } else { <Outcome/> }
   </section>
+}
+
+view Outcome() {
+  // Taking the focus would scroll her away from her notes, and her next Enter would press a button.
+  var takes_focus = Window.find(".satchel :focus", "class").is_empty()
+
+  if delivery.mishap is some(journey) {
+    <div>
+      <h2>"Led astray"</h2>
+      <p>
+        "{words.mishap(game.district, game.walker, journey)} "
+        {words.suspects(game.district, game.walker, journey)}
+      </p>
+    </div>
+    <button class="primary" autofocus={@takes_focus} on.click={delivery.dismiss()}>
+      "Back to the lanes"
+    </button>
+  } else {
+    <div>
+      <h2>"Every post is straight"</h2>
+      <p>{words.summary(game.district, game.walker)}</p>
+    </div>
+    <button on.click={delivery.begin()}>
+      <Icon name={icons.rotate_ccw}/>"Watch again"
+    </button>
+    <button class="primary" autofocus={@takes_focus} on.click={new_district.open()}>
+      "Another district"
+    </button>
+  }
 }
 
 view Progress() {

@@ -1,5 +1,8 @@
 import test_tabs { css, wait }
-import ../helpers { grand_tour, open_district, open_game, straighten_all_but_one, text_of, walk }
+import ../helpers {
+  grand_tour, hear_report, numbers_in, open_district, open_game, open_near_end,
+  straighten_all_but_one, text_of, walk,
+}
 
 with test_tabs
 
@@ -95,7 +98,22 @@ test "a village that only the carrier has been to doesn't get into her notebook"
   straighten_all_but_one(tab)
   tab.click("Send for the carrier")
   tab.click("Skip to the end")
-  tab.click("Notes on Ickford")
+  expect text_of(tab, ".map .village") == "Oakley | Ickford | Yarnton"
+  tab.focus(css(".zoomable-frame"))
+  var reached = List<Text>()
+  for _ in 0..8 {
+    tab.press("tab")
+    reached.extend(tab.texts(css(".place:focus")))
+  }
+
+  expect reached == ["Oakley", "A", "B", "C", "D"]
+
+  // She clicks the house at Ickford.
+  spot = numbers_in(tab, css(".place", text: "Ickford"), "transform")
+  tab.point_at(css(".map svg[role=group]"), spot[0], spot[1])
+  tab.pointer_down()
+  tab.pointer_up()
+  expect tab.count(css(".place:hover, .noted, .notebook")) == 0
   tab.click("Back to the lanes")
   expect text_of(tab, ".notebook h2") == "Notes on Post C"
 }
@@ -139,4 +157,47 @@ test "the log of a ramble's round has each journey's shortest distance" {
     "Yarnton to Wendle 14 miles",
     "Wendle to Lydden 15 miles",
   ]
+}
+
+test "his log is what shows each time that he sets out" {
+  tab = open_near_end()
+  hear_report(tab)
+  tab.click("Notes on Post B")
+  tab.click("Back to the lanes")
+  tab.click("Turn clockwise")
+  for control in ["Send for the carrier", "Watch again"] {
+    tab.click(control)
+    expect text_of(tab, ".log li") == "Oakley to Ickford …" and tab.count(css(".noted")) == 0
+    tab.click("Notes on Post A")
+    tab.click("Skip to the end")
+    expect text_of(tab, ".notebook h2") == "Notes on Post A"
+  }
+}
+
+test "the end of his round doesn't take her away from the notes that she's reading" {
+  (is_mended, heading) = each((false, "Led astray"), (true, "Every post is straight"))
+  place = each("Notes on Post B", "Notes on Oakley")
+  tab = open_near_end()
+  if is_mended { tab.click("Turn clockwise") }
+  tab.click("Send for the carrier")
+  tab.click(place)
+  wait(60s)
+  expect text_of(tab, ".report h2") == heading and tab.is_focused(place)
+}
+
+test "if she's only watching, the end of his round gives the focus to the way on" {
+  tab = open_near_end()
+  tab.click("Send for the carrier")
+  wait(60s)
+  expect tab.is_focused("Back to the lanes")
+}
+
+test "on a phone, the notes that she chooses during his round come into sight" {
+  tab = open_near_end()
+  tab.resize(360, 640)
+  hear_report(tab)
+  tab.click("Notes on Post B")
+  wait(2s)
+  notes = tab.bounding_box(css(".notebook"))
+  expect 0.0 <= notes.y and notes.y + notes.height <= 641.0
 }

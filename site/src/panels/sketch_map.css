@@ -33,7 +33,8 @@ small { margin-left: 0.5em; color: var(--pencil); font-weight: 400; }
 .mileage circle { fill: var(--paper); }
 .mileage text { fill: var(--red); font: 700 14px var(--font-heading); }
 
-.place { cursor: pointer; outline: none; }
+.place { pointer-events: none; }
+.place.visited { cursor: pointer; outline: none; pointer-events: auto; }
 .halo { fill: #0000; }
 .place:hover .halo, .noted .halo { fill: #2f5f4530; }
 .place:focus-visible .halo { stroke: var(--green); stroke-width: 2; }

@@ -118,29 +118,38 @@ view Stub(place: Int, exit: Int) {
 }
 
 view Place(place: Int) {
-  live at = @paper.spot(game.district.land.sites[place].at)
+  live transform = "translate({@paper.spot(game.district.land.sites[place].at).text()})"
+  live is_notebook_open = not game.is_watching or delivery.leaf == :notes
 
-  <g
-    class="place"
-    class.ticked={game.walker.ticked.has(place)}
-    class.noted={place == game.noted_place and not game.is_watching}
-    transform="translate({@at.text()})"
-    role="button"
-    tabindex="0"
-    aria-label="Notes on {game.name_of(place)}"
-    on.click={game.open_notes(place)}
-    on.keydown.enter={game.open_notes(place)}
-    on.keydown.space.prevent={game.open_notes(place)}
-  >
-    <circle class="halo" r="18"/>
-    if game.district.names.get(place) is some(name) {
-      <path class="house" d="M-8 8V-2L0 -10L8 -2V8Z"/>
-      <text class="village" y="5" transform="translate({@name_offsets[place].text()})">{name}</text>
-    } else {
-      <circle class="post" r="11"/>
-      <text class="letter" y="4.5">{words.letter(game.walker, place)}</text>
-    }
-  </g>
+  if game.has_notes(place) {
+    <g
+      class="place visited"
+      class.ticked={game.walker.ticked.has(place)}
+      class.noted={place == game.noted_place and @is_notebook_open}
+      transform={@transform}
+      role="button"
+      tabindex="0"
+      aria-label="Notes on {game.name_of(place)}"
+      on.click={game.open_notes(place)}
+      on.keydown.enter={game.open_notes(place)}
+      on.keydown.space.prevent={game.open_notes(place)}
+    >
+      <circle class="halo" r="18"/>
+      <Symbol place={place}/>
+    </g>
+  } else {
+    <g class="place" transform={@transform}><Symbol place={place}/></g>
+  }
+}
+
+view Symbol(place: Int) {
+  if game.district.names.get(place) is some(name) {
+    <path class="house" d="M-8 8V-2L0 -10L8 -2V8Z"/>
+    <text class="village" y="5" transform="translate({@name_offsets[place].text()})">{name}</text>
+  } else {
+    <circle class="post" r="11"/>
+    <text class="letter" y="4.5">{words.letter(game.walker, place)}</text>
+  }
 }
 
 // She's marked at the middle of a place while she's there, and along the lane as she walks.
