@@ -1,6 +1,9 @@
 import json
-import test_tabs { BrowserTab, css, open_blank_tab }
-import ../helpers { grand_tour, names_for, numbers_in, open_district, open_game, text_of, walk }
+import test_tabs { BrowserTab, css, open_blank_tab, wait }
+import ../helpers {
+  grand_tour, hear_report, names_for, numbers_in, open_district, open_game, open_near_end, text_of,
+  walk,
+}
 import ../puzzle { Outing }
 import ../record { Record }
 import ../rules/ramble { Move }
@@ -113,4 +116,15 @@ test "on a crowded map, no village's name is written over another" {
   names = tab.bounding_boxes(css(".village"))
   expect names.size == 8
   for i, name in names { expect not names[..i].any(other => other.overlaps(name)) }
+}
+
+test "the cart doesn't hide the post that he has stopped at, and she can choose it" {
+  tab = open_near_end()
+  hear_report(tab)
+  wait(2s)
+  expect text_of(tab, ".where") == "Post C" and text_of(tab, ".letter") == "A | B | C | D"
+  cart = tab.bounding_box(css(".cart"))
+  for post in tab.bounding_boxes(css(".map .post")) { expect not post.overlaps(cart) }
+  tab.click("Notes on Post C")
+  expect text_of(tab, ".notebook h2") == "Notes on Post C"
 }
