@@ -1,4 +1,4 @@
-// Where the villages' names go on the map.
+// Where the villages' names and the carrier's cart go on the map.
 import ../land/land { Land, Site }
 import ../land/point { Point }
 import ../puzzle { Puzzle }
@@ -79,4 +79,11 @@ pub fn place_names(district: Puzzle, places: [Int], paper: Sheet) -> Map<Int, Po
   }
 
   offsets
+}
+
+pub const cart_size = Point { x: 24.0, y: 22.0 }
+
+// Where the middle of the cart goes once he has stopped at `stop`, having pulled up at `at`.
+pub fn park_cart(district: Puzzle, places: [Int], paper: Sheet, stop: Int, at: Point) -> Point {
+  paper.spot(at)
 }

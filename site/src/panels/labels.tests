@@ -1,5 +1,7 @@
 import ../helpers { grand_tour }
 import ../puzzle { Outing }
+import ../rules/carrier { Step }
+import ../scene/cart
 
 // Something that's drawn on the map, as a box round it.
 data Mark { what: Text, low: Point, high: Point }
@@ -63,6 +65,58 @@ test "in every district, each name stays by its house and clear of all else as t
       if faults(district, places).first() is some(fault) {
         spoiled.push("No. {number}: {fault}")
         break
+      }
+    }
+  }
+
+  expect spoiled == []
+}
+
+// What's wrong with the cart's place, on a map of these places, once he has come down a lane.
+fn cart_faults(district: Puzzle, places: [Int], last_step: Step) -> List<Text> {
+  paper = sheet.fit(places.map(place => district.land.sites[place].at))
+  stop = district.land.exits[last_step.place][last_step.exit].to
+  path = cart.plan_drive(district.land, [last_step]).path
+  parked = park_cart(district, places, paper, stop, path.at(path.length()))
+  body = mark("the cart", parked, cart_size.x, cart_size.y)
+  var found = List<Text>()
+  for place in places {
+    spot = paper.spot(district.land.sites[place].at)
+    if not district.names.has(place) and touch(body, mark("", spot, 14.0, 16.0)) {
+      found.push("at {stop} it's over the letter of post {place}")
+    }
+
+    if place == stop and (parked - spot).length() > 36.0 { found.push("it's far from {stop}") }
+  }
+
+  if body.low.x < 0.0
+      or body.low.y < 0.0
+      or body.high.x > sheet.width
+      or body.high.y > sheet.height {
+    found.push("at {stop} it's off the sheet")
+  }
+
+  found
+}
+
+test "wherever he stops in any district, the cart is close by, and clear of every post's letter" {
+  set_time_limit(300s)
+  outing = each(Outing.stroll, Outing.ramble, Outing.trek)
+  var spoiled = List<Text>()
+  for number in 1..=999 {
+    district = puzzle.make(outing, number)
+    everywhere = List.filled_by(district.land.sites.size, place => place)
+    for stop, lanes in district.land.exits {
+      way_in = lanes[number % lanes.size]
+
+      // He's only sent for once every post is on the map. It may have few villages, or all.
+      fewest = everywhere.filter(
+        place => not district.names.has(place) or [district.start.place, stop].has(place)
+      )
+      for places in [fewest, everywhere] {
+        for fault in cart_faults(district, places, Step { place: way_in.to, exit: way_in.back }) {
+          spoiled.push("No. {number}: {fault}")
+        }
       }
     }
   }

@@ -72,11 +72,7 @@ pub view SketchMap() {
           <Road line={part_of(line, stride.share)}/>
         }
         for place in @places { <Place place={place}/> }
-        if delivery.drive is some(drive) {
-          <Cart at={drive.path.at(delivery.metres)}/>
-        } else {
-          <Rambler/>
-        }
+        if delivery.drive is some(drive) { <Cart path={drive.path}/> } else { <Rambler/> }
       </svg>
     </Zoomable>
     <h2>"Your sketch map " <small>"North ↑"</small></h2>
@@ -189,8 +185,16 @@ view Tracks() {
   }
 }
 
-view Cart(at: Point) {
-  <g class="cart" transform="translate({@paper.spot(at).text()})">
+// He draws aside to where he'll park over this many of a journey's last metres.
+const parking_metres = 6.0
+
+view Cart(path: Trail) {
+  live stop = delivery.journeys.get(delivery.current)?.end
+  live parked = @stop.map(place => labels.park_cart(game.district, @places, @paper, place, path.at(path.length())))
+  live share = ease(1.0 - (path.length() - delivery.metres) / parking_metres)
+
+  at = @paper.spot(path.at(delivery.metres)).mix(@parked else return, @share)
+  <g class="cart" transform="translate({at.text()})">
     <path d="M-11 -10H11L9 0H-9Z"/>
     <circle cy="1" r="6"/>
     <path class="spokes" d="M-6 1H6M0 -5V7"/>
