@@ -1,6 +1,6 @@
 // Where the villages' names and the carrier's cart go on the map.
 import ../land/land { Land, Site }
-import ../land/point { Point }
+import ../land/point { Point, along }
 import ../puzzle { Puzzle }
 import ./sheet { Sheet }
 
@@ -83,7 +83,27 @@ pub fn place_names(district: Puzzle, places: [Int], paper: Sheet) -> Map<Int, Po
 
 pub const cart_size = Point { x: 24.0, y: 22.0 }
 
-// Where the middle of the cart goes once he has stopped at `stop`, having pulled up at `at`.
+// How far the middle of the cart is from a post that he has stopped at.
+const parking_gap = 32.0
+
+// How far the cart is drawn from `at`, where he pulls up at the place `stop`. It would hide a
+// post's letter, so there it stands to one side, wherever it covers least.
 pub fn park_cart(district: Puzzle, places: [Int], paper: Sheet, stop: Int, at: Point) -> Point {
-  paper.spot(at)
+  if district.names.has(stop) { return Point {} }
+  marks = marks_on(district.land, places, paper)
+  names = place_names(district, places, paper).map((village, offset) => Patch {
+    middle: paper.spot(district.land.sites[village].at) + offset,
+    size: Point { x: name_width(district.names[village]), y: name_height },
+  })
+
+  (post, pulled_up) = (paper.spot(district.land.sites[stop].at), paper.spot(at))
+  choices = List
+    .filled_by(24, i => post + along(15.0 * F64(i), parking_gap))
+    .filter(middle => cart_size.x / 2.0 <= middle.x <= sheet.width - cart_size.x / 2.0)
+    .filter(middle => cart_size.y / 2.0 <= middle.y <= sheet.height - cart_size.y / 2.0)
+    .map(middle => Patch { middle, size: cart_size })
+    .sorted_by(choice => (choice.middle - pulled_up).length())
+  best = choices.min_by(choice => (choice.covers(marks), choice.covers(names)))
+    else panic("the sheet's margins leave room for the cart")
+  best.middle - pulled_up
 }

@@ -77,7 +77,8 @@ fn cart_faults(district: Puzzle, places: [Int], last_step: Step) -> List<Text> {
   paper = sheet.fit(places.map(place => district.land.sites[place].at))
   stop = district.land.exits[last_step.place][last_step.exit].to
   path = cart.plan_drive(district.land, [last_step]).path
-  parked = park_cart(district, places, paper, stop, path.at(path.length()))
+  end = path.at(path.length())
+  parked = paper.spot(end) + park_cart(district, places, paper, stop, end)
   body = mark("the cart", parked, cart_size.x, cart_size.y)
   var found = List<Text>()
   for place in places {
@@ -118,6 +119,22 @@ test "wherever he stops in any district, the cart is close by, and clear of ever
           spoiled.push("No. {number}: {fault}")
         }
       }
+    }
+  }
+
+  expect spoiled == []
+}
+
+test "the names stay clear of the posts and all else, as the carrier adds villages to the map" {
+  set_time_limit(300s)
+  outing = each(Outing.stroll, Outing.ramble, Outing.trek)
+  var spoiled = List<Text>()
+  for number in 1..=999 {
+    district = puzzle.make(outing, number)
+    var places = [district.start.place] + List.filled_by(outing.junctions, post => post)
+    for village in district.round {
+      if not places.has(village) { places.push(village) }
+      spoiled.extend(faults(district, places).map(fault => "No. {number}: {fault}"))
     }
   }
 

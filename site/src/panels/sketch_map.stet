@@ -189,12 +189,15 @@ view Tracks() {
 const parking_metres = 6.0
 
 view Cart(path: Trail) {
-  live stop = delivery.journeys.get(delivery.current)?.end
-  live parked = @stop.map(place => labels.park_cart(game.district, @places, @paper, place, path.at(path.length())))
-  live share = ease(1.0 - (path.length() - delivery.metres) / parking_metres)
+  live aside = {
+    stop = delivery.journeys[delivery.current].end
+    labels.park_cart(game.district, @places, @wanted_paper, stop, path.at(path.length()))
+  }
 
-  at = @paper.spot(path.at(delivery.metres)).mix(@parked else return, @share)
-  <g class="cart" transform="translate({at.text()})">
+  live share = ease(1.0 - (path.length() - delivery.metres) / parking_metres)
+  live at = @paper.spot(path.at(delivery.metres)) + @aside * @share
+
+  <g class="cart" transform="translate({@at.text()})">
     <path d="M-11 -10H11L9 0H-9Z"/>
     <circle cy="1" r="6"/>
     <path class="spokes" d="M-6 1H6M0 -5V7"/>
