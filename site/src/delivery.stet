@@ -24,6 +24,13 @@ pub live is_playing = play.running
 // The journey that went wrong the last time that he was out.
 pub live mishap = @last_round.last_where(journey => journey.ending != :on_time)
 
+// The posts that the page names for it. While he's still driving, they'd give the ending away.
+pub live blamed: List<Int> = if @mishap is some(journey) and not @is_playing {
+  journey.posts_followed(game.district.posts.district)
+} else {
+  []
+}
+
 // What's open beside the map. It's his log until she asks for her notes.
 pub table Leaf | title: Str {
   log | "His log"

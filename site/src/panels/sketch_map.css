@@ -43,6 +43,7 @@ small { margin-left: 0.5em; color: var(--pencil); font-weight: 400; }
 .ticked .post { fill: #2b74b1; stroke: #1d4f7a; }
 .letter { font: 700 13px var(--font-sign); }
 .ticked .letter { fill: #fff; }
+.blame { fill: #f6b9ad; stroke: var(--red); stroke-width: 1.6; stroke-linejoin: round; }
 .house { fill: #dba078; stroke: var(--ink); stroke-width: 1.4; }
 
 .village {

@@ -2,7 +2,7 @@
 import extra/zoomable { Zoom, Zoomable }
 import ../delivery
 import ../game
-import ../land/point { Point, Trail }
+import ../land/point { Point, Trail, along }
 import ../scene/timer { Timer, ease }
 import ../words
 import ./labels
@@ -66,6 +66,7 @@ pub view SketchMap() {
     >
       <svg viewBox="0 0 {sheet.width} {sheet.height}" role="group" aria-label="Places you've found">
         if game.is_watching { <Tracks/> } else { <Gaze/> }
+        for post in delivery.blamed { <Blame post={post}/> }
         for place in @explored { <LanesFrom place={place}/> }
         if game.stride is some(stride) {
           line = game.district.land.middle_line(game.walker.at, stride.exit)
@@ -126,6 +127,9 @@ view Place(place: Int) {
       role="button"
       tabindex="0"
       aria-label="Notes on {game.name_of(place)}"
+      aria-description={
+        if delivery.blamed.has(place) { "Named in the carrier's report" } else { none }
+      }
       on.click={game.open_notes(place)}
       on.keydown.enter={game.open_notes(place)}
       on.keydown.space.prevent={game.open_notes(place)}
@@ -146,6 +150,16 @@ view Symbol(place: Int) {
     <circle class="post" r="11"/>
     <text class="letter" y="4.5">{words.letter(game.walker, place)}</text>
   }
+}
+
+// A star round a post. It's drawn under the lanes, so that it hides no mileage.
+view Blame(post: Int) {
+  live at = @paper.spot(game.district.land.sites[post].at)
+
+  corners =
+    List.filled_by(24, i => along(15.0 * F64(i), if i % 2 == 0 { 22.0 } else { 15.0 }).text())
+
+  <polygon class="blame" transform="translate({@at.text()})" points={corners.join(" ")}/>
 }
 
 // She's marked at the middle of a place while she's there, and along the lane as she walks.

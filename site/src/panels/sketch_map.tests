@@ -1,8 +1,8 @@
 import json
 import test_tabs { BrowserTab, css, open_blank_tab, wait }
 import ../helpers {
-  grand_tour, hear_report, names_for, numbers_in, open_district, open_game, open_near_end, text_of,
-  walk,
+  grand_tour, hear_report, names_for, numbers_in, open_district, open_game, open_near_end,
+  open_saved, partial_tour, text_of, walk,
 }
 import ../puzzle { Outing }
 import ../record { Record }
@@ -127,4 +127,58 @@ test "the cart doesn't hide the post that he has stopped at, and she can choose 
   for post in tab.bounding_boxes(css(".map .post")) { expect not post.overlaps(cart) }
   tab.click("Notes on Post C")
   expect text_of(tab, ".notebook h2") == "Notes on Post C"
+}
+
+// The letters of the posts that have a star round them. A screen reader is told of the same ones.
+fn starred(tab: BrowserTab) -> List<Text> {
+  letters = tab.texts(css(".letter")).filter(letter => {
+    at = tab.attribute(css(".place", text: letter), "transform") else panic("it has no transform")
+    tab.count(css(".blame[transform='{at}']")) == 1
+  })
+
+  expect tab.count(css(".blame")) == letters.size
+  expect tab.texts(css(".place[aria-description]")) == letters
+  letters
+}
+
+test "the posts that he blames are marked for as long as they're named, and no longer" {
+  tab = open_near_end()
+  tab.click("Send for the carrier")
+  expect starred(tab) == []
+  tab.click("Skip to the end")
+  expect starred(tab) == ["C", "D"]
+  tab.click("Notes on Post C")
+  tab.click("Walk there")
+  wait(5s)
+  expect text_of(tab, ".where") == "Post C" and starred(tab) == ["C", "D"]
+  tab.reload()
+  expect starred(tab) == ["C", "D"]
+
+  // Nothing is named while he's out again.
+  tab.click("Send for the carrier")
+  expect starred(tab) == []
+  wait(60s)
+  expect starred(tab) == ["C", "D"]
+}
+
+test "the marks don't let on that she has straightened the post, and they go when she wins" {
+  tab = open_near_end()
+  hear_report(tab)
+  tab.click("Back to the lanes")
+  tab.click("Turn clockwise")
+  expect starred(tab) == ["C", "D"]
+  hear_report(tab)
+  expect text_of(tab, ".report h2") == "Every post is straight" and starred(tab) == []
+}
+
+test "in districts of each size, the map marks just the posts that his report names" {
+  set_time_limit(120s)
+  (outing, number) = (each(Outing.stroll, Outing.ramble, Outing.trek), each(1..=4))
+  (moves, _) = partial_tour(puzzle.make(outing, number), false)
+  tab = open_saved(Record { outing, number, moves })
+  hear_report(tab)
+  sentences = text_of(tab, ".report p").split_text(". ").list()
+  named =
+    sentences[sentences.size - 1].replace(",", "").words().list().filter(word => word.size == 1)
+  expect not named.is_empty() and starred(tab) == named.map(letter => Text(letter))
 }
