@@ -241,3 +241,46 @@ fn faults_in_view(tab: BrowserTab) -> List<Text> {
   if tab.overflows_horizontally(css("html, .lane .board")) { faults.push("something spills out") }
   faults
 }
+
+// What keeps her from playing in a window of this size without scrolling. `least_lettering` is how
+// many pixels high each figure has to be.
+fn faults_in_play(tab: BrowserTab, width: Int, height: Int, least_lettering: F64) -> List<Text> {
+  window = BoundingBox { x: 0.0, y: 0.0, width: F64(width), height: F64(height) }
+  var faults = faults_in_view(tab)
+  post = tab.bounding_box(css(".signpost:has(text)"))
+  if not is_within(post, window) or not is_within(post, tab.bounding_box(css(".stage"))) {
+    faults.push("the post is cut off")
+  }
+
+  if tab.bounding_boxes(css("{near_arms} .miles")).any(figure => figure.height < least_lettering) {
+    faults.push("the lettering is too small")
+  }
+
+  // Look left, Walk and Look right, and then the Turn buttons and the two beside them.
+  buttons = tab.bounding_boxes(css(".controls button, .tools button"))
+  others = tab.bounding_boxes(css("{near_arms} text, .prompt, header button"))
+  expect buttons.size == 7
+  for i, button in buttons {
+    if not is_within(button, window) { faults.push("button {i} is out of sight") }
+    if (buttons[..i] + others).any(other => other.overlaps(button)) {
+      faults.push("button {i} is over something")
+    }
+  }
+
+  faults
+}
+
+test "on a phone that's held sideways, she can read a post, turn it and walk on without scrolling" {
+  (width, height) = each((844, 390), (667, 375))
+  tab = open_game()
+  tab.resize(width, height)
+  expect faults_in_play(tab, width, height, 14.0) == []
+  tab.click("Turn anticlockwise")
+  tab.click("Look left")
+  wait(2s)
+  expect faults_in_play(tab, width, height, 14.0) == []
+  tab.click("Walk west")
+  wait(5s)
+  expect text_of(tab, ".where") == "Post B" and tab.count(css(near_arms)) == 4
+  expect faults_in_play(tab, width, height, 14.0) == []
+}
