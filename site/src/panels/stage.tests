@@ -1,4 +1,4 @@
-import test_tabs { BoundingBox, BrowserTab, css, open_tab, wait }
+import test_tabs { BoundingBox, BrowserTab, css, open_blank_tab, open_tab, wait }
 import ../helpers { grand_tour, numbers_in, open_district, open_game, text_of, walk }
 import ../puzzle { Outing, Puzzle }
 import ../rules/district { Arm }
@@ -283,4 +283,32 @@ test "on a phone that's held sideways, she can read a post, turn it and walk on 
   wait(5s)
   expect text_of(tab, ".where") == "Post B" and tab.count(css(near_arms)) == 4
   expect faults_in_play(tab, width, height, 14.0) == []
+}
+
+// Phones' screens, from the smallest to the largest, as they're held upright.
+const phones = [(320, 568), (360, 800), (375, 667), (390, 844), (412, 915), (440, 956)]
+
+test "on any phone, either way up, the whole post and its buttons are in sight" {
+  set_time_limit(300s)
+  tab = open_blank_tab()
+  tab.add_touch_screen()
+  tab.set_reduced_motion(true)
+  tab.visit("/")
+  if each(false, true) { walk(tab, [2]) }
+  tab.press("h")
+  var faults = List<Text>()
+  for (short, long) in phones {
+    // The browser's own bars can take some of the height.
+    for (width, height) in [(short, long - 100), (long, short), (long, short - 60)] {
+      tab.resize(width, height)
+      for _ in 0..tab.count(css(".lane")) {
+        tab.press("e")
+        faults.extend(
+          faults_in_play(tab, width, height, 10.0).map(fault => "{width} by {height}: {fault}")
+        )
+      }
+    }
+  }
+
+  expect faults == []
 }
