@@ -41,3 +41,67 @@ html, body { background: #efe8d4; color: var(--ink); }
   .page > main { grid-template: none / minmax(0, 1fr); }
   .outdoors, .satchel { grid-template-rows: none; }
 }
+
+/*
+ * A phone that's held sideways has the picture on the left, and every button beside it. The longest
+ * phones are as wide as a small desktop window, so those are told apart by their touch screens.
+ */
+@media (height < 500px) and (width >= 560px) and ((width < 900px) or (pointer: coarse)) {
+  .page {
+    --side: 272px;
+
+    /*
+     * The picture is kept between a square and about twice as wide, or it would cut the post off.
+     * On the lowest screens the foreground runs off the bottom, so that the lettering stays readable.
+     */
+    --picture-height: clamp(240px, 100dvh - 54px, 100vw - var(--side) - 30px);
+    gap: 2px;
+    max-width: calc(1.9 * var(--picture-height) + var(--side) + 30px);
+    height: auto;
+    min-height: 0;
+    max-height: none;
+    padding: 0 10px 16px;
+  }
+
+  .page > header {
+    flex-wrap: nowrap;
+    gap: 12px;
+    height: 44px;
+
+    h1 { font-size: 1.05rem; white-space: nowrap; }
+    .tally { order: 0; width: auto; font-size: 0.78rem; line-height: 1.1; }
+    .wide-only { display: none; }
+  }
+
+  .page > main { grid-template: none / minmax(0, 1fr); }
+
+  .page .outdoors {
+    grid-template: none / minmax(0, 1fr) var(--side);
+
+    .stage { height: var(--picture-height); }
+    .where { inset: 6px auto auto 6px; padding: 3px 10px; font-size: 0.8rem; }
+    .compass { inset: 6px 6px auto auto; width: 38px; }
+
+    /* The controls leave the picture, for the room that's kept for them at the top of the post's bar. */
+    .stage:has(.controls) { overflow: visible; }
+    .lane-view { border-radius: inherit; }
+    .controls { inset: 0 auto auto calc(100% + 10px); width: var(--side); }
+    .controls .go { flex: 1; }
+    .post-bar { flex-flow: column-reverse; align-items: stretch; justify-content: start; padding-top: 52px; }
+    .prompt { flex: none; font-size: 0.9rem; }
+    .tools button { flex: auto; min-width: 0; height: 50px; padding: 0 6px; }
+    .lanes { grid-column: 1 / -1; }
+
+    .report { align-content: center; padding: 8px 12px; }
+    .report h2 { font-size: 1.25rem; }
+    .report p { font-size: 0.95rem; line-height: 1.3; }
+  }
+
+  /* The notes go beside the map, so that both can be seen at once. */
+  .page .satchel {
+    grid-template: minmax(0, 1fr) auto / repeat(2, minmax(0, 1fr));
+
+    .map { grid-area: 1 / 1 / span 2; height: auto; min-height: calc(100dvh - 32px); }
+    .leaves { grid-row: span 2; }
+  }
+}
