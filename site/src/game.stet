@@ -20,6 +20,12 @@ pub var number: Number = @saved.value.number
 var moves: List<Move> = @saved.value.moves
 live shown_game = Record { outing: @outing, number: @number, moves: @moves }
 
+// She's told if the page has opened with a new game in place of one that couldn't be read. A tab
+// that's already open keeps its game, so it has nothing to tell.
+pub var is_loss_shown = @saved.is_unreadable
+
+pub fn dismiss_loss() { @is_loss_shown = false }
+
 pub live district = puzzle.make(@outing, @number)
 pub live hedges = scenery.plant(@district.land)
 
@@ -104,11 +110,14 @@ fn save(next: Record) -> Bool {
     true
   })
 
-  if not is_current { catch_up() }
+  if is_current { dismiss_loss() } else { catch_up() }
   is_current
 }
 
-fn catch_up() { load(@saved.value) }
+fn catch_up() {
+  dismiss_loss()
+  load(@saved.value)
+}
 
 // A tab that's frozen, or in the browser's back/forward cache, isn't told what the others save.
 task wake_up {

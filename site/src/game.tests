@@ -1,6 +1,8 @@
 import json
-import test_tabs { BrowserTab, css, open_tab, wait }
-import ./helpers { open_game, open_near_end, choose_district, straighten_all_but_one, text_of, walk }
+import test_tabs { BrowserTab, css, open_blank_tab, open_tab, role, wait }
+import ./helpers {
+  open_game, open_near_end, choose_district, straighten_all_but_one, text_of, walk,
+}
 
 with test_tabs
 
@@ -98,6 +100,114 @@ test "saved text that makes no sense gives the first stroll" {
   tab.store(:local, "game", each("nonsense", `{"outing":"trek","number":0}`))
   tab.reload()
   expect text_of(tab, ".tally li") == "A stroll, No. 1 | 1 of 4 posts found | 3 miles walked"
+}
+
+const cut_short = `{"outing":"trek","number":42,"moves":[{"walk":1},{"wa`
+
+fn open_unreadable(text: Str) -> BrowserTab {
+  tab = open_blank_tab()
+  tab.set_frame_rate(4)
+  tab.store(:local, "game", text)
+  tab.visit("/")
+  tab
+}
+
+fn tells_of_loss(tab: BrowserTab) -> Bool {
+  tab.texts(role(:alert)).has("Your saved game couldn't be read, so this is a new one.")
+}
+
+test "she's told when her saved game can't be read, and her first move sets the old text aside" {
+  text = each(cut_short, "", "null", `{"outing":"trek","number":0}`, `{"moves":["fly"]}`)
+  tab = open_unreadable(text)
+  expect text_of(tab, ".tally li").starts_with("A stroll, No. 1 |") and tells_of_loss(tab)
+  tab.click("Turn clockwise")
+  expect not tells_of_loss(tab) and tab.stored(:local, "game.unread") == text
+  tab.reload()
+  expect not tells_of_loss(tab)
+}
+
+test "there's no notice on a first visit, or for a game that can be read" {
+  expect not tells_of_loss(open_game())
+  expect not tells_of_loss(open_near_end())
+}
+
+test "the notice stays while she only looks about" {
+  tab = open_unreadable(cut_short)
+  for control in [
+    "Look left",
+    "Notes on Post A",
+    "Send for the carrier",
+    "New district",
+    "Cancel",
+  ] {
+    tab.click(control)
+  }
+
+  tab.hide()
+  tab.show()
+  wait(10m)
+  expect tells_of_loss(tab) and tab.stored(:local, "game") == cut_short
+}
+
+test "any move or new district puts the notice away, even one that can't be saved" {
+  tab = open_unreadable(cut_short)
+  is_full = each(false, true)
+  tab.set_storage_full(is_full)
+  deed = each(0..6)
+  match deed {
+    0 => walk(tab, [2])
+    1 => tab.click("Turn anticlockwise")
+    2 => tab.click("Looks right")
+    3 => tab.click("Hint")
+    4 => choose_district(tab, "A ramble", 5)
+    else => choose_district(tab, "A stroll", 1)
+  }
+
+  expect not tells_of_loss(tab)
+  tab.hide()
+  tab.show()
+  expect not tells_of_loss(tab)
+
+  // The first stroll is the game that she's already in, so starting that has nothing to save.
+  is_saved = not is_full and deed != 5
+  expect tab.stored(:local, if is_saved { "game.unread" } else { "game" }) == cut_short
+  tab.reload()
+  expect tells_of_loss(tab) == not is_saved
+}
+
+test "dismissing the notice saves nothing, so a reload tells her again" {
+  tab = open_unreadable(cut_short)
+  tab.click("Dismiss")
+  tab.hide()
+  tab.show()
+  expect not tells_of_loss(tab) and text_of(tab, ".prompt").starts_with("A gale has spun")
+  expect tab.stored(:local, "game") == cut_short
+  tab.reload()
+  expect tells_of_loss(tab)
+}
+
+test "a tab that's open when the saved text is spoiled keeps its game, and shows no notice" {
+  tab = open_near_end()
+  tab.store(:local, "game", cut_short, is_heard: each(false, true))
+  tab.hide()
+  tab.show()
+  expect text_of(tab, ".where") == "Post D" and not tells_of_loss(tab)
+  tab.click("Turn clockwise")
+  expect stored_game(tab).moves.size == 6 and tab.stored(:local, "game.unread") == cut_short
+}
+
+test "a move or a new district in one tab puts the notice away in the other" {
+  first = open_unreadable(cut_short)
+  second = open_game()
+  expect tells_of_loss(first) and tells_of_loss(second)
+  if each(false, true) {
+    second.click("Turn clockwise")
+  } else {
+    choose_district(second, "A stroll", 2)
+  }
+
+  wait(1s)
+  expect not tells_of_loss(first)
 }
 
 test "she can play on when nothing can be saved" {

@@ -1,6 +1,17 @@
 .post-bar { display: flex; align-items: center; gap: 8px 16px; min-height: 64px; }
 .prompt { flex: 1; margin: 0; font: 1.02rem/1.3 var(--font-heading); }
 .prompt.hint { padding-left: 10px; border-left: 3px solid #2b74b1; color: #1d4f7a; }
+
+.notice {
+  display: flex;
+  align-items: center;
+  padding: 4px 4px 4px 12px;
+  border: 1px solid var(--red);
+  border-radius: 10px;
+  background: #fbe3dc;
+}
+
+.notice p { flex: 1; margin: 0; font-weight: 600; }
 .tools { display: flex; gap: 6px; }
 
 .tools button {

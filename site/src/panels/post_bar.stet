@@ -7,13 +7,7 @@ pub view PostBar() {
   live cannot_turn = not game.can(:turn(:clockwise))
 
   <div class="post-bar">
-    <p class="prompt" class.hint={game.is_hint_shown} role="status">
-      if game.is_hint_shown {
-        {words.hint(game.district, game.walker)}
-      } else {
-        {words.prompt(game.district, game.walker)}
-      }
-    </p>
+    if game.is_loss_shown { <LossNotice/> } else { <Prompt/> }
     <div class="tools">
       <button
         aria-label="Turn anticlockwise"
@@ -48,5 +42,25 @@ pub view PostBar() {
         "Hint"
       </button>
     </div>
+  </div>
+}
+
+view Prompt() {
+  <p class="prompt" class.hint={game.is_hint_shown} role="status">
+    if game.is_hint_shown {
+      {words.hint(game.district, game.walker)}
+    } else {
+      {words.prompt(game.district, game.walker)}
+    }
+  </p>
+}
+
+// It takes the prompt's place, which is in sight in every layout, so no button moves when it goes.
+view LossNotice() {
+  <div class="prompt notice">
+    <p role="alert">"Your saved game couldn't be read, so this is a new one."</p>
+    <button class="icon ghost" aria-label="Dismiss" on.click={game.dismiss_loss()}>
+      <Icon name={icons.x}/>
+    </button>
   </div>
 }

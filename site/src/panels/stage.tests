@@ -312,3 +312,23 @@ test "on any phone, either way up, the whole post and its buttons are in sight" 
 
   expect faults == []
 }
+
+test "the notice of a lost game is in sight and covers no control, and the tools stay put as it goes" {
+  set_time_limit(120s)
+  (width, height) = each((1366, 660), (900, 700), (320, 568), (390, 844), (844, 390), (667, 375))
+  tab = open_blank_tab()
+  tab.resize(width, height)
+  tab.store(:local, "game", "nonsense")
+  tab.visit("/")
+  notice = tab.bounding_box(css(".notice"))
+  expect is_within(notice, BoundingBox { x: 0.0, y: 0.0, width: F64(width), height: F64(height) })
+  controls = tab.bounding_boxes(css("button:not(.notice button), .place, .stage"))
+  expect not controls.any(control => control.overlaps(notice))
+  expect faults_in_view(tab) == []
+  (faults, turn) = (faults_in_play(tab, width, height, 10.0), tab.bounding_box("Turn clockwise"))
+  tab.click("Dismiss")
+
+  // A low desktop window crops the post's very top, with or without the notice.
+  expect faults == if width < 900 { [] } else { faults_in_play(tab, width, height, 10.0) }
+  expect tab.bounding_box("Turn clockwise").overlaps(turn)
+}
