@@ -33,8 +33,8 @@ pub live blamed: List<Int> = if @mishap is some(journey) and not @is_playing {
 
 // What's open beside the map. It's his log until she asks for her notes.
 pub table Leaf | title: Str {
-  log | "His log"
-  notes | "Your notes"
+  log          | "His log"
+  notes        | "Your notes"
 }
 
 pub var leaf = Leaf.log

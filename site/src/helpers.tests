@@ -102,7 +102,9 @@ pub fn partial_tour(district: Puzzle, mends_posts: Bool) -> (List<Move>, List<In
     if ends.any(place => district.names.has(place) and place % 2 == 1) { continue }
     if not visits.has(step.place) {
       visits.push(step.place)
-      if mends_posts { moves.grow_by(district.posts.turns[step.place], :turn(:anticlockwise)) }
+      if mends_posts {
+        moves.grow_by(district.posts.turns[step.place], :turn(:anticlockwise))
+      }
     }
 
     moves.push(:walk(step.exit))
