@@ -1,4 +1,5 @@
 // Small districts for the tests of the rules.
+import ./carrier { Step }
 import ./district { Arm }
 import ./roads { Lane, Roads }
 
@@ -30,4 +31,10 @@ pub fn lettering(arms: [Arm]) -> List<Text> {
   arms.map(arm => {
     arm.lines.map(line => "{line.village}:{line.miles.map(n => "{n}") else "?"}").join(" ")
   })
+}
+
+// These lanes, from both their ends, as they're kept once she has walked them.
+pub fn both_ways(roads: Roads, steps: [Step]) -> Set<Step> {
+  lanes = steps.map(step => roads.lane(step.place, step.exit))
+  Set.of(steps + lanes.map(lane => Step { place: lane.to, exit: lane.back }))
 }
