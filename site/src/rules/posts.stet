@@ -27,8 +27,14 @@ pub fn Posts.are_straight(self) -> Bool {
 pub fn Posts.arm_over(self, place: Int, exit: Int) -> Arm {
   require @district.roads.has_exit(place, exit)
 
-  arms = @district.arms[place]
-  home = exit - @turns[place]
+  arm_if_turned(@district.arms[place], @turns[place], exit)
+}
+
+// The arm that would point down an exit, if a post were turned clockwise by `turn` lanes.
+pub fn arm_if_turned(arms: [Arm], turn: Int, exit: Int) -> Arm {
+  require 0 <= turn < arms.size and 0 <= exit < arms.size
+
+  home = exit - turn
   arms[if home < 0 { home + arms.size } else { home }]
 }
 

@@ -1,6 +1,6 @@
 // Small districts for the tests of the rules.
 import ./carrier { Step }
-import ./district { Arm }
+import ./district { Arm, District }
 import ./roads { Lane, Roads }
 
 // Each lane is (one end, the other end, miles). A place's exits come in the order given.
@@ -37,4 +37,16 @@ pub fn lettering(arms: [Arm]) -> List<Text> {
 pub fn both_ways(roads: Roads, steps: [Step]) -> Set<Step> {
   lanes = steps.map(step => roads.lane(step.place, step.exit))
   Set.of(steps + lanes.map(lane => Step { place: lane.to, exit: lane.back }))
+}
+
+// The triangle, with lichen over every figure on these posts.
+pub fn overgrown(posts: [Int]) -> District {
+  var district = District(triangle())
+  for place in posts {
+    for exit, arm in copy district.arms[place] {
+      for row in 0..arm.lines.size { district.wear(place, exit, row) }
+    }
+  }
+
+  district
 }
