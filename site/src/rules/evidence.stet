@@ -1,0 +1,69 @@
+// Which posts are settled by the lanes that she has walked, and by what. Nothing here is told how
+// any post now stands.
+import ./carrier { Step }
+import ./clues { Clue }
+import ./district { District }
+import ./routes { Route }
+import ./ruling_out
+
+pub spec fn has_clue_in(district: District, walked: Set<Step>, place: Int) -> Bool {
+  any clue: Clue {
+    clues.is_clue(district, place, clue) and walked.has(Step { place, exit: clue.exit })
+  }
+}
+
+pub spec fn has_route_in(district: District, walked: Set<Step>, place: Int) -> Bool {
+  any route: Route { routes.is_route(district, walked, place, route) }
+}
+
+// Whether this post is settled, once the `earlier` ones are.
+spec fn follows(district: District, walked: Set<Step>, earlier: [Int], place: Int) -> Bool {
+  district.roads.has_exit(place, 0)
+    and not district.roads.is_village(place)
+    and (has_clue_in(district, walked, place)
+      or has_route_in(district, walked, place)
+      or ruling_out.leaves_one(district, walked, earlier, place))
+}
+
+// Each post in a chain rests only on those before it, so no two rest on each other.
+spec fn is_chain(district: District, walked: Set<Step>, posts: [Int]) -> Bool {
+  every i in 0..posts.size { follows(district, walked, posts[..i], posts[i]) }
+}
+
+spec data Chain { posts: [Int] }
+
+pub spec fn is_settled(district: District, walked: Set<Step>, place: Int) -> Bool {
+  any chain: Chain {
+    is_chain(district, walked, chain.posts) and chain.posts.has(place)
+  }
+}
+
+// All the posts that are settled, in an order that she could work them out in. Those with a clue or
+// a route come first.
+pub fn settled_posts(district: District, walked: Set<Step>) -> List<Int> {
+  claim is_chain(district, walked, result)
+  claim every place: Int { result.has(place) == is_settled(district, walked, place) }
+
+  var settled = List<Int>()
+  loop {
+    next = List.filled_by(district.roads.size(), place => place).filter(place => {
+      not settled.has(place) and can_settle(district, walked, settled, place)
+    })
+
+    if next.is_empty() { return settled }
+    settled.extend(next)
+  }
+}
+
+fn can_settle(district: District, walked: Set<Step>, earlier: [Int], place: Int) -> Bool {
+  claim result == follows(district, walked, earlier, place)
+
+  if not district.roads.has_exit(place, 0) or district.roads.is_village(place) { return false }
+  has_clue = any exit in 0..district.roads.exits[place].size {
+    walked.has(Step { place, exit }) and clues.clue_along(district, place, exit) is not none
+  }
+
+  has_clue
+    or routes.find_route(district, walked, place) is not none
+    or ruling_out.rule_out(district, walked, earlier, place) is not none
+}
