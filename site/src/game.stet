@@ -238,7 +238,7 @@ pub fn tick_post() {
 
 pub live can_hint = not @is_busy and @walker.is_at_post()
 
-// It only counts as a hint if there's a clue to explain.
+// It only counts as a hint if the post is settled.
 pub fn toggle_hint() {
   if not @can_hint { return }
   @is_hint_shown = not @is_hint_shown

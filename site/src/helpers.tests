@@ -50,6 +50,14 @@ pub fn walk(tab: BrowserTab, exits: [Int]) {
   }
 }
 
+// Walks some lanes, each given by the direction on its card.
+pub fn head(tab: BrowserTab, directions: [Str]) {
+  for direction in directions {
+    exit = tab.texts(css(".lane .direction")).find_where(text => text == direction)
+    walk(tab, [exit else panic("no lane goes {direction}")])
+  }
+}
+
 pub fn text_of(tab: BrowserTab, selector: Str) -> Text { tab.texts(css(selector)).join(" | ") }
 
 // Goes round all four posts, as A to D, and straightens each but the last.

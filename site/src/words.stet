@@ -1,7 +1,10 @@
 // What things are called.
 import ./puzzle { Puzzle }
 import ./rules/carrier { Journey }
+import ./rules/clues { Clue }
 import ./rules/ramble { Ramble }
+import ./rules/routes { Route }
+import ./rules/ruling_out { Bar }
 
 const compass_points: List<Text> = [
   "north", "north-east", "east", "south-east", "south", "south-west", "west", "north-west",
@@ -16,6 +19,11 @@ expect compass(350.0) == "north" and compass(23.0) == "north-east" and compass(2
 pub fn capitalized(text: Str) -> Text { text[..1].upper_ascii() + text[1..] }
 
 pub fn miles(count: Int) -> Text { count.with_noun("mile", "miles") }
+
+fn listed(items: [Text]) -> Text {
+  last = items.size - 1
+  if last == 0 { items[0] } else { "{items[..last].join(", ")} and {items[last]}" }
+}
 
 // Posts are lettered in the order that she finds them.
 pub fn letter(walker: Ramble, place: Int) -> Text {
@@ -47,22 +55,81 @@ pub fn prompt(district: Puzzle, walker: Ramble) -> Text {
 
 // Reasons from what she has seen to where one arm belongs.
 pub fn hint(district: Puzzle, walker: Ramble) -> Text {
-  clue = walker.known_clue()
-    else return "No mileages match along the lanes that you've walked from here. Try another lane."
+  evidence = walker.known_evidence()
+    else return "Hint can't settle this post yet. Try a lane that you haven't walked."
 
+  (reason, exit) = match evidence {
+    :clue(clue) => (explain_clue(district, walker, clue), clue.exit)
+    :route(route) => (explain_route(district, walker, route), route.steps[0].exit)
+    :ruling_out(bars) => (explain_ruling_out(district, walker, bars), bars[0].exit)
+  }
+
+  is_there = walker.posts.arm_over(walker.at, exit) == walker.posts.district.arms[walker.at][exit]
+  "{reason} {if is_there { "It's there now." } else { "It isn't there yet." }}"
+}
+
+fn direction_of(district: Puzzle, walker: Ramble, exit: Int) -> Text {
+  compass(district.land.sites[walker.at].bearing(exit))
+}
+
+fn explain_clue(district: Puzzle, walker: Ramble, clue: Clue) -> Text {
   lane = walker.lanes()[clue.exit]
   village = place_name(district, walker, clue.village)
-  direction = compass(district.land.sites[walker.at].bearing(clue.exit))
-  reason = if lane.to == clue.village {
+  direction = direction_of(district, walker, clue.exit)
+  if lane.to == clue.village {
     "The {direction} lane goes straight to {village}, so that's where its arm belongs."
   } else {
     "{village} is {miles(clue.miles_here)} from here, and {clue.miles_there} from "
       + "{place_name(district, walker, lane.to)}. The {direction} lane makes up the other "
       + "{lane.miles}, so that's where its arm belongs."
   }
+}
 
-  is_there = walker.posts.arm_over(walker.at, clue.exit).names(clue.village)
-  "{reason} {if is_there { "It's there now." } else { "It isn't there yet." }}"
+fn explain_route(district: Puzzle, walker: Ramble, route: Route) -> Text {
+  signs = walker.posts.district
+  lanes = route.steps.map(step => signs.roads.lane(step.place, step.exit))
+  end = lanes[lanes.size - 1].to
+  here = signs.reading(walker.at, route.village) else panic("a route begins at a figure")
+  there = signs.reading(end, route.village) else panic("a route ends at a figure")
+  village = place_name(district, walker, route.village)
+  end_name = if end == route.village { "itself" } else { place_name(district, walker, end) }
+  between = route.steps[1..].map(step => letter(walker, step.place))
+  "{village} is {miles(here)} from here and {there} from {end_name}, and the way there by "
+    + "{if between.size == 1 { "Post" } else { "Posts" }} {listed(between)} is "
+    + "{listed(lanes.map(lane => "{lane.miles}"))}, which make {lanes.sum(lane => lane.miles)}. "
+    + "{village}'s arm belongs {direction_of(district, walker, route.steps[0].exit)}."
+}
+
+// Each neighbour gets a sentence. The last is about the lane to the first of them.
+fn explain_ruling_out(district: Puzzle, walker: Ramble, bars: [Bar]) -> Text {
+  var sentences = List<Text>()
+  for exit in Set.of(bars.map(bar => bar.exit)) {
+    neighbour = place_name(district, walker, walker.lanes()[exit].to)
+    villages = bars.filter(bar => bar.exit == exit).map(bar => district.names[bar.village])
+    premise = if sentences.is_empty() {
+      "{neighbour}'s arm for {listed(villages)} belongs over the lane that leads here"
+    } else {
+      "{neighbour}'s for {listed(villages)} does too"
+    }
+
+    barred = match villages {
+      [one] => "{one}'s arm can't"
+      [one, other] => "neither {one}'s arm nor {other}'s can"
+      else => panic("an arm names at most two villages")
+    }
+
+    sentences.push("{premise}, so {barred} point {direction_of(district, walker, exit)}.")
+  }
+
+  lines = walker.posts.district.arms[walker.at][bars[0].exit].lines
+  names = lines.map(line => district.names[line.village])
+  arm = match names {
+    [] => "The By-road arm"
+    [one] => "{one}'s arm"
+    else => "The arm for {listed(names)}"
+  }
+
+  "{sentences.join(" ")} {arm} belongs {direction_of(district, walker, bars[0].exit)}."
 }
 
 pub fn mishap(district: Puzzle, walker: Ramble, journey: Journey) -> Text {
@@ -82,9 +149,8 @@ pub fn mishap(district: Puzzle, walker: Ramble, journey: Journey) -> Text {
 pub fn suspects(district: Puzzle, walker: Ramble, journey: Journey) -> Text {
   letters =
     journey.posts_followed(district.posts.district).map(place => letter(walker, place)).sorted()
-  last = letters.size - 1
-  if last == 0 { return "Post {letters[0]} misled him." }
-  "At least one of Posts {letters[..last].join(", ")} and {letters[last]} misled him."
+  if letters.size == 1 { return "Post {letters[0]} misled him." }
+  "At least one of Posts {listed(letters)} misled him."
 }
 
 pub fn summary(district: Puzzle, walker: Ramble) -> Text {

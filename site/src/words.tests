@@ -1,5 +1,6 @@
 import random
 import ./helpers { grand_tour }
+import ./model { Match }
 import ./puzzle { Number, Outing }
 import ./rules/carrier { Step }
 
@@ -18,66 +19,118 @@ test "a mishap is told with the right places and miles" {
     == "He followed the signs for Ickford to Post D, which doesn't mention it."
 }
 
-// The figures that can be read at a place, by village.
-fn figures_at(district: Puzzle, place: Int) -> Map<Int, Int> {
-  var figures = Map<Int, Int>()
-  if district.names.has(place) { figures[place] = 0 }
-  for line in district.posts.district.arms[place].flat_map(arm => arm.lines) {
-    if line.miles is some(figure) { figures[line.village] = figure }
+// What a hint should say of a clue or a route.
+fn told(district: Puzzle, walker: Ramble, found: Match) -> Text {
+  (name, end) = (district.names[found.village], place_name(district, walker, found.end))
+  direction = compass(district.land.sites[walker.at].bearing(found.steps[0].exit))
+  if found.steps.size == 1 {
+    reason = if found.there == 0 {
+      "The {direction} lane goes straight to {name}"
+    } else {
+      "{name} is {found.here} miles from here, and {found.there} from {end}. "
+        + "The {direction} lane makes up the other {found.here - found.there}"
+    }
+
+    return "{reason}, so that's where its arm belongs."
   }
 
-  figures
+  var by = if found.steps.size == 2 { "Post" } else { "Posts" }, lengths = ""
+  for i, step in found.steps {
+    joint = if i == found.steps.size - 1 { " and" } else { "," }
+    lengths.add(
+      "{if i > 0 { joint } else { "" }} {district.land.exits[step.place][step.exit].miles}"
+    )
+    if i > 0 {
+      by.add("{if i > 1 { joint } else { "" }} {letter(walker, step.place)}")
+    }
+  }
+
+  "{name} is {found.here} miles from here and {found.there} from {end.replace(name, "itself")}, and the "
+    + "way there by {by} is{lengths}, which make {found.here - found.there}. "
+    + "{name}'s arm belongs {direction}."
 }
 
-// Everything that a hint could truly say where she stands, given the lanes that she has walked.
-fn true_hints(district: Puzzle, walker: Ramble, walked: [Step]) -> List<Text> {
-  verdict = if walker.posts.turns[walker.at] == 0 {
-    "It's there now."
-  } else {
-    "It isn't there yet."
+// Follows a hint that rules out, as a reader would, and checks each sentence of it.
+fn check_ruling(district: Puzzle, walker: Ramble, walked: [Step], reason: Str) {
+  neighbours = model.settle(walker.posts, walked, without: walker.at)
+  site = district.land.sites[walker.at]
+  directions = List.filled_by(site.exit_count, exit => compass(site.bearing(exit)))
+  sentences = reason[..reason.size - 1].split_text(". ").list()
+  var left = model.positions(walker.posts, walker.at)
+  for i, sentence in sentences {
+    exit = directions.find_where(way => sentence.ends_with(" {way}")) else panic("it names no lane")
+    villages = district.names.keys().filter(village => sentence.contains(district.names[village]))
+    if i == sentences.size - 1 {
+      expect left.size == 1 and left[0][exit].lines.map(line => line.village).sorted() == villages
+      expect sentence.starts_with("The By-road arm") == villages.is_empty()
+      continue
+    }
+
+    lane = district.land.exits[walker.at][exit]
+    expect sentence.starts_with("Post {letter(walker, lane.to)}'s ")
+    expect walked.has(Step { place: walker.at, exit }) and neighbours.has(lane.to)
+    for village in villages {
+      expect neighbours[lane.to][lane.back].names(village)
+        and left.any(arms => arms[exit].names(village))
+      left.retain(arms => not arms[exit].names(village))
+    }
+  }
+}
+
+// Compares the hint where she stands with the model, and returns what sort it was.
+fn check_hint(district: Puzzle, walker: Ramble, walked: [Step]) -> Text {
+  said = hint(district, walker)
+  position = model.settle(walker.posts, walked).get(walker.at) else {
+    expect said == "Hint can't settle this post yet. Try a lane that you haven't walked."
+    expect not walker.allows(:ask_for_hint)
+    return "unsettled"
   }
 
-  var hints = List<Text>()
-  for exit, lane in district.land.exits[walker.at] {
-    if not walked.any(step => step == Step { place: walker.at, exit }) { continue }
-    direction = compass(district.land.sites[walker.at].bearing(exit))
-    for village, there in figures_at(district, lane.to) {
-      here = there + lane.miles
-      if figures_at(district, walker.at).get(village) != here { continue }
-      name = district.names[village]
-      reason = if there == 0 {
-        "The {direction} lane goes straight to {name}"
-      } else {
-        "{name} is {here} miles from here, and {there} from Post {letter(walker, lane.to)}. "
-          + "The {direction} lane makes up the other {lane.miles}"
+  expect position == district.posts.district.arms[walker.at] and walker.allows(:ask_for_hint)
+  is_there = position == walker.posts.arms_at(walker.at)
+  reason = said.strip_suffix(if is_there { " It's there now." } else { " It isn't there yet." })
+    else panic("the verdict is wrong: {said}")
+  matches = model.matches(walker.posts, walked, walker.at)
+  fewest = matches.map(found => found.steps.size).min() else {
+    check_ruling(district, walker, walked, reason)
+    return if reason.contains("does too") { "several neighbours" } else { "one neighbour" }
+  }
+
+  expect matches
+    .filter(found => found.steps.size == fewest)
+    .map(found => told(district, walker, found))
+    .has(reason)
+  if fewest == 1 { "clue" } else { "route" }
+}
+
+test "on long wanders, Hint explains just the posts that are settled, truly and in the simplest way" {
+  set_time_limit(120s)
+  outing = each(Outing.ramble, Outing.trek)
+  var sorts = Set<Text>()
+  for number in 1..=100 {
+    district = puzzle.make(outing, number)
+    first = district.land.exits[district.start.place][0]
+    var walker = Ramble(district.posts, district.start), rng = random.new(number)
+    var walked: List<Step> = [Step { place: first.to, exit: first.back }]
+    for _ in 0..100 {
+      if walker.is_at_post() {
+        if rng.chance(0.3) { walker.make(:turn(:clockwise)) }
+        if rng.chance(0.3) { walker.make(:tick) }
+        sorts.add(check_hint(district, walker, walked))
       }
 
-      hints.push("{reason}, so that's where its arm belongs. {verdict}")
+      out = Step { place: walker.at, exit: rng.below(district.land.exits[walker.at].size) }
+      lane = district.land.exits[out.place][out.exit]
+      if not walked.has(out) {
+        walked.extend([out, Step { place: lane.to, exit: lane.back }])
+      }
+
+      walker.make(:walk(out.exit))
     }
   }
 
-  hints
-}
-
-test "on a long wander, each hint is true, and says that nothing matches only if nothing does" {
-  number = each(1..=10)
-  district = puzzle.make(:trek, number)
-  first = district.land.exits[district.start.place][0]
-  var walker = Ramble(district.posts, district.start), rng = random.new(number)
-  var walked: List<Step> = [Step { place: first.to, exit: first.back }]
-  for _ in 0..100 {
-    if walker.is_at_post() {
-      if rng.chance(0.3) { walker.make(:turn(:clockwise)) }
-      hints = true_hints(district, walker, walked)
-      said = hint(district, walker)
-      expect if hints.is_empty() { said.starts_with("No mileages match") } else { hints.has(said) }
-    }
-
-    exit = rng.below(district.land.exits[walker.at].size)
-    lane = district.land.exits[walker.at][exit]
-    walked.extend([Step { place: walker.at, exit }, Step { place: lane.to, exit: lane.back }])
-    walker.make(:walk(exit))
-  }
+  expect sorts.keys().sorted()
+    == ["clue", "one neighbour", "route", "several neighbours", "unsettled"]
 }
 
 // She has been everywhere, and has left each post turned by this many lanes.

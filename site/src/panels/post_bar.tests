@@ -1,5 +1,9 @@
-import test_tabs { css }
-import ../helpers { choose_district, open_game, text_of, walk }
+import json
+import test_tabs { BrowserTab, css, open_blank_tab }
+import ../helpers { choose_district, head, open_game, open_saved, text_of, walk }
+import ../puzzle
+import ../record { Record }
+import ../rules/ramble { Ramble }
 
 with test_tabs
 
@@ -38,5 +42,94 @@ test "a hint says so when lichen has left nothing to match" {
   walk(tab, [2])
   tab.click("Hint")
   expect text_of(tab, ".prompt")
-    == "No mileages match along the lanes that you've walked from here. Try another lane."
+    == "Hint can't settle this post yet. Try a lane that you haven't walked."
+}
+
+const ruling_in_trek_2 =
+  "Post A's arm for Ickford and Wendle belongs over the lane that leads here, so "
+    + "neither Ickford's arm nor Wendle's can point south. The arm for Bramley and Cobham belongs south."
+
+test "a hint rules out by a settled neighbour, however that was left standing" {
+  tab = open_saved(Record { outing: :trek, number: 2 })
+  for _ in 0..each(0..3) { tab.click("Turn clockwise") }
+  head(tab, ["North"])
+  tab.click("Hint")
+  expect text_of(tab, ".prompt") == "{ruling_in_trek_2} It isn't there yet."
+  tab.click("Turn clockwise")
+  expect text_of(tab, ".prompt") == "{ruling_in_trek_2} It's there now."
+}
+
+test "a hint adds up a route" {
+  tab = open_saved(Record { outing: :trek, number: 2 })
+  head(tab, ["North", "West"])
+  tab.click("Hint")
+  reason =
+    "Bramley is 10 miles from here and 3 from Post A, and the way there by Post B is 5 and 2, "
+      + "which make 7. Bramley's arm belongs south-east."
+  expect text_of(tab, ".prompt") == "{reason} It isn't there yet."
+  tab.click("Turn anticlockwise")
+  expect text_of(tab, ".prompt") == "{reason} It's there now."
+}
+
+test "a route can pass a post that's unsettled, and ends at the first figure that will do" {
+  tab = open_saved(Record { outing: :trek, number: 6 })
+  head(tab, ["South", "West"])
+  tab.click("Hint")
+  expect text_of(tab, ".prompt").starts_with("Hint can't settle")
+  head(tab, ["West"])
+  tab.click("Hint")
+  expect text_of(tab, ".prompt")
+    == "Ugley is 10 miles from here and 2 from Post A, and the way there by Posts C and B is "
+      + "4, 2 and 2, which make 8. Ugley's arm belongs east. It's there now."
+}
+
+test "a post with two positions left isn't explained, and asking saves nothing" {
+  tab = open_saved(Record { outing: :trek, number: 17 })
+  head(tab, ["North"])
+  before = tab.stored(:local, "game")
+  tab.click("Hint")
+  expect text_of(tab, ".prompt")
+    == "Hint can't settle this post yet. Try a lane that you haven't walked."
+  expect tab.stored(:local, "game") == before
+}
+
+test "a neighbour that's straight and has a ribbon rules nothing out until it's settled" {
+  tab = open_saved(Record { outing: :trek, number: 21 })
+  head(tab, ["West"])
+  tab.click("Looks right")
+  head(tab, ["West"])
+  tab.click("Hint")
+  expect text_of(tab, ".prompt").starts_with("Hint can't settle")
+  head(tab, ["East", "South"])
+  expect text_of(tab, ".where") == "Oakley"
+  walk(tab, [0])
+  head(tab, ["West"])
+  tab.click("Hint")
+  expect text_of(tab, ".tally li").ends_with("| 14 miles walked")
+  expect text_of(tab, ".prompt")
+    == "Post B's arm for Bramley and Ripple belongs over the lane that leads here, so neither "
+      + "Bramley's arm nor Ripple's can point east. The arm for Oakley and Wendle belongs east. "
+      + "It isn't there yet."
+}
+
+test "a game that was saved before Hint could rule out opens as it was, and can have that hint" {
+  tab = open_blank_tab()
+  tab.store(:local, "game", `{"outing":"trek","number":2,"moves":["ask_for_hint",{"walk":0}]}`)
+  tab.visit("/")
+  expect text_of(tab, ".where") == "Post B"
+    and text_of(tab, ".tally li").ends_with("| 5 miles walked")
+  expect saved_ramble(tab).posts == puzzle.make(:trek, 2).posts
+    and saved_ramble(tab).hinted.size == 1
+  tab.click("Hint")
+  expect text_of(tab, ".prompt") == "{ruling_in_trek_2} It isn't there yet."
+  expect saved_ramble(tab).hinted.size == 2
+
+  // A post only counts once.
+  for _ in 0..2 { tab.click("Hint") }
+  expect saved_ramble(tab).hinted.size == 2
+}
+
+fn saved_ramble(tab: BrowserTab) -> Ramble {
+  saved = json.decode<Record>(tab.stored(:local, "game") else panic("nothing is saved"))
+  record.replay(puzzle.make(saved.outing, saved.number), saved.moves)
 }

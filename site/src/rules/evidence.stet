@@ -4,7 +4,9 @@ import ./carrier { Step }
 import ./clues { Clue }
 import ./district { District }
 import ./routes { Route }
-import ./ruling_out
+import ./ruling_out { Bar }
+
+pub type Evidence = clue(Clue) | route(Route) | ruling_out(List<Bar>)
 
 pub spec fn has_clue_in(district: District, walked: Set<Step>, place: Int) -> Bool {
   any clue: Clue {

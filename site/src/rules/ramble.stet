@@ -3,8 +3,11 @@ import graph
 import json { Json }
 import ./carrier { Step }
 import ./clues { Clue }
+import ./evidence { Evidence }
 import ./posts { Posts, Spin }
 import ./roads { Lane }
+import ./routes
+import ./ruling_out
 
 pub type Move = walk(exit: Int) | turn(spin: Spin) | tick | ask_for_hint | send_for_carrier
 pub Move is Json
@@ -95,7 +98,7 @@ pub fn Ramble.allows(self, move: Move) -> Bool {
   not @is_over and match move {
     :walk(exit) => @posts.district.roads.has_exit(@at, exit)
     :turn(_) | :tick => @is_at_post()
-    :ask_for_hint => @known_clue() is not none
+    :ask_for_hint => @known_evidence() is not none
     :send_for_carrier => every place, lanes in @posts.district.roads.exits {
       lanes.size == 1 or @found.has(place)
     }
@@ -167,13 +170,28 @@ fn Ramble.walk(edit self, exit: Int) {
   @came_by = lane.back
 }
 
+// What settles the post that she's at, if anything that she has seen does. The simplest comes
+// first.
+pub fn Ramble.known_evidence(self) -> Evidence? {
+  claim (result is not none) == evidence.is_settled(@posts.district, @walked, @at)
+
+  if not @is_at_post() { return none }
+  if @known_clue() is some(clue) { return :clue(clue) }
+  if routes.find_route(@posts.district, @walked, @at) is some(route) { return :route(route) }
+
+  // A neighbour that's settled later may itself rest on this post.
+  settled = evidence.settled_posts(@posts.district, @walked)
+  earlier = settled[..try settled.find(@at)]
+  :ruling_out(try ruling_out.rule_out(@posts.district, @walked, earlier, @at))
+}
+
 // A clue to this post from a lane that she has walked, starting with the one that she came by.
-pub fn Ramble.known_clue(self) -> Clue? {
+fn Ramble.known_clue(self) -> Clue? {
   claim if result is some(clue) {
     clues.is_clue(@posts.district, @at, clue) and @has_walked(@at, clue.exit)
   }
 
-  // Hint only says that no mileages match if there's no clue on any lane that she has walked.
+  // No clue on any lane that she has walked is overlooked.
   claim if result is none {
     every clue: Clue {
       not (clues.is_clue(@posts.district, @at, clue) and @has_walked(@at, clue.exit))
