@@ -1,6 +1,9 @@
 import test_tabs { css, wait }
-import ./helpers { choose_district, open_game, text_of, walk }
+import ./helpers { choose_district, grand_tour, hear_report, open_game, open_saved, text_of, walk }
 import ./playthrough
+import ./puzzle
+import ./record { Record }
+import ./rules/ramble { Move }
 
 with test_tabs
 
@@ -119,6 +122,44 @@ test "a district can be solved from what the page shows, lichen and all" {
   expect text_of(tab, ".report p")
     == "The gale had turned {turned} of the {posts} posts. You set them right in {miles} miles, "
       + "with no hints. The carrier never took a wrong turning."
+}
+
+test "with every lane walked, an expedition can be won by doing as Hint says" {
+  set_time_limit(300s)
+  number = each(1, 500, 999)
+  tour = grand_tour(puzzle.make(:expedition, number))
+  tab = open_saved(Record {
+    outing: :expedition,
+    number,
+    moves: tour.map(step => Move.walk(step.exit)),
+  })
+
+  var hints = Map<Int, Text>()
+  for i, step in tour {
+    if text_of(tab, ".where").starts_with("Post ") and not hints.has(step.place) {
+      tab.click("Hint")
+      hints[step.place] = text_of(tab, ".prompt")
+      for _ in 0..3 {
+        if text_of(tab, ".prompt").ends_with("It isn't there yet.") { tab.click("Turn clockwise") }
+      }
+    }
+
+    walk(tab, [step.exit])
+    if i == tour.size / 2 {
+      before = tab.screen()
+      tab.reload()
+      expect tab.screen() == before
+    }
+  }
+
+  for phrase in ["and the way there by", "belongs over the lane that leads here"] {
+    of_sort = hints.values().filter(hint => hint.contains(phrase))
+    expect of_sort.size >= 2 and of_sort.any(hint => hint.ends_with("It isn't there yet."))
+  }
+
+  hear_report(tab)
+  expect text_of(tab, ".report p")
+    .ends_with("with 12 hints. The carrier never took a wrong turning.")
 }
 
 test "clicking about at random breaks nothing" {

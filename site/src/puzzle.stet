@@ -4,16 +4,19 @@ import random { Rng }
 import ./land/grid
 import ./land/land { Land }
 import ./rules/carrier { Step }
-import ./rules/clues { Clue, Gust }
+import ./rules/clues { Clue }
 import ./rules/district { District }
+import ./rules/evidence { Sort, every_lane }
+import ./rules/gale { Gust }
 import ./rules/posts { Posts }
 import ./rules/roads { Roads }
 
 // `lichen` is the chance that it tries to grow over each figure.
-pub table Outing | title: Str | junctions: Int | villages: Int | gusts: Int | lichen: F64 {
-  stroll         | "A stroll" | 4              | 5             | 2          | 0.0
-  ramble         | "A ramble" | 8              | 7             | 4          | 0.25
-  trek           | "A trek"   | 12             | 8             | 7          | 0.55
+pub table Outing | title: Str      | junctions: Int | villages: Int | gusts: Int | lichen: F64 {
+  stroll         | "A stroll"      | 4              | 5             | 2          | 0.0
+  ramble         | "A ramble"      | 8              | 7             | 4          | 0.25
+  trek           | "A trek"        | 12             | 8             | 7          | 0.55
+  expedition     | "An expedition" | 12             | 8             | 7          | 0.55
 }
 
 pub Outing is Json
@@ -21,6 +24,7 @@ pub Outing is Json
 pub type Number = Int where 1 <= it <= 999, "Districts are numbered from 1 to 999."
 
 pub type Puzzle {
+  pub readonly outing: Outing,
   pub readonly land: Land,
   pub readonly posts: Posts,           // As the gale left them.
   pub readonly names: Map<Int, Text>,  // The villages' names.
@@ -29,14 +33,35 @@ pub type Puzzle {
 }
   // The map and the cards show the very lanes that the figures were measured along.
   claim @land.exits == @posts.district.roads.exits
-  // The brief's third rule, and more: every post has a clue, whether or not it's turned.
-  claim has_clues_throughout(@posts.district)
+  // The brief's third rule, and more: every post is settled, whether or not it's turned.
+  claim is_settled_throughout(@posts.district)
+  claim if @outing == :expedition {
+    has_enough(@posts, :route) and has_enough(@posts, :neither)
+  } else {
+    has_clues_throughout(@posts.district)
+  }
   claim carrier.is_full_round(@posts.district, @round)
 
 spec fn has_clues_throughout(signs: District) -> Bool {
   every place in 0..signs.roads.size() {
     signs.roads.is_village(place) or any clue: Clue { clues.is_clue(signs, place, clue) }
   }
+}
+
+spec fn is_settled_throughout(signs: District) -> Bool {
+  every place in 0..signs.roads.size() {
+    signs.roads.is_village(place) or evidence.is_settled(signs, every_lane(signs.roads), place)
+  }
+}
+
+// Whether at least two posts are of this sort, and at least one of those is turned.
+fn has_enough(posts: Posts, sort: Sort) -> Bool {
+  signs = posts.district
+  of_sort = List.filled_by(signs.roads.size(), place => place).filter(place => {
+    not signs.roads.is_village(place) and evidence.sort_of(signs, place) == sort
+  })
+
+  of_sort.size >= 2 and of_sort.any(place => posts.turns[place] != 0)
 }
 
 // No two begin with the same letter, so they're easy to tell apart at a glance.
@@ -48,6 +73,8 @@ const village_names: List<Text> = [
 
 // Not every try makes a good district, but the tests show that each number soon comes to one.
 pub fn make(outing: Outing, number: Number) -> Puzzle {
+  claim result.outing == outing
+
   var rng = random.stream(number, Int(outing))
   loop {
     if try_puzzle(edit rng, outing) is some(puzzle) { return puzzle }
@@ -57,43 +84,84 @@ pub fn make(outing: Outing, number: Number) -> Puzzle {
 fn try_puzzle(edit rng: Rng, outing: Outing) -> Puzzle? {
   lanes = land.lay_out(edit rng, try grid.try_grid(edit rng, outing.junctions, outing.villages))
   var signs = District(try Roads.survey(lanes.exits))
-  if not is_well_signed(signs) { return none }
+  if not is_well_signed(signs, outing) { return none }
   round = try carrier.plan_round(signs)
-  grow_lichen(edit rng, edit signs, outing.lichen)
+  if outing == :expedition { signs = try smother_posts(edit rng, signs) }
+  grow_lichen(edit rng, edit signs, outing)
   if not carrier.check_round(signs, round) { return none }
 
   start = Step { place: outing.junctions + rng.below(outing.villages), exit: 0 }
   first_post = signs.roads.lane(start.place, start.exit).to
-  gusts = blow(edit rng, signs, outing, first_post)
+  posts = gale.after_gale(signs, blow(edit rng, signs, outing, first_post))
+  if outing == :expedition and not (has_enough(posts, :route) and has_enough(posts, :neither)) {
+    return none
+  }
+
   var names = Map<Int, Text>()
   for i, name in rng.sample(village_names, outing.villages) { names[outing.junctions + i] = name }
-  Puzzle { land: lanes, posts: clues.after_gale(signs, gusts), names, start, round }
+  Puzzle { outing, land: lanes, posts, names, start, round }
 }
 
-// The gale would spare a post that had no clue, but a rambler could never be sure of it.
-fn is_well_signed(signs: District) -> Bool {
-  claim if result { has_clues_throughout(signs) }
+// The gale would spare a post that wasn't settled, but a rambler could never be sure of it.
+fn is_well_signed(signs: District, outing: Outing) -> Bool {
+  claim if result { is_settled_throughout(signs) }
+  claim if result and outing != :expedition { has_clues_throughout(signs) }
 
-  every place, arms in signs.arms {
-    signs.roads.is_village(place)
-      or (clues.has_clue(signs, place) and arms.count(arm => arm.lines.is_empty()) <= 1)
+  if signs.arms.any(arms => arms.count(arm => arm.lines.is_empty()) > 1) { return false }
+  roads = signs.roads
+  if outing != :expedition {
+    return every place in 0..roads.size() {
+      roads.is_village(place) or clues.has_clue(signs, place)
+    }
   }
+
+  settled = evidence.settled_posts(signs, every_lane(roads))
+  every place in 0..roads.size() { roads.is_village(place) or settled.has(place) }
+}
+
+// Any figure that can be read gives a route, if only to the village itself. So on an expedition,
+// lichen smothers two whole posts. This is none if no two can spare their figures.
+fn smother_posts(edit rng: Rng, take signs: District) -> District? {
+  claim if result is some(smothered) {
+    smothered.roads == old signs.roads and is_well_signed(smothered, :expedition)
+  }
+
+  roads = signs.roads
+  var inland = List.filled_by(roads.size(), place => place).filter(place => {
+    not roads.is_village(place) and not roads.exits[place].any(lane => roads.is_village(lane.to))
+  })
+
+  rng.shuffle(edit inland)
+  var count = 0
+  for place in inland {
+    var worn = signs
+    for exit, arm in signs.arms[place] {
+      for row in 0..arm.lines.size { worn.wear(place, exit, row) }
+    }
+
+    if not is_well_signed(worn, :expedition) { continue }
+    signs = worn
+    count += 1
+    if count == 2 { return signs }
+  }
+
+  none
 }
 
 // Lichen spares the figure for a village that's just down the lane, and any that a post's last
-// clue needs.
-fn grow_lichen(edit rng: Rng, edit signs: District, chance: F64) {
-  proved require has_clues_throughout(signs)
-  claim signs.roads == old signs.roads and has_clues_throughout(signs)
+// clue needs. On an expedition, any evidence will do in place of that clue.
+fn grow_lichen(edit rng: Rng, edit signs: District, outing: Outing) {
+  proved require is_well_signed(signs, outing)
+  claim signs.roads == old signs.roads and is_well_signed(signs, outing)
 
   for place, arms in copy signs.arms {
     for exit, arm in arms {
       if signs.roads.is_village(signs.roads.lane(place, exit).to) { continue }
       for row in 0..arm.lines.size {
-        if not rng.chance(chance) { continue }
+        if not rng.chance(outing.lichen) { continue }
         var worn = signs
         worn.wear(place, exit, row)
-        if is_well_signed(worn) { signs = worn }
+        if is_well_signed(worn, outing) { signs = worn }
       }
     }
   }

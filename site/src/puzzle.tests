@@ -1,3 +1,4 @@
+import ./model
 import ./words
 
 test "a size and a number always make the same district" {
@@ -78,18 +79,56 @@ fn check_round(puzzle: Puzzle, outing: Outing) {
   expect carrier.drive_round(puzzle.posts, puzzle.round).any(journey => journey.ending != :on_time)
 }
 
-test "every district has true figures, a clue for each post, and a round that passes them all" {
+fn all_steps(puzzle: Puzzle) -> List<Step> {
+  puzzle.land.exits.flat_map(lanes => lanes.map(lane => Step { place: lane.to, exit: lane.back }))
+}
+
+test "every district has true figures, evidence for each post, and a round that passes them all" {
   set_time_limit(120s)
-  outing = each(Outing.stroll, Outing.ramble, Outing.trek)
+  outing = each(Outing.stroll, Outing.ramble, Outing.trek, Outing.expedition)
   for number in 1..=999 {
     puzzle = make(outing, number)
     check_places(puzzle, outing)
     check_names(puzzle, outing)
     check_figures(puzzle)
     check_round(puzzle, outing)
-    expect every place in 0..outing.junctions { clues.has_clue(puzzle.posts.district, place) }
+    expect outing == :expedition
+      or every place in 0..outing.junctions { clues.has_clue(puzzle.posts.district, place) }
+    settled = model.settle(puzzle.posts, all_steps(puzzle))
+    expect every place in 0..outing.junctions {
+      settled.get(place) == puzzle.posts.district.arms[place]
+    }
+
     expect outing.gusts <= puzzle.posts.turns.count(turn => turn != 0) <= outing.gusts + 1
   }
+}
+
+test "every expedition has posts that need a route and posts that need ruling out, turned or not" {
+  set_time_limit(120s)
+  var posts = [0, 0], straight = [0, 0]
+  for number in 1..=999 {
+    puzzle = make(:expedition, number)
+
+    // How each post with only a route is turned, and each with no match at all.
+    var sorts = [List<Int>(), List<Int>()]
+    for place in 0..12 {
+      found = model.matches(puzzle.posts, all_steps(puzzle), place)
+      if found.any(one => one.steps.size == 1) { continue }
+      sorts[if found.is_empty() { 1 } else { 0 }].push(puzzle.posts.turns[place])
+
+      // Lichen still spares the figure for a village that's just down the lane.
+      expect not puzzle.land.exits[place].any(lane => puzzle.names.has(lane.to))
+    }
+
+    for i, turns in sorts {
+      expect turns.size >= 2 and turns.any(turn => turn != 0)
+      posts[i] += turns.size
+      straight[i] += turns.count(turn => turn == 0)
+    }
+  }
+
+  // Over a quarter of each sort are straight, so she can't just assume that one is turned.
+  for i in 0..2 { expect straight[i] * 4 > posts[i] }
 }
 
 test "a stroll begins at a turned post, and has no lichen" {

@@ -56,10 +56,12 @@ fn fingerprint(outing: Outing) -> Text {
 }
 
 test "every district is as it was published" {
+  set_time_limit(120s)
   (outing, published) = each(
     (Outing.stroll, "fca6e5a91ca90877"),
     (Outing.ramble, "fafaf7bcd6f01c5c"),
     (Outing.trek, "f1042c4193da28a9"),
+    (Outing.expedition, "7126404423848943"),
   )
   expect fingerprint(outing) == published
 }

@@ -105,7 +105,7 @@ fn check_hint(district: Puzzle, walker: Ramble, walked: [Step]) -> Text {
 
 test "on long wanders, Hint explains just the posts that are settled, truly and in the simplest way" {
   set_time_limit(120s)
-  outing = each(Outing.ramble, Outing.trek)
+  outing = each(Outing.ramble, Outing.trek, Outing.expedition)
   var sorts = Set<Text>()
   for number in 1..=100 {
     district = puzzle.make(outing, number)
@@ -160,7 +160,7 @@ fn blamed(district: Puzzle, turns: [Int]) -> List<Int> {
 }
 
 test "if she leaves just one post turned, by any amount, it's among those that are blamed" {
-  outing = each(Outing.stroll, Outing.ramble, Outing.trek)
+  outing = each(Outing.stroll, Outing.ramble, Outing.trek, Outing.expedition)
   district = puzzle.make(outing, each(1..=10))
   for post in 0..outing.junctions {
     for lanes in 1..district.land.exits[post].size {

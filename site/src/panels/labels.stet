@@ -46,12 +46,21 @@ fn marks_on(lanes: Land, places: [Int], paper: Sheet) -> List<Patch> {
   marks
 }
 
-// Where a name could go, best first. The best is centred, on the side away from the lane.
+// A name whose middle is this far above or below its house only just clears it.
+const tightest = 17.1
+
+// Where a name could go, best first. The best is centred, on the side away from the lane. As a last
+// resort, it's tucked in closer to its house.
 fn choices_for(name: Str, site: Site, paper: Sheet) -> List<Patch> {
   size = Point { x: name_width(name), y: name_height }
   sides = if site.mouth(0).y < site.at.y { [18.0, -20.0] } else { [-20.0, 18.0] }
-  [0.0, -0.15, 0.15, -0.3, 0.3, -0.45, 0.45, -0.55, 0.55]
-    .flat_map(shift => sides.map(y => paper.spot(site.at) + Point { x: size.x * shift, y }))
+  roomy = [0.0, -0.15, 0.15, -0.3, 0.3, -0.45, 0.45, -0.55, 0.55].flat_map(
+    shift => sides.map(y => Point { x: size.x * shift, y })
+  )
+  tucked =
+    roomy.map(offset => Point { ..offset, y: if offset.y < 0.0 { -tightest } else { tightest } })
+  (roomy + tucked)
+    .map(offset => paper.spot(site.at) + offset)
     .filter(middle => size.x / 2.0 <= middle.x <= sheet.width - size.x / 2.0)
     .map(middle => Patch { middle, size })
 }

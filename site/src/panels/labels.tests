@@ -54,7 +54,7 @@ fn faults(district: Puzzle, places: [Int]) -> List<Text> {
 
 test "in every district, each name stays by its house and clear of all else as the map grows" {
   set_time_limit(300s)
-  outing = each(Outing.stroll, Outing.ramble, Outing.trek)
+  outing = each(Outing.stroll, Outing.ramble, Outing.trek, Outing.expedition)
   var spoiled = List<Text>()
   for number in 1..=999 {
     district = puzzle.make(outing, number)
@@ -102,7 +102,7 @@ fn cart_faults(district: Puzzle, places: [Int], last_step: Step) -> List<Text> {
 
 test "wherever he stops in any district, the cart is close by, and clear of every post's letter" {
   set_time_limit(300s)
-  outing = each(Outing.stroll, Outing.ramble, Outing.trek)
+  outing = each(Outing.stroll, Outing.ramble, Outing.trek, Outing.expedition)
   var spoiled = List<Text>()
   for number in 1..=999 {
     district = puzzle.make(outing, number)
@@ -127,7 +127,7 @@ test "wherever he stops in any district, the cart is close by, and clear of ever
 
 test "the names stay clear of the posts and all else, as the carrier adds villages to the map" {
   set_time_limit(300s)
-  outing = each(Outing.stroll, Outing.ramble, Outing.trek)
+  outing = each(Outing.stroll, Outing.ramble, Outing.trek, Outing.expedition)
   var spoiled = List<Text>()
   for number in 1..=999 {
     district = puzzle.make(outing, number)

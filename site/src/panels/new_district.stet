@@ -21,9 +21,10 @@ fn set_off() {
 }
 
 table blurb(choice: Outing) -> Str {
-  :stroll => "Every figure is easy to read."
-  :ramble => "Lichen hides a few of the figures."
-  :trek   => "Lichen is everywhere, so some posts take finding out."
+  :stroll     => "Every figure is easy to read."
+  :ramble     => "Lichen hides a few of the figures."
+  :trek       => "Lichen is everywhere, so some posts take finding out."
+  :expedition => "Some posts have no clue, so you'll need your map."
 }
 
 pub view NewDistrict() {

@@ -1,5 +1,9 @@
 import test_tabs { css, wait }
-import ../helpers { open_game, choose_district, straighten_all_but_one, text_of, walk }
+import ../helpers {
+  choose_district, hear_report, open_game, open_saved, partial_tour, straighten_all_but_one,
+  text_of, walk,
+}
+import ../record { Record }
 
 with test_tabs
 
@@ -47,4 +51,16 @@ test "after a win, the next size up is suggested" {
   tab.click("Skip to the end")
   tab.click("Another district")
   expect tab.is_checked("A ramble") and tab.count(css(".alert")) == 0
+}
+
+test "after a trek or an expedition is won, an expedition is suggested" {
+  size = each(Outing.trek, Outing.expedition)
+  (moves, _) = partial_tour(puzzle.make(size, 1), true)
+  tab = open_saved(Record { outing: size, moves })
+  hear_report(tab)
+  tab.click("Another district")
+  expect tab.is_checked("An expedition")
+  tab.type("District number", "999")
+  tab.click("Set off")
+  expect text_of(tab, ".tally li").starts_with("An expedition, No. 999 | 1 of 12 posts found")
 }

@@ -173,7 +173,7 @@ test "the marks don't let on that she has straightened the post, and they go whe
 
 test "in districts of each size, the map marks just the posts that his report names" {
   set_time_limit(120s)
-  (outing, number) = (each(Outing.stroll, Outing.ramble, Outing.trek), each(1..=4))
+  (outing, number) = (each(Outing.stroll, Outing.ramble, Outing.trek, Outing.expedition), each(1..=4))
   (moves, _) = partial_tour(puzzle.make(outing, number), false)
   tab = open_saved(Record { outing, number, moves })
   hear_report(tab)

@@ -1,4 +1,4 @@
-// Evidence that settles which way a post should face, and the gale that only turns such posts.
+// The simplest evidence that settles which way a post should face.
 import ./district { District }
 import ./posts { Posts }
 
@@ -51,25 +51,4 @@ pub fn has_clue(district: District, place: Int) -> Bool {
 pub proof fn clue_settles_post(posts: Posts, place: Int, clue: Clue) {
   require is_clue(posts.district, place, clue)
   claim posts.arm_over(place, clue.exit).names(clue.village) == (posts.turns[place] == 0)
-}
-
-// The wind tries to turn the post at `place` clockwise, by this many lanes.
-pub data Gust { place: Int, lanes: Int }
-
-pub fn after_gale(district: District, gusts: [Gust]) -> Posts {
-  require every gust in gusts { district.roads.has(gust.place) }
-  claim result.district == district
-
-  // The brief's third rule: a post is turned only if there's evidence that settles it.
-  claim every place, turn in result.turns {
-    turn == 0 or any clue: Clue { is_clue(district, place, clue) }
-  }
-
-  var posts = Posts(district)
-  for gust in gusts {
-    if not has_clue(district, gust.place) { continue }
-    for _ in 0..gust.lanes { posts.turn(gust.place, :clockwise) }
-  }
-
-  posts
 }

@@ -8,16 +8,6 @@ test "a lane from a village is a clue, and so is a mileage that matches the next
 
 test "a by-road shows nothing" { expect clue_along(District(triangle()), 0, 2) is none }
 
-test "the gale turns posts that have a clue, and spares one whose figures are all worn away" {
-  var district = District(triangle())
-  for exit, arm in copy district.arms[2] {
-    for row in 0..arm.lines.size { district.wear(2, exit, row) }
-  }
-
-  gusts = [Gust { place: 0, lanes: 3 }, Gust { place: 1, lanes: 1 }, Gust { place: 2, lanes: 2 }]
-  expect after_gale(district, gusts).turns == [3, 1, 0, 0, 0, 0, 0]
-}
-
 test "a legible figure is no clue if there's none to match it with" {
   var district = District(triangle())
   district.wear(2, 2, 0)

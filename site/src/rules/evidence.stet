@@ -3,6 +3,7 @@
 import ./carrier { Step }
 import ./clues { Clue }
 import ./district { District }
+import ./roads { Roads }
 import ./routes { Route }
 import ./ruling_out { Bar }
 
@@ -68,4 +69,33 @@ fn can_settle(district: District, walked: Set<Step>, earlier: [Int], place: Int)
   has_clue
     or routes.find_route(district, walked, place) is not none
     or ruling_out.rule_out(district, walked, earlier, place) is not none
+}
+
+// What she has walked, once she has been down every lane.
+pub fn every_lane(roads: Roads) -> Set<Step> {
+  claim every step: Step { result.has(step) == roads.has_exit(step.place, step.exit) }
+
+  var steps = Set<Step>()
+  for place, lanes in roads.exits {
+    for exit in 0..lanes.size { steps.add(Step { place, exit }) }
+  }
+
+  steps
+}
+
+pub type Sort = clue | route | neither
+
+// The best that a post's own figures offer, with every lane walked.
+pub fn sort_of(district: District, place: Int) -> Sort {
+  require district.roads.has(place)
+  spec walked = every_lane(district.roads)
+  claim (result == :clue) == has_clue_in(district, walked, place)
+  claim if result != :clue { (result == :route) == has_route_in(district, walked, place) }
+
+  if clues.has_clue(district, place) { return :clue }
+  if routes.find_route(district, every_lane(district.roads), place) is none {
+    :neither
+  } else {
+    :route
+  }
 }
