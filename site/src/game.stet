@@ -4,6 +4,7 @@ import ./delivery
 import ./land/point { mix_bearings }
 import ./puzzle { Number, Outing }
 import ./record { Record }
+import ./rules/carrier { Step }
 import ./rules/posts { Spin }
 import ./rules/ramble { Move }
 import ./scene/camera { Camera }
@@ -54,6 +55,13 @@ pub live noted_place = @chosen_place else @walker.lanes()[@walker.came_by].to
 tested claim @walker.found.has(@noted_place)
 
 pub var is_hint_shown = false
+
+// The lanes that the hint speaks of, while it shows. The carrier's report takes its place.
+pub live hinted_lanes: List<Step> = if @is_hint_shown and not @is_watching {
+  @walker.known_evidence()?.lanes(@walker.at) else []
+} else {
+  []
+}
 
 pub live is_watching = not delivery.journeys.is_empty()
 pub live has_won = @walker.is_over and not delivery.is_playing
@@ -191,6 +199,7 @@ action walk(exits: List<Int>) {
   skip if running
 
   stand_still()
+  @is_hint_shown = false
   for exit in exits {
     await walk_lane(exit)
 

@@ -3,6 +3,7 @@ import extra/zoomable { Zoom, Zoomable }
 import ../delivery
 import ../game
 import ../land/point { Point, Trail, along }
+import ../rules/carrier { Step }
 import ../scene/timer { Timer, ease }
 import ../words
 import ./labels
@@ -66,6 +67,7 @@ pub view SketchMap() {
     >
       <svg viewBox="0 0 {sheet.width} {sheet.height}" role="group" aria-label="Places you've found">
         if game.is_watching { <Tracks/> } else { <Gaze/> }
+        for step in game.hinted_lanes key (step.place, step.exit) { <HintedLane step={step}/> }
         for post in delivery.blamed { <Blame post={post}/> }
         for place in @explored { <LanesFrom place={place}/> }
         if game.stride is some(stride) {
@@ -105,6 +107,14 @@ view Road(line: Trail) {
 
   <path class="road-edge" d={@path}/>
   <path class="road" d={@path}/>
+}
+
+// A broad band with a dashed edge. It's drawn under the lane, so that it hides no mileage.
+view HintedLane(step: Step) {
+  live path = @paper.path(game.district.land.middle_line(step.place, step.exit).points)
+
+  <path class="hinted-edge" d={@path}/>
+  <path class="hinted" d={@path}/>
 }
 
 // All that she knows of a lane she hasn't walked is which way it sets off.

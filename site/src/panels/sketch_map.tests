@@ -1,7 +1,7 @@
 import json
 import test_tabs { BrowserTab, css, open_blank_tab, wait }
 import ../helpers {
-  grand_tour, hear_report, names_for, numbers_in, open_district, open_game, open_near_end,
+  grand_tour, head, hear_report, names_for, numbers_in, open_district, open_game, open_near_end,
   open_saved, partial_tour, text_of, walk,
 }
 import ../puzzle { Outing }
@@ -173,7 +173,8 @@ test "the marks don't let on that she has straightened the post, and they go whe
 
 test "in districts of each size, the map marks just the posts that his report names" {
   set_time_limit(120s)
-  (outing, number) = (each(Outing.stroll, Outing.ramble, Outing.trek, Outing.expedition), each(1..=4))
+  (outing, number) =
+    (each(Outing.stroll, Outing.ramble, Outing.trek, Outing.expedition), each(1..=4))
   (moves, _) = partial_tour(puzzle.make(outing, number), false)
   tab = open_saved(Record { outing, number, moves })
   hear_report(tab)
@@ -181,4 +182,56 @@ test "in districts of each size, the map marks just the posts that his report na
   named =
     sentences[sentences.size - 1].replace(",", "").words().list().filter(word => word.size == 1)
   expect not named.is_empty() and starred(tab) == named.map(letter => Text(letter))
+}
+
+// The lanes that are marked for a hint, by the places at their ends.
+fn hinted(tab: BrowserTab) -> List<Text> {
+  names = tab.texts(css(".map .place"))
+  expect tab.count(css(".hinted-edge")) == tab.count(css(".hinted"))
+  List.filled_by(tab.count(css(".hinted")), i => {
+    band = points_in(tab, css(".gaze" + " + .hinted-edge + .hinted".repeat(i + 1)), "d")
+    ends = [band[0], band[band.size - 1]].map(end => {
+      Text(names.first_where(label => spot_of(tab, ".place", text: label) == end) else "nowhere")
+    })
+
+    ends.join(" to ")
+  })
+}
+
+test "the map marks just the lanes that a hint speaks of, until she puts it away or walks on" {
+  tab = open_saved(Record { outing: :trek, number: 2 })
+  tab.click("Hint")
+  expect hinted(tab) == ["A to Cobham"]
+  head(tab, ["North"])
+  expect hinted(tab) == []
+  tab.click("Hint")
+  expect hinted(tab) == ["B to A"]
+  head(tab, ["West"])
+  tab.click("Hint")
+  tab.click("Turn anticlockwise")
+  expect hinted(tab) == ["C to B", "B to A"]
+  tab.click("Hint")
+  expect hinted(tab) == []
+
+  // The hint goes with them, as soon as she sets off.
+  tab.click("Hint")
+  tab.click(css(".go"))
+  expect hinted(tab) == [] and text_of(tab, ".prompt").starts_with("You've come 5 miles")
+}
+
+test "no lane is marked for a post that Hint can't settle" {
+  tab = open_saved(Record { outing: :trek, number: 17 })
+  head(tab, ["North"])
+  tab.click("Hint")
+  expect hinted(tab) == []
+}
+
+test "no lane is marked while the carrier's report has taken the hint's place" {
+  tab = open_near_end()
+  tab.click("Hint")
+  expect hinted(tab) == ["D to C"]
+  hear_report(tab)
+  expect hinted(tab) == []
+  tab.click("Back to the lanes")
+  expect hinted(tab) == ["D to C"] and tab.count(css(".prompt.hint")) == 1
 }

@@ -9,6 +9,15 @@ import ./ruling_out { Bar }
 
 pub type Evidence = clue(Clue) | route(Route) | ruling_out(List<Bar>)
 
+// The lanes that it speaks of, if it's about the post at `place`.
+pub fn Evidence.lanes(self, place: Int) -> List<Step> {
+  match self {
+    :clue(clue) => [Step { place, exit: clue.exit }]
+    :route(route) => route.steps
+    :ruling_out(bars) => Set.of(bars.map(bar => Step { place, exit: bar.exit })).keys()
+  }
+}
+
 pub spec fn has_clue_in(district: District, walked: Set<Step>, place: Int) -> Bool {
   any clue: Clue {
     clues.is_clue(district, place, clue) and walked.has(Step { place, exit: clue.exit })
