@@ -76,6 +76,9 @@ pub fn direction_of(place: Int, exit: Int) -> Text {
 // While the carrier is out, and after a win, the map also has villages that she hasn't been to.
 pub fn has_notes(place: Int) -> Bool { @walker.found.has(place) }
 
+// Whether a post stands otherwise than she found it. That doesn't tell her if it's straight.
+pub fn has_turned(place: Int) -> Bool { @walker.posts.turns[place] != @district.posts.turns[place] }
+
 pub fn open_notes(place: Int) {
   // Reading makes no move, and neither stops his round nor starts it again.
   claim never uses Storage.set

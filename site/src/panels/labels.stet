@@ -1,4 +1,4 @@
-// Where the villages' names and the carrier's cart go on the map.
+// Where the villages' names, the posts' badges and the carrier's cart go on the map.
 import ../land/land { Land, Site }
 import ../land/point { Point, along }
 import ../puzzle { Puzzle }
@@ -90,6 +90,41 @@ pub fn place_names(district: Puzzle, places: [Int], paper: Sheet) -> Map<Int, Po
   offsets
 }
 
+fn names_on(district: Puzzle, places: [Int], paper: Sheet) -> List<Patch> {
+  place_names(district, places, paper).map((village, offset) => Patch {
+    middle: paper.spot(district.land.sites[village].at) + offset,
+    size: Point { x: name_width(district.names[village]), y: name_height },
+  })
+}
+
+pub const badge_radius = 7.0
+
+// How far the middle of a badge is from the middle of its post, whose rim it just overlaps.
+const badge_gap = 16.0
+
+// For each post among `places`, how far its badge would be from it. It goes between two of the
+// post's lanes, wherever it covers least.
+pub fn place_badges(district: Puzzle, places: [Int], paper: Sheet) -> Map<Int, Point> {
+  marks = marks_on(district.land, places, paper) + names_on(district, places, paper)
+  size = Point { x: badge_radius, y: badge_radius } * 2.0
+  var offsets = Map<Int, Point>()
+  for post in places {
+    if district.names.has(post) { continue }
+    site = district.land.sites[post]
+    at = paper.spot(site.at)
+    others = marks.filter(other => other.middle != at)
+    choices = [0.5, 0.35, 0.65].flat_map(share => List.filled_by(site.exit_count, exit => Patch {
+      middle: at + along(site.bearing(exit) + share * 360.0 / F64(site.exit_count), badge_gap),
+      size,
+    }))
+
+    best = choices.min_by(choice => choice.covers(others)) else panic("a post has lanes")
+    offsets[post] = best.middle - at
+  }
+
+  offsets
+}
+
 pub const cart_size = Point { x: 24.0, y: 22.0 }
 
 // How far the middle of the cart is from a post that he has stopped at.
@@ -100,11 +135,7 @@ const parking_gap = 32.0
 pub fn park_cart(district: Puzzle, places: [Int], paper: Sheet, stop: Int, at: Point) -> Point {
   if district.names.has(stop) { return Point {} }
   marks = marks_on(district.land, places, paper)
-  names = place_names(district, places, paper).map((village, offset) => Patch {
-    middle: paper.spot(district.land.sites[village].at) + offset,
-    size: Point { x: name_width(district.names[village]), y: name_height },
-  })
-
+  names = names_on(district, places, paper)
   (post, pulled_up) = (paper.spot(district.land.sites[stop].at), paper.spot(at))
   choices = List
     .filled_by(24, i => post + along(15.0 * F64(i), parking_gap))

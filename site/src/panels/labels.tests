@@ -140,3 +140,47 @@ test "the names stay clear of the posts and all else, as the carrier adds villag
 
   expect spoiled == []
 }
+
+// Whether a badge that's drawn here would hide any of the mark.
+fn hides(badge: Point, other: Mark) -> Bool {
+  nearest = Point {
+    x: badge.x.clamp(other.low.x, other.high.x),
+    y: badge.y.clamp(other.low.y, other.high.y),
+  }
+
+  (nearest - badge).length() < badge_radius
+}
+
+test "on every district's full map, a badge is nearest its own post, and hides no letter or figure" {
+  set_time_limit(300s)
+  outing = each(Outing.stroll, Outing.ramble, Outing.trek, Outing.expedition)
+  var spoiled = List<Text>()
+  for number in 1..=999 {
+    district = puzzle.make(outing, number)
+    places = List.filled_by(district.land.sites.size, place => place)
+    paper = sheet.fit(district.land.sites.map(site => site.at))
+    spots = district.land.sites.map(site => paper.spot(site.at))
+    var lettering = spots[..outing.junctions].map(spot => mark("a letter", spot, 12.0, 12.0))
+    for village, offset in place_names(district, places, paper) {
+      name = district.names[village]
+      lettering.push(mark(name, spots[village] + offset, name_width(name), name_height))
+    }
+
+    for place, lanes in district.land.exits {
+      for exit in 0..lanes.size {
+        line = district.land.middle_line(place, exit)
+        lettering.push(mark("a mileage", paper.spot(line.at(line.length() / 2.0)), 8.0, 10.0))
+      }
+    }
+
+    for post, offset in place_badges(district, places, paper) {
+      at = spots[post] + offset
+      expect places.min_by(place => (spots[place] - at).length()) == post
+      if lettering.first_where(other => hides(at, other)) is some(other) {
+        spoiled.push("No. {number}: post {post}'s is over {other.what}")
+      }
+    }
+  }
+
+  expect spoiled == []
+}

@@ -46,6 +46,9 @@ small { margin-left: 0.5em; color: var(--pencil); font-weight: 400; }
 .letter { font: 700 13px var(--font-sign); }
 .ticked .letter { fill: #fff; }
 .blame { fill: #f6b9ad; stroke: var(--red); stroke-width: 1.6; stroke-linejoin: round; }
+.turned { pointer-events: none; }
+.turned circle { fill: #6b3f94; stroke: var(--paper); stroke-width: 1; }
+.turned path { fill: none; stroke: #fff; stroke-width: 1.4; }
 .house { fill: #dba078; stroke: var(--ink); stroke-width: 1.4; }
 
 .village {

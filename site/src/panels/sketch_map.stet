@@ -38,6 +38,7 @@ live wanted_paper = {
 
 var paper = @wanted_paper
 live name_offsets = labels.place_names(game.district, @places, @wanted_paper)
+live badge_offsets = labels.place_badges(game.district, @places, @wanted_paper)
 
 task refit {
   restart on @wanted_paper
@@ -76,6 +77,9 @@ pub view SketchMap() {
         }
         for place in @places { <Place place={place}/> }
         if delivery.drive is some(drive) { <Cart path={drive.path}/> } else { <Rambler/> }
+        for place in @places {
+          if game.has_turned(place) { <TurnBadge post={place}/> }
+        }
       </svg>
     </Zoomable>
     <h2>"Your sketch map " <small>"North ↑"</small></h2>
@@ -137,9 +141,7 @@ view Place(place: Int) {
       role="button"
       tabindex="0"
       aria-label="Notes on {game.name_of(place)}"
-      aria-description={
-        if delivery.blamed.has(place) { "Named in the carrier's report" } else { none }
-      }
+      aria-description={description_of(place)}
       on.click={game.open_notes(place)}
       on.keydown.enter={game.open_notes(place)}
       on.keydown.space.prevent={game.open_notes(place)}
@@ -150,6 +152,14 @@ view Place(place: Int) {
   } else {
     <g class="place" transform={@transform}><Symbol place={place}/></g>
   }
+}
+
+// What a screen reader says of a post's badge and its star.
+fn description_of(place: Int) -> Text? {
+  var phrases = List<Text>()
+  if game.has_turned(place) { phrases.push("You've turned this post") }
+  if delivery.blamed.has(place) { phrases.push("Named in the carrier's report") }
+  if phrases.is_empty() { none } else { phrases.join(". ") }
 }
 
 view Symbol(place: Int) {
@@ -170,6 +180,16 @@ view Blame(post: Int) {
     List.filled_by(24, i => along(15.0 * F64(i), if i % 2 == 0 { 22.0 } else { 15.0 }).text())
 
   <polygon class="blame" transform="translate({@at.text()})" points={corners.join(" ")}/>
+}
+
+// A curling arrow beside a post that she has turned.
+view TurnBadge(post: Int) {
+  live at = @paper.spot(game.district.land.sites[post].at) + @badge_offsets[post]
+
+  <g class="turned" transform="translate({@at.text()})" aria-hidden="true">
+    <circle r={labels.badge_radius}/>
+    <path d="M3.2 1.5A3.5 3.5 0 1 1 3.2 -1.5M3.6 -4V-1.2H0.8"/>
+  </g>
 }
 
 // She's marked at the middle of a place while she's there, and along the lane as she walks.

@@ -1,8 +1,8 @@
 import json
 import test_tabs { BrowserTab, css, open_blank_tab, wait }
 import ../helpers {
-  grand_tour, head, hear_report, names_for, numbers_in, open_district, open_game, open_near_end,
-  open_saved, partial_tour, text_of, walk,
+  choose_district, grand_tour, head, hear_report, names_for, numbers_in, open_district, open_game,
+  open_near_end, open_saved, partial_tour, text_of, walk,
 }
 import ../puzzle { Outing }
 import ../record { Record }
@@ -137,7 +137,7 @@ fn starred(tab: BrowserTab) -> List<Text> {
   })
 
   expect tab.count(css(".blame")) == letters.size
-  expect tab.texts(css(".place[aria-description]")) == letters
+  expect tab.texts(css(".place[aria-description$='report']")) == letters
   letters
 }
 
@@ -234,4 +234,47 @@ test "no lane is marked while the carrier's report has taken the hint's place" {
   expect hinted(tab) == []
   tab.click("Back to the lanes")
   expect hinted(tab) == ["D to C"] and tab.count(css(".prompt.hint")) == 1
+}
+
+// The letters of the posts that have a badge beside them. A screen reader is told of the same ones.
+fn badged(tab: BrowserTab) -> List<Text> {
+  letters = List.filled_by(tab.count(css(".turned")), i => {
+    at = spot_of(tab, ":not(.turned)" + " + .turned".repeat(i + 1))
+    Text(
+      tab.texts(css(".letter"))
+          .first_where(letter => (spot_of(tab, ".place", text: letter) - at).length() < 17.0)
+        else "nowhere"
+    )
+  })
+
+  expect tab.texts(css(".place[aria-description*='turned this post']")) == letters
+  letters
+}
+
+test "a post that stands otherwise than she found it has the same mark, right or wrong" {
+  tab = open_game()
+  expect badged(tab) == []
+  tab.click("Turn clockwise")
+  expect badged(tab) == ["A"]
+  when_wrong = spot_of(tab, ".turned")
+  tab.click("Turn clockwise")
+  expect badged(tab) == ["A"] and spot_of(tab, ".turned") == when_wrong
+  tab.reload()
+  expect badged(tab) == ["A"] and spot_of(tab, ".turned") == when_wrong
+  tab.click("Turn clockwise")
+  expect badged(tab) == []
+}
+
+test "a post can have her mark, a ribbon and a star at once, and a new district has none" {
+  tab = open_near_end()
+  hear_report(tab)
+  tab.click("Notes on Post C")
+  tab.click("Walk there")
+  wait(5s)
+  tab.click("Looks right")
+  expect badged(tab) == ["A", "C"] and starred(tab) == ["C", "D"] and text_of(tab, ".ticked") == "C"
+  expect tab.attribute("Notes on Post C", "aria-description")
+    == "You've turned this post. Named in the carrier's report"
+  choose_district(tab, each("A stroll", "An expedition"), 2)
+  expect badged(tab) == []
 }
