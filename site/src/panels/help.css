@@ -13,3 +13,4 @@ text { fill: var(--ink); text-anchor: middle; }
 .name { font: italic 600 15px var(--font-heading); }
 .miles { fill: var(--red); font: 700 14px var(--font-heading); }
 .lettering { font: 700 14px var(--font-sign); }
+.cross { stroke: var(--red); stroke-width: 4; stroke-linecap: round; }

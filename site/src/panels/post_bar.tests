@@ -1,7 +1,7 @@
 import json
 import test_tabs { BrowserTab, css, open_blank_tab }
-import ../helpers { choose_district, head, open_game, open_saved, text_of, walk }
-import ../puzzle
+import ../helpers { choose_district, grand_tour, head, open_game, open_saved, text_of, walk }
+import ../puzzle { Outing }
 import ../record { Record }
 import ../rules/ramble { Ramble }
 
@@ -132,4 +132,14 @@ test "a game that was saved before Hint could rule out opens as it was, and can 
 fn saved_ramble(tab: BrowserTab) -> Ramble {
   saved = json.decode<Record>(tab.stored(:local, "game") else panic("nothing is saved"))
   record.replay(puzzle.make(saved.outing, saved.number), saved.moves)
+}
+
+test "on an expedition, and only there, the prompt at a post mentions routes and ruling out" {
+  outing = each(Outing.trek, Outing.expedition)
+  tab = open_saved(Record { outing })
+  for step in grand_tour(puzzle.make(outing, 1))[..3] {
+    expect text_of(tab, ".prompt").ends_with("Some posts need a route, or ruling out.")
+      == (outing == :expedition and text_of(tab, ".where").starts_with("Post"))
+    walk(tab, [step.exit])
+  }
 }
