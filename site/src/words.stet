@@ -50,7 +50,12 @@ pub fn prompt(district: Puzzle, walker: Ramble) -> Text {
   }
 
   opening = if walker.found.size == 2 { "A gale has spun some of the signposts. " } else { "" }
-  advice = if district.outing == :expedition { " Some posts need a route, or ruling out." } else { "" }
+  advice = if district.outing == :expedition {
+    " Some posts need a route, or ruling out."
+  } else {
+    ""
+  }
+
   "{opening}You've come {length} from {from}. {question}{advice}"
 }
 

@@ -33,3 +33,9 @@
   .tools { flex: 1; }
   .tools button { flex: auto; height: 50px; }
 }
+
+/* An expedition's prompt has a fourth line, which would push the tools off the smallest phone. */
+@media (width < 560px) and (height < 500px) {
+  .post-bar { row-gap: 2px; }
+  .prompt { line-height: 1.15; }
+}

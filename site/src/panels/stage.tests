@@ -1,7 +1,10 @@
+import json
 import test_tabs { BoundingBox, BrowserTab, css, open_blank_tab, open_tab, wait }
 import ../helpers { grand_tour, numbers_in, open_district, open_game, text_of, walk }
-import ../puzzle { Outing, Puzzle }
+import ../puzzle { Number, Outing, Puzzle }
+import ../record { Record }
 import ../rules/district { Arm }
+import ../rules/ramble { Move }
 
 with test_tabs
 
@@ -243,7 +246,7 @@ fn faults_in_view(tab: BrowserTab) -> List<Text> {
 }
 
 // What keeps her from playing in a window of this size without scrolling. `least_lettering` is how
-// many pixels high each figure has to be.
+// many pixels high each name and figure has to be.
 fn faults_in_play(tab: BrowserTab, width: Int, height: Int, least_lettering: F64) -> List<Text> {
   window = BoundingBox { x: 0.0, y: 0.0, width: F64(width), height: F64(height) }
   var faults = faults_in_view(tab)
@@ -252,7 +255,8 @@ fn faults_in_play(tab: BrowserTab, width: Int, height: Int, least_lettering: F64
     faults.push("the post is cut off")
   }
 
-  if tab.bounding_boxes(css("{near_arms} .miles")).any(figure => figure.height < least_lettering) {
+  lettering = tab.bounding_boxes(css("{near_arms} .name, {near_arms} .miles"))
+  if lettering.any(word => word.height < least_lettering) {
     faults.push("the lettering is too small")
   }
 
@@ -307,6 +311,68 @@ test "on any phone, either way up, the whole post and its buttons are in sight" 
           faults_in_play(tab, width, height, 10.0).map(fault => "{width} by {height}: {fault}")
         )
       }
+    }
+  }
+
+  expect faults == []
+}
+
+// The longest hints on any expedition's grand tour, at a crossroads and at a fork: the district,
+// how many lanes she has walked, and how long the hint is.
+const longest_hints: List<(Number, Int, Int)> = [(711, 44, 313), (54, 42, 253)]
+
+fn open_expedition(number: Number, lanes: Int, is_phone: Bool) -> BrowserTab {
+  moves = grand_tour(puzzle.make(:expedition, number))[..lanes].map(step => Move.walk(step.exit))
+  tab = open_blank_tab()
+  if is_phone { tab.add_touch_screen() }
+  tab.set_reduced_motion(true)
+  tab.store(:local, "game", json.encode(Record { outing: :expedition, number, moves }))
+  tab.visit("/")
+  tab
+}
+
+test "on any phone, either way up, the longest hint is in sight with the post and its buttons" {
+  set_time_limit(300s)
+  (number, lanes, length) = longest_hints[each(0, 1)]
+  tab = open_expedition(number, lanes, true)
+  tab.press("h")
+  if text_of(tab, ".prompt").ends_with("now.") { tab.press("e") }
+  expect text_of(tab, ".prompt").size == length
+  var faults = List<Text>()
+  for (short, long) in phones {
+    for (width, height) in [(short, long), (long, short)] {
+      tab.resize(width, height)
+      var found = faults_in_play(tab, width, height, 10.0)
+      hint = tab.bounding_box(css(".prompt"))
+      window = BoundingBox { x: 0.0, y: 0.0, width: F64(width), height: F64(height) }
+      if not is_within(hint, window) { found.push("the hint is cut off") }
+      if tab.bounding_boxes(css("button, .stage")).any(control => control.overlaps(hint)) {
+        found.push("the hint is over something")
+      }
+
+      faults.extend(found.map(fault => "{width} by {height}: {fault}"))
+    }
+  }
+
+  expect faults == []
+}
+
+test "an expedition's prompt leaves the buttons in sight on the smallest phone, with its bars" {
+  tab = open_expedition(711, each(0, 44), true)
+  tab.resize(320, 468)
+  expect faults_in_play(tab, 320, 468, 10.0) == []
+}
+
+test "in a window of any shape, the longest hint and prompt leave each arm in view" {
+  set_time_limit(300s)
+  (number, lanes, _) = longest_hints[each(0, 1)]
+  tab = open_expedition(number, lanes, false)
+  var faults = List<Text>()
+  for (width, height) in windows[..] + [(560, 800), (1079, 400), (1080, 400)] {
+    tab.resize(width, height)
+    for _ in 0..2 {
+      tab.press("h")
+      faults.extend(faults_in_view(tab).map(fault => "{width} by {height}: {fault}"))
     }
   }
 
