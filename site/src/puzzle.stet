@@ -6,7 +6,7 @@ import ./land/land { Land }
 import ./rules/carrier { Step }
 import ./rules/clues { Clue }
 import ./rules/district { District }
-import ./rules/evidence { Sort, every_lane }
+import ./rules/evidence { Sort }
 import ./rules/gale { Gust }
 import ./rules/posts { Posts }
 import ./rules/roads { Roads }
@@ -50,7 +50,19 @@ spec fn has_clues_throughout(signs: District) -> Bool {
 
 spec fn is_settled_throughout(signs: District) -> Bool {
   every place in 0..signs.roads.size() {
-    signs.roads.is_village(place) or evidence.is_settled(signs, every_lane(signs.roads), place)
+    signs.roads.is_village(place) or evidence.is_settled(signs, :every_lane, place)
+  }
+}
+
+proof fn clues_settle_all(signs: District) {
+  claim if has_clues_throughout(signs) { is_settled_throughout(signs) }
+
+  if has_clues_throughout(signs) {
+    prove every place in 0..signs.roads.size() {
+      signs.roads.is_village(place) or evidence.is_settled(signs, :every_lane, place)
+    } by {
+      evidence.needs_no_help(signs, :every_lane, place)
+    }
   }
 }
 
@@ -110,12 +122,13 @@ fn is_well_signed(signs: District, outing: Outing) -> Bool {
   if signs.arms.any(arms => arms.count(arm => arm.lines.is_empty()) > 1) { return false }
   roads = signs.roads
   if outing != :expedition {
+    proof clues_settle_all(signs)
     return every place in 0..roads.size() {
       roads.is_village(place) or clues.has_clue(signs, place)
     }
   }
 
-  settled = evidence.settled_posts(signs, every_lane(roads))
+  settled = evidence.settled_posts(signs, :every_lane)
   every place in 0..roads.size() { roads.is_village(place) or settled.has(place) }
 }
 

@@ -2,7 +2,8 @@
 // written in the browser's storage can make a game that breaks them.
 import json { Json }
 import ./puzzle { Number, Outing, Puzzle }
-import ./rules/carrier { Journey }
+import ./rules/carrier { Journey, Step }
+import ./rules/evidence
 import ./rules/ramble { Move, Ramble }
 
 pub data Record { outing: Outing = :stroll, number: Number = 1, moves: List<Move> = [] }
@@ -14,6 +15,20 @@ pub fn replay(district: Puzzle, moves: [Move]) -> Ramble {
   var walker = Ramble(district.posts, district.start)
   for move in moves { walker.make(move) }
   walker
+}
+
+// In any district, once she has walked every lane, Hint can explain whichever post she's at.
+pub proof fn she_never_has_to_guess(district: Puzzle, walker: Ramble) {
+  spec signs = district.posts.district
+
+  require walker.posts.district == signs and walker.is_at_post()
+  require every step: Step {
+    if signs.roads.has_exit(step.place, step.exit) { walker.has_walked(step.place, step.exit) }
+  }
+
+  claim walker.known_evidence() is not none
+
+  evidence.stays_settled(signs, :every_lane, :only(walker.walked), walker.at)
 }
 
 // The carrier's journeys the last time that she sent for him, if she has.

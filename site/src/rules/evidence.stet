@@ -3,9 +3,11 @@
 import ./carrier { Step }
 import ./clues { Clue }
 import ./district { District }
-import ./roads { Roads }
 import ./routes { Route }
 import ./ruling_out { Bar }
+import ./walked { Walked }
+
+part proofs/evidence
 
 pub type Evidence = clue(Clue) | route(Route) | ruling_out(List<Bar>)
 
@@ -18,19 +20,21 @@ pub fn Evidence.lanes(self, place: Int) -> List<Step> {
   }
 }
 
-pub spec fn has_clue_in(district: District, walked: Set<Step>, place: Int) -> Bool {
+pub spec fn has_clue_in(district: District, walked: Walked, place: Int) -> Bool {
   any clue: Clue {
     clues.is_clue(district, place, clue) and walked.has(Step { place, exit: clue.exit })
   }
 }
 
-pub spec fn has_route_in(district: District, walked: Set<Step>, place: Int) -> Bool {
+pub spec fn has_route_in(district: District, walked: Walked, place: Int) -> Bool {
   any route: Route { routes.is_route(district, walked, place, route) }
 }
 
 // Whether this post is settled, once the `earlier` ones are.
-spec fn follows(district: District, walked: Set<Step>, earlier: [Int], place: Int) -> Bool {
-  district.roads.has_exit(place, 0)
+spec fn follows(district: District, walked: Walked, earlier: [Int], place: Int) -> Bool {
+  opaque
+  0 <= place < district.roads.size()
+    and district.roads.has_exit(place, 0)
     and not district.roads.is_village(place)
     and (has_clue_in(district, walked, place)
       or has_route_in(district, walked, place)
@@ -38,13 +42,13 @@ spec fn follows(district: District, walked: Set<Step>, earlier: [Int], place: In
 }
 
 // Each post in a chain rests only on those before it, so no two rest on each other.
-spec fn is_chain(district: District, walked: Set<Step>, posts: [Int]) -> Bool {
+spec fn is_chain(district: District, walked: Walked, posts: [Int]) -> Bool {
   every i in 0..posts.size { follows(district, walked, posts[..i], posts[i]) }
 }
 
-spec data Chain { posts: [Int] }
+data Chain { posts: List<Int> }
 
-pub spec fn is_settled(district: District, walked: Set<Step>, place: Int) -> Bool {
+pub spec fn is_settled(district: District, walked: Walked, place: Int) -> Bool {
   any chain: Chain {
     is_chain(district, walked, chain.posts) and chain.posts.has(place)
   }
@@ -52,44 +56,101 @@ pub spec fn is_settled(district: District, walked: Set<Step>, place: Int) -> Boo
 
 // All the posts that are settled, in an order that she could work them out in. Those with a clue or
 // a route come first.
-pub fn settled_posts(district: District, walked: Set<Step>) -> List<Int> {
+pub fn settled_posts(district: District, walked: Walked) -> List<Int> {
   claim is_chain(district, walked, result)
   claim every place: Int { result.has(place) == is_settled(district, walked, place) }
 
   var settled = List<Int>()
   loop {
+    invariant is_chain(district, walked, settled)
+
     next = List.filled_by(district.roads.size(), place => place).filter(place => {
       not settled.has(place) and can_settle(district, walked, settled, place)
     })
 
-    if next.is_empty() { return settled }
+    if next.is_empty() {
+      prove every chain: Chain {
+        if is_chain(district, walked, chain.posts) {
+          every post in chain.posts { settled.has(post) }
+        }
+      } by {
+        none_is_missed(district, walked, settled, chain.posts)
+      }
+
+      return settled
+    }
+
+    spec earlier = settled
     settled.extend(next)
+    proof chain_grows(district, walked, earlier, settled)
   }
 }
 
-fn can_settle(district: District, walked: Set<Step>, earlier: [Int], place: Int) -> Bool {
+// The bars are enough by themselves, and come from settled posts that don't rest on this one.
+pub spec fn is_ruling(district: District, walked: Walked, place: Int, bars: [Bar]) -> Bool {
+  any chain: Chain {
+    is_chain(district, walked, chain.posts)
+      and not chain.posts.has(place)
+      and ruling_out.leave_only_straight(district, walked, chain.posts, place, bars)
+  }
+}
+
+// What settles a post that has no clue or route, if anything does.
+pub fn bars_for(district: District, walked: Walked, place: Int) -> List<Bar>? {
+  require district.roads.has_exit(place, 0)
+  claim if result is some(bars) {
+    is_settled(district, walked, place) and is_ruling(district, walked, place, bars)
+  }
+
+  claim if result is none and is_settled(district, walked, place) {
+    has_clue_in(district, walked, place) or has_route_in(district, walked, place)
+  }
+
+  // A neighbour that's settled later may itself rest on this post.
+  settled = settled_posts(district, walked)
+  index = try settled.find(place)
+  earlier = Chain { posts: settled[..index] }
+  prove every i in 0..index { earlier.posts[..i] == settled[..i] }
+  prove is_chain(district, walked, earlier.posts) and not earlier.posts.has(place)
+  prove follows(district, walked, earlier.posts, place)
+  ruling_out.rule_out(district, walked, earlier.posts, place)
+}
+
+// Walking more lanes never unsettles a post.
+pub proof fn stays_settled(district: District, walked: Walked, more: Walked, place: Int) {
+  require more.includes(walked, district.roads)
+  require is_settled(district, walked, place)
+  claim is_settled(district, more, place)
+
+  prove every chain: Chain {
+    if is_chain(district, walked, chain.posts) { is_chain(district, more, chain.posts) }
+  } by {
+    prove every i in 0..chain.posts.size {
+      follows(district, more, chain.posts[..i], chain.posts[i])
+    } by {
+      still_follows(district, walked, more, chain.posts[..i], chain.posts[..i], chain.posts[i])
+    }
+  }
+}
+
+fn can_settle(district: District, walked: Walked, earlier: [Int], place: Int) -> Bool {
   claim result == follows(district, walked, earlier, place)
 
   if not district.roads.has_exit(place, 0) or district.roads.is_village(place) { return false }
-  has_clue = any exit in 0..district.roads.exits[place].size {
-    walked.has(Step { place, exit }) and clues.clue_along(district, place, exit) is not none
+  for exit in 0..district.roads.exits[place].size {
+    invariant every clue: Clue {
+      not (clue.exit < exit
+        and clues.is_clue(district, place, clue)
+        and walked.has(Step { place, exit: clue.exit }))
+    }
+
+    if walked.has(Step { place, exit }) and clues.clue_along(district, place, exit) is not none {
+      return true
+    }
   }
 
-  has_clue
-    or routes.find_route(district, walked, place) is not none
+  routes.find_route(district, walked, place) is not none
     or ruling_out.rule_out(district, walked, earlier, place) is not none
-}
-
-// What she has walked, once she has been down every lane.
-pub fn every_lane(roads: Roads) -> Set<Step> {
-  claim every step: Step { result.has(step) == roads.has_exit(step.place, step.exit) }
-
-  var steps = Set<Step>()
-  for place, lanes in roads.exits {
-    for exit in 0..lanes.size { steps.add(Step { place, exit }) }
-  }
-
-  steps
 }
 
 pub type Sort = clue | route | neither
@@ -97,14 +158,11 @@ pub type Sort = clue | route | neither
 // The best that a post's own figures offer, with every lane walked.
 pub fn sort_of(district: District, place: Int) -> Sort {
   require district.roads.has(place)
-  spec walked = every_lane(district.roads)
-  claim (result == :clue) == has_clue_in(district, walked, place)
-  claim if result != :clue { (result == :route) == has_route_in(district, walked, place) }
+  claim (result == :clue) == has_clue_in(district, :every_lane, place)
+  claim if result != :clue {
+    (result == :route) == has_route_in(district, :every_lane, place)
+  }
 
   if clues.has_clue(district, place) { return :clue }
-  if routes.find_route(district, every_lane(district.roads), place) is none {
-    :neither
-  } else {
-    :route
-  }
+  if routes.find_route(district, :every_lane, place) is none { :neither } else { :route }
 }

@@ -1,6 +1,6 @@
 // The gale, which only turns a post if the lanes have evidence that settles it.
 import ./district { District }
-import ./evidence { every_lane, is_settled }
+import ./evidence { is_settled }
 import ./posts { Posts }
 
 // The wind tries to turn the post at `place` clockwise, by this many lanes.
@@ -11,11 +11,9 @@ pub fn after_gale(district: District, gusts: [Gust]) -> Posts {
   claim result.district == district
 
   // The brief's third rule: a post is turned only if there's evidence that settles it.
-  claim every place, turn in result.turns {
-    turn == 0 or is_settled(district, every_lane(district.roads), place)
-  }
+  claim every place, turn in result.turns { turn == 0 or is_settled(district, :every_lane, place) }
 
-  settled = evidence.settled_posts(district, every_lane(district.roads))
+  settled = evidence.settled_posts(district, :every_lane)
   var posts = Posts(district)
   for gust in gusts {
     if not settled.has(gust.place) { continue }

@@ -6,8 +6,7 @@ import ./clues { Clue }
 import ./evidence { Evidence }
 import ./posts { Posts, Spin }
 import ./roads { Lane }
-import ./routes
-import ./ruling_out
+import ./routes { Route }
 
 pub type Move = walk(exit: Int) | turn(spin: Spin) | tick | ask_for_hint | send_for_carrier
 pub Move is Json
@@ -15,11 +14,11 @@ pub Move is Json
 pub type Ramble {
   pub readonly posts: Posts,
   pub readonly at: Int,
-  pub readonly came_by: Int,              // The exit that leads back the way she came.
-  pub readonly found: List<Int>,          // The places that she's been to, in order.
-  walked: Set<Step> = Set(),              // Each lane that she's walked, from both its ends.
-  pub readonly ticked: Set<Int> = Set(),  // The posts that she has marked as right.
-  pub readonly hinted: Set<Int> = Set(),  // The posts that have been explained to her.
+  pub readonly came_by: Int,               // The exit that leads back the way she came.
+  pub readonly found: List<Int>,           // The places that she's been to, in order.
+  pub readonly walked: Set<Step> = Set(),  // Each lane that she's walked, from both its ends.
+  pub readonly ticked: Set<Int> = Set(),   // The posts that she has marked as right.
+  pub readonly hinted: Set<Int> = Set(),   // The posts that have been explained to her.
   pub readonly miles: Int = 0,
   pub readonly wasted_trips: Int = 0,           // How often the carrier has been led astray.
   pub readonly posts_when_sent: Posts? = none,  // As they stood when she last sent for him.
@@ -89,6 +88,10 @@ pub fn Ramble.allows(self, move: Move) -> Bool {
   }
 
   claim if move is :turn(_) { result == (not @is_over and not roads.is_village(@at)) }
+  claim if move == :ask_for_hint {
+    result == (not @is_over and evidence.is_settled(@posts.district, :only(@walked), @at))
+  }
+
   claim if move == :send_for_carrier {
     result
       == (not @is_over
@@ -134,6 +137,13 @@ pub fn Ramble.make(edit self, move: Move) {
       and @walked == old @walked
   }
 
+  // Each post that's explained counts as one hint.
+  claim every place: Int {
+    @hinted.has(place)
+      == ((old @hinted).has(place)
+        or (move == :ask_for_hint and (old self).allows(move) and place == @at))
+  }
+
   claim if old @is_over { identical(self, old self) }
   claim if @is_over and not old @is_over { move == :send_for_carrier }
   claim if move == :send_for_carrier and (old self).allows(move) {
@@ -173,16 +183,32 @@ fn Ramble.walk(edit self, exit: Int) {
 // What settles the post that she's at, if anything that she has seen does. The simplest comes
 // first.
 pub fn Ramble.known_evidence(self) -> Evidence? {
-  claim (result is not none) == evidence.is_settled(@posts.district, @walked, @at)
+  spec district = @posts.district
+  claim (result is not none) == evidence.is_settled(district, :only(@walked), @at)
+  claim (result is some(:clue(_))) == evidence.has_clue_in(district, :only(@walked), @at)
+  claim if result is some(:clue(clue)) {
+    clues.is_clue(district, @at, clue) and @has_walked(@at, clue.exit)
+  }
 
+  claim if result is some(:route(route)) {
+    routes.is_route(district, :only(@walked), @at, route) and every other: Route {
+      if routes.is_route(district, :only(@walked), @at, other) {
+        route.steps.size <= other.steps.size
+      }
+    }
+  }
+
+  claim if result is some(:ruling_out(bars)) {
+    not evidence.has_route_in(district, :only(@walked), @at)
+      and evidence.is_ruling(district, :only(@walked), @at, bars)
+  }
+
+  proof evidence.needs_no_help(district, :only(@walked), @at)
   if not @is_at_post() { return none }
   if @known_clue() is some(clue) { return :clue(clue) }
-  if routes.find_route(@posts.district, @walked, @at) is some(route) { return :route(route) }
+  if routes.find_route(@posts.district, :only(@walked), @at) is some(route) { return :route(route) }
 
-  // A neighbour that's settled later may itself rest on this post.
-  settled = evidence.settled_posts(@posts.district, @walked)
-  earlier = settled[..try settled.find(@at)]
-  :ruling_out(try ruling_out.rule_out(@posts.district, @walked, earlier, @at))
+  :ruling_out(try evidence.bars_for(@posts.district, :only(@walked), @at))
 }
 
 // A clue to this post from a lane that she has walked, starting with the one that she came by.

@@ -1,13 +1,15 @@
 // A route is like a clue, but its two figures are several lanes apart.
 import ./carrier { Step }
 import ./district { District }
+import ./posts { Posts }
+import ./walked { Walked }
 
 // At the end of these steps, the village is nearer by just their total length. So its arm belongs
 // over the first of them.
 pub data Route { village: Int, steps: List<Step> }
 
 // This uses only the lanes in `walked`, and what's written at the route's two ends.
-pub spec fn is_route(district: District, walked: Set<Step>, place: Int, route: Route) -> Bool {
+pub spec fn is_route(district: District, walked: Walked, place: Int, route: Route) -> Bool {
   district.roads.has(place)
     and district.roads.has(route.village)
     and route.steps.size >= 2
@@ -19,13 +21,16 @@ pub spec fn is_route(district: District, walked: Set<Step>, place: Int, route: R
 // on from one another, if she hasn't walked them all, or if that figure can't be read.
 spec fn miles_by(
   district: District,
-  walked: Set<Step>,
+  walked: Walked,
   from: Int,
   steps: [Step],
   village: Int,
 ) -> Int? {
   require district.roads.has(from) and district.roads.has(village)
   claim if result is some(miles) { miles >= district.roads.distance(from, village) }
+  claim if result is not none {
+    every step in steps { walked.has(step) }
+  }
 
   step = steps.first() else return district.reading(from, village)
   if not (step.place == from and district.roads.has_exit(from, step.exit) and walked.has(step)) {
@@ -37,7 +42,7 @@ spec fn miles_by(
 }
 
 // A route from `place` with the fewest lanes, if there's any.
-pub fn find_route(district: District, walked: Set<Step>, place: Int) -> Route? {
+pub fn find_route(district: District, walked: Walked, place: Int) -> Route? {
   require district.roads.has(place)
   claim if result is some(route) { is_route(district, walked, place, route) }
   claim every other: Route {
@@ -48,6 +53,12 @@ pub fn find_route(district: District, walked: Set<Step>, place: Int) -> Route? {
 
   var best: Route? = none
   for village in 0..district.roads.size() {
+    invariant every other: Route {
+      if other.village < village and is_route(district, walked, place, other) {
+        best is some(route) and route.steps.size <= other.steps.size
+      }
+    }
+
     if district.reading(place, village) is none { continue }
     steps = steps_to_figure(district, walked, place, village, 2) else continue
     if best is some(route) and route.steps.size <= steps.size { continue }
@@ -63,7 +74,7 @@ spec data Way { steps: [Step] }
 // No other steps could add up, so keeping to these saves time and tells her nothing new.
 fn steps_to_figure(
   district: District,
-  walked: Set<Step>,
+  walked: Walked,
   from: Int,
   village: Int,
   least: Int,
@@ -84,6 +95,25 @@ fn steps_to_figure(
   if least <= 0 and district.reading(from, village) is not none { return [] }
   var best: List<Step>? = none
   for exit, lane in district.roads.exits[from] {
+    invariant every way: Way {
+      if way.steps.size >= max(least, 1)
+          and way.steps[0].exit < exit
+          and miles_by(district, walked, from, way.steps, village) == distance {
+        best is some(steps) and steps.size <= way.steps.size
+      }
+    }
+
+    prove every way: Way {
+      if way.steps.size >= 1
+          and way.steps[0].exit == exit
+          and miles_by(district, walked, from, way.steps, village) == distance {
+        onward = Way { steps: way.steps[1..] }
+        district.roads.leads_toward(from, exit, village)
+          and miles_by(district, walked, lane.to, onward.steps, village)
+            == district.roads.distance(lane.to, village)
+      }
+    }
+
     step = Step { place: from, exit }
     if not (district.roads.leads_toward(from, exit, village) and walked.has(step)) { continue }
     rest = steps_to_figure(district, walked, lane.to, village, least - 1) else continue
@@ -92,4 +122,44 @@ fn steps_to_figure(
   }
 
   best
+}
+
+// A route never misleads. Of all the ways that the post could stand, the straight one is the only
+// one with the route's village over its first lane.
+pub proof fn route_settles_post(posts: Posts, walked: Walked, place: Int, route: Route) {
+  require is_route(posts.district, walked, place, route)
+  claim posts.arm_over(place, route.steps[0].exit).names(route.village) == (posts.turns[place] == 0)
+}
+
+pub proof fn stays_a_route(
+  district: District,
+  walked: Walked,
+  more: Walked,
+  place: Int,
+  route: Route,
+) {
+  require more.includes(walked, district.roads) and is_route(district, walked, place, route)
+  claim is_route(district, more, place, route)
+
+  miles_stay(district, walked, more, place, route.steps, route.village)
+}
+
+proof fn miles_stay(
+  district: District,
+  walked: Walked,
+  more: Walked,
+  from: Int,
+  steps: [Step],
+  village: Int,
+) {
+  require district.roads.has(from)
+    and district.roads.has(village)
+    and more.includes(walked, district.roads)
+  claim if miles_by(district, walked, from, steps, village) is some(miles) {
+    miles_by(district, more, from, steps, village) == miles
+  }
+
+  if steps.first() is some(step) and district.roads.has_exit(from, step.exit) {
+    miles_stay(district, walked, more, district.roads.lane(from, step.exit).to, steps[1..], village)
+  }
 }

@@ -2,6 +2,7 @@
 import ./carrier { Step }
 import ./district { Arm, District }
 import ./roads { Lane, Roads }
+import ./walked { Walked }
 
 // Each lane is (one end, the other end, miles). A place's exits come in the order given.
 pub fn exits_of(places: Size, lanes: [(Int, Int, Int)]) -> List<List<Lane>> {
@@ -34,9 +35,9 @@ pub fn lettering(arms: [Arm]) -> List<Text> {
 }
 
 // These lanes, from both their ends, as they're kept once she has walked them.
-pub fn both_ways(roads: Roads, steps: [Step]) -> Set<Step> {
+pub fn both_ways(roads: Roads, steps: [Step]) -> Walked {
   lanes = steps.map(step => roads.lane(step.place, step.exit))
-  Set.of(steps + lanes.map(lane => Step { place: lane.to, exit: lane.back }))
+  :only(Set.of(steps + lanes.map(lane => Step { place: lane.to, exit: lane.back })))
 }
 
 // The triangle, with lichen over every figure on these posts.
