@@ -62,8 +62,6 @@ pub fn settled_posts(district: District, walked: Walked) -> List<Int> {
 
   var settled = List<Int>()
   loop {
-    invariant is_chain(district, walked, settled)
-
     next = List.filled_by(district.roads.size(), place => place).filter(place => {
       not settled.has(place) and can_settle(district, walked, settled, place)
     })

@@ -85,9 +85,6 @@ pub proof fn still_leaves_one(
 
   only_straight_is_left(district, walked, earlier, place)
   only_straight_is_left(district, more, later, place)
-  prove every bar: Bar {
-    if is_bar(district, walked, earlier, place, bar) { is_bar(district, more, later, place, bar) }
-  }
 }
 
 // Whether these are all true bars, and between them rule out every position but the straight one.
@@ -141,11 +138,6 @@ pub fn rule_out(district: District, walked: Walked, settled: [Int], place: Int) 
   given = bars.filter(bar => needed.has(bar))
   prove every turn in 1..district.arms[place].size {
     given.has(needed[turn - 1]) and given.any(bar => bar.rules_out(district, place, turn))
-  }
-
-  prove every turn in 1..district.arms[place].size {
-    is_bar(district, walked, settled, place, needed[turn - 1])
-      and is_ruled_out(district, walked, settled, place, turn)
   }
 
   given

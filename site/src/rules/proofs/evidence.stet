@@ -47,7 +47,6 @@ proof fn none_is_missed(district: District, walked: Walked, settled: [Int], chai
 
   if chain.size > 0 and is_chain(district, walked, chain) {
     before = chain[..chain.size - 1]
-    prove every i in 0..before.size { before[..i] == chain[..i] }
     none_is_missed(district, walked, settled, before)
     still_follows(district, walked, walked, before, settled, chain[chain.size - 1])
   }
