@@ -10,6 +10,7 @@
   --red: #b5382c;
   --green: #2f5f45;
   --gold: #ffe49a;
+  --slate: #37424c;
   --paper: #fdfaf0;
   --rule: #d8cfb6;
   --lift: 0 1px 2px #3a2d1024, 0 4px 14px #3a2d1014;

@@ -5,6 +5,7 @@ import ./land/point { mix_bearings }
 import ./puzzle { Number, Outing }
 import ./record { Record }
 import ./rules/carrier { Step }
+import ./rules/chalk
 import ./rules/posts { Spin }
 import ./rules/ramble { Move }
 import ./scene/camera { Camera }
@@ -78,6 +79,8 @@ pub fn has_notes(place: Int) -> Bool { @walker.found.has(place) }
 
 // Whether a post stands otherwise than she found it. That doesn't tell her if it's straight.
 pub fn has_turned(place: Int) -> Bool { @walker.posts.turns[place] != @district.posts.turns[place] }
+
+pub fn chalk_on(place: Int) -> Map<Int, Int> { chalk.on_post(@walker, place) }
 
 pub fn open_notes(place: Int) {
   // Reading makes no move, and neither stops his round nor starts it again.

@@ -59,6 +59,8 @@
 .board i { font-weight: 400; text-align: center; }
 .only-way { font: italic 1.15rem var(--font-heading); }
 .worn { padding: 0 5px; border-radius: 60% 45% 55% 40%; background: #c2cb8a; }
+.chalk { padding: 0 5px 0 4px; border-radius: 3px; background: var(--slate); color: #fff; font-style: italic; }
+.line .chalk { align-self: center; line-height: 1.15; }
 .far-end { color: var(--pencil); font-size: 0.875rem; }
 
 @container (width < 165px) {

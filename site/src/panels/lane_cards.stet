@@ -7,6 +7,7 @@ import ../words
 
 pub view LaneCards() {
   live place = game.walker.at
+  live chalk = game.chalk_on(@place)
 
   <ul class="lanes" aria-label="The lanes from here">
     for exit in 0..game.site.exit_count {
@@ -22,7 +23,7 @@ pub view LaneCards() {
             if exit == game.walker.came_by { <span class="came">"way you came"</span> }
           </span>
           if game.walker.is_at_post() {
-            <Board arm={game.walker.posts.arm_over(@place, exit)}/>
+            <Board arm={game.walker.posts.arm_over(@place, exit)} chalk={@chalk}/>
           } else {
             <i class="only-way">"The only way out"</i>
           }
@@ -51,22 +52,24 @@ pub view Heading(place: Int, exit: Int) {
   </span>
 }
 
-view Board(arm: Arm) {
+view Board(arm: Arm, chalk: Map<Int, Int>) {
   <span class="board">
     if arm.lines.is_empty() { <i>"By-road"</i> }
     for line in arm.lines key line.village {
       <span class="line">
         <span>{game.name_of(line.village)}</span>
         " "
-        <Figure miles={line.miles}/>
+        <Figure miles={line.miles} chalked={chalk.get(line.village)}/>
       </span>
     }
   </span>
 }
 
-pub view Figure(miles: Int?) {
+pub view Figure(miles: Int?, chalked: Int?) {
   if miles is some(count) {
     <b>"{count}"</b>
+  } else if chalked is some(count) {
+    <b class="chalk" role="img" aria-label="{count}, in chalk">"{count}"</b>
   } else {
     <b class="worn" role="img" aria-label="hidden by lichen">"?"</b>
   }

@@ -6,6 +6,7 @@ import ./lane_cards { Figure, Heading, far_end }
 pub view Notebook() {
   live place = game.noted_place
   live name = game.name_of(@place)
+  live chalk = game.chalk_on(@place)
 
   <section class="notebook" aria-label="Notebook">
     <header>
@@ -34,7 +35,10 @@ pub view Notebook() {
             <span class="arm">
               if arm.lines.is_empty() { <i>"By-road"</i> }
               for line in arm.lines key line.village {
-                <span>"{game.name_of(line.village)} " <Figure miles={line.miles}/></span>
+                <span>
+                  "{game.name_of(line.village)} "
+                  <Figure miles={line.miles} chalked={@chalk.get(line.village)}/>
+                </span>
               }
             </span>
             <small>{far_end(@place, exit)}</small>

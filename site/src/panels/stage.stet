@@ -65,6 +65,7 @@ view Sign(place: Int) {
   live line_of_sight = @site.at - game.eye.at
   live swing = if place == game.walker.at { game.swing } else { 0.0 }
   live is_legible = @line_of_sight.length() < reading_range
+  live chalk = game.chalk_on(place)
 
   if game.district.names.get(place) is some(name) {
     <NameBoard name={name} is_legible={@is_legible}/>
@@ -74,6 +75,7 @@ view Sign(place: Int) {
       angle={@site.bearing(0) - @line_of_sight.bearing() + @swing}
       faced={if place == game.walker.at and not game.is_busy { game.facing } else { none }}
       names={game.district.names}
+      chalk={@chalk}
       is_ticked={game.walker.ticked.has(place)}
       is_legible={@is_legible}
     />

@@ -10,5 +10,9 @@ text { fill: #1c241f; font: 700 29px var(--font-sign); text-transform: uppercase
 .by-road { font-style: italic; font-weight: 500; text-anchor: middle; text-transform: none; }
 .name-board text { font-size: 32px; text-anchor: middle; }
 
+/* Chalk slants, and is on a patch of slate, so that it isn't told from paint by colour alone. */
+.slate { fill: var(--slate); }
+.chalk { fill: #fff; font-style: italic; text-anchor: middle; }
+
 .lichen { fill: #a9b56a; }
 .lichen :last-child { fill: #d7c35c; }

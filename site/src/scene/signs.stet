@@ -3,12 +3,13 @@ import ../rules/district { Arm, Line }
 
 // `arms` are as they stand, going clockwise, and the first is `angle` degrees clockwise from
 // pointing straight away from the eye. From far off, the lettering can't be made out. The arm
-// over the exit `faced` is picked out.
+// over the exit `faced` is picked out. `chalk` has the chalked miles, by village.
 pub view Signpost(
   arms: List<Arm>,
   angle: F64,
   faced: Int?,
   names: Map<Int, Text>,
+  chalk: Map<Int, Int>,
   is_ticked: Bool,
   is_legible: Bool,
 ) {
@@ -24,6 +25,7 @@ pub view Signpost(
         height={-250.0 - @gap * F64(tier(arms, exit))}
         is_faced={faced == exit}
         names={names}
+        chalk={chalk}
         is_legible={is_legible}
       />
     }
@@ -58,6 +60,7 @@ view Finger(
   height: F64,
   is_faced: Bool,
   names: Map<Int, Text>,
+  chalk: Map<Int, Int>,
   is_legible: Bool,
 ) {
   // An arm is drawn more broadside than it really is, which keeps its lettering readable.
@@ -83,17 +86,20 @@ view Finger(
         if arm.lines.is_empty() { <text class="by-road" x="126" y="10">"By-road"</text> }
         for row, line in arm.lines key row {
           y = 26 + 32 * row - 16 * arm.lines.size
-          <Lettering line={line} name={names[line.village]} y={y}/>
+          <Lettering line={line} name={names[line.village]} chalked={chalk.get(line.village)} y={y}/>
         }
       </g>
     }
   </g>
 }
 
-view Lettering(line: Line, name: Str, y: Int) {
+view Lettering(line: Line, name: Str, chalked: Int?, y: Int) {
   <text class="name" y={y}>{name}</text>
   if line.miles is some(miles) {
     <text class="miles" x="252" y={y}>"{miles}"</text>
+  } else if chalked is some(miles) {
+    <rect class="slate" x="214" y={y - 25} width="46" height="30" rx="5"/>
+    <text class="chalk" x="236" y={y}>"{miles}"</text>
   } else {
     <g class="lichen" transform="translate(240 {y - 10})">
       <circle r="13"/>

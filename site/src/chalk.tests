@@ -1,0 +1,136 @@
+// Chalk as the page shows it: on the post in the view, on the cards and in the notebook.
+import test_tabs { BrowserTab, css, open_blank_tab }
+import ./helpers { head, open_saved, text_of }
+import ./record { Record }
+
+with test_tabs
+
+// Only the post that she's standing at has any lettering.
+const near_arms = ".signpost:has(text) .finger"
+
+// Each line on the arms of the post that she's at, as in "Cobham 5, in chalk", sorted by name.
+fn on_arms(tab: BrowserTab) -> List<Text> {
+  var lines = List<Text>()
+  for name in tab.texts(css(".finger .name")) {
+    index = tab.texts(css(near_arms)).find_where(arm => arm.contains(name)) else panic("no arm")
+    finger = "{near_arms}:nth-of-type({index + 1})"
+    y = tab.attribute(css("{finger} .name", text: name), "y") else panic("it has no y")
+    figures = tab.texts(css("{finger} .miles[y='{y}']"))
+      + tab.texts(css("{finger} .slate + .chalk[y='{y}']")).map(miles => "{miles}, in chalk")
+    lines.push("{name} {if figures.is_empty() { "?" } else { figures.join(" and ") }}")
+  }
+
+  expect tab.count(css(".finger .lichen")) == lines.count(line => line.ends_with("?"))
+  lines.sorted()
+}
+
+// The same, from the lines that this selector finds. A screen reader is told of the same chalk.
+fn in_lines(tab: BrowserTab, selector: Str) -> List<Text> {
+  chalked = tab.texts(css("{selector}:has(.chalk)"))
+  tab.texts(css(selector)).sorted().map(line => {
+    if not chalked.has(line) { return copy line }
+    spoken = "{line.cut(' ').1 else panic("no figure")}, in chalk"
+    expect tab.texts(css("{selector}:has([role=img][aria-label='{spoken}'])")).has(line)
+    "{line.cut(' ').0} {spoken}"
+  })
+}
+
+// The post that she's at, which has to read the same in the view and on the cards.
+fn read_post(tab: BrowserTab) -> Text {
+  expect on_arms(tab) == in_lines(tab, ".lane .line")
+  on_arms(tab).join(" | ")
+}
+
+fn read_notes(tab: BrowserTab, place: Str) -> Text {
+  tab.click("Notes on {place}")
+  in_lines(tab, ".notebook .arm > span").join(" | ")
+}
+
+// The card that has chalk on it.
+fn chalked_card(tab: BrowserTab) -> Text {
+  text_of(tab, ".lane:has(.chalk) :is(.direction, .board)")
+}
+
+fn open_at_b() -> BrowserTab {
+  tab = open_saved(Record { outing: :trek, number: 2 })
+  head(tab, ["North"])
+  tab
+}
+
+const bare_b = "Bramley ? | Cobham ? | Ickford ? | Wendle 8"
+const chalked_b = "Bramley ? | Cobham 5, in chalk | Ickford ? | Wendle 8"
+
+test "a ribbon chalks in a village that she has been to, for no miles or hints, until it's untied" {
+  tab = open_at_b()
+  expect read_post(tab) == bare_b
+  tab.click("Looks right")
+  expect read_post(tab) == chalked_b and read_notes(tab, "Post B") == chalked_b
+  expect chalked_card(tab) == "North-east | Bramley ? Cobham 5"
+  expect text_of(tab, ".tally li").ends_with("| 5 miles walked")
+  expect tab.stored(:local, "game") == `{"outing":"trek","number":2,"moves":[{"walk":0},"tick"]}`
+  tab.click("Looks right")
+  expect read_post(tab) == bare_b and read_notes(tab, "Post B") == bare_b
+}
+
+test "turning a post rubs its chalk out, and it gets the same chalk whichever way it stands" {
+  tab = open_at_b()
+  tab.click("Looks right")
+  for direction in ["South", "West", "North-east"] {
+    tab.click("Turn clockwise")
+    expect read_post(tab) == bare_b and tab.count(css(".ribbon")) == 0
+    tab.click("Looks right")
+    expect read_post(tab) == chalked_b and tab.count(css(".ribbon")) == 1
+    expect chalked_card(tab) == "{direction} | Bramley ? Cobham 5"
+  }
+}
+
+test "once she reaches a village, it's chalked on a post that already has a ribbon" {
+  tab = open_at_b()
+  tab.click("Looks right")
+  head(tab, ["South", "East"])
+  notes = "Bramley 5, in chalk | Cobham 5, in chalk | Ickford ? | Wendle 8"
+  expect text_of(tab, ".where") == "Bramley" and read_notes(tab, "Post B") == notes
+  tab.reload()
+  expect read_notes(tab, "Post B") == notes
+}
+
+test "chalk stands beside paint, and only on the post that has the ribbon" {
+  tab = open_at_b()
+  head(tab, ["West"])
+  tab.click("Looks right")
+  expect read_post(tab) == "Bramley 10 | Cobham 10, in chalk | Dunmow 15 | Ickford 8 | Wendle 3"
+  expect chalked_card(tab) == "West | Bramley 10 Cobham 10"
+  expect read_notes(tab, "Post B") == bare_b
+}
+
+test "Hint reads no chalk, even on a post where lichen hides all the paint" {
+  tab = open_saved(Record { outing: :expedition })
+  head(tab, ["East", "West", "North"])
+  expect text_of(tab, ".where") == "Post B" and tab.count(css(".finger .lichen")) == 8
+  tab.click("Looks right")
+  expect read_post(tab).split_text(" | ").list().filter(line => not line.ends_with("?"))
+    == ["Nettlebed 10, in chalk", "Ripple 10, in chalk"]
+  expect tab.count(css(".finger .lichen")) == 6
+  tab.click("Hint")
+  expect text_of(tab, ".prompt")
+    == "Hint can't settle this post yet. Try a lane that you haven't walked."
+}
+
+test "a game that was saved before there was chalk opens as it was, with chalk under its ribbon" {
+  tab = open_blank_tab()
+  tab.store(:local, "game", `{"outing":"ramble","number":8,"moves":[{"walk":1},"tick"]}`)
+  tab.visit("/")
+  expect text_of(tab, ".where") == "Post B" and text_of(tab, ".ticked") == "B"
+  expect text_of(tab, ".tally li").ends_with("| 3 miles walked")
+  expect chalked_card(tab) == "North | Cobham 3 Ugley 8"
+  expect read_post(tab) == "Bramley ? | Cobham 3, in chalk | Marden 7 | Ugley 8 | Wendle 6"
+}
+
+test "a figure keeps its lichen while she only knows the long way round" {
+  // She has come 11 miles from Marden, which is 8 by road.
+  tab = open_saved(Record { outing: :trek, number: 11 })
+  head(tab, ["East", "South-east"])
+  tab.click("Looks right")
+  expect text_of(tab, ".tally li").ends_with("| 11 miles walked")
+  expect read_post(tab).contains("Marden ?") and tab.count(css(".chalk")) == 0
+}
