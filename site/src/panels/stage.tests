@@ -1,6 +1,6 @@
 import json
 import test_tabs { BoundingBox, BrowserTab, css, open_blank_tab, open_tab, wait }
-import ../helpers { grand_tour, numbers_in, open_district, open_game, text_of, walk }
+import ../helpers { grand_tour, head, numbers_in, open_district, open_game, text_of, walk }
 import ../puzzle { Number, Outing, Puzzle }
 import ../record { Record }
 import ../rules/district { Arm }
@@ -397,4 +397,39 @@ test "the notice of a lost game is in sight and covers no control, and the tools
   // A low desktop window crops the post's very top, with or without the notice.
   expect faults == if width < 900 { [] } else { faults_in_play(tab, width, height, 10.0) }
   expect tab.bounding_box("Turn clockwise").overlaps(turn)
+}
+
+test "chalk is large enough to read, and fits beside the longest name on any phone or in any window" {
+  set_time_limit(300s)
+
+  // Nettlebed and Ripple each have a chalked 10 at this crossroads.
+  tab = open_expedition(1, 0, true)
+  head(tab, ["East", "West", "North"])
+  tab.click("Looks right")
+  tab.click("Notes on Post B")
+  expect tab.count(css(".lane")) == 4 and text_of(tab, ".lane .chalk") == "10 | 10"
+  var faults = List<Text>()
+  for (width, height) in phones.flat_map(((short, long)) => [(short, long), (long, short)])
+      + windows {
+    tab.resize(width, height)
+    var found = faults_in_view(tab)
+    names = tab.bounding_boxes(css(".finger .name, .lane .line > span"))
+    for patch in tab.bounding_boxes(css(".slate, .lane .chalk")) {
+      if names.any(name => name.overlaps(patch)) { found.push("chalk is over a name") }
+    }
+
+    if tab.bounding_boxes(css(".chalk")).any(figure => figure.height < 10.0) {
+      found.push("the chalk is too small")
+    }
+
+    boards = tab.bounding_boxes(css(".lane .board"))
+    for figure in tab.bounding_boxes(css(".lane .chalk")) {
+      if not boards.any(board => is_within(figure, board)) { found.push("chalk is off its card") }
+    }
+
+    if tab.overflows_horizontally(css(".notebook")) { found.push("the notes spill out") }
+    faults.extend(found.map(fault => "{width} by {height}: {fault}"))
+  }
+
+  expect faults == []
 }
