@@ -52,6 +52,12 @@ pub view Help() {
         "Do that for each neighbour that you've worked out. If only one position is left, it's "
         "the right one, and this post can help with the next. Two posts can't each rest on the other."
       </p>
+      <h3>"Chalk"</h3>
+      <p>
+        "Looks right ties a ribbon on a post, and chalks in each figure that lichen hides, once "
+        "you've walked the lanes of a shortest way from that post to the village. The chalk is the "
+        "same whichever way the post stands, and goes when the ribbon does."
+      </p>
       <h3>"Your map"</h3>
       <p>
         "A curling arrow marks each post that you've turned, right or wrong. While a hint shows, a "

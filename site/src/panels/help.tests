@@ -11,3 +11,10 @@ test "How to play has a picture of a route whose figures add up, and one of ruli
     == "Ashby | 3 miles | 2 miles | 4 miles | ASHBY 3 | ASHBY ? | ASHBY 9"
   expect tab.count(css(".help svg:nth-of-type(3) .cross")) == 1
 }
+
+test "How to play explains chalk" {
+  tab = open_game()
+  tab.click("How to play")
+  expect tab.texts(css(".help h3")).has("Chalk")
+  expect text_of(tab, ".help p").contains("chalks in each figure that lichen hides")
+}
