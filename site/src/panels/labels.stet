@@ -90,11 +90,16 @@ pub fn place_names(district: Puzzle, places: [Int], paper: Sheet) -> Map<Int, Po
   offsets
 }
 
-fn names_on(district: Puzzle, places: [Int], paper: Sheet) -> List<Patch> {
-  place_names(district, places, paper).map((village, offset) => Patch {
-    middle: paper.spot(district.land.sites[village].at) + offset,
-    size: Point { x: name_width(district.names[village]), y: name_height },
-  })
+fn names_on(district: Puzzle, places: [Int], paper: Sheet) -> Map<Int, Patch> {
+  var names = Map<Int, Patch>()
+  for village, offset in place_names(district, places, paper) {
+    names[village] = Patch {
+      middle: paper.spot(district.land.sites[village].at) + offset,
+      size: Point { x: name_width(district.names[village]), y: name_height },
+    }
+  }
+
+  names
 }
 
 pub const badge_radius = 7.0
@@ -105,7 +110,7 @@ const badge_gap = 16.0
 // For each post among `places`, how far its badge would be from it. It goes between two of the
 // post's lanes, wherever it covers least.
 pub fn place_badges(district: Puzzle, places: [Int], paper: Sheet) -> Map<Int, Point> {
-  marks = marks_on(district.land, places, paper) + names_on(district, places, paper)
+  marks = marks_on(district.land, places, paper) + names_on(district, places, paper).values()
   size = Point { x: badge_radius, y: badge_radius } * 2.0
   var offsets = Map<Int, Point>()
   for post in places {
@@ -127,23 +132,36 @@ pub fn place_badges(district: Puzzle, places: [Int], paper: Sheet) -> Map<Int, P
 
 pub const cart_size = Point { x: 24.0, y: 22.0 }
 
-// How far the middle of the cart is from a post that he has stopped at.
+// How far the middle of the cart is from the place that he has stopped at.
 const parking_gap = 32.0
 
+// A village's name takes up some of the room, so on a crowded map he draws up closer to its house.
+const tight_gap = 24.0
+
 // How far the cart is drawn from `at`, where he pulls up at the place `stop`. It would hide a
-// post's letter, so there it stands to one side, wherever it covers least.
+// post's letter or a village's house, so it stands to one side, wherever it covers least.
 pub fn park_cart(district: Puzzle, places: [Int], paper: Sheet, stop: Int, at: Point) -> Point {
-  if district.names.has(stop) { return Point {} }
   marks = marks_on(district.land, places, paper)
-  names = names_on(district, places, paper)
-  (post, pulled_up) = (paper.spot(district.land.sites[stop].at), paper.spot(at))
-  choices = List
-    .filled_by(24, i => post + along(15.0 * F64(i), parking_gap))
+  by_village = names_on(district, places, paper)
+  names = by_village.values()
+  (spot, pulled_up) = (paper.spot(district.land.sites[stop].at), paper.spot(at))
+  var choices = parking_round(spot, parking_gap, pulled_up)
+  if by_village.get(stop) is some(name) {
+    choices.append(parking_round(spot, tight_gap, pulled_up))
+    choices.retain(choice => choice.covers([name]) == 0.0)
+  }
+
+  best = choices.min_by(choice => (choice.covers(marks), choice.covers(names)))
+    else panic("the sheet's margins leave room for the cart")
+  best.middle - pulled_up
+}
+
+// Where the cart could stand on the sheet, this far from a spot. The nearest to him comes first.
+fn parking_round(spot: Point, gap: F64, pulled_up: Point) -> List<Patch> {
+  List
+    .filled_by(24, i => spot + along(15.0 * F64(i), gap))
     .filter(middle => cart_size.x / 2.0 <= middle.x <= sheet.width - cart_size.x / 2.0)
     .filter(middle => cart_size.y / 2.0 <= middle.y <= sheet.height - cart_size.y / 2.0)
     .map(middle => Patch { middle, size: cart_size })
     .sorted_by(choice => (choice.middle - pulled_up).length())
-  best = choices.min_by(choice => (choice.covers(marks), choice.covers(names)))
-    else panic("the sheet's margins leave room for the cart")
-  best.middle - pulled_up
 }

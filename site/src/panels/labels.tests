@@ -87,7 +87,18 @@ fn cart_faults(district: Puzzle, places: [Int], last_step: Step) -> List<Text> {
       found.push("at {stop} it's over the letter of post {place}")
     }
 
+    if district.names.has(stop) and touch(body, mark("", spot, 17.5, 17.5)) {
+      found.push("at {stop} it's over place {place}")
+    }
+
     if place == stop and (parked - spot).length() > 36.0 { found.push("it's far from {stop}") }
+  }
+
+  if district.names.get(stop) is some(name) {
+    middle = paper.spot(district.land.sites[stop].at) + place_names(district, places, paper)[stop]
+    if touch(body, mark(name, middle, name_width(name), name_height)) {
+      found.push("at {stop} it's over the name")
+    }
   }
 
   if body.low.x < 0.0
@@ -100,7 +111,7 @@ fn cart_faults(district: Puzzle, places: [Int], last_step: Step) -> List<Text> {
   found
 }
 
-test "wherever he stops in any district, the cart is close by, and clear of every post's letter" {
+test "wherever he stops in any district, the cart is close by, and hides no letter, nor his village" {
   set_time_limit(300s)
   outing = each(Outing.stroll, Outing.ramble, Outing.trek, Outing.expedition)
   var spoiled = List<Text>()

@@ -235,7 +235,10 @@ const parking_metres = 6.0
 view Cart(path: Trail) {
   live aside = {
     stop = delivery.journeys[delivery.current].end
-    labels.park_cart(game.district, @places, @wanted_paper, stop, path.at(path.length()))
+
+    // He leaves room for a village that won't be on the map until he has stopped there.
+    shown = if @places.has(stop) { @places } else { @places + [stop] }
+    labels.park_cart(game.district, shown, @wanted_paper, stop, path.at(path.length()))
   }
 
   live share = ease(1.0 - (path.length() - delivery.metres) / parking_metres)

@@ -1,5 +1,5 @@
 import json
-import test_tabs { BrowserTab, css, open_blank_tab, wait }
+import test_tabs { BrowserTab, becomes_true, css, open_blank_tab, wait }
 import ../helpers {
   choose_district, grand_tour, head, hear_report, names_for, numbers_in, open_district, open_game,
   open_near_end, open_saved, partial_tour, text_of, walk,
@@ -127,6 +127,35 @@ test "the cart doesn't hide the post that he has stopped at, and she can choose 
   for post in tab.bounding_boxes(css(".map .post")) { expect not post.overlaps(cart) }
   tab.click("Notes on Post C")
   expect text_of(tab, ".notebook h2") == "Notes on Post C"
+}
+
+// Checks that the cart is beside the house where he has stopped, and off every house and name.
+fn check_cart_at(tab: BrowserTab, village: Str) {
+  expect text_of(tab, ".where") == village
+  cart = tab.bounding_box(css(".cart"))
+  for mark in tab.bounding_boxes(css(".map .house, .map .village")) {
+    expect not mark.overlaps(cart)
+  }
+
+  expect (spot_of(tab, ".cart") - spot_of(tab, ".place", text: village)).length() < 33.0
+}
+
+test "at the end of a round, the cart is beside the last village's house, and clear of its name" {
+  tab = open_near_end()
+  tab.click("Turn clockwise")
+  hear_report(tab)
+  wait(2s)
+  expect text_of(tab, ".report h2") == "Every post is straight"
+  check_cart_at(tab, "Wendle")
+}
+
+test "on his round, he stands beside a village that she hadn't found, too" {
+  tab = open_near_end()
+  tab.set_frame_rate(10)
+  tab.click("Send for the carrier")
+  expect text_of(tab, ".map .village") == "Oakley"
+  expect becomes_true(20s, () => text_of(tab, ".where") == "Ickford")
+  check_cart_at(tab, "Ickford")
 }
 
 // The letters of the posts that have a star round them. A screen reader is told of the same ones.
