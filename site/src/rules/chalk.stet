@@ -1,47 +1,144 @@
 // The figures that she chalks over the lichen. They follow from her ribbons and her lanes, so they
 // aren't saved, and they're no part of the district that Hint reads.
 import ./carrier { Step }
-import ./district { District }
+import ./district { District, Line }
 import ./ramble { Ramble }
 import ./roads { Roads }
 
 // The chalked miles on a post, by village.
 pub fn on_post(walker: Ramble, place: Int) -> Map<Int, Int> {
   require walker.posts.district.roads.has(place)
+  claim every village: Int {
+    result.has(village)
+      == (walker.ticked.has(place) and is_due(walker.posts.district, walker.walked, place, village))
+  }
+
+  claim every village, miles in result {
+    miles == walker.posts.district.roads.distance(place, village)
+  }
+
+  // Chalk is as true as paint, and tells of no village that she hasn't been to.
+  claim every village, miles in result {
+    roads.is_shortest(walker.posts.district.roads, place, village, miles)
+      and walker.found.has(village)
+  }
+
+  // It covers nothing that she could read, however the post stands.
+  claim every arm in walker.posts.arms_at(place) {
+    every line in arm.lines { line.miles is none or not result.has(line.village) }
+  }
 
   var figures = Map<Int, Int>()
   if not walker.ticked.has(place) { return figures }
   signs = walker.posts.district
   for village in 0..signs.roads.size() {
-    // The long way round would put a false figure on the post, and could lead her to turn it wrong.
-    if is_hidden(signs, place, village)
-        and knows_shortest_way(signs.roads, walker.walked, place, village) {
-      figures[village] = signs.roads.distance(place, village)
+    invariant every other: Int {
+      figures.has(other) == (other < village and is_due(signs, walker.walked, place, other))
     }
+
+    if not is_hidden(signs, place, village) { continue }
+
+    // The long way round would put a false figure on the post, and could lead her to turn it wrong.
+    steps = shortest_way(signs.roads, walker.walked, place, village) else continue
+    spec way = Way { steps }
+    prove miles_along(signs.roads, walker.walked, place, way.steps, village)
+      == signs.roads.distance(place, village)
+    proof roads.distance_is_shortest(signs.roads, place, village)
+    figures[village] = signs.roads.distance(place, village)
   }
 
   figures
 }
 
+// Lichen hides the village's figure, and she has walked the lanes of a shortest way there.
+spec fn is_due(signs: District, walked: Set<Step>, place: Int, village: Int) -> Bool {
+  signs.roads.has(place)
+    and signs.roads.has(village)
+    and (any arm in signs.arms[place] { arm.lines.has(Line { village, miles: none }) })
+    and any way: Way {
+      miles_along(signs.roads, walked, place, way.steps, village)
+        == signs.roads.distance(place, village)
+    }
+}
+
+spec data Way { steps: [Step] }
+
+// The steps' total length. It's none unless she has walked them all, and they lead on from one
+// another to `goal`.
+spec fn miles_along(
+  network: Roads,
+  walked: Set<Step>,
+  from: Int,
+  steps: [Step],
+  goal: Int,
+) -> Int? {
+  require network.has(from) and network.has(goal)
+  claim if result is some(miles) { miles >= network.distance(from, goal) }
+
+  step = steps.first() else return if from == goal { 0 } else { none }
+  if not (step.place == from and network.has_exit(from, step.exit) and walked.has(step)) {
+    return none
+  }
+
+  lane = network.lane(from, step.exit)
+  lane.miles + try miles_along(network, walked, lane.to, steps[1..], goal)
+}
+
+// Turning posts makes no difference to the chalk, so it can't show whether one stands right.
+pub proof fn is_same_however_turned(one: Ramble, other: Ramble, place: Int, village: Int) {
+  require one.posts.district == other.posts.district and one.posts.district.roads.has(place)
+  require identical(one.walked, other.walked) and one.ticked.has(place) == other.ticked.has(place)
+  claim on_post(one, place).get(village) == on_post(other, place).get(village)
+}
+
 // Whether the post names the village, with lichen over its figure.
 fn is_hidden(signs: District, place: Int, village: Int) -> Bool {
   require signs.roads.has(place) and signs.roads.has(village)
+  claim result == any arm in signs.arms[place] { arm.lines.has(Line { village, miles: none }) }
 
   signs.arms[place].any(arm => arm.names(village)) and signs.reading(place, village) is none
 }
 
-// Whether the lanes that she has walked make up one of the shortest ways to `goal`.
-fn knows_shortest_way(network: Roads, walked: Set<Step>, from: Int, goal: Int) -> Bool {
+// One of the shortest ways by road to `goal`, if she has walked all the lanes of any.
+fn shortest_way(network: Roads, walked: Set<Step>, from: Int, goal: Int) -> List<Step>? {
   require network.has(from) and network.has(goal)
-
-  if from == goal { return true }
-  for exit, lane in network.exits[from] {
-    if walked.has(Step { place: from, exit })
-        and network.leads_toward(from, exit, goal)
-        and knows_shortest_way(network, walked, lane.to, goal) {
-      return true
+  spec distance = network.distance(from, goal)
+  claim if result is some(steps) {
+    miles_along(network, walked, from, steps, goal) == distance
+  } else {
+    every way: Way {
+      miles_along(network, walked, from, way.steps, goal) != distance
     }
   }
 
-  false
+  claim if result is not none and from != goal {
+    any step in walked {
+      network.has_exit(step.place, step.exit) and network.lane(step.place, step.exit).to == goal
+    }
+  }
+
+  if from == goal { return [] }
+  for exit, lane in network.exits[from] {
+    invariant every way: Way {
+      if miles_along(network, walked, from, way.steps, goal) == distance {
+        way.steps[0].exit >= exit
+      }
+    }
+
+    prove every way: Way {
+      if miles_along(network, walked, from, way.steps, goal) == distance
+          and way.steps[0].exit == exit {
+        onward = Way { steps: way.steps[1..] }
+        network.leads_toward(from, exit, goal)
+          and miles_along(network, walked, lane.to, onward.steps, goal)
+            == network.distance(lane.to, goal)
+      }
+    }
+
+    step = Step { place: from, exit }
+    if not (walked.has(step) and network.leads_toward(from, exit, goal)) { continue }
+    if shortest_way(network, walked, lane.to, goal) is some(rest) { return [step] + rest }
+  }
+
+  none
 }

@@ -137,6 +137,16 @@ pub fn Ramble.make(edit self, move: Move) {
       and @walked == old @walked
   }
 
+  // Looks right ties a ribbon or unties it, and a turn unties it. Nothing else touches one.
+  claim every place: Int {
+    is_here = place == old @at and (old self).allows(move)
+    @ticked.has(place) == match move {
+      :tick if is_here => not (old @ticked).has(place)
+      :turn(_) if is_here => false
+      else => (old @ticked).has(place)
+    }
+  }
+
   // Each post that's explained counts as one hint.
   claim every place: Int {
     @hinted.has(place)

@@ -86,7 +86,12 @@ view Finger(
         if arm.lines.is_empty() { <text class="by-road" x="126" y="10">"By-road"</text> }
         for row, line in arm.lines key row {
           y = 26 + 32 * row - 16 * arm.lines.size
-          <Lettering line={line} name={names[line.village]} chalked={chalk.get(line.village)} y={y}/>
+          <Lettering
+            line={line}
+            name={names[line.village]}
+            chalked={chalk.get(line.village)}
+            y={y}
+          />
         }
       </g>
     }
