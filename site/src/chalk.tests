@@ -1,7 +1,9 @@
 // Chalk as the page shows it: on the post in the view, on the cards and in the notebook.
-import test_tabs { BrowserTab, css, open_blank_tab }
-import ./helpers { head, open_saved, text_of }
+import test_tabs { BrowserTab, css, open_blank_tab, wait }
+import ./helpers { head, hear_report, open_saved, partial_tour, text_of }
+import ./puzzle
 import ./record { Record }
+import ./rules/ramble { Move }
 
 with test_tabs
 
@@ -133,4 +135,28 @@ test "a figure keeps its lichen while she only knows the long way round" {
   tab.click("Looks right")
   expect text_of(tab, ".tally li").ends_with("| 11 miles walked")
   expect read_post(tab).contains("Marden ?") and tab.count(css(".chalk")) == 0
+}
+
+test "a win fills her map in, but her notes keep just the chalk that they had" {
+  set_time_limit(120s)
+  district = puzzle.make(:expedition, 1)
+
+  // She leaves out every other village, and ties a ribbon on each post as she leaves it.
+  var walker = record.replay(district, []), moves = List<Move>()
+  for move in partial_tour(district, true).0 {
+    needs_ribbon = move is :walk(_) and not walker.ticked.has(walker.at)
+    for next in if needs_ribbon { [Move.tick, move][..] } else { [move][..] } {
+      walker.make(next)
+      moves.push(next)
+    }
+  }
+
+  tab = open_saved(Record { outing: :expedition, moves })
+  posts = tab.texts(css(".letter")).map(letter => "Post {letter}")
+  before = posts.map(post => read_notes(tab, post))
+  expect posts.size == 12 and ["in chalk", "?"].all(mark => before.join(" ").contains(mark))
+  hear_report(tab)
+  wait(2s)
+  expect text_of(tab, ".report h2") == "Every post is straight"
+  expect posts.map(post => read_notes(tab, post)) == before
 }
