@@ -84,7 +84,7 @@ spec fn miles_along(
   lane.miles + try miles_along(network, walked, lane.to, steps[1..], goal)
 }
 
-// Turning posts makes no difference to the chalk, so it can't show whether one stands right.
+// A post gets the same chalk whichever way it stands, and however the others do.
 pub proof fn is_same_however_turned(one: Ramble, other: Ramble, place: Int, village: Int) {
   require one.posts.district == other.posts.district and one.posts.district.roads.has(place)
   require identical(one.walked, other.walked) and one.ticked.has(place) == other.ticked.has(place)
