@@ -48,3 +48,61 @@ README.md names each of these gaps, and I tried them.
    Elstow, but the cart is as near to Yarnton's house, and stands against Yarnton's name. In
    expedition 70 it ends at Oakley, and touches Sandon's name. By estimated widths, only four
    districts' rounds end with the cart on a name.
+
+## 2027-01-09, at bf8a41d
+
+A second look, where the review above didn't go. One bug can lose a game, and three smaller ones are
+in what's shown or chosen. I found none in the rules. The bug and the four questions above still stand,
+as the code hasn't changed.
+
+### What I tried
+
+The page was the released build, in Chromium, with no real phone or screen reader.
+
+- Giving up a game, and then getting it back, in short windows and by the keyboard.
+- 220 window sizes, at a post and after a win, with the browser's font size at 16, 20 and 24. Dark
+  mode, forced colours, the names that a screen reader is given, and taps and a swipe on the map.
+- The scenery of all 3,996 districts, from each place that she can stand. No hedge, tree or house
+  hides a post or stands in a lane.
+- record.tests as JavaScript, which makes the same 3,996 districts as the native code.
+- 160 rounds that go wrong, with all four kinds of mishap, and one of the longest rounds in real time.
+- Maps that are only partly walked, and Tab on a zoomed map.
+
+### Bugs
+
+1. **In a short window, a game can be given up with its warning out of sight.**
+   - *Input:* in a window of 390 by 664, play trek 2, walk north and press Looks right. Press New
+     district, change the number to 7, and press Enter in that field. The same happens at 360 by 640,
+     844 by 390 and 1280 by 560.
+   - *Right answer:* she sees "This gives up the district that you're in." before the game goes.
+     Nothing else says that only one game is kept, and game.tests has it that a saved move stays saved
+     "unless she's warned".
+   - *What it did:* the warning's words were below the dialog's bottom edge throughout. Trek 7 replaced
+     the game, and choosing trek 2 again can only start it afresh. I lost a fully walked and mended
+     trek the same way.
+2. **With large text in a small window, a card shows a wrong figure, and the map can't be read.**
+   - *Input:* set Chromium's font size to 24, which is "Very large". Open stroll 337 at 900 by 660.
+   - *Right answer:* the east card has Elstow 9 and Nettlebed 11, as it does at the usual size, and
+     the post and the map can be read.
+   - *What it did:* the next card covers the figures, so it reads "ELSTOW" and "NETTLEBED1". On the
+     post, the Walk button covers the 11, and the upper arms are cut off. The map is a speck, and the
+     page doesn't scroll to make room. At 1024 by 650 the figures are back, but the map is no larger.
+3. **On the widest maps, the lanes that she hasn't walked all but vanish.**
+   - *Input:* in expedition 562, walk north-east, east, west, south, west, south-west, south, west,
+     west, south-west and west.
+   - *Right answer:* the map shows her nine unwalked lanes as dotted stubs, as it does on smaller maps.
+     She has four posts still to find down them.
+   - *What it did:* each is a nick of a pixel or two on a post's rim, so the map looks finished. The
+     notebook still has them. By their scale, expeditions 317, 824 and 938 are nearly as bad, and most
+     other treks and expeditions end up with two dots for a stub.
+4. **In New district, the arrow keys start from the wrong size.**
+   - *Input:* in a trek, press New district, which has "A trek" chosen, and press the down arrow.
+   - *Right answer:* "An expedition", which is the next one down.
+   - *What it did:* it chose "A ramble". The dialog opens with the focus on "A stroll".
+
+### For the owner to decide
+
+1. **Should a game that's given up be kept?** Even in a tall window, pressing Enter twice on New
+   district, 80 milliseconds apart, replaces the game with a random district. There's no way back.
+2. **Should a zoomed map follow the focus?** Tab goes to places that are outside the frame, and the map
+   stays where it is, so nothing shows which place Enter would open.
