@@ -9,7 +9,7 @@
 // She starts at junction 0, having come from Oakley. That post is turned clockwise by one lane,
 // posts 2 and 3 are turned by two, and post 1 is straight.
 import json
-import test_tabs { BrowserTab, css, open_blank_tab, open_tab, wait }
+import test_tabs { BoundingBox, BrowserTab, css, open_blank_tab, open_tab, wait }
 import ./puzzle { Number, Outing, Puzzle }
 import ./record { Record }
 import ./rules/carrier { Step }
@@ -139,4 +139,11 @@ pub fn numbers_in(tab: BrowserTab, target: Str, attribute: Str) -> List<F64> {
   var spaced = Text((text.cut('(').1 else text).cut(')').0)
   for mark in ["M", "L", "Z"] { spaced = spaced.replace(mark, " ") }
   spaced.words().list().map(word => word.to_float() else panic("{word} isn't a number"))
+}
+
+pub fn is_within(inner: BoundingBox, outer: BoundingBox) -> Bool {
+  outer.x <= inner.x
+    and outer.y <= inner.y
+    and inner.x + inner.width <= outer.x + outer.width
+    and inner.y + inner.height <= outer.y + outer.height
 }

@@ -1,7 +1,7 @@
-import test_tabs { css, wait }
+import test_tabs { BoundingBox, BrowserTab, css, wait }
 import ../helpers {
-  choose_district, hear_report, open_game, open_saved, partial_tour, straighten_all_but_one,
-  text_of, walk,
+  choose_district, head, hear_report, is_within, open_game, open_saved, partial_tour,
+  straighten_all_but_one, text_of, walk,
 }
 import ../record { Record }
 
@@ -63,4 +63,51 @@ test "after a trek or an expedition is won, an expedition is suggested" {
   tab.type("District number", "999")
   tab.click("Set off")
   expect text_of(tab, ".tally li").starts_with("An expedition, No. 999 | 1 of 12 posts found")
+}
+
+fn open_trek_under_way() -> BrowserTab {
+  tab = open_saved(Record { outing: :trek, number: 2 })
+  head(tab, ["North"])
+  tab
+}
+
+fn is_warning_in_sight(tab: BrowserTab, width: Int, height: Int) -> Bool {
+  warning = tab.bounding_box(css(".alert", text: "This gives up the district that you're in."))
+  window = BoundingBox { x: 0.0, y: 0.0, width: F64(width), height: F64(height) }
+  is_within(warning, window) and is_within(warning, tab.bounding_box(css("dialog")))
+}
+
+test "in a short window, the warning is in sight from when the dialog opens until she sets off" {
+  (width, height) = each((1280, 560), (360, 640), (390, 664), (844, 390))
+  tab = open_trek_under_way()
+  tab.resize(width, height)
+  tab.click("New district")
+  expect is_warning_in_sight(tab, width, height)
+  for size in ["A stroll", "An expedition", "A ramble", "A trek"] {
+    tab.click(size)
+    expect tab.is_checked(size) and is_warning_in_sight(tab, width, height)
+  }
+
+  for button in ["Cancel", "Set off"] {
+    tab.hover(button)
+    expect is_within(tab.bounding_box(button), tab.bounding_box(css("dialog")))
+    expect is_warning_in_sight(tab, width, height)
+  }
+
+  tab.type("District number", "7")
+  expect is_warning_in_sight(tab, width, height)
+  tab.press("enter")
+  expect text_of(tab, ".tally li") == "A trek, No. 7 | 1 of 12 posts found | 2 miles walked"
+}
+
+test "Enter pressed twice on New district leaves her at the warning, with her game" {
+  tab = open_trek_under_way()
+  tab.press_in("New district", "enter")
+  wait(80ms)
+  tab.press("enter")
+  expect tab.is_visible("This gives up the district that you're in.")
+  tab.click("Cancel")
+  tab.reload()
+  expect text_of(tab, ".where, .tally li")
+    == "A trek, No. 2 | 2 of 12 posts found | 5 miles walked | Post B"
 }

@@ -1,6 +1,6 @@
 import json
 import test_tabs { BoundingBox, BrowserTab, css, open_blank_tab, open_tab, wait }
-import ../helpers { grand_tour, head, numbers_in, open_district, open_game, text_of, walk }
+import ../helpers { grand_tour, head, is_within, numbers_in, open_district, open_game, text_of, walk }
 import ../puzzle { Number, Outing, Puzzle }
 import ../record { Record }
 import ../rules/district { Arm }
@@ -186,13 +186,6 @@ test "the miles that she counts off come to the lane's length, and each village 
 
   expect seen == [1, 2, 3, 4].map(mile => "Walking… mile {mile}") + ["Bramley"]
   expect text_of(tab, ".name-board text") == "Bramley"
-}
-
-fn is_within(inner: BoundingBox, outer: BoundingBox) -> Bool {
-  outer.x <= inner.x
-    and outer.y <= inner.y
-    and inner.x + inner.width <= outer.x + outer.width
-    and inner.y + inner.height <= outer.y + outer.height
 }
 
 test "the whole post is in view in a tall window, and in a wide one" {
