@@ -111,3 +111,62 @@ test "Enter pressed twice on New district leaves her at the warning, with her ga
   expect text_of(tab, ".where, .tally li")
     == "A trek, No. 2 | 2 of 12 posts found | 5 miles walked | Post B"
 }
+
+table Stroke  | keys: Str {
+  enter       | "enter"
+  shift_enter | "shift+enter"
+  space       | "space"
+  forward     | "tab"
+  backward    | "shift+tab"
+  up          | "up"
+  down        | "down"
+}
+
+type Width = Int where 320 <= it <= 1400
+type Height = Int where 240 <= it <= 900
+type Pixels = Int where -500 <= it <= 500
+type Gesture = press(Stroke) | scroll(Pixels) | choose(Outing) | type_number | resize(Width, Height)
+type Gestures = List<Gesture> where it.size <= 8
+
+test "whatever she does in the dialog, the warning stays in sight, and only setting off ends her game" (
+  first_width: Width,
+  first_height: Height,
+  gestures: Gestures,
+) {
+  set_time_limit(300s)
+  tab = open_saved(Record { outing: :stroll, number: 2, moves: [:tick] })
+  game_before = tab.stored(:local, "game")
+  var width = first_width, height = first_height
+  tab.resize(width, height)
+  tab.press_in("New district", "enter")
+
+  // Every run ends with Enter, wherever the focus has got to.
+  for gesture in gestures + [Gesture.press(:enter)] {
+    expect is_warning_in_sight(tab, width, height)
+    is_enter = gesture is :press(:enter | :shift_enter)
+    sets_off = (tab.is_focused("District number") and is_enter)
+      or (tab.is_focused("Set off") and (is_enter or gesture == :press(:space)))
+    is_allowed = tab.is_enabled("Set off")
+    match gesture {
+      :press(stroke) => tab.press(stroke.keys)
+      :scroll(pixels) => tab.scroll_by(css("dialog"), 0.0, F64(pixels))
+      :choose(size) => tab.click(size.title)
+      :type_number => tab.type("District number", "7")
+      :resize(new_width, new_height) => {
+        (width, height) = (new_width, new_height)
+        tab.resize(width, height)
+      }
+    }
+
+    expect (tab.stored(:local, "game") != game_before) == (sets_off and is_allowed)
+    if tab.count(css("dialog")) == 0 { return }
+  }
+}
+
+test "with no game to lose, Enter sets off from a size too" {
+  tab = open_game()
+  tab.click("New district")
+  tab.click("A ramble")
+  tab.press("enter")
+  expect text_of(tab, ".tally li").starts_with("A ramble")
+}
