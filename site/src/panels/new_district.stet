@@ -20,6 +20,11 @@ fn set_off() {
   if game.start(@outing, chosen) { @is_open = false }
 }
 
+// The focus starts on a size, where a second Enter would set off before she had read the warning.
+fn guard_game(event: KeyEvent) {
+  if game.is_under_way and event.key == "Enter" { event.prevent_default() }
+}
+
 table blurb(choice: Outing) -> Str {
   :stroll     => "Every figure is easy to read."
   :ramble     => "Lichen hides a few of the figures."
@@ -29,10 +34,13 @@ table blurb(choice: Outing) -> Str {
 
 pub view NewDistrict() {
   if @is_open {
-    <Dialog aria-label="New district" on.close={@is_open = false}>
+    <Dialog class="new-district" aria-label="New district" on.close={@is_open = false}>
+      <h2>"New district"</h2>
+      if game.is_under_way {
+        <p class="alert warning" role="alert">"This gives up the district that you're in."</p>
+      }
       <form on.submit={set_off()}>
-        <h2>"New district"</h2>
-        <fieldset>
+        <fieldset on.keydown={guard_game(event)}>
           <legend class="sr-only">"How far"</legend>
           for choice in Outing.all {
             <label class="outing">
@@ -59,9 +67,6 @@ pub view NewDistrict() {
             "From 1 to 999. A friend who picks the same size and number gets the same lanes."
           </small>
         </label>
-        if game.is_under_way {
-          <p class="alert warning">"This gives up the district that you're in."</p>
-        }
         <footer>
           <button type="button" on.click={@is_open = false}>"Cancel"</button>
           <button class="primary" disabled={@number is none}>"Set off"</button>

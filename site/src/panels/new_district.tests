@@ -78,7 +78,7 @@ fn is_warning_in_sight(tab: BrowserTab, width: Int, height: Int) -> Bool {
 }
 
 test "in a short window, the warning is in sight from when the dialog opens until she sets off" {
-  (width, height) = each((1280, 560), (360, 640), (390, 664), (844, 390))
+  (width, height) = each((1280, 560), (360, 640), (390, 664), (844, 390), (320, 240))
   tab = open_trek_under_way()
   tab.resize(width, height)
   tab.click("New district")
