@@ -1,6 +1,6 @@
 import test_tabs { BoundingBox, BrowserTab, css, wait }
 import ../helpers {
-  choose_district, head, hear_report, is_within, open_game, open_saved, partial_tour,
+  choose_district, head, hear_report, is_within, open_game, open_near_end, open_saved, partial_tour,
   straighten_all_but_one, text_of, walk,
 }
 import ../record { Record }
@@ -169,4 +169,25 @@ test "with no game to lose, Enter sets off from a size too" {
   tab.click("A ramble")
   tab.press("enter")
   expect text_of(tab, ".tally li").starts_with("A ramble")
+}
+
+test "the arrow keys move from the size that's chosen" {
+  tab = open_saved(Record { outing: :trek, number: 2 })
+  tab.click("New district")
+  tab.press("down")
+  expect tab.is_checked("An expedition")
+  tab.click("Cancel")
+  tab.click("New district")
+  tab.press("up")
+  expect tab.is_checked("A ramble")
+}
+
+test "after a win, the arrow keys move from the size that's suggested" {
+  tab = open_near_end()
+  tab.click("Turn clockwise")
+  hear_report(tab)
+  tab.click("Another district")
+  expect tab.is_checked("A ramble") and tab.count(css(".alert")) == 0
+  tab.press("down")
+  expect tab.is_checked("A trek")
 }
