@@ -191,3 +191,22 @@ test "after a win, the arrow keys move from the size that's suggested" {
   tab.press("down")
   expect tab.is_checked("A trek")
 }
+
+test "from any size and in any window, each arrow moves on by one size, and Tab goes to the number" {
+  set_time_limit(120s)
+  (size, (key, step)) = (Outing.all[each(0..4)], each(("down", 1), ("up", -1)))
+  tab = open_saved(Record { outing: size })
+
+  // In a low window the form scrolls, and a browser may then give it the focus.
+  tab.resize(1280, each(800, 390))
+  tab.click("New district")
+  for presses in 0..=Outing.all.size {
+    chosen = Outing.all[(Int(size) + step * presses).floor_mod(Outing.all.size)].title
+    expect tab.is_checked(chosen) and tab.is_focused(chosen)
+    expect is_within(tab.bounding_box(chosen), tab.bounding_box(css("dialog form")))
+    tab.press(key)
+  }
+
+  tab.press("tab")
+  expect tab.is_focused("District number")
+}
