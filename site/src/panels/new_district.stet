@@ -49,6 +49,7 @@ pub view NewDistrict() {
                 name="outing"
                 aria-label={choice.title}
                 checked={@outing == choice}
+                autofocus={@outing == choice}
                 on.change={@outing = choice}
               />
               <span>
