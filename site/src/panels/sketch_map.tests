@@ -307,3 +307,38 @@ test "a post can have her mark, a ribbon and a star at once, and a new district 
   choose_district(tab, each("A stroll", "An expedition"), 2)
   expect badged(tab) == []
 }
+
+// How far a post's rim is from its middle, with its outline. That's also half its width.
+const post_rim = 11.8
+
+// A stub as it's drawn: the post that it's on, and where that and its far end are.
+data DrawnStub { letter: Text, from: Point, tip: Point }
+
+fn read_stubs(tab: BrowserTab) -> List<DrawnStub> {
+  posts = tab.texts(css(".letter")).map(letter => (letter, spot_of(tab, ".place", text: letter)))
+  List.filled_by(tab.count(css(".stub")), i => {
+    ends = points_in(tab, css(":nth-child({i + 1} of .stub)"), "d")
+    (letter, from) = posts.first_where(post => ends.has(post.1)) else panic("it's on no post")
+    DrawnStub { letter, from, tip: if ends[0] == from { ends[1] } else { ends[0] } }
+  })
+}
+
+test "on the widest map, each lane that she hasn't walked is a stub that's plain to see" {
+  set_time_limit(120s)
+  tab = open_saved(Record { outing: :expedition, number: 562 })
+  head(tab, ["North-east", "East", "West", "South", "West", "South-west", "South", "West", "West"])
+  head(tab, ["South-west", "West"])
+  expect text_of(tab, ".tally li, .where")
+    == "An expedition, No. 562 | 8 of 12 posts found | 54 miles walked | Bramley"
+  stubs = read_stubs(tab)
+  ways = stubs.map(stub => "{stub.letter} {words.compass((stub.tip - stub.from).bearing())}")
+  expect ways.sorted().join(", ")
+    == "B north, B west, C north, D north, D west, E south, F north, G north, H south"
+  for stub in stubs { expect (stub.tip - stub.from).length() >= 2.0 * post_rim }
+
+  tab.resize(each(1280, 390), 800)
+  post = tab.bounding_boxes(css(".map .post"))[0]
+  for stub in tab.bounding_boxes(css(".stub")) {
+    expect Point { x: stub.width, y: stub.height }.length() >= post.width
+  }
+}
