@@ -9,6 +9,7 @@
 // She starts at junction 0, having come from Oakley. That post is turned clockwise by one lane,
 // posts 2 and 3 are turned by two, and post 1 is straight.
 import json
+import random
 import test_tabs { BoundingBox, BrowserTab, css, open_blank_tab, open_tab, wait }
 import ./puzzle { Number, Outing, Puzzle }
 import ./record { Record }
@@ -100,6 +101,21 @@ fn tour_from(district: Puzzle, way_back: Step, edit steps: List<Step>) {
     if is_new { tour_from(district, back, edit steps) }
     steps.push(back)
   }
+}
+
+// A walk of this many lanes from her first post, which takes a new lane whenever there is one.
+pub fn explore(district: Puzzle, seed: Int, lanes: Int) -> List<Step> {
+  var rng = random.new(seed), steps: List<Step> = [district.start], known = Set<Step>()
+  for i in 0..lanes {
+    lane = district.land.exits[steps[i].place][steps[i].exit]
+    known.add(steps[i])
+    known.add(Step { place: lane.to, exit: lane.back })
+    ways = List.filled_by(district.land.exits[lane.to].size, exit => Step { place: lane.to, exit })
+    way = rng.choice(ways.filter(step => not known.has(step))) else rng.choice(ways)
+    steps.push(way else panic("every place has a lane"))
+  }
+
+  steps[1..]
 }
 
 // The moves of a grand tour that leaves out every other village, and the places that it visits.

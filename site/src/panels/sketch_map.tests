@@ -1,10 +1,11 @@
 import json
 import test_tabs { BrowserTab, becomes_true, css, open_blank_tab, wait }
 import ../helpers {
-  choose_district, grand_tour, head, hear_report, names_for, numbers_in, open_district, open_game,
-  open_near_end, open_saved, partial_tour, text_of, walk,
+  choose_district, explore, grand_tour, head, hear_report, names_for, numbers_in, open_district,
+  open_game, open_near_end, open_saved, partial_tour, text_of, walk,
 }
-import ../puzzle { Outing }
+import ../land/point { turn_between }
+import ../puzzle { Number, Outing, Puzzle }
 import ../record { Record }
 import ../rules/ramble { Move }
 
@@ -340,5 +341,82 @@ test "on the widest map, each lane that she hasn't walked is a stub that's plain
   post = tab.bounding_boxes(css(".map .post"))[0]
   for stub in tab.bounding_boxes(css(".stub")) {
     expect Point { x: stub.width, y: stub.height }.length() >= post.width
+  }
+}
+
+type Lanes = Int where 0 <= it <= 60
+
+// Opens a game in which she has explored a district, and gives her steps, from the one that she
+// came by.
+fn open_explored(outing: Outing, number: Number, lanes: Int) -> (BrowserTab, Puzzle, List<Step>) {
+  district = puzzle.make(outing, number)
+  steps = explore(district, number, lanes)
+  tab = open_saved(Record { outing, number, moves: steps.map(step => Move.walk(step.exit)) })
+  (tab, district, [district.start] + steps)
+}
+
+// The middle and the size of each letter, name and mileage on the map, by estimated widths.
+fn read_lettering(tab: BrowserTab) -> List<(Point, Point)> {
+  var found = tab.texts(css(".letter")).map(letter => {
+    (spot_of(tab, ".place", text: letter), Point { x: 12.0, y: 12.0 })
+  })
+
+  for name in tab.texts(css(".village")) {
+    middle = spot_of(tab, ".place", text: name) + spot_of(tab, ".village", text: name)
+    found.push((middle, Point { x: labels.name_width(name), y: labels.name_height }))
+  }
+
+  for i in 0..tab.count(css(".mileage")) {
+    found.push((spot_of(tab, ":nth-child({i + 1} of .mileage)"), Point { x: 8.0, y: 10.0 }))
+  }
+
+  found
+}
+
+test "on any map, each unwalked lane is a stub that points its way, sticks out and covers no lettering" (
+  outing: Outing,
+  number: Number,
+  lanes: Lanes,
+) {
+  set_time_limit(300s)
+  (tab, district, steps) = open_explored(outing, number, lanes)
+  exits = district.land.exits
+  var visits: List<Int> = [district.start.place], walked = Set.of(steps)
+  for step in steps {
+    lane = exits[step.place][step.exit]
+    walked.add(Step { place: lane.to, exit: lane.back })
+    if not visits.has(lane.to) { visits.push(lane.to) }
+  }
+
+  stubs = read_stubs(tab)
+  names = names_for(district, visits)
+  expect stubs.size == visits.sum(place => exits[place].size) - walked.size
+  for place in visits {
+    for exit in 0..exits[place].size {
+      if walked.has(Step { place, exit }) { continue }
+      expect stubs.any(stub => {
+        astray =
+          turn_between((stub.tip - stub.from).bearing(), district.land.sites[place].bearing(exit))
+        names[place] == "Post {stub.letter}" and astray.abs() < 1.0
+      })
+    }
+  }
+
+  spots = tab.texts(css(".map .place")).map(label => spot_of(tab, ".place", text: label))
+  lettering = read_lettering(tab)
+  for stub in stubs {
+    length = (stub.tip - stub.from).length()
+    gaps =
+      spots.filter(spot => spot != stub.from).map(spot => (spot - stub.tip).length() - post_rim)
+    expect length >= 2.0 * post_rim or gaps.any(gap => gap < 2.5)
+
+    // It stops short of any other place, so as not to say where the lane goes.
+    expect gaps.all(gap => gap > 1.0)
+    for tenths in 0..=10 {
+      at = stub.tip.mix(stub.from, F64(tenths) / 10.0 * (1.0 - post_rim / length))
+      expect not lettering.any(((middle, size)) => {
+        (at - middle).x.abs() < size.x / 2.0 + 1.0 and (at - middle).y.abs() < size.y / 2.0 + 1.0
+      })
+    }
   }
 }
