@@ -1,7 +1,8 @@
-// Where the villages' names, the posts' badges and the carrier's cart go on the map.
+// Where the stubs, the villages' names, the posts' badges and the carrier's cart go on the map.
 import ../land/land { Land, Site }
 import ../land/point { Point, along }
 import ../puzzle { Puzzle }
+import ../rules/carrier { Step }
 import ./sheet { Sheet }
 
 pub const name_height = 16.0
@@ -26,9 +27,42 @@ fn Patch.covers(self, others: [Patch]) -> F64 {
   })
 }
 
-// The places and the mileages between them.
-fn marks_on(lanes: Land, places: [Int], paper: Sheet) -> List<Patch> {
+pub const post_radius = 11.0
+
+// A stub shrinks with the map, but the posts don't, so it has a least length on the sheet.
+const stub_metres = 17.6
+const shortest_stub = 26.0
+
+// A stub stops this far from the middle of another place.
+const stub_berth = post_radius + 3.0
+
+// Where the stub of a lane that she hasn't walked ends. It goes only by the way that the lane sets
+// off and by the places on the map, so it gives nothing else away.
+pub fn stub_tip(lanes: Land, places: [Int], paper: Sheet, stub: Step) -> Point {
+  site = lanes.sites[stub.place]
+  (at, way) = (paper.spot(site.at), along(site.bearing(stub.exit)))
+  var length = max(stub_metres * paper.scale, shortest_stub)
+  for other in places {
+    apart = paper.spot(lanes.sites[other].at) - at
+    (ahead, aside) = (apart.x * way.x + apart.y * way.y, apart.x * way.y - apart.y * way.x)
+    if ahead > 0.0 and aside.abs() < stub_berth {
+      length = min(length, ahead - (stub_berth * stub_berth - aside * aside).sqrt())
+    }
+  }
+
+  at + way * length
+}
+
+// The places, the mileages between them and the stubs.
+fn marks_on(lanes: Land, places: [Int], stubs: [Step], paper: Sheet) -> List<Patch> {
   var marks = List<Patch>()
+  for stub in stubs {
+    (at, tip) = (paper.spot(lanes.sites[stub.place].at), stub_tip(lanes, places, paper, stub))
+    for share in [0.45, 0.6, 0.75, 0.9, 1.0] {
+      marks.push(Patch { middle: at.mix(tip, share), size: Point { x: 4.0, y: 4.0 } })
+    }
+  }
+
   for place in places {
     marks.push(Patch {
       middle: paper.spot(lanes.sites[place].at),
@@ -68,8 +102,13 @@ fn choices_for(name: Str, site: Site, paper: Sheet) -> List<Patch> {
 // For each village among `places`, how far the middle of its name is from its house. Each name
 // takes the first choice that covers least, and then chooses again once it has seen where the
 // others went.
-pub fn place_names(district: Puzzle, places: [Int], paper: Sheet) -> Map<Int, Point> {
-  marks = marks_on(district.land, places, paper)
+pub fn place_names(
+  district: Puzzle,
+  places: [Int],
+  stubs: [Step],
+  paper: Sheet,
+) -> Map<Int, Point> {
+  marks = marks_on(district.land, places, stubs, paper)
   var taken = Map<Int, Patch>(), offsets = Map<Int, Point>()
   for _ in 0..3 {
     for village in places {
@@ -90,9 +129,9 @@ pub fn place_names(district: Puzzle, places: [Int], paper: Sheet) -> Map<Int, Po
   offsets
 }
 
-fn names_on(district: Puzzle, places: [Int], paper: Sheet) -> Map<Int, Patch> {
+fn names_on(district: Puzzle, places: [Int], stubs: [Step], paper: Sheet) -> Map<Int, Patch> {
   var names = Map<Int, Patch>()
-  for village, offset in place_names(district, places, paper) {
+  for village, offset in place_names(district, places, stubs, paper) {
     names[village] = Patch {
       middle: paper.spot(district.land.sites[village].at) + offset,
       size: Point { x: name_width(district.names[village]), y: name_height },
@@ -109,8 +148,14 @@ const badge_gap = 16.0
 
 // For each post among `places`, how far its badge would be from it. It goes between two of the
 // post's lanes, wherever it covers least.
-pub fn place_badges(district: Puzzle, places: [Int], paper: Sheet) -> Map<Int, Point> {
-  marks = marks_on(district.land, places, paper) + names_on(district, places, paper).values()
+pub fn place_badges(
+  district: Puzzle,
+  places: [Int],
+  stubs: [Step],
+  paper: Sheet,
+) -> Map<Int, Point> {
+  marks = marks_on(district.land, places, stubs, paper)
+    + names_on(district, places, stubs, paper).values()
   size = Point { x: badge_radius, y: badge_radius } * 2.0
   var offsets = Map<Int, Point>()
   for post in places {
@@ -140,9 +185,16 @@ const tight_gap = 24.0
 
 // How far the cart is drawn from `at`, where he pulls up at the place `stop`. It would hide a
 // post's letter or a village's house, so it stands to one side, wherever it covers least.
-pub fn park_cart(district: Puzzle, places: [Int], paper: Sheet, stop: Int, at: Point) -> Point {
-  marks = marks_on(district.land, places, paper)
-  by_village = names_on(district, places, paper)
+pub fn park_cart(
+  district: Puzzle,
+  places: [Int],
+  stubs: [Step],
+  paper: Sheet,
+  stop: Int,
+  at: Point,
+) -> Point {
+  marks = marks_on(district.land, places, stubs, paper)
+  by_village = names_on(district, places, stubs, paper)
   names = by_village.values()
   (spot, pulled_up) = (paper.spot(district.land.sites[stop].at), paper.spot(at))
   var choices = parking_round(spot, parking_gap, pulled_up)

@@ -1,4 +1,4 @@
-import ../helpers { grand_tour }
+import ../helpers { explore, grand_tour }
 import ../puzzle { Outing }
 import ../rules/carrier { Step }
 import ../scene/cart
@@ -15,18 +15,45 @@ fn touch(a: Mark, b: Mark) -> Bool {
   a.low.x < b.high.x and b.low.x < a.high.x and a.low.y < b.high.y and b.low.y < a.high.y
 }
 
-// What would make a name hard to read, or to match with its house, on a map of these places.
-fn faults(district: Puzzle, places: [Int]) -> List<Text> {
+// The lanes from these places, apart from the ones that she has walked either way.
+fn stubs_of(district: Puzzle, places: [Int], walked: [Step]) -> List<Step> {
+  var stubs = List<Step>()
+  for place in places {
+    for exit, lane in district.land.exits[place] {
+      (out, back) = (Step { place, exit }, Step { place: lane.to, exit: lane.back })
+      if not walked.has(out) and not walked.has(back) { stubs.push(out) }
+    }
+  }
+
+  stubs
+}
+
+// The stubs that a map of these places has, however many lanes she has walked between them.
+fn ways_off(district: Puzzle, places: [Int]) -> List<Step> {
+  stubs_of(district, places, [])
+    .filter(step => not places.has(district.land.exits[step.place][step.exit].to))
+}
+
+// What would make a name, a mileage or a stub hard to read, on a map of these places.
+fn faults(district: Puzzle, places: [Int], stubs: [Step]) -> List<Text> {
   paper = sheet.fit(places.map(place => district.land.sites[place].at))
-  offsets = place_names(district, places, paper)
+  offsets = place_names(district, places, stubs, paper)
   var marks = List<Mark>(), names = List<Mark>(), found = List<Text>()
+
+  // The mileages that she'll add by walking between these places.
+  var to_come = List<Mark>()
   for place in places {
     spot = paper.spot(district.land.sites[place].at)
     marks.push(mark("place {place}", spot, 16.0, 16.0))
     for exit, lane in district.land.exits[place] {
       if not places.has(lane.to) { continue }
       line = district.land.middle_line(place, exit)
-      marks.push(mark("a mileage", paper.spot(line.at(line.length() / 2.0)), 8.0, 10.0))
+      figure = mark("a mileage", paper.spot(line.at(line.length() / 2.0)), 8.0, 10.0)
+      if stubs.has(Step { place, exit }) or stubs.has(Step { place: lane.to, exit: lane.back }) {
+        to_come.push(figure)
+      } else {
+        marks.push(figure)
+      }
     }
 
     name = district.names.get(place) else continue
@@ -36,8 +63,23 @@ fn faults(district: Puzzle, places: [Int]) -> List<Text> {
     }
   }
 
+  for stub in stubs {
+    post = paper.spot(district.land.sites[stub.place].at)
+    tip = stub_tip(district.land, places, paper, stub)
+    is_blocked =
+      places.any(other => (paper.spot(district.land.sites[other].at) - tip).length() < 14.1)
+    if (tip - post).length() < 24.0 and not is_blocked { found.push("a stub is too short") }
+    for tenths in 0..=10 {
+      rim = post + along((tip - post).bearing(), 13.5)
+      ink = mark("a stub", rim.mix(tip, F64(tenths) / 10.0), 2.4, 2.4)
+      if (marks + names).first_where(other => touch(ink, other)) is some(other) {
+        found.push("a stub is over {other.what}")
+      }
+    }
+  }
+
   for i, name in names {
-    for other in marks + names[..i] {
+    for other in marks + to_come + names[..i] {
       if touch(name, other) { found.push("{name.what} is over {other.what}") }
     }
 
@@ -52,17 +94,20 @@ fn faults(district: Puzzle, places: [Int]) -> List<Text> {
   found
 }
 
-test "in every district, each name stays by its house and clear of all else as the map grows" {
+test "in every district, the names and the stubs stay clear of all else as the map grows" {
   set_time_limit(300s)
+  is_tour = each(true, false)
   outing = each(Outing.stroll, Outing.ramble, Outing.trek, Outing.expedition)
   var spoiled = List<Text>()
   for number in 1..=999 {
     district = puzzle.make(outing, number)
     var places: List<Int> = [district.start.place]
-    for step in grand_tour(district) {
+    steps = [district.start]
+      + if is_tour { grand_tour(district) } else { explore(district, number, 60) }
+    for i, step in steps {
       if places.has(step.place) { continue }
       places.push(step.place)
-      if faults(district, places).first() is some(fault) {
+      if faults(district, places, stubs_of(district, places, steps[..i])).first() is some(fault) {
         spoiled.push("No. {number}: {fault}")
         break
       }
@@ -78,7 +123,8 @@ fn cart_faults(district: Puzzle, places: [Int], last_step: Step) -> List<Text> {
   stop = district.land.exits[last_step.place][last_step.exit].to
   path = cart.plan_drive(district.land, [last_step]).path
   end = path.at(path.length())
-  parked = paper.spot(end) + park_cart(district, places, paper, stop, end)
+  stubs = ways_off(district, places)
+  parked = paper.spot(end) + park_cart(district, places, stubs, paper, stop, end)
   body = mark("the cart", parked, cart_size.x, cart_size.y)
   var found = List<Text>()
   for place in places {
@@ -95,7 +141,8 @@ fn cart_faults(district: Puzzle, places: [Int], last_step: Step) -> List<Text> {
   }
 
   if district.names.get(stop) is some(name) {
-    middle = paper.spot(district.land.sites[stop].at) + place_names(district, places, paper)[stop]
+    middle =
+      paper.spot(district.land.sites[stop].at) + place_names(district, places, stubs, paper)[stop]
     if touch(body, mark(name, middle, name_width(name), name_height)) {
       found.push("at {stop} it's over the name")
     }
@@ -143,9 +190,10 @@ test "the names stay clear of the posts and all else, as the carrier adds villag
   for number in 1..=999 {
     district = puzzle.make(outing, number)
     var places = [district.start.place] + List.filled_by(outing.junctions, post => post)
+    stubs = ways_off(district, places)
     for village in district.round {
       if not places.has(village) { places.push(village) }
-      spoiled.extend(faults(district, places).map(fault => "No. {number}: {fault}"))
+      spoiled.extend(faults(district, places, stubs).map(fault => "No. {number}: {fault}"))
     }
   }
 
@@ -172,7 +220,7 @@ test "on every district's full map, a badge is nearest its own post, and hides n
     paper = sheet.fit(district.land.sites.map(site => site.at))
     spots = district.land.sites.map(site => paper.spot(site.at))
     var lettering = spots[..outing.junctions].map(spot => mark("a letter", spot, 12.0, 12.0))
-    for village, offset in place_names(district, places, paper) {
+    for village, offset in place_names(district, places, [], paper) {
       name = district.names[village]
       lettering.push(mark(name, spots[village] + offset, name_width(name), name_height))
     }
@@ -184,7 +232,7 @@ test "on every district's full map, a badge is nearest its own post, and hides n
       }
     }
 
-    for post, offset in place_badges(district, places, paper) {
+    for post, offset in place_badges(district, places, [], paper) {
       at = spots[post] + offset
       expect places.min_by(place => (spots[place] - at).length()) == post
       if lettering.first_where(other => hides(at, other)) is some(other) {

@@ -30,7 +30,7 @@ small { margin-left: 0.5em; color: var(--pencil); font-weight: 400; }
 .road { fill: none; stroke: #f3e3b5; stroke-width: 4.6; }
 .hinted-edge { fill: none; stroke: #1d4f7a; stroke-width: 23; stroke-linecap: butt; stroke-dasharray: 4 3; }
 .hinted { fill: none; stroke: #a9d3f5; stroke-width: 18; }
-.stub { fill: none; stroke: var(--pencil); stroke-width: 2; stroke-dasharray: 1 5; }
+.stub { fill: none; stroke: var(--pencil); stroke-width: 2.4; stroke-linecap: butt; stroke-dasharray: 3.5 2; }
 
 .mileage circle { fill: var(--paper); }
 .mileage text { fill: var(--red); font: 700 14px var(--font-heading); }

@@ -28,6 +28,14 @@ live places = {
   known
 }
 
+// The lanes that she has seen the start of, and hasn't walked.
+live unwalked = @explored
+  .flat_map(place => List.filled_by(game.district.land.exits[place].size, exit => Step {
+    place,
+    exit,
+  }))
+  .filter(step => not game.has_won and not game.walker.has_walked(step.place, step.exit))
+
 // The sheet makes room for wherever she or the carrier is heading.
 live wanted_paper = {
   var shown = copy @places
@@ -37,8 +45,8 @@ live wanted_paper = {
 }
 
 var paper = @wanted_paper
-live name_offsets = labels.place_names(game.district, @places, @wanted_paper)
-live badge_offsets = labels.place_badges(game.district, @places, @wanted_paper)
+live name_offsets = labels.place_names(game.district, @places, @unwalked, @wanted_paper)
+live badge_offsets = labels.place_badges(game.district, @places, @unwalked, @wanted_paper)
 
 task refit {
   restart on @wanted_paper
@@ -70,6 +78,7 @@ pub view SketchMap() {
         if game.is_watching { <Tracks/> } else { <Gaze/> }
         for step in game.hinted_lanes key (step.place, step.exit) { <HintedLane step={step}/> }
         for post in delivery.blamed { <Blame post={post}/> }
+        for step in @unwalked key (step.place, step.exit) { <Stub step={step}/> }
         for place in @explored { <LanesFrom place={place}/> }
         if game.stride is some(stride) {
           line = game.district.land.middle_line(game.walker.at, stride.exit)
@@ -94,9 +103,7 @@ fn part_of(line: Trail, share: F64) -> Trail {
 view LanesFrom(place: Int) {
   for exit, lane in game.district.land.exits[place] key exit {
     line = game.district.land.middle_line(place, exit)
-    if not game.has_won and not game.walker.has_walked(place, exit) {
-      <Stub place={place} exit={exit}/>
-    } else if place < lane.to {
+    if place < lane.to and not @unwalked.has(Step { place, exit }) {
       <Road line={line}/>
       <g class="mileage" transform="translate({@paper.spot(line.at(line.length() / 2.0)).text()})">
         <circle r="8"/>
@@ -122,10 +129,12 @@ view HintedLane(step: Step) {
 }
 
 // All that she knows of a lane she hasn't walked is which way it sets off.
-view Stub(place: Int, exit: Int) {
-  live site = game.district.land.sites[place]
+view Stub(step: Step) {
+  live post = @paper.spot(game.district.land.sites[step.place].at)
+  live tip = labels.stub_tip(game.district.land, @places, @paper, step)
 
-  <path class="stub" d={@paper.path([@site.at, @site.at.mix(@site.mouth(exit), 2.2)])}/>
+  // It's drawn from its tip, so that it never ends in a gap between dashes.
+  <path class="stub" d="M{@tip.text()}L{@post.text()}"/>
 }
 
 view Place(place: Int) {
@@ -167,7 +176,7 @@ view Symbol(place: Int) {
     <path class="house" d="M-8 8V-2L0 -10L8 -2V8Z"/>
     <text class="village" y="5" transform="translate({@name_offsets[place].text()})">{name}</text>
   } else {
-    <circle class="post" r="11"/>
+    <circle class="post" r={labels.post_radius}/>
     <text class="letter" y="4.5">{words.letter(game.walker, place)}</text>
   }
 }
@@ -238,7 +247,7 @@ view Cart(path: Trail) {
 
     // He leaves room for a village that won't be on the map until he has stopped there.
     shown = if @places.has(stop) { @places } else { @places + [stop] }
-    labels.park_cart(game.district, shown, @wanted_paper, stop, path.at(path.length()))
+    labels.park_cart(game.district, shown, @unwalked, @wanted_paper, stop, path.at(path.length()))
   }
 
   live share = ease(1.0 - (path.length() - delivery.metres) / parking_metres)

@@ -1,6 +1,8 @@
 import json
 import test_tabs { BoundingBox, BrowserTab, css, open_blank_tab, open_tab, wait }
-import ../helpers { grand_tour, head, is_within, numbers_in, open_district, open_game, text_of, walk }
+import ../helpers {
+  grand_tour, head, is_within, numbers_in, open_district, open_game, text_of, walk,
+}
 import ../puzzle { Number, Outing, Puzzle }
 import ../record { Record }
 import ../rules/district { Arm }
