@@ -420,3 +420,31 @@ test "on any map, each unwalked lane is a stub that points its way, sticks out a
     }
   }
 }
+
+// Checks that the map has a 1 between these posts, and that nothing is drawn over it afterward.
+fn check_short_lane(tab: BrowserTab, one_end: Str, other_end: Str) {
+  between = spot_of(tab, ".place", text: one_end).mix(spot_of(tab, ".place", text: other_end), 0.5)
+  figure = List
+      .filled_by(tab.count(css(".mileage")), i => ":nth-child({i + 1} of .mileage)")
+      .min_by(selector => (spot_of(tab, selector) - between).length())
+    else panic("the map has no mileages")
+  expect text_of(tab, figure) == "1"
+  if tab.count(css("{figure} ~ *")) == 0 { return }
+  box = tab.bounding_box(css("{figure} text"))
+  expect not tab.bounding_boxes(css("{figure} ~ *")).any(later => later.overlaps(box))
+}
+
+test "on the shortest lanes, nothing is drawn across the mileage, from either end" {
+  set_time_limit(120s)
+  (outing, number, way) = each((Outing.trek, 56, "North"), (Outing.expedition, 852, "South"))
+  moves = grand_tour(puzzle.make(outing, number)).map(step => Move.walk(step.exit))
+  tab = open_saved(Record { outing, number, moves })
+  expect text_of(tab, ".where") == "Post A" and tab.count(css(".stub")) == 0
+  exit = tab.texts(css(".lane .direction")).find(way) else panic("no lane goes {way}")
+  far_end = tab.texts(css(".lane .far-end"))[exit]
+  letter = far_end.strip_prefix("1 mile to Post ") else panic("it's {far_end}")
+  check_short_lane(tab, "A", letter)
+  walk(tab, [exit])
+  expect spot_of(tab, ".rambler") == spot_of(tab, ".place", text: letter)
+  check_short_lane(tab, "A", letter)
+}
