@@ -243,3 +243,31 @@ test "on every district's full map, a badge is nearest its own post, and hides n
 
   expect spoiled == []
 }
+
+// The mileages are drawn over all else, each with an outline of bare paper.
+test "on every district's full map, no mileage hides a post's letter or another mileage" {
+  set_time_limit(300s)
+  outing = each(Outing.stroll, Outing.ramble, Outing.trek, Outing.expedition)
+  var spoiled = List<Text>()
+  for number in 1..=999 {
+    district = puzzle.make(outing, number)
+    paper = sheet.fit(district.land.sites.map(site => site.at))
+    var lettering = district.land.sites[..outing.junctions].map(
+      site => mark("a letter", paper.spot(site.at), 12.0, 12.0)
+    )
+    for place, lanes in district.land.exits {
+      for exit, lane in lanes {
+        if lane.to < place { continue }
+        line = district.land.middle_line(place, exit)
+        figure = mark("a mileage", paper.spot(line.at(line.length() / 2.0)), 11.0, 14.0)
+        if lettering.first_where(other => touch(figure, other)) is some(other) {
+          spoiled.push("No. {number}: a mileage is over {other.what}")
+        }
+
+        lettering.push(figure)
+      }
+    }
+  }
+
+  expect spoiled == []
+}

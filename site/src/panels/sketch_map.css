@@ -32,8 +32,17 @@ small { margin-left: 0.5em; color: var(--pencil); font-weight: 400; }
 .hinted { fill: none; stroke: #a9d3f5; stroke-width: 18; }
 .stub { fill: none; stroke: var(--pencil); stroke-width: 2.4; stroke-linecap: butt; stroke-dasharray: 3.5 2; }
 
-.mileage circle { fill: var(--paper); }
-.mileage text { fill: var(--red); font: 700 14px var(--font-heading); }
+.gap { fill: var(--paper); }
+
+.mileage text {
+  fill: var(--red);
+  font: 700 14px var(--font-heading);
+  stroke: var(--paper);
+  stroke-width: 4;
+  stroke-linejoin: round;
+  paint-order: stroke;
+  pointer-events: none;
+}
 
 .place { pointer-events: none; }
 .place.visited { cursor: pointer; outline: none; pointer-events: auto; }

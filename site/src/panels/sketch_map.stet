@@ -28,13 +28,17 @@ live places = {
   known
 }
 
-// The lanes that she has seen the start of, and hasn't walked.
-live unwalked = @explored
-  .flat_map(place => List.filled_by(game.district.land.exits[place].size, exit => Step {
-    place,
-    exit,
-  }))
-  .filter(step => not game.has_won and not game.walker.has_walked(step.place, step.exit))
+// Each lane that she has seen the start of is a stub until she has walked it, and then a road.
+live seen_lanes = @explored.flat_map(
+  place => List.filled_by(game.district.land.exits[place].size, exit => Step { place, exit })
+)
+
+live unwalked =
+  @seen_lanes.filter(step => not game.has_won and not game.walker.has_walked(step.place, step.exit))
+
+live walked_lanes = @seen_lanes.filter(step => {
+  step.place < game.district.land.exits[step.place][step.exit].to and not @unwalked.has(step)
+})
 
 // The sheet makes room for wherever she or the carrier is heading.
 live wanted_paper = {
@@ -79,16 +83,24 @@ pub view SketchMap() {
         for step in game.hinted_lanes key (step.place, step.exit) { <HintedLane step={step}/> }
         for post in delivery.blamed { <Blame post={post}/> }
         for step in @unwalked key (step.place, step.exit) { <Stub step={step}/> }
-        for place in @explored { <LanesFrom place={place}/> }
+        for road in @walked_lanes key (road.place, road.exit) {
+          <Road line={game.district.land.middle_line(road.place, road.exit)}/>
+        }
         if game.stride is some(stride) {
           line = game.district.land.middle_line(game.walker.at, stride.exit)
           <Road line={part_of(line, stride.share)}/>
         }
+        if delivery.drive is none and game.stride is none { <Rambler/> }
+        for road in @walked_lanes key (road.place, road.exit) { <Gap road={road}/> }
         for place in @places { <Place place={place}/> }
-        if delivery.drive is some(drive) { <Cart path={drive.path}/> } else { <Rambler/> }
+        if delivery.drive is some(drive) { <Cart path={drive.path}/> }
+        if game.stride is not none { <Rambler/> }
         for place in @places {
           if game.has_turned(place) { <TurnBadge post={place}/> }
         }
+
+        // The mileages come last, so that nothing can hide one.
+        for road in @walked_lanes key (road.place, road.exit) { <Mileage road={road}/> }
       </svg>
     </Zoomable>
     <h2>"Your sketch map " <small>"North ↑"</small></h2>
@@ -100,17 +112,20 @@ fn part_of(line: Trail, share: F64) -> Trail {
   Trail { points: List.filled_by(21, i => line.at(metres * F64(i) / 20.0)) }
 }
 
-view LanesFrom(place: Int) {
-  for exit, lane in game.district.land.exits[place] key exit {
-    line = game.district.land.middle_line(place, exit)
-    if place < lane.to and not @unwalked.has(Step { place, exit }) {
-      <Road line={line}/>
-      <g class="mileage" transform="translate({@paper.spot(line.at(line.length() / 2.0)).text()})">
-        <circle r="8"/>
-        <text y="4.5">"{lane.miles}"</text>
-      </g>
-    }
-  }
+fn halfway_along(road: Step) -> Point {
+  line = game.district.land.middle_line(road.place, road.exit)
+  @paper.spot(line.at(line.length() / 2.0))
+}
+
+// A patch of bare paper for a mileage, which breaks the road, and her ring if that's near.
+view Gap(road: Step) {
+  <circle class="gap" transform="translate({halfway_along(road).text()})" r="8"/>
+}
+
+view Mileage(road: Step) {
+  <g class="mileage" transform="translate({halfway_along(road).text()})">
+    <text y="4.5">"{game.district.land.exits[road.place][road.exit].miles}"</text>
+  </g>
 }
 
 view Road(line: Trail) {

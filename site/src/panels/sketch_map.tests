@@ -67,9 +67,8 @@ fn read_roads(tab: BrowserTab) -> List<Text> {
   marks = tab.texts(css(".map .place")).map(label => (spot_of(tab, ".place", text: label), label))
   var roads = List<Text>()
   for i, miles in tab.texts(css(".mileage")) {
-    figure = ".mileage:nth-of-type({i + 1})"
-    road = points_in(tab, css(".road:has(+ {figure})"), "d")
-    spot = spot_of(tab, figure)
+    road = points_in(tab, css(":nth-child({i + 1} of .road)"), "d")
+    spot = spot_of(tab, ":nth-child({i + 1} of .mileage)")
     expect road[1..road.size - 1].any(point => (point - spot).length() < 4.0)
     ends = [road[0], road[road.size - 1]].map(end => {
       Text(marks.first_where(mark => mark.0 == end)?.1 else "nowhere")
