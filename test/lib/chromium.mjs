@@ -1,5 +1,5 @@
 // Drives the built site in Chromium, for what Stet's page tests can't do, such as reading the pixels
-// of an SVG.
+// of an SVG, or changing the browser's font size.
 import { spawn } from "node:child_process";
 import { once } from "node:events";
 import { mkdtemp, readFile, rm } from "node:fs/promises";
@@ -121,6 +121,14 @@ class Tab {
   async resize(width, height) {
     await this.send("Emulation.setDeviceMetricsOverride", { width, height, deviceScaleFactor: 1, mobile: false });
     await this.drawn();
+  }
+
+  // This is the browser's own setting, so media queries see it too.
+  async setFontSize(pixels) {
+    await this.send("Page.setFontSizes", { fontSizes: { standard: pixels } });
+    await this.drawn();
+    const taken = await this.run(() => getComputedStyle(document.documentElement).fontSize);
+    if (taken !== `${pixels}px`) throw new Error(`the font size is ${taken}, and not ${pixels}px`);
   }
 }
 
