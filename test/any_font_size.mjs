@@ -29,16 +29,21 @@ const screens = {
   async "the carrier's report"(tab) {
     await tab.click("Send for the carrier", "Skip to the end");
   },
+  async "New district, with its warning"(tab) {
+    await tab.click("New district");
+  },
 };
 
 await findFaults(async (tab) => {
   const faults = [];
   for (const [screen, open] of Object.entries(screens)) {
     await open(tab);
-    const drawn = Array.from({ length: Number(process.env.WINDOWS ?? 10) }, () => [between(360, 1600), between(320, 1100)]);
+    const drawn = Array.from({ length: Number(process.env.WINDOWS ?? 10) }, () => [between(360, between(400, 2000)), between(240, between(400, 1400))]);
     for (const [width, height] of [...edges, ...drawn]) {
+      const isTouched = between(0, 2) === 0;
+      await tab.setTouchScreen(isTouched);
       const found = await layoutFaults(tab, width, height, [between(9, 15), between(17, 23), 24]);
-      faults.push(...found.map((fault) => `${screen}, ${fault}`));
+      faults.push(...found.map((fault) => `${screen}${isTouched ? ", by touch" : ""}, ${fault}`));
       await tab.run(() => [...document.querySelectorAll(".tools button")][1]?.click());
     }
   }

@@ -123,6 +123,8 @@ class Tab {
     await this.drawn();
   }
 
+  async setTouchScreen(enabled) { await this.send("Emulation.setTouchEmulationEnabled", { enabled }); }
+
   // This is the browser's own setting, so media queries see it too.
   async setFontSize(pixels) {
     await this.send("Page.setFontSizes", { fontSizes: { standard: pixels } });

@@ -56,9 +56,21 @@ function measure() {
 
   const title = words(document.querySelector(".map h2")), zoom = boxes(".map button"), map = boxes(".map")[0];
   const onMap = boxes(".map svg text");
+
+  // No district has any lettering in the last ten units of the sheet.
+  const sheet = document.querySelector(".map svg:has(.place)");
+  const lowestName = new DOMPoint(0, sheet.viewBox.baseVal.height - 10).matrixTransform(sheet.getScreenCTM()).y;
   expect(!title.some((word) => zoom.some((button) => overlap(word, button))), "the map's title is under a button");
-  expect(![...title, ...zoom].some((one) => onMap.some((word) => overlap(one, word))), "the map's lettering is covered");
+  expect([...title, ...zoom].every((one) => one.top >= lowestName), "the map's lettering could be covered");
   expect(onMap.every((word) => isWithin(word, map)), "the map's lettering is cut off");
+
+  for (const dialog of all("dialog:has(.alert)")) {
+    const warning = boxes(".alert", dialog)[0], window = { left: 0, top: 0, right: innerWidth, bottom: innerHeight };
+    expect(isWithin(warning, box(dialog)) && isWithin(warning, window), "the warning is out of sight");
+    const form = dialog.querySelector("form");
+    expect(form.clientHeight >= boxes("footer button", form)[0].height, "the warning leaves no room to set off");
+    expect(form.scrollWidth <= form.clientWidth, "the dialog scrolls sideways");
+  }
 
   const texts = all(".line, .far-end, .prompt, .tools button, .go, .notebook h2, .report p, .tally");
   return {

@@ -34,7 +34,7 @@
 
 .came {
   position: absolute;
-  inset: -9px 8px auto auto;
+  inset: -0.8em 8px auto auto;
   padding: 0 6px;
   border-radius: 99px;
   background: var(--green);
@@ -47,7 +47,7 @@
 .board {
   display: grid;
   align-content: center;
-  height: 48px;
+  min-height: 3rem;
   padding: 0 10px;
   border: 2px solid var(--ink);
   border-radius: 4px;
@@ -55,7 +55,15 @@
   font: 700 0.95rem/1.25 var(--font-sign);
 }
 
-.line { display: flex; justify-content: space-between; text-transform: uppercase; }
+/* In a font that's wider than ours, a figure goes below its name rather than off the card. */
+.line {
+  display: flex;
+  flex-wrap: wrap;
+  justify-content: space-between;
+  gap: 0 2px;
+  text-transform: uppercase;
+}
+
 .board i { font-weight: 400; text-align: center; }
 .only-way { font: italic 1.15rem var(--font-heading); }
 .worn { padding: 0 5px; border-radius: 60% 45% 55% 40%; background: #c2cb8a; }
@@ -69,10 +77,14 @@
   .far-end { font-size: 0.75rem; }
 }
 
+@container (width < 135px) {
+  .board { padding: 0 2px; }
+}
+
 @media (width < 700px) {
   .lanes { display: grid; grid-template-columns: 1fr 1fr; gap: 10px 6px; }
   .lanes li { max-width: none; }
   .lane { gap: 3px; padding: 6px; }
-  .board { height: 42px; font-size: 0.875rem; }
+  .board { min-height: 2.625rem; font-size: 0.875rem; }
   .direction, .far-end { gap: 1px; font-size: 0.78rem; }
 }

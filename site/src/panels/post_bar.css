@@ -18,7 +18,7 @@
   flex-direction: column;
   gap: 2px;
   min-width: 62px;
-  height: 56px;
+  height: max(56px, 3.5rem);
   padding: 0 10px;
   border: 1px solid var(--rule);
   background: var(--paper);
@@ -31,7 +31,7 @@
   .post-bar { flex-wrap: wrap; }
   .prompt { flex-basis: 100%; min-height: 3.9em; font-size: 0.95rem; }
   .tools { flex: 1; }
-  .tools button { flex: auto; height: 50px; }
+  .tools button { flex: auto; height: max(50px, 3.125rem); }
 }
 
 /* An expedition's prompt has a fourth line, which would push the tools off the smallest phone. */

@@ -4,7 +4,7 @@
 .log, .report { border-radius: 14px; background: var(--paper); box-shadow: var(--lift); }
 
 /* These are as tall as the notebook and the call together, so the map keeps still as she chooses. */
-.leaves { display: grid; grid-template: 44px minmax(216px, auto) / minmax(0, 1fr); gap: 10px; }
+.leaves { display: grid; grid-template: minmax(44px, auto) minmax(216px, auto) / minmax(0, 1fr); gap: 10px; }
 .leaves > :global([role="tabpanel"]) { display: grid; margin: 0; padding: 0; }
 
 .log { padding: 12px; }

@@ -1,4 +1,6 @@
 .map {
+  --strip: 36px;
+  container-type: inline-size;
   position: relative;
   overflow: hidden;
   border-radius: 14px;
@@ -12,19 +14,19 @@
 
 .map :global(.zoomable-frame) { background: none; }
 /* The bottom strip is kept for the title and the zoom buttons. */
-svg { display: block; width: 100%; height: 100%; padding-bottom: 36px; }
+svg { display: block; width: 100%; height: 100%; padding-bottom: var(--strip); }
 path { stroke-linecap: round; stroke-linejoin: round; }
 text { fill: var(--ink); text-anchor: middle; }
 
 h2 {
   position: absolute;
-  inset: auto auto 12px 12px;
+  inset: auto 7rem 12px 12px;
   margin: 0;
-  font: italic 600 1.1rem var(--font-heading);
+  font: italic 600 1.1rem/1.15 var(--font-heading);
   pointer-events: none;
 }
 
-small { margin-left: 0.5em; color: var(--pencil); font-weight: 400; }
+small { margin-left: 0.5em; color: var(--pencil); font-weight: 400; white-space: nowrap; }
 
 .road-edge { fill: none; stroke: var(--pencil); stroke-width: 7; }
 .road { fill: none; stroke: #f3e3b5; stroke-width: 4.6; }
@@ -76,6 +78,11 @@ small { margin-left: 0.5em; color: var(--pencil); font-weight: 400; }
 .cart { fill: var(--green); stroke: var(--paper); stroke-width: 1.2; pointer-events: none; }
 .cart circle { fill: var(--gold); stroke: var(--red); stroke-width: 2; }
 .spokes { stroke: var(--red); }
+
+/* Here the title takes two lines. */
+@container (width < 18.5rem) {
+  svg { --strip: 3.25rem; }
+}
 
 @media (width < 900px) {
   .map { height: min(100vw, 480px); }
