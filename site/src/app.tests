@@ -1,5 +1,7 @@
 import test_tabs { css, wait }
-import ./helpers { choose_district, grand_tour, hear_report, open_game, open_saved, text_of, walk }
+import ./helpers {
+  choose_district, grand_tour, head, hear_report, open_game, open_saved, text_of, walk,
+}
 import ./playthrough
 import ./puzzle
 import ./record { Record }
@@ -51,6 +53,27 @@ test "a village has a name board, and one lane out" {
   tab.click("Walk back")
   wait(5s)
   expect text_of(tab, ".where") == "Post A"
+}
+
+test "at a village there's only the way out, and the post's buttons and keys do nothing" {
+  tab = open_game()
+  expect text_of(tab, ".notebook :is(h2, p:not(.aside))")
+    == "Notes on Oakley | A village at the end of a lane. It's 3 miles to Post A."
+  head(tab, ["South-east"])
+  expect text_of(tab, ".lane :is(.direction, .only-way, .far-end)")
+    == "North | The only way out | 3 miles to Post A"
+  for control in ["Look left", "Look right", "Turn anticlockwise", "Turn clockwise"] {
+    expect tab.is_disabled(control)
+  }
+
+  expect tab.is_disabled("Looks right") and tab.is_disabled("Hint")
+  (prompt, saved) = (text_of(tab, ".prompt"), tab.stored(:local, "game"))
+  for key in ["q", "e", "r", "h"] {
+    tab.press(key)
+    expect text_of(tab, ".prompt") == prompt and tab.stored(:local, "game") == saved
+  }
+
+  expect text_of(tab, ".tally li").ends_with("| 6 miles walked")
 }
 
 test "a second click while she's walking is ignored" {

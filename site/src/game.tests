@@ -126,6 +126,15 @@ test "she's told when her saved game can't be read, and her first move sets the 
   expect not tells_of_loss(tab)
 }
 
+test "impossible moves in a saved game do nothing, and the rest are kept" {
+  tab = open_unreadable(
+    `{"outing":"stroll","number":1,"moves":[{"walk":9},"send_for_carrier","tick",{"walk":2}]}`
+  )
+  expect text_of(tab, ".tally li, .where")
+    == "A stroll, No. 1 | 2 of 4 posts found | 5 miles walked | Post B"
+  expect text_of(tab, ".ticked") == "A" and not tells_of_loss(tab)
+}
+
 test "there's no notice on a first visit, or for a game that can be read" {
   expect not tells_of_loss(open_game())
   expect not tells_of_loss(open_near_end())

@@ -43,6 +43,21 @@ test "a number that's blank or out of range can't be used, and Cancel keeps the 
   expect text_of(tab, ".tally li") == "A stroll, No. 1 | 2 of 4 posts found | 5 miles walked"
 }
 
+test "each size says what it has, and Escape keeps the game" {
+  tab = open_game()
+  head(tab, ["West"])
+  saved = tab.stored(:local, "game")
+  tab.click("New district")
+  expect tab.texts(css(".outing small")) == [
+    "4 posts and 5 villages. Every figure is easy to read.",
+    "8 posts and 7 villages. Lichen hides a few of the figures.",
+    "12 posts and 8 villages. Lichen is everywhere, so some posts take finding out.",
+    "12 posts and 8 villages. Some posts have no clue, so you'll need your map.",
+  ]
+  tab.press("escape")
+  expect tab.count(css("dialog")) == 0 and tab.stored(:local, "game") == saved
+}
+
 test "after a win, the next size up is suggested" {
   tab = open_game()
   straighten_all_but_one(tab)

@@ -16,6 +16,21 @@ test "a hint reasons from the village she came from, and follows the post as she
   expect text_of(tab, ".prompt") == "{reason} It's there now."
 }
 
+// What a screen reader is told of whether Looks right and Hint are pressed.
+fn pressed(tab: BrowserTab) -> List<Text?> {
+  ["Looks right", "Hint"].map(button => tab.attribute(button, "aria-pressed"))
+}
+
+test "a screen reader is told which buttons are pressed, and a turn lets go of Looks right alone" {
+  tab = open_game()
+  expect pressed(tab) == ["false", "false"]
+  tab.click("Looks right")
+  tab.click("Hint")
+  expect pressed(tab) == ["true", "true"]
+  tab.click("Turn anticlockwise")
+  expect pressed(tab) == ["false", "true"] and text_of(tab, ".prompt").ends_with("It's there now.")
+}
+
 test "a hint matches mileages with the last post, even while that one is still turned" {
   tab = open_game()
   walk(tab, [0])

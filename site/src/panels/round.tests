@@ -1,6 +1,6 @@
 import test_tabs { css, wait }
 import ../helpers {
-  grand_tour, hear_report, numbers_in, open_district, open_game, open_near_end,
+  grand_tour, head, hear_report, numbers_in, open_district, open_game, open_near_end,
   straighten_all_but_one, text_of, walk,
 }
 
@@ -12,6 +12,27 @@ test "the carrier won't come until she has found every post" {
   expect tab.is_disabled("Send for the carrier")
   walk(tab, [0])
   expect not tab.is_disabled("Send for the carrier")
+}
+
+test "the words beside his button say whether she has posts still to find" {
+  tab = open_game()
+  head(tab, ["West", "North"])
+  expect text_of(tab, ".call p") == "Find all 4 posts, and set them right for the carrier."
+  head(tab, ["North-east"])
+  expect text_of(tab, ".call p") == "That's every post found. Are they all straight?"
+}
+
+test "the picture's label follows her and then the carrier, and his report says where he's bound" {
+  tab = open_game()
+  tab.click("Turn anticlockwise")
+  head(tab, ["West"])
+  expect tab.attribute(css(".lane-view"), "aria-label") == "The view: Post B"
+  head(tab, ["North", "North-east"])
+  tab.click("Send for the carrier")
+  expect tab.attribute(css(".lane-view"), "aria-label") == "The view: Following the carrier"
+  expect text_of(tab, ".report h2") == "The carrier has no map"
+  expect text_of(tab, ".report p")
+    == "He's bound for Ickford, and goes wherever your signposts point."
 }
 
 test "with every post straight, the carrier goes round by the shortest roads" {
