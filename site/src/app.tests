@@ -1,11 +1,10 @@
 import test_tabs { css, wait }
 import ./helpers {
-  choose_district, grand_tour, head, hear_report, open_game, open_saved, text_of, walk,
+  choose_district, grand_tour, head, hear_report, moves_along, open_game, open_saved, text_of, walk,
 }
 import ./playthrough
 import ./puzzle
 import ./record { Record }
-import ./rules/ramble { Move }
 
 with test_tabs
 
@@ -140,8 +139,7 @@ test "a district can be solved from what the page shows, lichen and all" {
   tab.set_frame_rate(1)
   choose_district(tab, title, 42)
   (turned, miles) = playthrough.solve(tab)
-  tab.click("Send for the carrier")
-  tab.click("Skip to the end")
+  hear_report(tab)
   expect text_of(tab, ".report p")
     == "The gale had turned {turned} of the {posts} posts. You set them right in {miles} miles, "
       + "with no hints. The carrier never took a wrong turning."
@@ -151,11 +149,7 @@ test "with every lane walked, an expedition can be won by doing as Hint says" {
   set_time_limit(300s)
   number = each(1, 500, 999)
   tour = grand_tour(puzzle.make(:expedition, number))
-  tab = open_saved(Record {
-    outing: :expedition,
-    number,
-    moves: tour.map(step => Move.walk(step.exit)),
-  })
+  tab = open_saved(Record { outing: :expedition, number, moves: moves_along(tour) })
 
   var hints = Map<Int, Text>()
   for i, step in tour {

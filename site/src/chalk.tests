@@ -1,6 +1,6 @@
 // Chalk as the page shows it: on the post in the view, on the cards and in the notebook.
-import test_tabs { BrowserTab, css, open_blank_tab, wait }
-import ./helpers { head, hear_report, open_saved, partial_tour, text_of }
+import test_tabs { BrowserTab, css, wait }
+import ./helpers { head, hear_report, open_saved, open_stored, partial_tour, text_of }
 import ./puzzle
 import ./record { Record }
 import ./rules/ramble { Move }
@@ -119,9 +119,7 @@ test "Hint reads no chalk, even on a post where lichen hides all the paint" {
 }
 
 test "a game that was saved before there was chalk opens as it was, with chalk under its ribbon" {
-  tab = open_blank_tab()
-  tab.store(:local, "game", `{"outing":"ramble","number":8,"moves":[{"walk":1},"tick"]}`)
-  tab.visit("/")
+  tab = open_stored(`{"outing":"ramble","number":8,"moves":[{"walk":1},"tick"]}`)
   expect text_of(tab, ".where") == "Post B" and text_of(tab, ".ticked") == "B"
   expect text_of(tab, ".tally li").ends_with("| 3 miles walked")
   expect chalked_card(tab) == "North | Cobham 3 Ugley 8"

@@ -1,7 +1,8 @@
 import json
-import test_tabs { BrowserTab, css, open_blank_tab, open_tab, role, wait }
+import test_tabs { BrowserTab, css, role, wait }
 import ./helpers {
-  open_game, open_near_end, choose_district, straighten_all_but_one, text_of, walk,
+  Device, choose_district, open_game, open_near_end, open_stored, stored_game, text_of, to_near_end,
+  walk,
 }
 
 with test_tabs
@@ -28,13 +29,24 @@ test "a game is saved in the same words as ever, and opens where it was left" {
   tab.click("Turn anticlockwise")
   expect tab.stored(:local, "game") == stored_text
 
-  friend = open_tab("/", browser: "friend")
-  friend.store(:local, "game", stored_text, is_heard: false)
-  friend.reload()
+  friend = open_stored(stored_text, device: Device { browser: "friend" })
   expect text_of(friend, ".tally li") == "A ramble, No. 7 | 2 of 8 posts found | 8 miles walked"
   expect text_of(friend, ".lane .board") == "Bramley 13 | Yarnton 8 Lydden 15 | Marden ? Ashby ?"
   expect text_of(friend, ".notebook .arm") == "Lydden 10 Wendle ? | Yarnton 3 | Marden 12 Ashby 14"
   expect text_of(friend, ".ticked") == "A"
+}
+
+// Many tests start from open_near_end, and this is what lets them skip the playing.
+test "a game that's played by hand comes to just what its saved moves open as" {
+  tab = open_game()
+  tab.click("Turn anticlockwise")
+  walk(tab, [2, 0])
+  tab.click("Turn clockwise")
+  walk(tab, [0])
+  expect stored_game(tab) == Record { moves: to_near_end }
+  played = tab.screen()
+  tab.close()
+  expect open_near_end().screen() == played
 }
 
 test "a reload in the middle of a lane goes back to its start" {
@@ -46,8 +58,7 @@ test "a reload in the middle of a lane goes back to its start" {
 }
 
 test "a game that's been won is still won after a reload" {
-  tab = open_game()
-  straighten_all_but_one(tab)
+  tab = open_near_end()
   tab.click("Turn clockwise")
   tab.click("Send for the carrier")
   tab.reload()
@@ -55,8 +66,7 @@ test "a game that's been won is still won after a reload" {
 }
 
 test "who misled the carrier is still known after a reload, even one in the middle of his round" {
-  tab = open_game()
-  straighten_all_but_one(tab)
+  tab = open_near_end()
   tab.click("Send for the carrier")
   wait(each(2s, 60s))
   tab.reload()
@@ -104,21 +114,13 @@ test "saved text that makes no sense gives the first stroll" {
 
 const cut_short = `{"outing":"trek","number":42,"moves":[{"walk":1},{"wa`
 
-fn open_unreadable(text: Str) -> BrowserTab {
-  tab = open_blank_tab()
-  tab.set_frame_rate(4)
-  tab.store(:local, "game", text)
-  tab.visit("/")
-  tab
-}
-
 fn tells_of_loss(tab: BrowserTab) -> Bool {
   tab.texts(role(:alert)).has("Your saved game couldn't be read, so this is a new one.")
 }
 
 test "she's told when her saved game can't be read, and her first move sets the old text aside" {
   text = each(cut_short, "", "null", `{"outing":"trek","number":0}`, `{"moves":["fly"]}`)
-  tab = open_unreadable(text)
+  tab = open_stored(text)
   expect text_of(tab, ".tally li").starts_with("A stroll, No. 1 |") and tells_of_loss(tab)
   tab.click("Turn clockwise")
   expect not tells_of_loss(tab) and tab.stored(:local, "game.unread") == text
@@ -127,7 +129,7 @@ test "she's told when her saved game can't be read, and her first move sets the 
 }
 
 test "impossible moves in a saved game do nothing, and the rest are kept" {
-  tab = open_unreadable(
+  tab = open_stored(
     `{"outing":"stroll","number":1,"moves":[{"walk":9},"send_for_carrier","tick",{"walk":2}]}`
   )
   expect text_of(tab, ".tally li, .where")
@@ -141,7 +143,7 @@ test "there's no notice on a first visit, or for a game that can be read" {
 }
 
 test "the notice stays while she only looks about" {
-  tab = open_unreadable(cut_short)
+  tab = open_stored(cut_short)
   for control in [
     "Look left",
     "Notes on Post A",
@@ -159,7 +161,7 @@ test "the notice stays while she only looks about" {
 }
 
 test "any move or new district puts the notice away, even one that can't be saved" {
-  tab = open_unreadable(cut_short)
+  tab = open_stored(cut_short)
   is_full = each(false, true)
   tab.set_storage_full(is_full)
   deed = each(0..6)
@@ -185,7 +187,7 @@ test "any move or new district puts the notice away, even one that can't be save
 }
 
 test "dismissing the notice saves nothing, so a reload tells her again" {
-  tab = open_unreadable(cut_short)
+  tab = open_stored(cut_short)
   tab.click("Dismiss")
   tab.hide()
   tab.show()
@@ -206,7 +208,7 @@ test "a tab that's open when the saved text is spoiled keeps its game, and shows
 }
 
 test "a move or a new district in one tab puts the notice away in the other" {
-  first = open_unreadable(cut_short)
+  first = open_stored(cut_short)
   second = open_game()
   expect tells_of_loss(first) and tells_of_loss(second)
   if each(false, true) {
@@ -295,10 +297,6 @@ fn press_if_shown(tab: BrowserTab, control: Str) {
   if not tab.is_visible(control) { return }
   tab.click(control)
   wait(5s)
-}
-
-fn stored_game(tab: BrowserTab) -> Record {
-  json.decode<Record>(tab.stored(:local, "game") else panic("nothing is saved"))
 }
 
 // The moves that are made `elsewhere` are in another tab, and this one isn't told of them.

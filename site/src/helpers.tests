@@ -16,26 +16,47 @@ import ./record { Record }
 import ./rules/carrier { Step }
 import ./rules/ramble { Move }
 
+// Opens the page on a first visit, with nothing saved.
 pub fn open_game() -> BrowserTab {
   tab = open_tab("/")
   tab.set_frame_rate(4)
   tab
 }
 
-// Opens the page in a browser that has this game saved.
-pub fn open_saved(game: Record, browser: Str = "tab") -> BrowserTab {
-  tab = open_blank_tab(browser: browser)
+// What a test may need to have set before the page loads. Tabs share their storage unless they're
+// in different browsers.
+pub data Device {
+  browser: Text = "tab",
+  window: (Int, Int)? = none,
+  has_touch_screen: Bool = false,
+  has_less_motion: Bool = false,
+}
+
+// Opens the page with this very text as the saved game. Use it where the wording matters, as it
+// does for an old game or a damaged one.
+pub fn open_stored(text: Str, device: Device = Device {}) -> BrowserTab {
+  tab = open_blank_tab(browser: device.browser)
   tab.set_frame_rate(1)
-  tab.store(:local, "game", json.encode(game))
+  if device.window is some((width, height)) { tab.resize(width, height) }
+  if device.has_touch_screen { tab.add_touch_screen() }
+  if device.has_less_motion { tab.set_reduced_motion(true) }
+  tab.store(:local, "game", text)
   tab.visit("/")
   tab
 }
 
-// She has found every post of the first stroll, and the one that she's at is still turned.
-pub fn open_near_end() -> BrowserTab {
-  so_far: List<Move> = [:turn(:anticlockwise), :walk(2), :walk(0), :turn(:clockwise), :walk(0)]
-  open_saved(Record { moves: so_far })
+// Opens the page with this game saved. It's the usual way to start partway through one.
+pub fn open_saved(game: Record, device: Device = Device {}) -> BrowserTab {
+  open_stored(json.encode(game), device: device)
 }
+
+// She goes round the first stroll's posts, as A to D, and straightens each but the last.
+pub const to_near_end: List<Move> = [
+  :turn(:anticlockwise), :walk(2), :walk(0), :turn(:clockwise), :walk(0),
+]
+
+// She's at Post D, and one turn clockwise would leave every post straight.
+pub fn open_near_end() -> BrowserTab { open_saved(Record { moves: to_near_end }) }
 
 // Sends for the carrier, and skips to his report.
 pub fn hear_report(tab: BrowserTab) {
@@ -60,14 +81,6 @@ pub fn head(tab: BrowserTab, directions: [Str]) {
 }
 
 pub fn text_of(tab: BrowserTab, selector: Str) -> Text { tab.texts(css(selector)).join(" | ") }
-
-// Goes round all four posts, as A to D, and straightens each but the last.
-pub fn straighten_all_but_one(tab: BrowserTab) {
-  tab.click("Turn anticlockwise")
-  walk(tab, [2, 0])
-  tab.click("Turn clockwise")
-  walk(tab, [0])
-}
 
 pub fn choose_district(tab: BrowserTab, title: Str, number: Int) {
   tab.click("New district")
@@ -102,6 +115,8 @@ fn tour_from(district: Puzzle, way_back: Step, edit steps: List<Step>) {
     steps.push(back)
   }
 }
+
+pub fn moves_along(steps: [Step]) -> List<Move> { steps.map(step => Move.walk(step.exit)) }
 
 // A walk of this many lanes from her first post, which takes a new lane whenever there is one.
 pub fn explore(district: Puzzle, seed: Int, lanes: Int) -> List<Step> {
@@ -146,6 +161,10 @@ pub fn names_for(district: Puzzle, visits: [Int]) -> Map<Int, Text> {
   }
 
   names
+}
+
+pub fn stored_game(tab: BrowserTab) -> Record {
+  json.decode<Record>(tab.stored(:local, "game") else panic("nothing is saved"))
 }
 
 // The numbers in an attribute such as "translate(3 -4.5)" or "M0 1L2 3Z". Of several transforms,

@@ -1,7 +1,7 @@
 import test_tabs { BoundingBox, BrowserTab, css, wait }
 import ../helpers {
   choose_district, head, hear_report, is_within, open_game, open_near_end, open_saved, partial_tour,
-  straighten_all_but_one, text_of, walk,
+  text_of, walk,
 }
 import ../record { Record }
 
@@ -19,8 +19,7 @@ test "a new district starts afresh, even from the middle of a lane" {
 }
 
 test "a new district stops the carrier, and forgets who misled him" {
-  tab = open_game()
-  straighten_all_but_one(tab)
+  tab = open_near_end()
   tab.click("Send for the carrier")
   wait(2s)
   choose_district(tab, "A stroll", 1)
@@ -59,11 +58,9 @@ test "each size says what it has, and Escape keeps the game" {
 }
 
 test "after a win, the next size up is suggested" {
-  tab = open_game()
-  straighten_all_but_one(tab)
+  tab = open_near_end()
   tab.click("Turn clockwise")
-  tab.click("Send for the carrier")
-  tab.click("Skip to the end")
+  hear_report(tab)
   tab.click("Another district")
   expect tab.is_checked("A ramble") and tab.count(css(".alert")) == 0
 }

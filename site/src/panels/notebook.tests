@@ -1,6 +1,6 @@
 import test_tabs { BrowserTab, css, wait }
 import ../helpers {
-  grand_tour, hear_report, names_for, open_district, open_game, open_near_end, open_saved,
+  Device, grand_tour, hear_report, names_for, open_district, open_game, open_near_end, open_saved,
   partial_tour, text_of, walk,
 }
 import ../puzzle { Outing }
@@ -177,7 +177,7 @@ test "whatever she reads while he's out, his round goes just as if she'd only wa
 ) {
   set_time_limit(300s)
   game = Record { moves: partial_tour(puzzle.make(:stroll, 1), is_mended).0 }
-  (reader, watcher) = (open_saved(game), open_saved(game, browser: "friend"))
+  (reader, watcher) = (open_saved(game), open_saved(game, device: Device { browser: "friend" }))
   for tab in [reader, watcher] { tab.click("Send for the carrier") }
   places = ["Oakley", "Post A", "Post B", "Post C", "Post D"]
   for (choice, pause) in readings {

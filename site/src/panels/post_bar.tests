@@ -1,6 +1,7 @@
-import json
-import test_tabs { BrowserTab, css, open_blank_tab }
-import ../helpers { choose_district, grand_tour, head, open_game, open_saved, text_of, walk }
+import test_tabs { BrowserTab, css }
+import ../helpers {
+  choose_district, grand_tour, head, open_game, open_saved, open_stored, stored_game, text_of, walk,
+}
 import ../puzzle { Outing }
 import ../record { Record }
 import ../rules/ramble { Ramble }
@@ -128,9 +129,7 @@ test "a neighbour that's straight and has a ribbon rules nothing out until it's 
 }
 
 test "a game that was saved before Hint could rule out opens as it was, and can have that hint" {
-  tab = open_blank_tab()
-  tab.store(:local, "game", `{"outing":"trek","number":2,"moves":["ask_for_hint",{"walk":0}]}`)
-  tab.visit("/")
+  tab = open_stored(`{"outing":"trek","number":2,"moves":["ask_for_hint",{"walk":0}]}`)
   expect text_of(tab, ".where") == "Post B"
     and text_of(tab, ".tally li").ends_with("| 5 miles walked")
   expect saved_ramble(tab).posts == puzzle.make(:trek, 2).posts
@@ -145,7 +144,7 @@ test "a game that was saved before Hint could rule out opens as it was, and can 
 }
 
 fn saved_ramble(tab: BrowserTab) -> Ramble {
-  saved = json.decode<Record>(tab.stored(:local, "game") else panic("nothing is saved"))
+  saved = stored_game(tab)
   record.replay(puzzle.make(saved.outing, saved.number), saved.moves)
 }
 

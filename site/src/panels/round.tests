@@ -1,8 +1,9 @@
 import test_tabs { css, wait }
 import ../helpers {
-  grand_tour, head, hear_report, numbers_in, open_district, open_game, open_near_end,
-  straighten_all_but_one, text_of, walk,
+  grand_tour, head, hear_report, numbers_in, open_district, open_game, open_near_end, open_saved,
+  text_of, to_near_end, walk,
 }
+import ../record { Record }
 
 with test_tabs
 
@@ -36,8 +37,7 @@ test "the picture's label follows her and then the carrier, and his report says 
 }
 
 test "with every post straight, the carrier goes round by the shortest roads" {
-  tab = open_game()
-  straighten_all_but_one(tab)
+  tab = open_near_end()
   tab.click("Turn clockwise")
   tab.click("Send for the carrier")
   wait(2s)
@@ -56,10 +56,8 @@ test "with every post straight, the carrier goes round by the shortest roads" {
 }
 
 test "a turned post leads him astray, and she can mend it and try again" {
-  tab = open_game()
-  straighten_all_but_one(tab)
-  tab.click("Send for the carrier")
-  tab.click("Skip to the end")
+  tab = open_near_end()
+  hear_report(tab)
   expect text_of(tab, ".log .astray") == "Yarnton to Wendle led astray"
   expect text_of(tab, ".report p")
     == "He followed the signs for Wendle, and they brought him back to Post C. "
@@ -71,18 +69,15 @@ test "a turned post leads him astray, and she can mend it and try again" {
   expect text_of(tab, ".map .village") == "Oakley"
   for _ in 0..3 { tab.click("Hint") }
   tab.click("Turn clockwise")
-  tab.click("Send for the carrier")
-  tab.click("Skip to the end")
+  hear_report(tab)
   expect text_of(tab, ".report p")
     .ends_with("with 1 hint. The carrier went astray once before this.")
 }
 
 test "the posts that are blamed are those of his last trip, whatever she has turned since" {
-  tab = open_game()
-  straighten_all_but_one(tab)
-  for control in ["Send for the carrier", "Skip to the end", "Back to the lanes"] {
-    tab.click(control)
-  }
+  tab = open_near_end()
+  hear_report(tab)
+  tab.click("Back to the lanes")
 
   // That straightens the last one, and the page mustn't let on.
   tab.click("Turn clockwise")
@@ -94,18 +89,15 @@ test "the first post alone is blamed if it sends him straight back" {
   tab = open_game()
   tab.click("Turn clockwise")
   walk(tab, [2, 0, 0])
-  tab.click("Send for the carrier")
-  tab.click("Skip to the end")
+  hear_report(tab)
   expect text_of(tab, ".report p")
     == "He followed the signs for Ickford, and ended up in Oakley. Post A misled him."
 }
 
 test "watching again starts from the first village, and counts for nothing" {
-  tab = open_game()
-  straighten_all_but_one(tab)
+  tab = open_near_end()
   tab.click("Turn clockwise")
-  tab.click("Send for the carrier")
-  tab.click("Skip to the end")
+  hear_report(tab)
   summary = text_of(tab, ".report p")
   tab.click("Watch again")
   expect tab.count(css(".log li")) == 1
@@ -115,10 +107,8 @@ test "watching again starts from the first village, and counts for nothing" {
 }
 
 test "a village that only the carrier has been to doesn't get into her notebook" {
-  tab = open_game()
-  straighten_all_but_one(tab)
-  tab.click("Send for the carrier")
-  tab.click("Skip to the end")
+  tab = open_near_end()
+  hear_report(tab)
   expect text_of(tab, ".map .village") == "Oakley | Ickford | Yarnton"
   tab.focus(css(".zoomable-frame"))
   var reached = List<Text>()
@@ -140,19 +130,18 @@ test "a village that only the carrier has been to doesn't get into her notebook"
 }
 
 test "every wasted trip is counted, and one that he refused to make isn't" {
-  tab = open_game()
+  // She's one lane short of the last post.
+  tab = open_saved(Record { moves: to_near_end[..4] })
   tab.click("Send for the carrier")
   expect tab.count(css(".report")) == 0
-  straighten_all_but_one(tab)
+  walk(tab, [0])
   for _ in 0..2 {
-    tab.click("Send for the carrier")
-    tab.click("Skip to the end")
+    hear_report(tab)
     tab.click("Back to the lanes")
   }
 
   tab.click("Turn clockwise")
-  tab.click("Send for the carrier")
-  tab.click("Skip to the end")
+  hear_report(tab)
   expect text_of(tab, ".report p").ends_with("The carrier went astray 2 times before this.")
 }
 
@@ -170,8 +159,7 @@ test "the log of a ramble's round has each journey's shortest distance" {
   }
 
   // These were added up by hand, from the lanes that are listed in record.tests.
-  tab.click("Send for the carrier")
-  tab.click("Skip to the end")
+  hear_report(tab)
   expect tab.texts(css(".log li")) == [
     "Bramley to Ashby 22 miles",
     "Ashby to Yarnton 17 miles",

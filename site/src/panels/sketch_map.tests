@@ -1,13 +1,11 @@
-import json
-import test_tabs { BrowserTab, becomes_true, css, open_blank_tab, wait }
+import test_tabs { BrowserTab, becomes_true, css, wait }
 import ../helpers {
-  choose_district, explore, grand_tour, head, hear_report, names_for, numbers_in, open_district,
-  open_game, open_near_end, open_saved, partial_tour, text_of, walk,
+  choose_district, explore, grand_tour, head, hear_report, moves_along, names_for, numbers_in,
+  open_district, open_game, open_near_end, open_saved, partial_tour, text_of, walk,
 }
 import ../land/point { turn_between }
-import ../puzzle { Number, Outing, Puzzle }
+import ../puzzle { Number, Outing }
 import ../record { Record }
-import ../rules/ramble { Move }
 
 with test_tabs
 
@@ -109,10 +107,8 @@ test "the map has just the lanes that she has walked, between the right places a
 
 test "on a crowded map, no village's name is written over another" {
   number = each(136, 251, 275, 827)
-  moves = grand_tour(puzzle.make(:trek, number)).map(step => Move.walk(step.exit))
-  tab = open_blank_tab()
-  tab.store(:local, "game", json.encode(Record { outing: :trek, number, moves }))
-  tab.visit("/")
+  moves = moves_along(grand_tour(puzzle.make(:trek, number)))
+  tab = open_saved(Record { outing: :trek, number, moves })
   names = tab.bounding_boxes(css(".village"))
   expect names.size == 8
   for i, name in names { expect not names[..i].any(other => other.overlaps(name)) }
@@ -345,15 +341,6 @@ test "on the widest map, each lane that she hasn't walked is a stub that's plain
 
 type Lanes = Int where 0 <= it <= 60
 
-// Opens a game in which she has explored a district, and gives her steps, from the one that she
-// came by.
-fn open_explored(outing: Outing, number: Number, lanes: Int) -> (BrowserTab, Puzzle, List<Step>) {
-  district = puzzle.make(outing, number)
-  steps = explore(district, number, lanes)
-  tab = open_saved(Record { outing, number, moves: steps.map(step => Move.walk(step.exit)) })
-  (tab, district, [district.start] + steps)
-}
-
 // The middle and the size of each letter, name and mileage on the map, by estimated widths.
 fn read_lettering(tab: BrowserTab) -> List<(Point, Point)> {
   var found = tab.texts(css(".letter")).map(letter => {
@@ -378,7 +365,9 @@ test "on any map, each unwalked lane is a stub that points its way, sticks out a
   lanes: Lanes,
 ) {
   set_time_limit(300s)
-  (tab, district, steps) = open_explored(outing, number, lanes)
+  district = puzzle.make(outing, number)
+  steps = [district.start] + explore(district, number, lanes)
+  tab = open_saved(Record { outing, number, moves: moves_along(steps[1..]) })
   exits = district.land.exits
   var visits: List<Int> = [district.start.place], walked = Set.of(steps)
   for step in steps {
@@ -436,7 +425,7 @@ fn check_short_lane(tab: BrowserTab, one_end: Str, other_end: Str) {
 test "on the shortest lanes, nothing is drawn across the mileage, from either end" {
   set_time_limit(120s)
   (outing, number, way) = each((Outing.trek, 56, "North"), (Outing.expedition, 852, "South"))
-  moves = grand_tour(puzzle.make(outing, number)).map(step => Move.walk(step.exit))
+  moves = moves_along(grand_tour(puzzle.make(outing, number)))
   tab = open_saved(Record { outing, number, moves })
   expect text_of(tab, ".where") == "Post A" and tab.count(css(".stub")) == 0
   exit = tab.texts(css(".lane .direction")).find(way) else panic("no lane goes {way}")

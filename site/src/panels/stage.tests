@@ -1,12 +1,11 @@
-import json
-import test_tabs { BoundingBox, BrowserTab, css, open_blank_tab, open_tab, wait }
+import test_tabs { BoundingBox, BrowserTab, css, open_tab, wait }
 import ../helpers {
-  grand_tour, head, is_within, numbers_in, open_district, open_game, text_of, walk,
+  Device, grand_tour, head, is_within, moves_along, numbers_in, open_district, open_game,
+  open_saved, open_stored, text_of, walk,
 }
 import ../puzzle { Number, Outing, Puzzle }
 import ../record { Record }
 import ../rules/district { Arm }
-import ../rules/ramble { Move }
 
 with test_tabs
 
@@ -284,15 +283,15 @@ test "on a phone that's held sideways, she can read a post, turn it and walk on 
   expect faults_in_play(tab, width, height, 14.0) == []
 }
 
+const phone = Device { has_touch_screen: true, has_less_motion: true }
+const desktop = Device { has_less_motion: true }
+
 // Phones' screens, from the smallest to the largest, as they're held upright.
 const phones = [(320, 568), (360, 800), (375, 667), (390, 844), (412, 915), (440, 956)]
 
 test "on any phone, either way up, the whole post and its buttons are in sight" {
   set_time_limit(300s)
-  tab = open_blank_tab()
-  tab.add_touch_screen()
-  tab.set_reduced_motion(true)
-  tab.visit("/")
+  tab = open_saved(Record {}, device: phone)
   if each(false, true) { walk(tab, [2]) }
   tab.press("h")
   var faults = List<Text>()
@@ -316,20 +315,16 @@ test "on any phone, either way up, the whole post and its buttons are in sight" 
 // how many lanes she has walked, and how long the hint is.
 const longest_hints: List<(Number, Int, Int)> = [(711, 44, 313), (54, 42, 253)]
 
-fn open_expedition(number: Number, lanes: Int, is_phone: Bool) -> BrowserTab {
-  moves = grand_tour(puzzle.make(:expedition, number))[..lanes].map(step => Move.walk(step.exit))
-  tab = open_blank_tab()
-  if is_phone { tab.add_touch_screen() }
-  tab.set_reduced_motion(true)
-  tab.store(:local, "game", json.encode(Record { outing: :expedition, number, moves }))
-  tab.visit("/")
-  tab
+// An expedition, after this many lanes of its grand tour.
+fn part_toured(number: Number, lanes: Int) -> Record {
+  moves = moves_along(grand_tour(puzzle.make(:expedition, number))[..lanes])
+  Record { outing: :expedition, number, moves }
 }
 
 test "on any phone, either way up, the longest hint is in sight with the post and its buttons" {
   set_time_limit(300s)
   (number, lanes, length) = longest_hints[each(0, 1)]
-  tab = open_expedition(number, lanes, true)
+  tab = open_saved(part_toured(number, lanes), device: phone)
   tab.press("h")
   if text_of(tab, ".prompt").ends_with("now.") { tab.press("e") }
   expect text_of(tab, ".prompt").size == length
@@ -353,7 +348,7 @@ test "on any phone, either way up, the longest hint is in sight with the post an
 }
 
 test "an expedition's prompt leaves the buttons in sight on the smallest phone, with its bars" {
-  tab = open_expedition(711, each(0, 44), true)
+  tab = open_saved(part_toured(711, each(0, 44)), device: phone)
   tab.resize(320, 468)
   expect faults_in_play(tab, 320, 468, 10.0) == []
 }
@@ -361,7 +356,7 @@ test "an expedition's prompt leaves the buttons in sight on the smallest phone, 
 test "in a window of any shape, the longest hint and prompt leave each arm in view" {
   set_time_limit(300s)
   (number, lanes, _) = longest_hints[each(0, 1)]
-  tab = open_expedition(number, lanes, false)
+  tab = open_saved(part_toured(number, lanes), device: desktop)
   var faults = List<Text>()
   for (width, height) in windows[..] + [(560, 800), (1079, 400), (1080, 400)] {
     tab.resize(width, height)
@@ -377,10 +372,7 @@ test "in a window of any shape, the longest hint and prompt leave each arm in vi
 test "the notice of a lost game is in sight and covers no control, and the tools stay put as it goes" {
   set_time_limit(120s)
   (width, height) = each((1366, 660), (900, 700), (320, 568), (390, 844), (844, 390), (667, 375))
-  tab = open_blank_tab()
-  tab.resize(width, height)
-  tab.store(:local, "game", "nonsense")
-  tab.visit("/")
+  tab = open_stored("nonsense", device: Device { window: (width, height) })
   notice = tab.bounding_box(css(".notice"))
   expect is_within(notice, BoundingBox { x: 0.0, y: 0.0, width: F64(width), height: F64(height) })
   controls = tab.bounding_boxes(css("button:not(.notice button), .place, .stage"))
@@ -398,7 +390,7 @@ test "chalk is large enough to read, and fits beside the longest name on any pho
   set_time_limit(300s)
 
   // Nettlebed and Ripple each have a chalked 10 at this crossroads.
-  tab = open_expedition(1, 0, true)
+  tab = open_saved(Record { outing: :expedition }, device: phone)
   head(tab, ["East", "West", "North"])
   tab.click("Looks right")
   tab.click("Notes on Post B")
