@@ -1,10 +1,9 @@
 import test_tabs { css, wait }
-import ./helpers {
-  choose_district, grand_tour, head, hear_report, moves_along, open_game, open_saved, text_of, walk,
-}
+import ./helpers { choose_district, head, hear_report, open_game, open_saved, text_of, walk }
 import ./playthrough
 import ./puzzle
 import ./record { Record }
+import ./walks { grand_tour, moves_along }
 
 with test_tabs
 

@@ -1,29 +1,24 @@
 // Chalk as the page shows it: on the post in the view, on the cards and in the notebook.
 import test_tabs { BrowserTab, css, wait }
-import ./helpers { head, hear_report, open_saved, open_stored, partial_tour, text_of }
+import ./helpers {
+  head, hear_report, lines_on, near_arm, near_arms, open_saved, open_stored, text_of,
+}
 import ./puzzle
 import ./record { Record }
 import ./rules/ramble { Move }
+import ./walks { partial_tour }
 
 with test_tabs
 
-// Only the post that she's standing at has any lettering.
-const near_arms = ".signpost:has(text) .finger"
-
-// Each line on the arms of the post that she's at, as in "Cobham 5, in chalk", sorted by name.
+// Each line on the arms of the post that she's at, sorted by name.
 fn on_arms(tab: BrowserTab) -> List<Text> {
-  var lines = List<Text>()
-  for name in tab.texts(css(".finger .name")) {
-    index = tab.texts(css(near_arms)).find_where(arm => arm.contains(name)) else panic("no arm")
-    finger = "{near_arms}:nth-of-type({index + 1})"
-    y = tab.attribute(css("{finger} .name", text: name), "y") else panic("it has no y")
-    figures = tab.texts(css("{finger} .miles[y='{y}']"))
-      + tab.texts(css("{finger} .slate + .chalk[y='{y}']")).map(miles => "{miles}, in chalk")
-    lines.push("{name} {if figures.is_empty() { "?" } else { figures.join(" and ") }}")
-  }
+  arms = List.filled_by(tab.count(css(near_arms)), i => lines_on(tab, near_arm(i)))
+  lines = arms.flat_map(arm => arm).sorted()
 
+  // No other post in the view has any names or lichen.
+  expect tab.count(css(".finger .name")) == lines.size
   expect tab.count(css(".finger .lichen")) == lines.count(line => line.ends_with("?"))
-  lines.sorted()
+  lines
 }
 
 // The same, from the lines that this selector finds. A screen reader is told of the same chalk.
@@ -43,7 +38,7 @@ fn read_post(tab: BrowserTab) -> Text {
   on_arms(tab).join(" | ")
 }
 
-fn read_notes(tab: BrowserTab, place: Str) -> Text {
+fn notes_on(tab: BrowserTab, place: Str) -> Text {
   tab.click("Notes on {place}")
   in_lines(tab, ".notebook .arm > span").join(" | ")
 }
@@ -66,12 +61,12 @@ test "a ribbon chalks in a village that she has been to, for no miles or hints, 
   tab = open_at_b()
   expect read_post(tab) == bare_b
   tab.click("Looks right")
-  expect read_post(tab) == chalked_b and read_notes(tab, "Post B") == chalked_b
+  expect read_post(tab) == chalked_b and notes_on(tab, "Post B") == chalked_b
   expect chalked_card(tab) == "North-east | Bramley ? Cobham 5"
   expect text_of(tab, ".tally li").ends_with("| 5 miles walked")
   expect tab.stored(:local, "game") == `{"outing":"trek","number":2,"moves":[{"walk":0},"tick"]}`
   tab.click("Looks right")
-  expect read_post(tab) == bare_b and read_notes(tab, "Post B") == bare_b
+  expect read_post(tab) == bare_b and notes_on(tab, "Post B") == bare_b
 }
 
 test "turning a post rubs its chalk out, and it gets the same chalk whichever way it stands" {
@@ -91,9 +86,9 @@ test "once she reaches a village, it's chalked on a post that already has a ribb
   tab.click("Looks right")
   head(tab, ["South", "East"])
   notes = "Bramley 5, in chalk | Cobham 5, in chalk | Ickford ? | Wendle 8"
-  expect text_of(tab, ".where") == "Bramley" and read_notes(tab, "Post B") == notes
+  expect text_of(tab, ".where") == "Bramley" and notes_on(tab, "Post B") == notes
   tab.reload()
-  expect read_notes(tab, "Post B") == notes
+  expect notes_on(tab, "Post B") == notes
 }
 
 test "chalk stands beside paint, and only on the post that has the ribbon" {
@@ -102,7 +97,7 @@ test "chalk stands beside paint, and only on the post that has the ribbon" {
   tab.click("Looks right")
   expect read_post(tab) == "Bramley 10 | Cobham 10, in chalk | Dunmow 15 | Ickford 8 | Wendle 3"
   expect chalked_card(tab) == "West | Bramley 10 Cobham 10"
-  expect read_notes(tab, "Post B") == bare_b
+  expect notes_on(tab, "Post B") == bare_b
 }
 
 test "Hint reads no chalk, even on a post where lichen hides all the paint" {
@@ -151,10 +146,10 @@ test "a win fills her map in, but her notes keep just the chalk that they had" {
 
   tab = open_saved(Record { outing: :expedition, moves })
   posts = tab.texts(css(".letter")).map(letter => "Post {letter}")
-  before = posts.map(post => read_notes(tab, post))
+  before = posts.map(post => notes_on(tab, post))
   expect posts.size == 12 and ["in chalk", "?"].all(mark => before.join(" ").contains(mark))
   hear_report(tab)
   wait(2s)
   expect text_of(tab, ".report h2") == "Every post is straight"
-  expect posts.map(post => read_notes(tab, post)) == before
+  expect posts.map(post => notes_on(tab, post)) == before
 }

@@ -9,12 +9,13 @@
 // She starts at junction 0, having come from Oakley. That post is turned clockwise by one lane,
 // posts 2 and 3 are turned by two, and post 1 is straight.
 import json
-import random
 import test_tabs { BoundingBox, BrowserTab, css, open_blank_tab, open_tab, wait }
+import ./land/point { Point }
 import ./puzzle { Number, Outing, Puzzle }
 import ./record { Record }
-import ./rules/carrier { Step }
 import ./rules/ramble { Move }
+
+// ---- Opening the page
 
 // Opens the page on a first visit, with nothing saved.
 pub fn open_game() -> BrowserTab {
@@ -58,6 +59,17 @@ pub const to_near_end: List<Move> = [
 // She's at Post D, and one turn clockwise would leave every post straight.
 pub fn open_near_end() -> BrowserTab { open_saved(Record { moves: to_near_end }) }
 
+// Starts a district from the dialog. It also returns the district as it was made, to compare with
+// what the page shows of it.
+pub fn open_district(outing: Outing, number: Number) -> (BrowserTab, Puzzle) {
+  tab = open_game()
+  tab.set_frame_rate(1)
+  choose_district(tab, outing.title, number)
+  (tab, puzzle.make(outing, number))
+}
+
+// ---- Playing
+
 // Sends for the carrier, and skips to his report.
 pub fn hear_report(tab: BrowserTab) {
   tab.click("Send for the carrier")
@@ -80,8 +92,6 @@ pub fn head(tab: BrowserTab, directions: [Str]) {
   }
 }
 
-pub fn text_of(tab: BrowserTab, selector: Str) -> Text { tab.texts(css(selector)).join(" | ") }
-
 pub fn choose_district(tab: BrowserTab, title: Str, number: Int) {
   tab.click("New district")
   tab.click(title)
@@ -89,79 +99,9 @@ pub fn choose_district(tab: BrowserTab, title: Str, number: Int) {
   tab.click("Set off")
 }
 
-// Also returns the district as it was made, to compare with what the page shows of it.
-pub fn open_district(outing: Outing, number: Number) -> (BrowserTab, Puzzle) {
-  tab = open_game()
-  tab.set_frame_rate(1)
-  choose_district(tab, outing.title, number)
-  (tab, puzzle.make(outing, number))
-}
+// ---- Reading the page
 
-// A walk from her first post that goes up and down every lane, apart from the one that she came by.
-pub fn grand_tour(district: Puzzle) -> List<Step> {
-  first = district.land.exits[district.start.place][0]
-  var steps = List<Step>()
-  tour_from(district, Step { place: first.to, exit: first.back }, edit steps)
-  steps
-}
-
-fn tour_from(district: Puzzle, way_back: Step, edit steps: List<Step>) {
-  for exit, lane in district.land.exits[way_back.place] {
-    (out, back) = (Step { place: way_back.place, exit }, Step { place: lane.to, exit: lane.back })
-    if out == way_back or steps.has(out) or steps.has(back) { continue }
-    is_new = not steps.any(step => step.place == lane.to)
-    steps.push(out)
-    if is_new { tour_from(district, back, edit steps) }
-    steps.push(back)
-  }
-}
-
-pub fn moves_along(steps: [Step]) -> List<Move> { steps.map(step => Move.walk(step.exit)) }
-
-// A walk of this many lanes from her first post, which takes a new lane whenever there is one.
-pub fn explore(district: Puzzle, seed: Int, lanes: Int) -> List<Step> {
-  var rng = random.new(seed), steps: List<Step> = [district.start], known = Set<Step>()
-  for i in 0..lanes {
-    lane = district.land.exits[steps[i].place][steps[i].exit]
-    known.add(steps[i])
-    known.add(Step { place: lane.to, exit: lane.back })
-    ways = List.filled_by(district.land.exits[lane.to].size, exit => Step { place: lane.to, exit })
-    way = rng.choice(ways.filter(step => not known.has(step))) else rng.choice(ways)
-    steps.push(way else panic("every place has a lane"))
-  }
-
-  steps[1..]
-}
-
-// The moves of a grand tour that leaves out every other village, and the places that it visits.
-pub fn partial_tour(district: Puzzle, mends_posts: Bool) -> (List<Move>, List<Int>) {
-  var moves = List<Move>(), visits: List<Int> = [district.start.place]
-  for step in grand_tour(district) {
-    ends = [step.place, district.land.exits[step.place][step.exit].to]
-    if ends.any(place => district.names.has(place) and place % 2 == 1) { continue }
-    if not visits.has(step.place) {
-      visits.push(step.place)
-      if mends_posts {
-        moves.grow_by(district.posts.turns[step.place], :turn(:anticlockwise))
-      }
-    }
-
-    moves.push(:walk(step.exit))
-  }
-
-  (moves, visits)
-}
-
-// What the page should call each place, given the places that she has been to, in order.
-pub fn names_for(district: Puzzle, visits: [Int]) -> Map<Int, Text> {
-  var names = district.names
-  for place in visits {
-    letter = Char(u8(65 + names.size - district.names.size))
-    if not names.has(place) { names[place] = "Post {letter}" }
-  }
-
-  names
-}
+pub fn text_of(tab: BrowserTab, selector: Str) -> Text { tab.texts(css(selector)).join(" | ") }
 
 pub fn stored_game(tab: BrowserTab) -> Record {
   json.decode<Record>(tab.stored(:local, "game") else panic("nothing is saved"))
@@ -174,6 +114,37 @@ pub fn numbers_in(tab: BrowserTab, target: Str, attribute: Str) -> List<F64> {
   var spaced = Text((text.cut('(').1 else text).cut(')').0)
   for mark in ["M", "L", "Z"] { spaced = spaced.replace(mark, " ") }
   spaced.words().list().map(word => word.to_float() else panic("{word} isn't a number"))
+}
+
+// The points in such an attribute.
+pub fn points_in(tab: BrowserTab, target: Str, attribute: Str) -> List<Point> {
+  numbers = numbers_in(tab, target, attribute)
+  List.filled_by(numbers.size / 2, i => Point { x: numbers[2 * i], y: numbers[2 * i + 1] })
+}
+
+// Where something in an SVG has been moved to. `text` picks one of several.
+pub fn spot_of(tab: BrowserTab, selector: Str, text: Str = "") -> Point {
+  target = if text.is_empty() { css(selector) } else { css(selector, text: text) }
+  points_in(tab, target, "transform")[0]
+}
+
+// The arms of the post that she's standing at, which is the only one with any lettering.
+pub const near_arms = ".signpost:has(text) .finger"
+
+pub fn near_arm(index: Int) -> Text { "{near_arms}:nth-of-type({index + 1})" }
+
+// Each name on an arm with whatever is level with it, as in "Ashby 12", "Hatch ?" or
+// "Cobham 5, in chalk". A by-road's arm has none.
+pub fn lines_on(tab: BrowserTab, arm: Str) -> List<Text> {
+  lines = tab.texts(css("{arm} .name")).map(name => {
+    y = tab.attribute(css("{arm} .name", text: name), "y") else panic("it has no y")
+    figures = tab.texts(css("{arm} .miles[y='{y}']"))
+      + tab.texts(css("{arm} .slate + .chalk[y='{y}']")).map(miles => "{miles}, in chalk")
+    "{name} {if figures.is_empty() { "?" } else { figures.join(" and ") }}"
+  })
+
+  expect tab.count(css("{arm} .lichen")) == lines.count(line => line.ends_with("?"))
+  lines
 }
 
 pub fn is_within(inner: BoundingBox, outer: BoundingBox) -> Bool {

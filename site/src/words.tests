@@ -1,8 +1,8 @@
 import random
-import ./helpers { grand_tour }
 import ./model { Match }
 import ./puzzle { Number, Outing }
 import ./rules/carrier { Step }
+import ./walks { grand_tour }
 
 test "a mishap is told with the right places and miles" {
   district = puzzle.make(:stroll, 1)

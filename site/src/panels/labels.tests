@@ -1,7 +1,7 @@
-import ../helpers { explore, grand_tour }
 import ../puzzle { Outing }
 import ../rules/carrier { Step }
 import ../scene/cart
+import ../walks { explore, grand_tour }
 
 // Something that's drawn on the map, as a box round it.
 data Mark { what: Text, low: Point, high: Point }

@@ -1,9 +1,10 @@
 import test_tabs { BoundingBox, BrowserTab, css, wait }
 import ../helpers {
-  choose_district, head, hear_report, is_within, open_game, open_near_end, open_saved, partial_tour,
-  text_of, walk,
+  choose_district, head, hear_report, is_within, open_game, open_near_end, open_saved, text_of,
+  walk,
 }
 import ../record { Record }
+import ../walks { partial_tour }
 
 with test_tabs
 

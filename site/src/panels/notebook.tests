@@ -1,10 +1,10 @@
 import test_tabs { BrowserTab, css, wait }
 import ../helpers {
-  Device, grand_tour, hear_report, names_for, open_district, open_game, open_near_end, open_saved,
-  partial_tour, text_of, walk,
+  Device, hear_report, open_district, open_game, open_near_end, open_saved, text_of, walk,
 }
 import ../puzzle { Outing }
 import ../record { Record }
+import ../walks { grand_tour, names_for, partial_tour }
 
 with test_tabs
 

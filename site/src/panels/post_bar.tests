@@ -1,10 +1,11 @@
 import test_tabs { BrowserTab, css }
 import ../helpers {
-  choose_district, grand_tour, head, open_game, open_saved, open_stored, stored_game, text_of, walk,
+  choose_district, head, open_game, open_saved, open_stored, stored_game, text_of, walk,
 }
 import ../puzzle { Outing }
 import ../record { Record }
 import ../rules/ramble { Ramble }
+import ../walks { grand_tour }
 
 with test_tabs
 

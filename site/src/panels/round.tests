@@ -1,9 +1,10 @@
 import test_tabs { css, wait }
 import ../helpers {
-  grand_tour, head, hear_report, numbers_in, open_district, open_game, open_near_end, open_saved,
-  text_of, to_near_end, walk,
+  head, hear_report, open_district, open_game, open_near_end, open_saved, spot_of, text_of,
+  to_near_end, walk,
 }
 import ../record { Record }
+import ../walks { grand_tour }
 
 with test_tabs
 
@@ -120,8 +121,8 @@ test "a village that only the carrier has been to doesn't get into her notebook"
   expect reached == ["Oakley", "A", "B", "C", "D"]
 
   // She clicks the house at Ickford.
-  spot = numbers_in(tab, css(".place", text: "Ickford"), "transform")
-  tab.point_at(css(".map svg[role=group]"), spot[0], spot[1])
+  spot = spot_of(tab, ".place", text: "Ickford")
+  tab.point_at(css(".map svg[role=group]"), spot.x, spot.y)
   tab.pointer_down()
   tab.pointer_up()
   expect tab.count(css(".place:hover, .noted, .notebook")) == 0

@@ -1,11 +1,12 @@
 import test_tabs { BrowserTab, becomes_true, css, wait }
 import ../helpers {
-  choose_district, explore, grand_tour, head, hear_report, moves_along, names_for, numbers_in,
-  open_district, open_game, open_near_end, open_saved, partial_tour, text_of, walk,
+  choose_district, head, hear_report, open_district, open_game, open_near_end, open_saved,
+  points_in, spot_of, text_of, walk,
 }
 import ../land/point { turn_between }
 import ../puzzle { Number, Outing }
 import ../record { Record }
+import ../walks { explore, grand_tour, moves_along, names_for, partial_tour }
 
 with test_tabs
 
@@ -22,13 +23,6 @@ test "each lane is drawn once with its miles, however often she walks it" {
   expect text_of(tab, ".map .place") == "Oakley | A | B | Ickford"
   expect text_of(tab, ".mileage") == "3 | 2 | 1"
   expect tab.count(css(".stub")) == 3
-}
-
-fn spot_of(tab: BrowserTab, selector: Str, text: Str = "") -> Point {
-  target = if text.is_empty() { css(selector) } else { css(selector, text: text) }
-  transform = tab.attribute(target, "transform") else panic("it has no transform")
-  numbers = transform["translate(".size..transform.size - 1].words().list()
-  Point { x: numbers[0].to_float() else panic("no x"), y: numbers[1].to_float() else panic("no y") }
 }
 
 test "north is at the top, and she's marked where she is" {
@@ -49,11 +43,6 @@ test "the map shrinks to keep every place on the sheet" {
     spot = spot_of(tab, ".place", text: name)
     expect 30.0 < spot.x < sheet.width - 30.0 and 30.0 < spot.y < sheet.height - 30.0
   }
-}
-
-fn points_in(tab: BrowserTab, target: Str, attribute: Str) -> List<Point> {
-  numbers = numbers_in(tab, target, attribute)
-  List.filled_by(numbers.size / 2, i => Point { x: numbers[2 * i], y: numbers[2 * i + 1] })
 }
 
 fn lane_text(one_end: Str, other_end: Str, miles: Str) -> Text {

@@ -1,11 +1,12 @@
 import test_tabs { BoundingBox, BrowserTab, css, open_tab, wait }
 import ../helpers {
-  Device, grand_tour, head, is_within, moves_along, numbers_in, open_district, open_game,
+  Device, head, is_within, lines_on, near_arm, near_arms, numbers_in, open_district, open_game,
   open_saved, open_stored, text_of, walk,
 }
 import ../puzzle { Number, Outing, Puzzle }
 import ../record { Record }
 import ../rules/district { Arm }
+import ../walks { grand_tour, moves_along }
 
 with test_tabs
 
@@ -13,7 +14,7 @@ with test_tabs
 fn side_of(tab: BrowserTab, village: Str) -> Str {
   arms = tab.texts(css(".finger"))
   index = arms.find_where(arm => arm.contains(village)) else panic("no arm names it")
-  board = css(".signpost:has(.name) .finger:nth-of-type({index + 1}) .paint")
+  board = css("{near_arm(index)} .paint")
   if tab.attribute(board, "transform") == "scale(-1 1)" { "left" } else { "right" }
 }
 
@@ -59,11 +60,8 @@ test "the arms, the compass and the cards' arrows agree about north as she steps
 // An arm as it's drawn. `angle` is clockwise from pointing straight away from her.
 data DrawnArm { lettering: Text, angle: F64, height: F64 }
 
-// Only the post that she's standing at has any lettering.
-const near_arms = ".signpost:has(text) .finger"
-
 fn read_arm(tab: BrowserTab, index: Int) -> DrawnArm {
-  finger = "{near_arms}:nth-of-type({index + 1})"
+  finger = near_arm(index)
   [width, slope, _, _, _, height] =
     numbers_in(tab, css(finger), "transform") else panic("no matrix")
   side = numbers_in(tab, css("{finger} .paint"), "transform")[0]
@@ -77,14 +75,9 @@ fn read_arm(tab: BrowserTab, index: Int) -> DrawnArm {
   DrawnArm { lettering: read_lettering(tab, finger), angle, height }
 }
 
-// Reads each name with whatever is level with it, as in "Ashby 12, Hatch ?".
+// As in "Ashby 12, Hatch ?", or "By-road".
 fn read_lettering(tab: BrowserTab, finger: Str) -> Text {
-  lines = tab.texts(css("{finger} .name")).map(name => {
-    y = tab.attribute(css("{finger} .name", text: name), "y") else panic("it has no y")
-    "{name} {tab.texts(css("{finger} .miles[y='{y}']")).first() else "?"}"
-  })
-
-  expect tab.count(css("{finger} .lichen")) == lines.count(line => line.ends_with("?"))
+  lines = lines_on(tab, finger)
   if lines.is_empty() { text_of(tab, finger) } else { lines.join(", ") }
 }
 
