@@ -124,13 +124,6 @@ test "the prompt says where she came from" {
   expect text_of(tab, ".prompt") == "The lane ends at Ickford. It's 1 mile back to Post B."
 }
 
-test "the page fits a phone, even at a crossroads" {
-  tab = open_game()
-  tab.resize(360, 740)
-  walk(tab, [2])
-  expect not tab.overflows_horizontally(css("html"))
-}
-
 test "a district can be solved from what the page shows, lichen and all" {
   set_time_limit(300s)
   (title, posts) = each(("A ramble", 8), ("A trek", 12))

@@ -1,4 +1,8 @@
-// What the page tests share. Most of them play the first stroll, which is laid out like this:
+// What the page tests share. A test of one panel goes beside that panel. One that spans several
+// goes in app.tests, unless it's about saving (game.tests), chalk (chalk.tests), the keyboard
+// (keys.tests) or how the page fits its window (layout.tests).
+//
+// Most of them play the first stroll, which is laid out like this:
 //
 //     Yarnton -4- [2] -2- [3] -3- Wendle
 //                  |4      |4
@@ -145,6 +149,10 @@ pub fn lines_on(tab: BrowserTab, arm: Str) -> List<Text> {
 
   expect tab.count(css("{arm} .lichen")) == lines.count(line => line.ends_with("?"))
   lines
+}
+
+pub fn window_of(width: Int, height: Int) -> BoundingBox {
+  BoundingBox { x: 0.0, y: 0.0, width: F64(width), height: F64(height) }
 }
 
 pub fn is_within(inner: BoundingBox, outer: BoundingBox) -> Bool {

@@ -1,7 +1,7 @@
-import test_tabs { BoundingBox, BrowserTab, css, wait }
+import test_tabs { BrowserTab, css, wait }
 import ../helpers {
   choose_district, head, hear_report, is_within, open_game, open_near_end, open_saved, text_of,
-  walk,
+  walk, window_of,
 }
 import ../record { Record }
 import ../walks { partial_tour }
@@ -86,8 +86,8 @@ fn open_trek_under_way() -> BrowserTab {
 
 fn is_warning_in_sight(tab: BrowserTab, width: Int, height: Int) -> Bool {
   warning = tab.bounding_box(css(".alert", text: "This gives up the district that you're in."))
-  window = BoundingBox { x: 0.0, y: 0.0, width: F64(width), height: F64(height) }
-  is_within(warning, window) and is_within(warning, tab.bounding_box(css("dialog")))
+  is_within(warning, window_of(width, height))
+    and is_within(warning, tab.bounding_box(css("dialog")))
 }
 
 test "in a short window, the warning is in sight from when the dialog opens until she sets off" {
