@@ -4,10 +4,10 @@ import ./delivery
 import ./land/point { mix_bearings }
 import ./puzzle { Number, Outing }
 import ./record { Record }
-import ./rules/carrier { Step }
 import ./rules/chalk
 import ./rules/posts { Spin }
 import ./rules/ramble { Move }
+import ./rules/roads { Step }
 import ./scene/camera { Camera }
 import ./scene/poses
 import ./scene/scenery

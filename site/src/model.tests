@@ -1,8 +1,8 @@
 // A slow, plain account of the evidence, which shares no reasoning with the rules. It reads the
 // posts as they stand, and knows neither the true distances nor which way is straight.
-import ./rules/carrier { Step }
 import ./rules/district { Arm }
 import ./rules/posts { Posts }
+import ./rules/roads { Step }
 
 // Two figures that differ by just the length of these steps. With one step, it's a clue.
 pub data Match { village: Int, steps: List<Step>, end: Int, here: Int, there: Int }

@@ -3,13 +3,13 @@ import json { Json }
 import random { Rng }
 import ./land/grid
 import ./land/land { Land }
-import ./rules/carrier { Step }
+import ./rules/carrier
 import ./rules/clues { Clue }
 import ./rules/district { District }
 import ./rules/evidence { Sort }
 import ./rules/gale { Gust }
 import ./rules/posts { Posts }
-import ./rules/roads { Roads }
+import ./rules/roads { Roads, Step }
 
 // `lichen` is the chance that it tries to grow over each figure.
 pub table Outing | title: Str      | junctions: Int | villages: Int | gusts: Int | lichen: F64 {

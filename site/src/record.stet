@@ -2,9 +2,10 @@
 // written in the browser's storage can make a game that breaks them.
 import json { Json }
 import ./puzzle { Number, Outing, Puzzle }
-import ./rules/carrier { Journey, Step }
+import ./rules/carrier { Journey }
 import ./rules/evidence
 import ./rules/ramble { Move, Ramble }
+import ./rules/roads { Step }
 
 pub data Record { outing: Outing = :stroll, number: Number = 1, moves: List<Move> = [] }
 pub Record is Json

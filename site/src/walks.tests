@@ -1,8 +1,8 @@
 // Walks through a district, for any test that needs one. They're worked out without the page.
 import random
 import ./puzzle { Puzzle }
-import ./rules/carrier { Step }
 import ./rules/ramble { Move }
+import ./rules/roads { Step }
 
 // A walk from her first post that goes up and down every lane, apart from the one that she came by.
 pub fn grand_tour(district: Puzzle) -> List<Step> {

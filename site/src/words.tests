@@ -1,7 +1,8 @@
 import random
 import ./model { Match }
 import ./puzzle { Number, Outing }
-import ./rules/carrier { Step }
+import ./rules/carrier
+import ./rules/roads { Step }
 import ./walks { grand_tour }
 
 test "a mishap is told with the right places and miles" {

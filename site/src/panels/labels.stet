@@ -2,7 +2,7 @@
 import ../land/land { Land, Site }
 import ../land/point { Point, along }
 import ../puzzle { Puzzle }
-import ../rules/carrier { Step }
+import ../rules/roads { Step }
 import ./sheet { Sheet }
 
 pub const name_height = 16.0

@@ -1,5 +1,5 @@
 import ../puzzle { Outing }
-import ../rules/carrier { Step }
+import ../rules/roads { Step }
 import ../scene/cart
 import ../walks { explore, grand_tour }
 

@@ -3,7 +3,7 @@ import extra/zoomable { Zoom, Zoomable }
 import ../delivery
 import ../game
 import ../land/point { Point, Trail, along }
-import ../rules/carrier { Step }
+import ../rules/roads { Step }
 import ../scene/timer { Timer, ease }
 import ../words
 import ./labels

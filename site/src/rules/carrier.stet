@@ -1,9 +1,7 @@
 // The carrier has no map. He goes from village to village wherever the signposts send him.
 import ./district { District }
 import ./posts { Posts }
-
-// Leaving a place by one of its exits.
-pub data Step { place: Int, exit: Int }
+import ./roads { Step }
 
 pub type Ending = on_time | late | wrong_village | no_sign | in_circles
 

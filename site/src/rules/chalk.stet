@@ -1,9 +1,8 @@
 // The figures that she chalks over the lichen. They follow from her ribbons and her lanes, so they
 // aren't saved, and they're no part of the district that Hint reads.
-import ./carrier { Step }
 import ./district { District, Line }
 import ./ramble { Ramble }
-import ./roads { Roads }
+import ./roads { Roads, Step }
 
 // The chalked miles on a post, by village.
 pub fn on_post(walker: Ramble, place: Int) -> Map<Int, Int> {

@@ -1,8 +1,8 @@
 // Which posts are settled by the lanes that she has walked, and by what. Nothing here is told how
 // any post now stands.
-import ./carrier { Step }
 import ./clues { Clue }
 import ./district { District }
+import ./roads { Step }
 import ./routes { Route }
 import ./ruling_out { Bar }
 import ./walked { Walked }

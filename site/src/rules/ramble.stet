@@ -1,11 +1,10 @@
 // A game in progress: where the rambler is, what she has seen, and what she has done to the posts.
 import graph
 import json { Json }
-import ./carrier { Step }
 import ./clues { Clue }
 import ./evidence { Evidence }
 import ./posts { Posts, Spin }
-import ./roads { Lane }
+import ./roads { Lane, Step }
 import ./routes { Route }
 
 pub type Move = walk(exit: Int) | turn(spin: Spin) | tick | ask_for_hint | send_for_carrier

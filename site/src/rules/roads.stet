@@ -4,6 +4,9 @@
 // A lane, as seen from one end. At the far end, it's exit number `back` of the place `to`.
 pub data Lane { to: Int, back: Int, miles: Int }
 
+// Leaving a place by one of its exits.
+pub data Step { place: Int, exit: Int }
+
 pub type Roads { pub readonly exits: List<List<Lane>>, distances: List<List<Int>> }
   claim are_two_way(@exits)
   claim @distances.size == @exits.size

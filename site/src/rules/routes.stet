@@ -1,7 +1,7 @@
 // A route is like a clue, but its two figures are several lanes apart.
-import ./carrier { Step }
 import ./district { District }
 import ./posts { Posts }
+import ./roads { Step }
 import ./walked { Walked }
 
 // At the end of these steps, the village is nearer by just their total length. So its arm belongs

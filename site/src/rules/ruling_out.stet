@@ -1,8 +1,8 @@
 // Two straight posts never point at each other for the same village. So the posts that are settled
 // can rule out some of the ways that their neighbours could stand. It needs no figures.
-import ./carrier { Step }
 import ./district { District }
 import ./posts { arm_if_turned }
+import ./roads { Step }
 import ./walked { Walked }
 
 // The neighbour down `exit` has an arm for the village that belongs over the lane to here. So this

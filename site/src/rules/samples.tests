@@ -1,7 +1,6 @@
 // Small districts for the tests of the rules.
-import ./carrier { Step }
 import ./district { Arm, District }
-import ./roads { Lane, Roads }
+import ./roads { Lane, Roads, Step }
 import ./walked { Walked }
 
 // Each lane is (one end, the other end, miles). A place's exits come in the order given.

@@ -1,7 +1,6 @@
 // The lanes that evidence may use. A district is made with all of them in mind, and a hint with
 // only those that she has walked.
-import ./carrier { Step }
-import ./roads { Roads }
+import ./roads { Roads, Step }
 
 pub type Walked = every_lane | only(Set<Step>)
 

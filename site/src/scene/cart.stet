@@ -1,7 +1,7 @@
 // The carrier's cart on a journey, and the view from just behind it.
 import ../land/land { Land, Site }
 import ../land/point { Point, Trail, along }
-import ../rules/carrier { Step }
+import ../rules/roads { Step }
 import ./camera { Camera }
 import ./scenery { Prop }
 
