@@ -26,7 +26,7 @@ pub live mishap = @last_round.last_where(journey => journey.ending != :on_time)
 
 // The posts that the page names for it. While he's still driving, they'd give the ending away.
 pub live blamed: List<Int> = if @mishap is some(journey) and not @is_playing {
-  journey.posts_followed(game.district.posts.district)
+  journey.posts_followed(game.district.posts.signage)
 } else {
   []
 }

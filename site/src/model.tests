@@ -1,8 +1,8 @@
 // A slow, plain account of the evidence, which shares no reasoning with the rules. It reads the
 // posts as they stand, and knows neither the true distances nor which way is straight.
-import ./rules/district { Arm }
 import ./rules/posts { Posts }
 import ./rules/roads { Step }
+import ./rules/signage { Arm }
 
 // Two figures that differ by just the length of these steps. With one step, it's a clue.
 pub data Match { village: Int, steps: List<Step>, end: Int, here: Int, there: Int }
@@ -10,7 +10,7 @@ pub data Match { village: Int, steps: List<Step>, end: Int, here: Int, there: In
 // The figures that can be read at a place, by village.
 fn figures_at(posts: Posts, place: Int) -> Map<Int, Int> {
   var figures = Map<Int, Int>()
-  if posts.district.roads.exits[place].size == 1 { figures[place] = 0 }
+  if posts.signage.roads.exits[place].size == 1 { figures[place] = 0 }
   for line in posts.arms_at(place).flat_map(arm => arm.lines) {
     if line.miles is some(figure) { figures[line.village] = figure }
   }
@@ -23,7 +23,7 @@ pub fn matches(posts: Posts, walked: [Step], place: Int) -> List<Match> {
   figures = figures_at(posts, place)
   var found = List<Match>(), ways: List<(List<Step>, Int, Int)> = [([], place, 0)]
   while ways.pop() is some((so_far, from, miles)) {
-    for exit, lane in posts.district.roads.exits[from] {
+    for exit, lane in posts.signage.roads.exits[from] {
       (step, total) = (Step { place: from, exit }, miles + lane.miles)
       if not walked.has(step) or so_far.any(earlier => earlier.place == lane.to) { continue }
       steps = so_far + [step]
@@ -48,7 +48,7 @@ pub fn positions(posts: Posts, place: Int) -> List<List<Arm>> {
 // The position that the evidence settles on, for each post that it settles with no help from the
 // post `without`.
 pub fn settle(posts: Posts, walked: [Step], without: Int? = none) -> Map<Int, List<Arm>> {
-  exits = posts.district.roads.exits
+  exits = posts.signage.roads.exits
   places = Set.of(walked.map(step => step.place))
     .filter(place => exits[place].size > 1 and place != without)
   var settled = Map<Int, List<Arm>>()

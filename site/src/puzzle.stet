@@ -5,11 +5,11 @@ import ./land/grid
 import ./land/land { Land }
 import ./rules/carrier
 import ./rules/clues { Clue }
-import ./rules/district { District }
 import ./rules/evidence { Sort }
 import ./rules/gale { Gust }
 import ./rules/posts { Posts }
 import ./rules/roads { Roads, Step }
+import ./rules/signage { Signage }
 
 // `lichen` is the chance that it tries to grow over each figure.
 pub table Outing | title: Str      | junctions: Int | villages: Int | gusts: Int | lichen: F64 {
@@ -32,45 +32,45 @@ pub type Puzzle {
   pub readonly round: List<Int>,       // The villages that the carrier calls at.
 }
   // The map and the cards show the very lanes that the figures were measured along.
-  claim @land.exits == @posts.district.roads.exits
+  claim @land.exits == @posts.signage.roads.exits
   // The brief's third rule, and more: every post is settled, whether or not it's turned.
-  claim is_settled_throughout(@posts.district)
+  claim is_settled_throughout(@posts.signage)
   claim if @outing == :expedition {
     has_enough(@posts, :route) and has_enough(@posts, :neither)
   } else {
-    has_clues_throughout(@posts.district)
+    has_clues_throughout(@posts.signage)
   }
-  claim carrier.is_full_round(@posts.district, @round)
+  claim carrier.is_full_round(@posts.signage, @round)
 
-spec fn has_clues_throughout(signs: District) -> Bool {
-  every place in 0..signs.roads.size() {
-    signs.roads.is_village(place) or any clue: Clue { clues.is_clue(signs, place, clue) }
-  }
-}
-
-spec fn is_settled_throughout(signs: District) -> Bool {
-  every place in 0..signs.roads.size() {
-    signs.roads.is_village(place) or evidence.is_settled(signs, :every_lane, place)
+spec fn has_clues_throughout(signage: Signage) -> Bool {
+  every place in 0..signage.roads.size() {
+    signage.roads.is_village(place) or any clue: Clue { clues.is_clue(signage, place, clue) }
   }
 }
 
-proof fn clues_settle_all(signs: District) {
-  claim if has_clues_throughout(signs) { is_settled_throughout(signs) }
+spec fn is_settled_throughout(signage: Signage) -> Bool {
+  every place in 0..signage.roads.size() {
+    signage.roads.is_village(place) or evidence.is_settled(signage, :every_lane, place)
+  }
+}
 
-  if has_clues_throughout(signs) {
-    prove every place in 0..signs.roads.size() {
-      signs.roads.is_village(place) or evidence.is_settled(signs, :every_lane, place)
+proof fn clues_settle_all(signage: Signage) {
+  claim if has_clues_throughout(signage) { is_settled_throughout(signage) }
+
+  if has_clues_throughout(signage) {
+    prove every place in 0..signage.roads.size() {
+      signage.roads.is_village(place) or evidence.is_settled(signage, :every_lane, place)
     } by {
-      evidence.needs_no_help(signs, :every_lane, place)
+      evidence.needs_no_help(signage, :every_lane, place)
     }
   }
 }
 
 // Whether at least two posts are of this sort, and at least one of those is turned.
 fn has_enough(posts: Posts, sort: Sort) -> Bool {
-  signs = posts.district
-  of_sort = List.filled_by(signs.roads.size(), place => place).filter(place => {
-    not signs.roads.is_village(place) and evidence.sort_of(signs, place) == sort
+  signage = posts.signage
+  of_sort = List.filled_by(signage.roads.size(), place => place).filter(place => {
+    not signage.roads.is_village(place) and evidence.sort_of(signage, place) == sort
   })
 
   of_sort.size >= 2 and of_sort.any(place => posts.turns[place] != 0)
@@ -95,16 +95,16 @@ pub fn make(outing: Outing, number: Number) -> Puzzle {
 
 fn try_puzzle(edit rng: Rng, outing: Outing) -> Puzzle? {
   lanes = land.lay_out(edit rng, try grid.try_grid(edit rng, outing.junctions, outing.villages))
-  var signs = District(try Roads.survey(lanes.exits))
-  if not is_well_signed(signs, outing) { return none }
-  round = try carrier.plan_round(signs)
-  if outing == :expedition { signs = try smother_posts(edit rng, signs) }
-  grow_lichen(edit rng, edit signs, outing)
-  if not carrier.check_round(signs, round) { return none }
+  var signage = Signage(try Roads.survey(lanes.exits))
+  if not is_well_signed(signage, outing) { return none }
+  round = try carrier.plan_round(signage)
+  if outing == :expedition { signage = try smother_posts(edit rng, signage) }
+  grow_lichen(edit rng, edit signage, outing)
+  if not carrier.check_round(signage, round) { return none }
 
   start = Step { place: outing.junctions + rng.below(outing.villages), exit: 0 }
-  first_post = signs.roads.lane(start.place, start.exit).to
-  posts = gale.after_gale(signs, blow(edit rng, signs, outing, first_post))
+  first_post = signage.roads.lane(start.place, start.exit).to
+  posts = gale.after_gale(signage, blow(edit rng, signage, outing, first_post))
   if outing == :expedition and not (has_enough(posts, :route) and has_enough(posts, :neither)) {
     return none
   }
@@ -115,31 +115,31 @@ fn try_puzzle(edit rng: Rng, outing: Outing) -> Puzzle? {
 }
 
 // The gale would spare a post that wasn't settled, but a rambler could never be sure of it.
-fn is_well_signed(signs: District, outing: Outing) -> Bool {
-  claim if result { is_settled_throughout(signs) }
-  claim if result and outing != :expedition { has_clues_throughout(signs) }
+fn is_well_signed(signage: Signage, outing: Outing) -> Bool {
+  claim if result { is_settled_throughout(signage) }
+  claim if result and outing != :expedition { has_clues_throughout(signage) }
 
-  if signs.arms.any(arms => arms.count(arm => arm.lines.is_empty()) > 1) { return false }
-  roads = signs.roads
+  if signage.arms.any(arms => arms.count(arm => arm.lines.is_empty()) > 1) { return false }
+  roads = signage.roads
   if outing != :expedition {
-    proof clues_settle_all(signs)
+    proof clues_settle_all(signage)
     return every place in 0..roads.size() {
-      roads.is_village(place) or clues.has_clue(signs, place)
+      roads.is_village(place) or clues.has_clue(signage, place)
     }
   }
 
-  settled = evidence.settled_posts(signs, :every_lane)
+  settled = evidence.settled_posts(signage, :every_lane)
   every place in 0..roads.size() { roads.is_village(place) or settled.has(place) }
 }
 
 // Any figure that can be read gives a route, if only to the village itself. So on an expedition,
 // lichen smothers two whole posts. This is none if no two can spare their figures.
-fn smother_posts(edit rng: Rng, take signs: District) -> District? {
+fn smother_posts(edit rng: Rng, take signage: Signage) -> Signage? {
   claim if result is some(smothered) {
-    smothered.roads == old signs.roads and is_well_signed(smothered, :expedition)
+    smothered.roads == old signage.roads and is_well_signed(smothered, :expedition)
   }
 
-  roads = signs.roads
+  roads = signage.roads
   var inland = List.filled_by(roads.size(), place => place).filter(place => {
     not roads.is_village(place) and not roads.exits[place].any(lane => roads.is_village(lane.to))
   })
@@ -147,15 +147,15 @@ fn smother_posts(edit rng: Rng, take signs: District) -> District? {
   rng.shuffle(edit inland)
   var count = 0
   for place in inland {
-    var worn = signs
-    for exit, arm in signs.arms[place] {
+    var worn = signage
+    for exit, arm in signage.arms[place] {
       for row in 0..arm.lines.size { worn.wear(place, exit, row) }
     }
 
     if not is_well_signed(worn, :expedition) { continue }
-    signs = worn
+    signage = worn
     count += 1
-    if count == 2 { return signs }
+    if count == 2 { return signage }
   }
 
   none
@@ -163,18 +163,18 @@ fn smother_posts(edit rng: Rng, take signs: District) -> District? {
 
 // Lichen spares the figure for a village that's just down the lane, and any that a post's last
 // clue needs. On an expedition, any evidence will do in place of that clue.
-fn grow_lichen(edit rng: Rng, edit signs: District, outing: Outing) {
-  proved require is_well_signed(signs, outing)
-  claim signs.roads == old signs.roads and is_well_signed(signs, outing)
+fn grow_lichen(edit rng: Rng, edit signage: Signage, outing: Outing) {
+  proved require is_well_signed(signage, outing)
+  claim signage.roads == old signage.roads and is_well_signed(signage, outing)
 
-  for place, arms in copy signs.arms {
+  for place, arms in copy signage.arms {
     for exit, arm in arms {
-      if signs.roads.is_village(signs.roads.lane(place, exit).to) { continue }
+      if signage.roads.is_village(signage.roads.lane(place, exit).to) { continue }
       for row in 0..arm.lines.size {
         if not rng.chance(outing.lichen) { continue }
-        var worn = signs
+        var worn = signage
         worn.wear(place, exit, row)
-        if is_well_signed(worn, outing) { signs = worn }
+        if is_well_signed(worn, outing) { signage = worn }
       }
     }
   }
@@ -182,14 +182,14 @@ fn grow_lichen(edit rng: Rng, edit signs: District, outing: Outing) {
 
 // The number of gusts varies, so it can't be counted on. A stroll's first post is always turned,
 // to show how the game goes.
-fn blow(edit rng: Rng, signs: District, outing: Outing, first_post: Int) -> List<Gust> {
+fn blow(edit rng: Rng, signage: Signage, outing: Outing, first_post: Int) -> List<Gust> {
   var places = List.filled_by(outing.junctions, place => place)
   rng.shuffle(edit places)
   if outing == :stroll { places.sort_by(place => place != first_post) }
   places.truncate(outing.gusts + rng.below(2))
   var gusts = List<Gust>()
   for place in places {
-    gusts.push(Gust { place, lanes: rng.between(1, signs.arms[place].size - 1) })
+    gusts.push(Gust { place, lanes: rng.between(1, signage.arms[place].size - 1) })
   }
 
   gusts

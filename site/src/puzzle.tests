@@ -27,7 +27,7 @@ fn plain_distances(lanes: Land) -> List<List<Int>> {
 
 fn check_figures(puzzle: Puzzle) {
   miles = plain_distances(puzzle.land)
-  for place, arms in puzzle.posts.district.arms {
+  for place, arms in puzzle.posts.signage.arms {
     for arm in arms {
       for line in arm.lines {
         expect puzzle.names.has(line.village)
@@ -48,7 +48,7 @@ fn check_names(puzzle: Puzzle, outing: Outing) {
       })
 
       nearest = its_way.sorted_by(village => (miles[place][village], village))
-      expect puzzle.posts.district.arms[place][exit].lines.map(line => line.village)
+      expect puzzle.posts.signage.arms[place][exit].lines.map(line => line.village)
         == nearest[..min(2, nearest.size)]
     }
   }
@@ -70,7 +70,7 @@ fn check_places(puzzle: Puzzle, outing: Outing) {
 }
 
 fn check_round(puzzle: Puzzle, outing: Outing) {
-  journeys = carrier.drive_round(Posts(puzzle.posts.district), puzzle.round)
+  journeys = carrier.drive_round(Posts(puzzle.posts.signage), puzzle.round)
   expect journeys.all(journey => journey.ending == :on_time)
   for place in 0..outing.junctions {
     expect journeys.any(journey => journey.steps.any(step => step.place == place))
@@ -93,10 +93,10 @@ test "every district has true figures, evidence for each post, and a round that 
     check_figures(puzzle)
     check_round(puzzle, outing)
     expect outing == :expedition
-      or every place in 0..outing.junctions { clues.has_clue(puzzle.posts.district, place) }
+      or every place in 0..outing.junctions { clues.has_clue(puzzle.posts.signage, place) }
     settled = model.settle(puzzle.posts, all_steps(puzzle))
     expect every place in 0..outing.junctions {
-      settled.get(place) == puzzle.posts.district.arms[place]
+      settled.get(place) == puzzle.posts.signage.arms[place]
     }
 
     expect outing.gusts <= puzzle.posts.turns.count(turn => turn != 0) <= outing.gusts + 1
@@ -140,6 +140,6 @@ test "a stroll begins at a turned post, and has no lichen" {
 test "a trek has lichen" { expect worn_count(make(:trek, each(1..=20))) >= 5 }
 
 fn worn_count(puzzle: Puzzle) -> Int {
-  arms = puzzle.posts.district.arms.flat_map(post => post)
+  arms = puzzle.posts.signage.arms.flat_map(post => post)
   arms.sum(arm => arm.lines.count(line => line.miles is none))
 }

@@ -11,7 +11,7 @@ pub data Record { outing: Outing = :stroll, number: Number = 1, moves: List<Move
 pub Record is Json
 
 pub fn replay(district: Puzzle, moves: [Move]) -> Ramble {
-  claim result.posts.district == district.posts.district
+  claim result.posts.signage == district.posts.signage
 
   var walker = Ramble(district.posts, district.start)
   for move in moves { walker.make(move) }
@@ -20,21 +20,21 @@ pub fn replay(district: Puzzle, moves: [Move]) -> Ramble {
 
 // In any district, once she has walked every lane, Hint can explain whichever post she's at.
 pub proof fn she_never_has_to_guess(district: Puzzle, walker: Ramble) {
-  spec signs = district.posts.district
+  spec signage = district.posts.signage
 
-  require walker.posts.district == signs and walker.is_at_post()
+  require walker.posts.signage == signage and walker.is_at_post()
   require every step: Step {
-    if signs.roads.has_exit(step.place, step.exit) { walker.has_walked(step.place, step.exit) }
+    if signage.roads.has_exit(step.place, step.exit) { walker.has_walked(step.place, step.exit) }
   }
 
   claim walker.known_evidence() is not none
 
-  evidence.stays_settled(signs, :every_lane, :only(walker.walked), walker.at)
+  evidence.stays_settled(signage, :every_lane, :only(walker.walked), walker.at)
 }
 
 // The carrier's journeys the last time that she sent for him, if she has.
 pub fn last_round(district: Puzzle, walker: Ramble) -> List<Journey> {
-  require walker.posts.district == district.posts.district
+  require walker.posts.signage == district.posts.signage
   claim result
     == if walker.posts_when_sent is some(sent) {
       carrier.drive_round(sent, district.round)

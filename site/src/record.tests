@@ -11,7 +11,7 @@ import ./words
 fn written_out(district: Puzzle) -> List<Text> {
   places = List.filled_by(district.land.sites.size, place => {
     site = district.land.sites[place]
-    arms = lettering(district.posts.district.arms[place])
+    arms = lettering(district.posts.signage.arms[place])
     lanes = List.filled_by(site.exit_count, exit => {
       lane = district.land.exits[place][exit]
       "{words.compass(site.bearing(exit))} {lane.miles} to {lane.to} [{arms[exit]}]"

@@ -70,7 +70,7 @@ pub fn hint(district: Puzzle, walker: Ramble) -> Text {
     :ruling_out(bars) => (explain_ruling_out(district, walker, bars), bars[0].exit)
   }
 
-  is_there = walker.posts.arm_over(walker.at, exit) == walker.posts.district.arms[walker.at][exit]
+  is_there = walker.posts.arm_over(walker.at, exit) == walker.posts.signage.arms[walker.at][exit]
   "{reason} {if is_there { "It's there now." } else { "It isn't there yet." }}"
 }
 
@@ -92,11 +92,11 @@ fn explain_clue(district: Puzzle, walker: Ramble, clue: Clue) -> Text {
 }
 
 fn explain_route(district: Puzzle, walker: Ramble, route: Route) -> Text {
-  signs = walker.posts.district
-  lanes = route.steps.map(step => signs.roads.lane(step.place, step.exit))
+  signage = walker.posts.signage
+  lanes = route.steps.map(step => signage.roads.lane(step.place, step.exit))
   end = lanes[lanes.size - 1].to
-  here = signs.reading(walker.at, route.village) else panic("a route begins at a figure")
-  there = signs.reading(end, route.village) else panic("a route ends at a figure")
+  here = signage.reading(walker.at, route.village) else panic("a route begins at a figure")
+  there = signage.reading(end, route.village) else panic("a route ends at a figure")
   village = place_name(district, walker, route.village)
   end_name = if end == route.village { "itself" } else { place_name(district, walker, end) }
   between = route.steps[1..].map(step => letter(walker, step.place))
@@ -127,7 +127,7 @@ fn explain_ruling_out(district: Puzzle, walker: Ramble, bars: [Bar]) -> Text {
     sentences.push("{premise}, so {barred} point {direction_of(district, walker, exit)}.")
   }
 
-  lines = walker.posts.district.arms[walker.at][bars[0].exit].lines
+  lines = walker.posts.signage.arms[walker.at][bars[0].exit].lines
   names = lines.map(line => district.names[line.village])
   arm = match names {
     [] => "The By-road arm"
@@ -141,7 +141,7 @@ fn explain_ruling_out(district: Puzzle, walker: Ramble, bars: [Bar]) -> Text {
 pub fn mishap(district: Puzzle, walker: Ramble, journey: Journey) -> Text {
   goal = place_name(district, walker, journey.goal)
   end = place_name(district, walker, journey.end)
-  best = walker.posts.district.roads.distance(journey.from, journey.goal)
+  best = walker.posts.signage.roads.distance(journey.from, journey.goal)
   match journey.ending {
     :on_time => "He reached {goal} in good time."
     :late => "He reached {goal}, but it took {miles(journey.miles)} and should have been {best}."
@@ -154,7 +154,7 @@ pub fn mishap(district: Puzzle, walker: Ramble, journey: Journey) -> Text {
 // `carrier.a_turned_post_misled_him` proves that one of these is turned.
 pub fn suspects(district: Puzzle, walker: Ramble, journey: Journey) -> Text {
   letters =
-    journey.posts_followed(district.posts.district).map(place => letter(walker, place)).sorted()
+    journey.posts_followed(district.posts.signage).map(place => letter(walker, place)).sorted()
   if letters.size == 1 { return "Post {letters[0]} misled him." }
   "At least one of Posts {listed(letters)} misled him."
 }

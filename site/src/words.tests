@@ -87,7 +87,7 @@ fn check_hint(district: Puzzle, walker: Ramble, walked: [Step]) -> Text {
     return "unsettled"
   }
 
-  expect position == district.posts.district.arms[walker.at] and walker.allows(:ask_for_hint)
+  expect position == district.posts.signage.arms[walker.at] and walker.allows(:ask_for_hint)
   is_there = position == walker.posts.arms_at(walker.at)
   reason = said.strip_suffix(if is_there { " It's there now." } else { " It isn't there yet." })
     else panic("the verdict is wrong: {said}")

@@ -2,7 +2,7 @@
 // goes.
 import icons { Icon }
 import ../game
-import ../rules/district { Arm }
+import ../rules/signage { Arm }
 import ../words
 
 pub view LaneCards() {

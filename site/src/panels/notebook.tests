@@ -55,9 +55,9 @@ test "after a whole ramble, the notes on each post have its arms as they stand, 
   expect text_of(tab, ".notebook .arm")
     == "By-road | Wendle 8 | Lydden ? Pluckley 8 | Yarnton 6 Marden 15"
 
-  for post, lanes in district.posts.district.roads.exits[..8] {
+  for post, lanes in district.posts.signage.roads.exits[..8] {
     tab.click("Notes on {names[post]}")
-    arms = district.posts.district.arms[post]
+    arms = district.posts.signage.arms[post]
     for exit, lane in lanes {
       arm = arms[(exit - district.posts.turns[post]).floor_mod(arms.size)]
       lines = arm.lines.map(line => "{names[line.village]} {line.miles.map(n => "{n}") else "?"}")

@@ -71,7 +71,7 @@ test "the map has just the lanes that she has walked, between the right places a
   set_time_limit(300s)
   (outing, number) = each((Outing.ramble, 7), (Outing.trek, 42))
   (tab, district) = open_district(outing, number)
-  roads = district.posts.district.roads
+  roads = district.posts.signage.roads
   steps = [district.start] + grand_tour(district)
   var visits: List<Int> = [district.start.place], walked = List<Text>()
   for i, step in steps {

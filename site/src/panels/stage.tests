@@ -4,7 +4,7 @@ import ../helpers {
   lines_on, near_arm, near_arms, numbers_in, open_district, open_game, text_of, walk,
 }
 import ../puzzle { Outing, Puzzle }
-import ../rules/district { Arm }
+import ../rules/signage { Arm }
 import ../walks { grand_tour }
 
 with test_tabs
@@ -90,7 +90,7 @@ fn lettering_of(district: Puzzle, arm: Arm) -> Text {
 // Compares the post in the view with the one that was put up there, and then turned clockwise.
 fn check_post(tab: BrowserTab, district: Puzzle, place: Int, turned: Int) {
   site = district.land.sites[place]
-  put_up = district.posts.district.arms[place].map(arm => lettering_of(district, arm))
+  put_up = district.posts.signage.arms[place].map(arm => lettering_of(district, arm))
   over = List.filled_by(put_up.size, exit => put_up[(exit - turned).floor_mod(put_up.size)])
 
   // The arms and the lanes, each going clockwise from her line of sight.
@@ -139,7 +139,7 @@ test "every post is drawn with its true figures, and each arm points down the la
   }
 
   // She has seen every post, and between them they have all that a post can have.
-  posts = district.posts.district.arms[..outing.junctions]
+  posts = district.posts.signage.arms[..outing.junctions]
   lines = posts.flat_map(post => post).flat_map(arm => arm.lines)
   expect checked.size == posts.size
   expect posts.any(post => post.size == 3) and posts.any(post => post.size == 4)

@@ -1,7 +1,7 @@
 // The carrier has no map. He goes from village to village wherever the signposts send him.
-import ./district { District }
 import ./posts { Posts }
 import ./roads { Step }
+import ./signage { Signage }
 
 pub type Ending = on_time | late | wrong_village | no_sign | in_circles
 
@@ -12,24 +12,24 @@ pub fn Journey.passes(self, place: Int) -> Bool { @steps.any(step => step.place 
 
 // The exit under the arm that names the goal. There's only one way out of a village.
 fn exit_toward(posts: Posts, place: Int, goal: Int) -> Int? {
-  require posts.district.roads.has(place) and posts.district.roads.has(goal) and place != goal
-  spec roads = posts.district.roads
+  require posts.signage.roads.has(place) and posts.signage.roads.has(goal) and place != goal
+  spec roads = posts.signage.roads
   claim if result is some(exit) {
     roads.has_exit(place, exit)
       and roads.leads_toward(place, exit, goal) == (posts.turns[place] == 0)
       and (roads.is_village(place) or posts.arm_over(place, exit).names(goal))
   }
 
-  claim (result is none) == (signed_exit(posts.district, place, goal) is none)
-  claim if posts.turns[place] == 0 { result == signed_exit(posts.district, place, goal) }
+  claim (result is none) == (signed_exit(posts.signage, place, goal) is none)
+  claim if posts.turns[place] == 0 { result == signed_exit(posts.signage, place, goal) }
 
-  if posts.district.roads.is_village(place) { return 0 }
-  for exit in 0..posts.district.arms[place].size {
+  if posts.signage.roads.is_village(place) { return 0 }
+  for exit in 0..posts.signage.arms[place].size {
     if posts.arm_over(place, exit).names(goal) { return exit }
   }
 
   // However the post stands, each of its arms is over some exit.
-  spec arms = posts.district.arms[place]
+  spec arms = posts.signage.arms[place]
   prove every home, arm in arms {
     exit = home + posts.turns[place]
     posts.arm_over(place, if exit < arms.size { exit } else { exit - arms.size }) == arm
@@ -40,57 +40,57 @@ fn exit_toward(posts: Posts, place: Int, goal: Int) -> Int? {
 }
 
 // The exit that he'd take if the post were straight.
-spec fn signed_exit(district: District, place: Int, goal: Int) -> Int? {
-  require district.roads.has(place) and district.roads.has(goal) and place != goal
+spec fn signed_exit(signage: Signage, place: Int, goal: Int) -> Int? {
+  require signage.roads.has(place) and signage.roads.has(goal) and place != goal
   claim if result is some(exit) {
-    district.roads.has_exit(place, exit) and district.roads.leads_toward(place, exit, goal)
+    signage.roads.has_exit(place, exit) and signage.roads.leads_toward(place, exit, goal)
   }
 
-  if district.roads.is_village(place) { return 0 }
-  district.arms[place].find_where(arm => arm.names(goal))
+  if signage.roads.is_village(place) { return 0 }
+  signage.arms[place].find_where(arm => arm.names(goal))
 }
 
 // Whether straight posts would take him all the way to the goal.
-pub spec fn is_signed(district: District, from: Int, goal: Int) -> Bool {
-  require district.roads.has(from) and district.roads.has(goal)
-  decreases district.roads.distance(from, goal)
+pub spec fn is_signed(signage: Signage, from: Int, goal: Int) -> Bool {
+  require signage.roads.has(from) and signage.roads.has(goal)
+  decreases signage.roads.distance(from, goal)
 
   if from == goal { return true }
-  exit = signed_exit(district, from, goal) else return false
-  is_signed(district, district.roads.exits[from][exit].to, goal)
+  exit = signed_exit(signage, from, goal) else return false
+  is_signed(signage, signage.roads.exits[from][exit].to, goal)
 }
 
 // Whether straight posts would send him through `place` on the way.
-pub spec fn is_on_way(district: District, from: Int, goal: Int, place: Int) -> Bool {
-  require district.roads.has(from) and district.roads.has(goal)
-  decreases district.roads.distance(from, goal)
+pub spec fn is_on_way(signage: Signage, from: Int, goal: Int, place: Int) -> Bool {
+  require signage.roads.has(from) and signage.roads.has(goal)
+  decreases signage.roads.distance(from, goal)
 
   if from == goal { return false }
-  exit = signed_exit(district, from, goal) else return false
-  from == place or is_on_way(district, district.roads.exits[from][exit].to, goal, place)
+  exit = signed_exit(signage, from, goal) else return false
+  from == place or is_on_way(signage, signage.roads.exits[from][exit].to, goal, place)
 }
 
 pub fn drive(posts: Posts, from: Int, goal: Int) -> Journey {
-  require posts.district.roads.has(from) and posts.district.roads.has(goal)
+  require posts.signage.roads.has(from) and posts.signage.roads.has(goal)
 
   // He's on time just when he gets there and every post that he followed was straight.
   claim (result.ending == :on_time) == (result.end == goal and were_straight(posts, result.steps))
-  claim if result.ending == :on_time { result.miles == posts.district.roads.distance(from, goal) }
+  claim if result.ending == :on_time { result.miles == posts.signage.roads.distance(from, goal) }
   claim result.miles == result.steps.sum(step => miles_of(posts, step))
   claim result.from == from and result.goal == goal and follows_signs(posts, result)
   claim tries_the_posts(posts, result)
 
   // What's said to have gone wrong did happen.
-  spec district = posts.district
+  spec signage = posts.signage
   claim match result.ending {
     :on_time => result.end == goal
-    :late => result.end == goal and result.miles > district.roads.distance(from, goal)
-    :wrong_village => result.end != goal and district.roads.is_village(result.end)
-    :no_sign => every arm in district.arms[result.end] { not arm.names(goal) }
+    :late => result.end == goal and result.miles > signage.roads.distance(from, goal)
+    :wrong_village => result.end != goal and signage.roads.is_village(result.end)
+    :no_sign => every arm in signage.arms[result.end] { not arm.names(goal) }
     :in_circles => result.passes(result.end)
   }
 
-  roads = posts.district.roads
+  roads = posts.signage.roads
   var trip = Journey { from, goal, steps: [], miles: 0, end: from, ending: :no_sign }
   while trip.end != goal {
     invariant trip.miles == trip.steps.sum(step => miles_of(posts, step))
@@ -99,13 +99,13 @@ pub fn drive(posts: Posts, from: Int, goal: Int) -> Journey {
       == were_straight(posts, trip.steps)
     invariant follows_signs(posts, trip)
     invariant if were_straight(posts, trip.steps) {
-      is_signed(district, from, goal) == is_signed(district, trip.end, goal)
+      is_signed(signage, from, goal) == is_signed(signage, trip.end, goal)
     }
 
     invariant if were_straight(posts, trip.steps) {
       every place: Int {
-        is_on_way(district, from, goal, place)
-          == (trip.passes(place) or is_on_way(district, trip.end, goal, place))
+        is_on_way(signage, from, goal, place)
+          == (trip.passes(place) or is_on_way(signage, trip.end, goal, place))
       }
     }
 
@@ -140,7 +140,7 @@ pub fn drive(posts: Posts, from: Int, goal: Int) -> Journey {
 
 // Each step begins where the last one ended, and leaves a post by the lane under the goal's arm.
 spec fn follows_signs(posts: Posts, journey: Journey) -> Bool {
-  roads = posts.district.roads
+  roads = posts.signage.roads
   (journey.steps.first()?.place else journey.end) == journey.from
     and every i, step in journey.steps {
       roads.has_exit(step.place, step.exit)
@@ -154,18 +154,18 @@ spec fn follows_signs(posts: Posts, journey: Journey) -> Bool {
 // Where the signs go all the way, nothing but a turned post can spoil his journey. If nothing does,
 // he passes every place that's on the way.
 spec fn tries_the_posts(posts: Posts, journey: Journey) -> Bool {
-  (district, from, goal) = (posts.district, journey.from, journey.goal)
+  (signage, from, goal) = (posts.signage, journey.from, journey.goal)
   is_on_time = journey.ending == :on_time
-  district.roads.has(from)
-    and district.roads.has(goal)
-    and is_on_time == (is_signed(district, from, goal) and were_straight(posts, journey.steps))
+  signage.roads.has(from)
+    and signage.roads.has(goal)
+    and is_on_time == (is_signed(signage, from, goal) and were_straight(posts, journey.steps))
     and (not is_on_time or every place: Int {
-      is_on_way(district, from, goal, place) == journey.passes(place)
+      is_on_way(signage, from, goal, place) == journey.passes(place)
     })
 }
 
 spec fn miles_of(posts: Posts, step: Step) -> Int {
-  posts.district.roads.exits.get(step.place)?.get(step.exit)?.miles else 0
+  posts.signage.roads.exits.get(step.place)?.get(step.exit)?.miles else 0
 }
 
 spec fn were_straight(posts: Posts, steps: [Step]) -> Bool {
@@ -173,22 +173,22 @@ spec fn were_straight(posts: Posts, steps: [Step]) -> Bool {
 }
 
 // Straight posts would take him from each of these villages to the next, and past every post.
-pub spec fn is_full_round(district: District, stops: [Int]) -> Bool {
-  roads = district.roads
+pub spec fn is_full_round(signage: Signage, stops: [Int]) -> Bool {
+  roads = signage.roads
   stops.size >= 2
     and (every stop in stops { roads.is_village(stop) })
     and (every i in 1..stops.size {
-      stops[i - 1] != stops[i] and is_signed(district, stops[i - 1], stops[i])
+      stops[i - 1] != stops[i] and is_signed(signage, stops[i - 1], stops[i])
     })
     and every place in 0..roads.size() {
       roads.is_village(place)
-        or any i in 1..stops.size { is_on_way(district, stops[i - 1], stops[i], place) }
+        or any i in 1..stops.size { is_on_way(signage, stops[i - 1], stops[i], place) }
     }
 }
 
 // Drives from each stop to the next, and gives up after the first journey that goes wrong.
 pub fn drive_round(posts: Posts, stops: [Int]) -> List<Journey> {
-  require stops.size >= 2 and every stop in stops { posts.district.roads.has(stop) }
+  require stops.size >= 2 and every stop in stops { posts.signage.roads.has(stop) }
   claim 1 <= result.size < stops.size
   claim every i, journey in result {
     (journey.from, journey.goal) == (stops[i], stops[i + 1])
@@ -214,15 +214,15 @@ pub fn drive_round(posts: Posts, stops: [Int]) -> List<Journey> {
 
 // A full round goes well just when every post is straight.
 pub proof fn round_tries_every_post(posts: Posts, stops: [Int]) {
-  require is_full_round(posts.district, stops)
+  require is_full_round(posts.signage, stops)
   claim went_well(drive_round(posts, stops)) == posts.are_straight()
 }
 
 // If it goes wrong, then a post that he followed on that very journey is turned.
 pub proof fn a_turned_post_misled_him(posts: Posts, stops: [Int], journey: Journey) {
-  require is_full_round(posts.district, stops)
+  require is_full_round(posts.signage, stops)
   require drive_round(posts, stops).has(journey) and journey.ending != :on_time
-  claim any place in journey.posts_followed(posts.district) {
+  claim any place in journey.posts_followed(posts.signage) {
     0 <= place < posts.turns.size and posts.turns[place] != 0
   }
 }
@@ -230,21 +230,21 @@ pub proof fn a_turned_post_misled_him(posts: Posts, stops: [Int], journey: Journ
 // The page tells of his last journey, and calls it a win if that was on time.
 pub fn went_well(journeys: [Journey]) -> Bool { journeys.last()?.ending == :on_time }
 
-pub fn Journey.posts_followed(self, district: District) -> List<Int> {
+pub fn Journey.posts_followed(self, signage: Signage) -> List<Int> {
   claim every place: Int {
-    result.has(place) == (@passes(place) and not district.roads.is_village(place))
+    result.has(place) == (@passes(place) and not signage.roads.is_village(place))
   }
 
-  @steps.map(step => step.place).filter(place => not district.roads.is_village(place))
+  @steps.map(step => step.place).filter(place => not signage.roads.is_village(place))
 }
 
 // Tries a round out, with every post straight.
-pub fn check_round(district: District, stops: [Int]) -> Bool {
-  claim if result { is_full_round(district, stops) }
+pub fn check_round(signage: Signage, stops: [Int]) -> Bool {
+  claim if result { is_full_round(signage, stops) }
 
-  roads = district.roads
+  roads = signage.roads
   if stops.size < 2 or not stops.all(stop => roads.is_village(stop)) { return false }
-  journeys = drive_round(Posts(district), stops)
+  journeys = drive_round(Posts(signage), stops)
   journeys.all(journey => journey.ending == :on_time and journey.from != journey.goal)
     and every place in 0..roads.size() {
       roads.is_village(place) or journeys.any(journey => journey.passes(place))
@@ -253,9 +253,9 @@ pub fn check_round(district: District, stops: [Int]) -> Bool {
 
 // Finds a short list of villages for him to call at, such that straight signs will take him from
 // each to the next and past every post. It needs no proof, since `check_round` tries its answer.
-pub fn plan_round(district: District) -> List<Int>? {
-  posts = Posts(district)
-  roads = district.roads
+pub fn plan_round(signage: Signage) -> List<Int>? {
+  posts = Posts(signage)
+  roads = signage.roads
   villages = List.filled_by(roads.size(), place => place).filter(place => roads.is_village(place))
   signed = villages
     .flat_map(from => villages.filter(goal => goal != from).map(goal => drive(posts, from, goal)))

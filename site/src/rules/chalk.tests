@@ -58,7 +58,7 @@ test "on long wanders, chalk has the miles that Walk there takes, unless there's
           if line.miles is not none or not walker.found.has(line.village) { continue }
           if not walker.ticked.has(post) { continue }
           miles = miles_by_walk_there(walker, post, line.village)
-          if miles == made.posts.district.roads.distance(post, line.village) {
+          if miles == made.posts.signage.roads.distance(post, line.village) {
             expected[line.village] = miles
           } else {
             withheld += 1

@@ -23,11 +23,11 @@ pub type Ramble {
   pub readonly posts_when_sent: Posts? = none,  // As they stood when she last sent for him.
   pub readonly is_over: Bool = false,
 }
-  claim @posts.district.roads.has_exit(@at, @came_by)
+  claim @posts.signage.roads.has_exit(@at, @came_by)
   claim @found.has(@at)
   // She has been to both ends of each lane that she has walked, so she has seen what a hint quotes.
   claim every step in @walked {
-    roads = @posts.district.roads
+    roads = @posts.signage.roads
     roads.has_exit(step.place, step.exit)
       and @found.has(step.place)
       and @found.has(roads.exits[step.place][step.exit].to)
@@ -35,16 +35,16 @@ pub type Ramble {
   // Nobody wins while a post is still turned, or can turn one afterward.
   claim if @is_over { @posts.are_straight() }
   claim if @posts_when_sent is some(sent) {
-    sent.district == @posts.district and sent.are_straight() == @is_over
+    sent.signage == @posts.signage and sent.are_straight() == @is_over
   } else {
     not @is_over
   }
 
 // She begins by walking the lane `start`.
 pub fn Ramble.new(take posts: Posts, start: Step) -> Ramble {
-  require posts.district.roads.has_exit(start.place, start.exit)
+  require posts.signage.roads.has_exit(start.place, start.exit)
   claim result.posts == old posts and not result.is_over
-  spec lane = (old posts).district.roads.exits[start.place][start.exit]
+  spec lane = (old posts).signage.roads.exits[start.place][start.exit]
   claim (result.at, result.came_by, result.miles) == (lane.to, lane.back, lane.miles)
   claim every place: Int {
     result.found.has(place) == (place == start.place or place == lane.to)
@@ -65,30 +65,28 @@ spec fn is_either_end(step: Step, out: Step, lane: Lane) -> Bool {
   step == out or step == Step { place: lane.to, exit: lane.back }
 }
 
-pub fn Ramble.lanes(self) -> read List<Lane> { @posts.district.roads.exits[@at] }
+pub fn Ramble.lanes(self) -> read List<Lane> { @posts.signage.roads.exits[@at] }
 
-pub fn Ramble.is_at_post(self) -> Bool { not @posts.district.roads.is_village(@at) }
+pub fn Ramble.is_at_post(self) -> Bool { not @posts.signage.roads.is_village(@at) }
 
 pub fn Ramble.has_walked(self, place: Int, exit: Int) -> Bool { @walked.has(Step { place, exit }) }
 
 pub fn Ramble.posts_found(self) -> List<Int> {
-  @found.filter(place => not @posts.district.roads.is_village(place))
+  @found.filter(place => not @posts.signage.roads.is_village(place))
 }
 
-pub fn Ramble.post_count(self) -> Int {
-  @posts.district.roads.exits.count(lanes => lanes.size != 1)
-}
+pub fn Ramble.post_count(self) -> Int { @posts.signage.roads.exits.count(lanes => lanes.size != 1) }
 
 pub fn Ramble.allows(self, move: Move) -> Bool {
   // Until she wins, she can take any lane and turn any post that she's at, so she's never stuck.
-  spec roads = @posts.district.roads
+  spec roads = @posts.signage.roads
   claim if move is :walk(exit) {
     result == (not @is_over and 0 <= exit < roads.exits[@at].size)
   }
 
   claim if move is :turn(_) { result == (not @is_over and not roads.is_village(@at)) }
   claim if move == :ask_for_hint {
-    result == (not @is_over and evidence.is_settled(@posts.district, :only(@walked), @at))
+    result == (not @is_over and evidence.is_settled(@posts.signage, :only(@walked), @at))
   }
 
   claim if move == :send_for_carrier {
@@ -98,10 +96,10 @@ pub fn Ramble.allows(self, move: Move) -> Bool {
   }
 
   not @is_over and match move {
-    :walk(exit) => @posts.district.roads.has_exit(@at, exit)
+    :walk(exit) => @posts.signage.roads.has_exit(@at, exit)
     :turn(_) | :tick => @is_at_post()
     :ask_for_hint => @known_evidence() is not none
-    :send_for_carrier => every place, lanes in @posts.district.roads.exits {
+    :send_for_carrier => every place, lanes in @posts.signage.roads.exits {
       lanes.size == 1 or @found.has(place)
     }
   }
@@ -110,7 +108,7 @@ pub fn Ramble.allows(self, move: Move) -> Bool {
 // Does nothing if the move isn't allowed.
 pub fn Ramble.make(edit self, move: Move) {
   // No move changes the lanes or the lettering, and a post only turns when she turns it.
-  claim @posts.district == old @posts.district
+  claim @posts.signage == old @posts.signage
   claim every place, turn in @posts.turns {
     turn == old @posts.turns[place] or (move is :turn(_) and place == old @at)
   }
@@ -178,9 +176,9 @@ pub fn Ramble.make(edit self, move: Move) {
 }
 
 fn Ramble.walk(edit self, exit: Int) {
-  require @posts.district.roads.has_exit(@at, exit)
+  require @posts.signage.roads.has_exit(@at, exit)
 
-  lane = @posts.district.roads.lane(@at, exit)
+  lane = @posts.signage.roads.lane(@at, exit)
   @walked.add(Step { place: @at, exit })
   @walked.add(Step { place: lane.to, exit: lane.back })
   if not @found.has(lane.to) { @found.push(lane.to) }
@@ -192,55 +190,55 @@ fn Ramble.walk(edit self, exit: Int) {
 // What settles the post that she's at, if anything that she has seen does. The simplest comes
 // first.
 pub fn Ramble.known_evidence(self) -> Evidence? {
-  spec district = @posts.district
-  claim (result is not none) == evidence.is_settled(district, :only(@walked), @at)
-  claim (result is some(:clue(_))) == evidence.has_clue_in(district, :only(@walked), @at)
+  spec signage = @posts.signage
+  claim (result is not none) == evidence.is_settled(signage, :only(@walked), @at)
+  claim (result is some(:clue(_))) == evidence.has_clue_in(signage, :only(@walked), @at)
   claim if result is some(:clue(clue)) {
-    clues.is_clue(district, @at, clue) and @has_walked(@at, clue.exit)
+    clues.is_clue(signage, @at, clue) and @has_walked(@at, clue.exit)
   }
 
   claim if result is some(:route(route)) {
-    routes.is_route(district, :only(@walked), @at, route) and every other: Route {
-      if routes.is_route(district, :only(@walked), @at, other) {
+    routes.is_route(signage, :only(@walked), @at, route) and every other: Route {
+      if routes.is_route(signage, :only(@walked), @at, other) {
         route.steps.size <= other.steps.size
       }
     }
   }
 
   claim if result is some(:ruling_out(bars)) {
-    not evidence.has_route_in(district, :only(@walked), @at)
-      and evidence.is_ruling(district, :only(@walked), @at, bars)
+    not evidence.has_route_in(signage, :only(@walked), @at)
+      and evidence.is_ruling(signage, :only(@walked), @at, bars)
   }
 
-  proof evidence.needs_no_help(district, :only(@walked), @at)
+  proof evidence.needs_no_help(signage, :only(@walked), @at)
   if not @is_at_post() { return none }
   if @known_clue() is some(clue) { return :clue(clue) }
-  if routes.find_route(@posts.district, :only(@walked), @at) is some(route) { return :route(route) }
+  if routes.find_route(@posts.signage, :only(@walked), @at) is some(route) { return :route(route) }
 
-  :ruling_out(try evidence.bars_for(@posts.district, :only(@walked), @at))
+  :ruling_out(try evidence.bars_for(@posts.signage, :only(@walked), @at))
 }
 
 // A clue to this post from a lane that she has walked, starting with the one that she came by.
 fn Ramble.known_clue(self) -> Clue? {
   claim if result is some(clue) {
-    clues.is_clue(@posts.district, @at, clue) and @has_walked(@at, clue.exit)
+    clues.is_clue(@posts.signage, @at, clue) and @has_walked(@at, clue.exit)
   }
 
   // No clue on any lane that she has walked is overlooked.
   claim if result is none {
     every clue: Clue {
-      not (clues.is_clue(@posts.district, @at, clue) and @has_walked(@at, clue.exit))
+      not (clues.is_clue(@posts.signage, @at, clue) and @has_walked(@at, clue.exit))
     }
   }
 
   for i in 0..@lanes().size {
     invariant every clue: Clue {
       is_tried = @came_by <= clue.exit < @came_by + i or clue.exit < @came_by + i - @lanes().size
-      not (is_tried and clues.is_clue(@posts.district, @at, clue) and @has_walked(@at, clue.exit))
+      not (is_tried and clues.is_clue(@posts.signage, @at, clue) and @has_walked(@at, clue.exit))
     }
 
     exit = (@came_by + i) % @lanes().size
-    if @has_walked(@at, exit) and clues.clue_along(@posts.district, @at, exit) is some(clue) {
+    if @has_walked(@at, exit) and clues.clue_along(@posts.signage, @at, exit) is some(clue) {
       return clue
     }
   }
@@ -250,7 +248,7 @@ fn Ramble.known_clue(self) -> Clue? {
 
 // The exits to take to a place, by the shortest way that she knows.
 pub fn Ramble.way_to(self, place: Int) -> List<Int>? {
-  roads = @posts.district.roads
+  roads = @posts.signage.roads
   var steps = List<Step>()
   for step in @walked { steps.push(step) }
   edges = steps.map(step => (step.place, roads.lane(step.place, step.exit).to))

@@ -1,9 +1,9 @@
-import ./district { District }
 import ./samples { triangle }
+import ./signage { Signage }
 
 // She starts in village 3 and walks to post 0, which is turned by one lane.
 fn after(moves: [Move]) -> Ramble {
-  var posts = Posts(District(triangle()))
+  var posts = Posts(Signage(triangle()))
   posts.turn(0, :clockwise)
   var ramble = Ramble(posts, Step { place: 3, exit: 0 })
   for move in moves { ramble.make(move) }
@@ -63,7 +63,7 @@ type Exit = Int where 0 <= it < 4
 fn known_miles(ramble: Ramble, from: Int, goal: Int, passed: [Int]) -> Int? {
   if from == goal { return 0 }
   var lengths = List<Int>()
-  for exit, lane in ramble.posts.district.roads.exits[from] {
+  for exit, lane in ramble.posts.signage.roads.exits[from] {
     if not ramble.has_walked(from, exit) or passed.has(lane.to) { continue }
     if known_miles(ramble, lane.to, goal, passed + [from]) is some(rest) {
       lengths.push(lane.miles + rest)

@@ -8,26 +8,26 @@ const to_village: List<Step> = [
 ]
 
 test "a route has two lanes or more, and stops at the first figure after that" {
-  district = District(triangle())
-  expect find_route(district, both_ways(district.roads, to_village[..1]), 0) is none
-  walked = both_ways(district.roads, to_village[..each(2, 3)])
-  expect find_route(district, walked, 0) == Route { village: 5, steps: to_village[..2] }
+  signage = Signage(triangle())
+  expect find_route(signage, both_ways(signage.roads, to_village[..1]), 0) is none
+  walked = both_ways(signage.roads, to_village[..each(2, 3)])
+  expect find_route(signage, walked, 0) == Route { village: 5, steps: to_village[..2] }
 }
 
 test "a route needs the figures at its ends, and not those between" {
-  var district = District(triangle())
-  district.wear(1, 2, 0)
-  district.wear(2, 2, 0)
-  expect find_route(district, both_ways(district.roads, to_village[..2]), 0) is none
-  walked = both_ways(district.roads, to_village)
-  expect find_route(district, walked, 0) == Route { village: 5, steps: to_village }
-  district.wear(0, 1, 1)
-  expect find_route(district, walked, 0) is none
+  var signage = Signage(triangle())
+  signage.wear(1, 2, 0)
+  signage.wear(2, 2, 0)
+  expect find_route(signage, both_ways(signage.roads, to_village[..2]), 0) is none
+  walked = both_ways(signage.roads, to_village)
+  expect find_route(signage, walked, 0) == Route { village: 5, steps: to_village }
+  signage.wear(0, 1, 1)
+  expect find_route(signage, walked, 0) is none
 }
 
 test "a way round is no route, and nor is one with a lane that she hasn't walked" {
-  district = District(triangle())
+  signage = Signage(triangle())
   by_road = Step { place: 0, exit: 2 }
-  walked = both_ways(district.roads, [to_village[0], by_road, to_village[2]])
-  expect find_route(district, walked, 0) is none
+  walked = both_ways(signage.roads, [to_village[0], by_road, to_village[2]])
+  expect find_route(signage, walked, 0) is none
 }

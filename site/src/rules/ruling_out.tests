@@ -4,22 +4,22 @@ import ./samples { both_ways, overgrown }
 const to_posts: List<Step> = [Step { place: 1, exit: 0 }, Step { place: 1, exit: 2 }]
 
 test "one neighbour can rule out two positions, with no figure to be read" {
-  district = overgrown([0, 1, 2])
-  walked = both_ways(district.roads, to_posts)
+  signage = overgrown([0, 1, 2])
+  walked = both_ways(signage.roads, to_posts)
   bars: List<Bar> = [Bar { exit: 0, village: 4 }, Bar { exit: 0, village: 5 }]
-  expect rule_out(district, walked, [0], 1) == bars
+  expect rule_out(signage, walked, [0], 1) == bars
 
   // Post 2 adds nothing that's needed.
-  expect rule_out(district, walked, [2, 0], 1) == bars
+  expect rule_out(signage, walked, [2, 0], 1) == bars
 }
 
 test "two positions ruled out aren't enough at a crossroads" {
-  district = overgrown([0])
-  expect rule_out(district, both_ways(district.roads, to_posts), [1], 0) is none
+  signage = overgrown([0])
+  expect rule_out(signage, both_ways(signage.roads, to_posts), [1], 0) is none
 }
 
 test "a neighbour rules nothing out unless it's settled, and she has walked the lane to it" {
-  district = overgrown([1])
-  expect rule_out(district, both_ways(district.roads, to_posts), [], 1) is none
-  expect rule_out(district, both_ways(district.roads, to_posts[1..]), [0], 1) is none
+  signage = overgrown([1])
+  expect rule_out(signage, both_ways(signage.roads, to_posts), [], 1) is none
+  expect rule_out(signage, both_ways(signage.roads, to_posts[1..]), [0], 1) is none
 }

@@ -1,6 +1,6 @@
 // Small districts for the tests of the rules.
-import ./district { Arm, District }
 import ./roads { Lane, Roads, Step }
+import ./signage { Arm, Signage }
 import ./walked { Walked }
 
 // Each lane is (one end, the other end, miles). A place's exits come in the order given.
@@ -40,13 +40,13 @@ pub fn both_ways(roads: Roads, steps: [Step]) -> Walked {
 }
 
 // The triangle, with lichen over every figure on these posts.
-pub fn overgrown(posts: [Int]) -> District {
-  var district = District(triangle())
+pub fn overgrown(posts: [Int]) -> Signage {
+  var signage = Signage(triangle())
   for place in posts {
-    for exit, arm in copy district.arms[place] {
-      for row in 0..arm.lines.size { district.wear(place, exit, row) }
+    for exit, arm in copy signage.arms[place] {
+      for row in 0..arm.lines.size { signage.wear(place, exit, row) }
     }
   }
 
-  district
+  signage
 }

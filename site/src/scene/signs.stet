@@ -1,5 +1,5 @@
 // The fingerposts and the villages' name boards, drawn in centimetres.
-import ../rules/district { Arm, Line }
+import ../rules/signage { Arm, Line }
 
 // `arms` are as they stand, going clockwise, and the first is `angle` degrees clockwise from
 // pointing straight away from the eye. From far off, the lettering can't be made out. The arm

@@ -1,4 +1,5 @@
-// What the signposts say. This is how the county put them up, and posts.stet has how they stand.
+// The roads, and what their signposts say. This is how the county put them up, and posts.stet has
+// how they stand.
 import ./roads { Roads, distance_is_shortest, is_shortest }
 
 // A line of lettering. It has no miles if lichen has grown over the figure.
@@ -14,7 +15,7 @@ pub fn Arm.names(self, village: Int) -> Bool {
 }
 
 // `arms[place][exit]` belongs over that exit. A village has no post, so its one arm is blank.
-pub type District { pub readonly roads: Roads, pub readonly arms: List<List<Arm>> }
+pub type Signage { pub readonly roads: Roads, pub readonly arms: List<List<Arm>> }
   claim @arms.size == @roads.size()
   claim every place, post in @arms { post.size == @roads.exits[place].size }
   claim every place, post in @arms {
@@ -51,11 +52,11 @@ fn is_only_best_way(roads: Roads, place: Int, exit: Int, village: Int) -> Bool {
 
 const lines_per_arm = 2
 
-pub fn District.new(take roads: Roads) -> District {
+pub fn Signage.new(take roads: Roads) -> Signage {
   claim result.roads == old roads
 
   arms = List.filled_by(roads.size(), place => letter_post(roads, place))
-  District { roads, arms }
+  Signage { roads, arms }
 }
 
 fn letter_post(roads: Roads, place: Int) -> List<Arm> {
@@ -90,7 +91,7 @@ fn letter_arm(roads: Roads, place: Int, exit: Int) -> Arm {
 }
 
 // Lets lichen grow over one figure.
-pub fn District.wear(edit self, place: Int, exit: Int, row: Int) {
+pub fn Signage.wear(edit self, place: Int, exit: Int, row: Int) {
   require @roads.has_exit(place, exit) and 0 <= row < @arms[place][exit].lines.size
   claim @roads == old @roads
 
@@ -99,7 +100,7 @@ pub fn District.wear(edit self, place: Int, exit: Int, row: Int) {
 
 // How far the village is from a place, if a rambler who stood there could read that. It doesn't
 // depend on which way the post faces.
-pub fn District.reading(self, place: Int, village: Int) -> Int? {
+pub fn Signage.reading(self, place: Int, village: Int) -> Int? {
   require @roads.has(place) and @roads.has(village)
   claim if result is some(miles) { miles == @roads.distance(place, village) }
   claim if result is some(miles) and place != village {
@@ -124,16 +125,16 @@ pub fn District.reading(self, place: Int, village: Int) -> Int? {
 }
 
 // The brief's first rule: every figure on every arm is the shortest distance by road.
-pub proof fn mileages_are_shortest(district: District, place: Int, exit: Int, line: Line) {
-  require district.roads.has_exit(place, exit) and district.arms[place][exit].lines.has(line)
-  claim if line.miles is some(miles) { is_shortest(district.roads, place, line.village, miles) }
+pub proof fn mileages_are_shortest(signage: Signage, place: Int, exit: Int, line: Line) {
+  require signage.roads.has_exit(place, exit) and signage.arms[place][exit].lines.has(line)
+  claim if line.miles is some(miles) { is_shortest(signage.roads, place, line.village, miles) }
 
   // Nobody who follows a straight arm goes a yard too far, and any other lane would be longer.
-  claim every other, lane in district.roads.exits[place] {
-    by_lane = lane.miles + district.roads.distance(lane.to, line.village)
-    best = district.roads.distance(place, line.village)
+  claim every other, lane in signage.roads.exits[place] {
+    by_lane = lane.miles + signage.roads.distance(lane.to, line.village)
+    best = signage.roads.distance(place, line.village)
     if other == exit { by_lane == best } else { by_lane > best }
   }
 
-  distance_is_shortest(district.roads, place, line.village)
+  distance_is_shortest(signage.roads, place, line.village)
 }
