@@ -1,7 +1,7 @@
 import test_tabs { css, wait }
+import ./district { District }
 import ./helpers { choose_district, head, hear_report, open_game, open_saved, text_of, walk }
 import ./playthrough
-import ./puzzle
 import ./record { Record }
 import ./walks { grand_tour, moves_along }
 
@@ -140,7 +140,7 @@ test "a district can be solved from what the page shows, lichen and all" {
 test "with every lane walked, an expedition can be won by doing as Hint says" {
   set_time_limit(300s)
   number = each(1, 500, 999)
-  tour = grand_tour(puzzle.make(:expedition, number))
+  tour = grand_tour(District(:expedition, number))
   tab = open_saved(Record { outing: :expedition, number, moves: moves_along(tour) })
 
   var hints = Map<Int, Text>()

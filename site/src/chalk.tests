@@ -1,9 +1,9 @@
 // Chalk as the page shows it: on the post in the view, on the cards and in the notebook.
 import test_tabs { BrowserTab, css, wait }
+import ./district { District }
 import ./helpers {
   head, hear_report, lines_on, near_arm, near_arms, open_saved, open_stored, text_of,
 }
-import ./puzzle
 import ./record { Record }
 import ./rules/ramble { Move }
 import ./walks { partial_tour }
@@ -132,7 +132,7 @@ test "a figure keeps its lichen while she only knows the long way round" {
 
 test "a win fills her map in, but her notes keep just the chalk that they had" {
   set_time_limit(120s)
-  district = puzzle.make(:expedition, 1)
+  district = District(:expedition, 1)
 
   // She leaves out every other village, and ties a ribbon on each post as she leaves it.
   var walker = record.replay(district, []), moves = List<Move>()

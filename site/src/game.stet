@@ -1,8 +1,8 @@
 // The game that's being played, and the rambler's movements.
 import storage
 import ./delivery
+import ./district { District, Number, Outing }
 import ./land/point { mix_bearings }
-import ./puzzle { Number, Outing }
 import ./record { Record }
 import ./rules/chalk
 import ./rules/posts { Spin }
@@ -28,7 +28,7 @@ pub var is_loss_shown = @saved.is_unreadable
 
 pub fn dismiss_loss() { @is_loss_shown = false }
 
-pub live district = puzzle.make(@outing, @number)
+pub live district = District(@outing, @number)
 pub live hedges = scenery.plant(@district.land)
 
 pub var walker = record.replay(@district, @moves)

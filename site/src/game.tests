@@ -321,7 +321,7 @@ test "a move that's been saved stays saved, unless she's warned and gives the di
         is_warned = tab.is_visible("This gives up the district that you're in.")
         tab.click("Set off")
         press_if_shown(tab, "Cancel")
-        is_won = record.replay(puzzle.make(before.outing, before.number), before.moves).is_over
+        is_won = record.replay(District(before.outing, before.number), before.moves).is_over
         if is_warned or is_won or before.moves.is_empty() { continue }
       }
     }

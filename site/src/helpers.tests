@@ -14,8 +14,8 @@
 // posts 2 and 3 are turned by two, and post 1 is straight.
 import json
 import test_tabs { BoundingBox, BrowserTab, css, open_blank_tab, open_tab, wait }
+import ./district { District, Number, Outing }
 import ./land/point { Point }
-import ./puzzle { Number, Outing, Puzzle }
 import ./record { Record }
 import ./rules/ramble { Move }
 
@@ -65,11 +65,11 @@ pub fn open_near_end() -> BrowserTab { open_saved(Record { moves: to_near_end })
 
 // Starts a district from the dialog. It also returns the district as it was made, to compare with
 // what the page shows of it.
-pub fn open_district(outing: Outing, number: Number) -> (BrowserTab, Puzzle) {
+pub fn open_district(outing: Outing, number: Number) -> (BrowserTab, District) {
   tab = open_game()
   tab.set_frame_rate(1)
   choose_district(tab, outing.title, number)
-  (tab, puzzle.make(outing, number))
+  (tab, District(outing, number))
 }
 
 // ---- Playing

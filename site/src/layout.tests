@@ -1,10 +1,10 @@
 // How the whole page is laid out in windows of each shape, at the usual font size. The scripts in
 // test/ try other font sizes.
 import test_tabs { BoundingBox, BrowserTab, css, wait }
+import ./district { District, Number }
 import ./helpers {
   Device, head, is_within, near_arms, open_game, open_saved, open_stored, text_of, walk, window_of,
 }
-import ./puzzle { Number }
 import ./record { Record }
 import ./walks { grand_tour, moves_along }
 
@@ -169,7 +169,7 @@ const longest_hints: List<(Number, Int, Int)> = [(711, 44, 313), (54, 42, 253)]
 
 // An expedition, after this many lanes of its grand tour.
 fn part_toured(number: Number, lanes: Int) -> Record {
-  moves = moves_along(grand_tour(puzzle.make(:expedition, number))[..lanes])
+  moves = moves_along(grand_tour(District(:expedition, number))[..lanes])
   Record { outing: :expedition, number, moves }
 }
 

@@ -1,7 +1,7 @@
 // What's saved of a game. Its moves are played again through the rules, so nothing that's been
 // written in the browser's storage can make a game that breaks them.
 import json { Json }
-import ./puzzle { Number, Outing, Puzzle }
+import ./district { District, Number, Outing }
 import ./rules/carrier { Journey }
 import ./rules/evidence
 import ./rules/ramble { Move, Ramble }
@@ -10,7 +10,7 @@ import ./rules/roads { Step }
 pub data Record { outing: Outing = :stroll, number: Number = 1, moves: List<Move> = [] }
 pub Record is Json
 
-pub fn replay(district: Puzzle, moves: [Move]) -> Ramble {
+pub fn replay(district: District, moves: [Move]) -> Ramble {
   claim result.posts.signage == district.posts.signage
 
   var walker = Ramble(district.posts, district.start)
@@ -19,7 +19,7 @@ pub fn replay(district: Puzzle, moves: [Move]) -> Ramble {
 }
 
 // In any district, once she has walked every lane, Hint can explain whichever post she's at.
-pub proof fn she_never_has_to_guess(district: Puzzle, walker: Ramble) {
+pub proof fn she_never_has_to_guess(district: District, walker: Ramble) {
   spec signage = district.posts.signage
 
   require walker.posts.signage == signage and walker.is_at_post()
@@ -33,7 +33,7 @@ pub proof fn she_never_has_to_guess(district: Puzzle, walker: Ramble) {
 }
 
 // The carrier's journeys the last time that she sent for him, if she has.
-pub fn last_round(district: Puzzle, walker: Ramble) -> List<Journey> {
+pub fn last_round(district: District, walker: Ramble) -> List<Journey> {
   require walker.posts.signage == district.posts.signage
   claim result
     == if walker.posts_when_sent is some(sent) {

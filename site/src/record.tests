@@ -8,7 +8,7 @@ import ./words
 // All that a player could notice of a district, apart from the bends in its lanes. Each place has
 // a line, and each lane has its direction, its length, where it goes and the arm that belongs
 // there.
-fn written_out(district: Puzzle) -> List<Text> {
+fn written_out(district: District) -> List<Text> {
   places = List.filled_by(district.land.sites.size, place => {
     site = district.land.sites[place]
     arms = lettering(district.posts.signage.arms[place])
@@ -26,7 +26,7 @@ fn written_out(district: Puzzle) -> List<Text> {
 }
 
 test "the seventh ramble is as it was published" {
-  expect written_out(puzzle.make(:ramble, 7)) == [
+  expect written_out(District(:ramble, 7)) == [
     "0 turned 2: east 2 to 6 [12:? 11:8], south 3 to 5 [10:6 14:15], west 4 to 2 [], north 6 to 1 [8:8]",
     "1 turned 0: south-east 6 to 0 [10:12 12:13], west 3 to 3 [9:5], north 2 to 8 [8:2]",
     "2 turned 2: east 4 to 0 [10:10 12:?], south 6 to 4 [14:13 13:15], north-west 5 to 3 [9:? 8:10]",
@@ -48,9 +48,7 @@ test "the seventh ramble is as it was published" {
 
 fn fingerprint(outing: Outing) -> Text {
   var hash = Sha256()
-  for number in 1..=999 {
-    hash.add(written_out(puzzle.make(outing, number)).join("\n"))
-  }
+  for number in 1..=999 { hash.add(written_out(District(outing, number)).join("\n")) }
 
   codec.hex(hash.digest()[..8])
 }

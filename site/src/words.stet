@@ -1,5 +1,5 @@
 // What things are called.
-import ./puzzle { Puzzle }
+import ./district { District }
 import ./rules/carrier { Journey }
 import ./rules/clues { Clue }
 import ./rules/ramble { Ramble }
@@ -31,12 +31,12 @@ pub fn letter(walker: Ramble, place: Int) -> Text {
   "ABCDEFGHIJKLMNOPQRSTUVWXYZ"[index..index + 1]
 }
 
-pub fn place_name(district: Puzzle, walker: Ramble, place: Int) -> Text {
+pub fn place_name(district: District, walker: Ramble, place: Int) -> Text {
   district.names.get(place) else "Post {letter(walker, place)}"
 }
 
 // What to think about where she's standing. It never says whether the post is right.
-pub fn prompt(district: Puzzle, walker: Ramble) -> Text {
+pub fn prompt(district: District, walker: Ramble) -> Text {
   lane = walker.lanes()[walker.came_by]
   (from, length) = (place_name(district, walker, lane.to), miles(lane.miles))
   if not walker.is_at_post() {
@@ -60,7 +60,7 @@ pub fn prompt(district: Puzzle, walker: Ramble) -> Text {
 }
 
 // Reasons from what she has seen to where one arm belongs.
-pub fn hint(district: Puzzle, walker: Ramble) -> Text {
+pub fn hint(district: District, walker: Ramble) -> Text {
   evidence = walker.known_evidence()
     else return "Hint can't settle this post yet. Try a lane that you haven't walked."
 
@@ -74,11 +74,11 @@ pub fn hint(district: Puzzle, walker: Ramble) -> Text {
   "{reason} {if is_there { "It's there now." } else { "It isn't there yet." }}"
 }
 
-fn direction_of(district: Puzzle, walker: Ramble, exit: Int) -> Text {
+fn direction_of(district: District, walker: Ramble, exit: Int) -> Text {
   compass(district.land.sites[walker.at].bearing(exit))
 }
 
-fn explain_clue(district: Puzzle, walker: Ramble, clue: Clue) -> Text {
+fn explain_clue(district: District, walker: Ramble, clue: Clue) -> Text {
   lane = walker.lanes()[clue.exit]
   village = place_name(district, walker, clue.village)
   direction = direction_of(district, walker, clue.exit)
@@ -91,7 +91,7 @@ fn explain_clue(district: Puzzle, walker: Ramble, clue: Clue) -> Text {
   }
 }
 
-fn explain_route(district: Puzzle, walker: Ramble, route: Route) -> Text {
+fn explain_route(district: District, walker: Ramble, route: Route) -> Text {
   signage = walker.posts.signage
   lanes = route.steps.map(step => signage.roads.lane(step.place, step.exit))
   end = lanes[lanes.size - 1].to
@@ -107,7 +107,7 @@ fn explain_route(district: Puzzle, walker: Ramble, route: Route) -> Text {
 }
 
 // Each neighbour gets a sentence. The last is about the lane to the first of them.
-fn explain_ruling_out(district: Puzzle, walker: Ramble, bars: [Bar]) -> Text {
+fn explain_ruling_out(district: District, walker: Ramble, bars: [Bar]) -> Text {
   var sentences = List<Text>()
   for exit in Set.of(bars.map(bar => bar.exit)) {
     neighbour = place_name(district, walker, walker.lanes()[exit].to)
@@ -138,7 +138,7 @@ fn explain_ruling_out(district: Puzzle, walker: Ramble, bars: [Bar]) -> Text {
   "{sentences.join(" ")} {arm} belongs {direction_of(district, walker, bars[0].exit)}."
 }
 
-pub fn mishap(district: Puzzle, walker: Ramble, journey: Journey) -> Text {
+pub fn mishap(district: District, walker: Ramble, journey: Journey) -> Text {
   goal = place_name(district, walker, journey.goal)
   end = place_name(district, walker, journey.end)
   best = walker.posts.signage.roads.distance(journey.from, journey.goal)
@@ -152,14 +152,14 @@ pub fn mishap(district: Puzzle, walker: Ramble, journey: Journey) -> Text {
 }
 
 // `carrier.a_turned_post_misled_him` proves that one of these is turned.
-pub fn suspects(district: Puzzle, walker: Ramble, journey: Journey) -> Text {
+pub fn suspects(district: District, walker: Ramble, journey: Journey) -> Text {
   letters =
     journey.posts_followed(district.posts.signage).map(place => letter(walker, place)).sorted()
   if letters.size == 1 { return "Post {letters[0]} misled him." }
   "At least one of Posts {listed(letters)} misled him."
 }
 
-pub fn summary(district: Puzzle, walker: Ramble) -> Text {
+pub fn summary(district: District, walker: Ramble) -> Text {
   turned = district.posts.turns.count(turn => turn != 0)
   hints = if walker.hinted.is_empty() {
     "no hints"

@@ -1,12 +1,12 @@
 import random
+import ./district { Number, Outing }
 import ./model { Match }
-import ./puzzle { Number, Outing }
 import ./rules/carrier
 import ./rules/roads { Step }
 import ./walks { grand_tour }
 
 test "a mishap is told with the right places and miles" {
-  district = puzzle.make(:stroll, 1)
+  district = District(:stroll, 1)
   var walker = Ramble(district.posts, district.start)
   for exit in [2, 0, 0] { walker.make(:walk(exit)) }
 
@@ -21,7 +21,7 @@ test "a mishap is told with the right places and miles" {
 }
 
 // What a hint should say of a clue or a route.
-fn told(district: Puzzle, walker: Ramble, found: Match) -> Text {
+fn told(district: District, walker: Ramble, found: Match) -> Text {
   (name, end) = (district.names[found.village], place_name(district, walker, found.end))
   direction = compass(district.land.sites[walker.at].bearing(found.steps[0].exit))
   if found.steps.size == 1 {
@@ -52,7 +52,7 @@ fn told(district: Puzzle, walker: Ramble, found: Match) -> Text {
 }
 
 // Follows a hint that rules out, as a reader would, and checks each sentence of it.
-fn check_ruling(district: Puzzle, walker: Ramble, walked: [Step], reason: Str) {
+fn check_ruling(district: District, walker: Ramble, walked: [Step], reason: Str) {
   neighbours = model.settle(walker.posts, walked, without: walker.at)
   site = district.land.sites[walker.at]
   directions = List.filled_by(site.exit_count, exit => compass(site.bearing(exit)))
@@ -79,7 +79,7 @@ fn check_ruling(district: Puzzle, walker: Ramble, walked: [Step], reason: Str) {
 }
 
 // Compares the hint where she stands with the model, and returns what sort it was.
-fn check_hint(district: Puzzle, walker: Ramble, walked: [Step]) -> Text {
+fn check_hint(district: District, walker: Ramble, walked: [Step]) -> Text {
   said = hint(district, walker)
   position = model.settle(walker.posts, walked).get(walker.at) else {
     expect said == "Hint can't settle this post yet. Try a lane that you haven't walked."
@@ -109,7 +109,7 @@ test "on long wanders, Hint explains just the posts that are settled, truly and 
   outing = each(Outing.ramble, Outing.trek, Outing.expedition)
   var sorts = Set<Text>()
   for number in 1..=100 {
-    district = puzzle.make(outing, number)
+    district = District(outing, number)
     first = district.land.exits[district.start.place][0]
     var walker = Ramble(district.posts, district.start), rng = random.new(number)
     var walked: List<Step> = [Step { place: first.to, exit: first.back }]
@@ -135,7 +135,7 @@ test "on long wanders, Hint explains just the posts that are settled, truly and 
 }
 
 // She has been everywhere, and has left each post turned by this many lanes.
-fn left_turned(district: Puzzle, turns: [Int]) -> Ramble {
+fn left_turned(district: District, turns: [Int]) -> Ramble {
   var walker = Ramble(district.posts, district.start)
   for step in grand_tour(district) {
     while walker.is_at_post() and walker.posts.turns[step.place] != turns[step.place] {
@@ -149,7 +149,7 @@ fn left_turned(district: Puzzle, turns: [Int]) -> Ramble {
 }
 
 // Sends for the carrier, and returns the posts that the page would blame.
-fn blamed(district: Puzzle, turns: [Int]) -> List<Int> {
+fn blamed(district: District, turns: [Int]) -> List<Int> {
   var walker = left_turned(district, turns)
   walker.make(:send_for_carrier)
   journeys = carrier.drive_round(walker.posts, district.round)
@@ -162,7 +162,7 @@ fn blamed(district: Puzzle, turns: [Int]) -> List<Int> {
 
 test "if she leaves just one post turned, by any amount, it's among those that are blamed" {
   outing = each(Outing.stroll, Outing.ramble, Outing.trek, Outing.expedition)
-  district = puzzle.make(outing, each(1..=10))
+  district = District(outing, each(1..=10))
   for post in 0..outing.junctions {
     for lanes in 1..district.land.exits[post].size {
       turns = List.filled_by(outing.junctions, other => if other == post { lanes } else { 0 })
@@ -176,7 +176,7 @@ test "however she leaves the posts, she wins or a turned one is blamed" (
   number: Number,
   spins: List<(u8, u8)>,
 ) {
-  district = puzzle.make(outing, number)
+  district = District(outing, number)
   var turns = List.filled(outing.junctions, 0)
   for (which, lanes) in spins {
     post = Int(which) % outing.junctions

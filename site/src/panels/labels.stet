@@ -1,7 +1,7 @@
 // Where the stubs, the villages' names, the posts' badges and the carrier's cart go on the map.
+import ../district { District }
 import ../land/land { Land, Site }
 import ../land/point { Point, along }
-import ../puzzle { Puzzle }
 import ../rules/roads { Step }
 import ./sheet { Sheet }
 
@@ -103,7 +103,7 @@ fn choices_for(name: Str, site: Site, paper: Sheet) -> List<Patch> {
 // takes the first choice that covers least, and then chooses again once it has seen where the
 // others went.
 pub fn place_names(
-  district: Puzzle,
+  district: District,
   places: [Int],
   stubs: [Step],
   paper: Sheet,
@@ -129,7 +129,7 @@ pub fn place_names(
   offsets
 }
 
-fn names_on(district: Puzzle, places: [Int], stubs: [Step], paper: Sheet) -> Map<Int, Patch> {
+fn names_on(district: District, places: [Int], stubs: [Step], paper: Sheet) -> Map<Int, Patch> {
   var names = Map<Int, Patch>()
   for village, offset in place_names(district, places, stubs, paper) {
     names[village] = Patch {
@@ -149,7 +149,7 @@ const badge_gap = 16.0
 // For each post among `places`, how far its badge would be from it. It goes between two of the
 // post's lanes, wherever it covers least.
 pub fn place_badges(
-  district: Puzzle,
+  district: District,
   places: [Int],
   stubs: [Step],
   paper: Sheet,
@@ -186,7 +186,7 @@ const tight_gap = 24.0
 // How far the cart is drawn from `at`, where he pulls up at the place `stop`. It would hide a
 // post's letter or a village's house, so it stands to one side, wherever it covers least.
 pub fn park_cart(
-  district: Puzzle,
+  district: District,
   places: [Int],
   stubs: [Step],
   paper: Sheet,

@@ -1,4 +1,4 @@
-import ../puzzle { Outing }
+import ../district { Outing }
 import ../rules/roads { Step }
 import ../scene/cart
 import ../walks { explore, grand_tour }
@@ -16,7 +16,7 @@ fn touch(a: Mark, b: Mark) -> Bool {
 }
 
 // The lanes from these places, apart from the ones that she has walked either way.
-fn stubs_of(district: Puzzle, places: [Int], walked: [Step]) -> List<Step> {
+fn stubs_of(district: District, places: [Int], walked: [Step]) -> List<Step> {
   var stubs = List<Step>()
   for place in places {
     for exit, lane in district.land.exits[place] {
@@ -29,13 +29,13 @@ fn stubs_of(district: Puzzle, places: [Int], walked: [Step]) -> List<Step> {
 }
 
 // The stubs that a map of these places has, however many lanes she has walked between them.
-fn ways_off(district: Puzzle, places: [Int]) -> List<Step> {
+fn ways_off(district: District, places: [Int]) -> List<Step> {
   stubs_of(district, places, [])
     .filter(step => not places.has(district.land.exits[step.place][step.exit].to))
 }
 
 // What would make a name, a mileage or a stub hard to read, on a map of these places.
-fn faults(district: Puzzle, places: [Int], stubs: [Step]) -> List<Text> {
+fn faults(district: District, places: [Int], stubs: [Step]) -> List<Text> {
   paper = sheet.fit(places.map(place => district.land.sites[place].at))
   offsets = place_names(district, places, stubs, paper)
   var marks = List<Mark>(), names = List<Mark>(), found = List<Text>()
@@ -100,7 +100,7 @@ test "in every district, the names and the stubs stay clear of all else as the m
   outing = each(Outing.stroll, Outing.ramble, Outing.trek, Outing.expedition)
   var spoiled = List<Text>()
   for number in 1..=999 {
-    district = puzzle.make(outing, number)
+    district = District(outing, number)
     var places: List<Int> = [district.start.place]
     steps = [district.start]
       + if is_tour { grand_tour(district) } else { explore(district, number, 60) }
@@ -118,7 +118,7 @@ test "in every district, the names and the stubs stay clear of all else as the m
 }
 
 // What's wrong with the cart's place, on a map of these places, once he has come down a lane.
-fn cart_faults(district: Puzzle, places: [Int], last_step: Step) -> List<Text> {
+fn cart_faults(district: District, places: [Int], last_step: Step) -> List<Text> {
   paper = sheet.fit(places.map(place => district.land.sites[place].at))
   stop = district.land.exits[last_step.place][last_step.exit].to
   path = cart.plan_drive(district.land, [last_step]).path
@@ -163,7 +163,7 @@ test "wherever he stops in any district, the cart is close by, and hides no lett
   outing = each(Outing.stroll, Outing.ramble, Outing.trek, Outing.expedition)
   var spoiled = List<Text>()
   for number in 1..=999 {
-    district = puzzle.make(outing, number)
+    district = District(outing, number)
     everywhere = List.filled_by(district.land.sites.size, place => place)
     for stop, lanes in district.land.exits {
       way_in = lanes[number % lanes.size]
@@ -188,7 +188,7 @@ test "the names stay clear of the posts and all else, as the carrier adds villag
   outing = each(Outing.stroll, Outing.ramble, Outing.trek, Outing.expedition)
   var spoiled = List<Text>()
   for number in 1..=999 {
-    district = puzzle.make(outing, number)
+    district = District(outing, number)
     var places = [district.start.place] + List.filled_by(outing.junctions, post => post)
     stubs = ways_off(district, places)
     for village in district.round {
@@ -215,7 +215,7 @@ test "on every district's full map, a badge is nearest its own post, and hides n
   outing = each(Outing.stroll, Outing.ramble, Outing.trek, Outing.expedition)
   var spoiled = List<Text>()
   for number in 1..=999 {
-    district = puzzle.make(outing, number)
+    district = District(outing, number)
     places = List.filled_by(district.land.sites.size, place => place)
     paper = sheet.fit(district.land.sites.map(site => site.at))
     spots = district.land.sites.map(site => paper.spot(site.at))
@@ -250,7 +250,7 @@ test "on every district's full map, no mileage hides a post's letter or another 
   outing = each(Outing.stroll, Outing.ramble, Outing.trek, Outing.expedition)
   var spoiled = List<Text>()
   for number in 1..=999 {
-    district = puzzle.make(outing, number)
+    district = District(outing, number)
     paper = sheet.fit(district.land.sites.map(site => site.at))
     var lettering = district.land.sites[..outing.junctions].map(
       site => mark("a letter", paper.spot(site.at), 12.0, 12.0)

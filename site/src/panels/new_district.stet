@@ -1,7 +1,7 @@
 // The dialog for choosing another district.
 import widgets/dialog { Dialog }
+import ../district { Number, Outing }
 import ../game
-import ../puzzle { Number, Outing }
 
 var is_open = false
 var outing = Outing.stroll

@@ -1,4 +1,5 @@
 import test_tabs { BrowserTab, css, wait }
+import ../district { District }
 import ../helpers {
   choose_district, head, hear_report, is_within, open_game, open_near_end, open_saved, text_of,
   walk, window_of,
@@ -68,7 +69,7 @@ test "after a win, the next size up is suggested" {
 
 test "after a trek or an expedition is won, an expedition is suggested" {
   size = each(Outing.trek, Outing.expedition)
-  (moves, _) = partial_tour(puzzle.make(size, 1), true)
+  (moves, _) = partial_tour(District(size, 1), true)
   tab = open_saved(Record { outing: size, moves })
   hear_report(tab)
   tab.click("Another district")

@@ -1,8 +1,8 @@
 import test_tabs { BrowserTab, css, wait }
+import ../district { District, Outing }
 import ../helpers {
   Device, hear_report, open_district, open_game, open_near_end, open_saved, text_of, walk,
 }
-import ../puzzle { Outing }
 import ../record { Record }
 import ../walks { grand_tour, names_for, partial_tour }
 
@@ -140,7 +140,7 @@ test "at any time, a place is a button just if she has been there, and then it o
   set_time_limit(300s)
   (outing, number) = each((Outing.stroll, 1), (Outing.ramble, 7))
   time = Time.all[each(0..5)]
-  district = puzzle.make(outing, number)
+  district = District(outing, number)
   (moves, visits) = partial_tour(district, time.is_mended)
   names = names_for(district, visits)
   tab = open_saved(Record { outing, number, moves })
@@ -176,7 +176,7 @@ test "whatever she reads while he's out, his round goes just as if she'd only wa
   readings: Readings,
 ) {
   set_time_limit(300s)
-  game = Record { moves: partial_tour(puzzle.make(:stroll, 1), is_mended).0 }
+  game = Record { moves: partial_tour(District(:stroll, 1), is_mended).0 }
   (reader, watcher) = (open_saved(game), open_saved(game, device: Device { browser: "friend" }))
   for tab in [reader, watcher] { tab.click("Send for the carrier") }
   places = ["Oakley", "Post A", "Post B", "Post C", "Post D"]

@@ -1,8 +1,8 @@
 import test_tabs { BrowserTab, css }
+import ../district { District, Outing }
 import ../helpers {
   choose_district, head, open_game, open_saved, open_stored, stored_game, text_of, walk,
 }
-import ../puzzle { Outing }
 import ../record { Record }
 import ../rules/ramble { Ramble }
 import ../walks { grand_tour }
@@ -133,8 +133,7 @@ test "a game that was saved before Hint could rule out opens as it was, and can 
   tab = open_stored(`{"outing":"trek","number":2,"moves":["ask_for_hint",{"walk":0}]}`)
   expect text_of(tab, ".where") == "Post B"
     and text_of(tab, ".tally li").ends_with("| 5 miles walked")
-  expect saved_ramble(tab).posts == puzzle.make(:trek, 2).posts
-    and saved_ramble(tab).hinted.size == 1
+  expect saved_ramble(tab).posts == District(:trek, 2).posts and saved_ramble(tab).hinted.size == 1
   tab.click("Hint")
   expect text_of(tab, ".prompt") == "{ruling_in_trek_2} It isn't there yet."
   expect saved_ramble(tab).hinted.size == 2
@@ -146,13 +145,13 @@ test "a game that was saved before Hint could rule out opens as it was, and can 
 
 fn saved_ramble(tab: BrowserTab) -> Ramble {
   saved = stored_game(tab)
-  record.replay(puzzle.make(saved.outing, saved.number), saved.moves)
+  record.replay(District(saved.outing, saved.number), saved.moves)
 }
 
 test "on an expedition, and only there, the prompt at a post mentions routes and ruling out" {
   outing = each(Outing.trek, Outing.expedition)
   tab = open_saved(Record { outing })
-  for step in grand_tour(puzzle.make(outing, 1))[..3] {
+  for step in grand_tour(District(outing, 1))[..3] {
     expect text_of(tab, ".prompt").ends_with("Some posts need a route, or ruling out.")
       == (outing == :expedition and text_of(tab, ".where").starts_with("Post"))
     walk(tab, [step.exit])

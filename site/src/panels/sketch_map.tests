@@ -1,10 +1,10 @@
 import test_tabs { BrowserTab, becomes_true, css, wait }
+import ../district { District, Number, Outing }
 import ../helpers {
   choose_district, head, hear_report, open_district, open_game, open_near_end, open_saved,
   points_in, spot_of, text_of, walk,
 }
 import ../land/point { turn_between }
-import ../puzzle { Number, Outing }
 import ../record { Record }
 import ../walks { explore, grand_tour, moves_along, names_for, partial_tour }
 
@@ -96,7 +96,7 @@ test "the map has just the lanes that she has walked, between the right places a
 
 test "on a crowded map, no village's name is written over another" {
   number = each(136, 251, 275, 827)
-  moves = moves_along(grand_tour(puzzle.make(:trek, number)))
+  moves = moves_along(grand_tour(District(:trek, number)))
   tab = open_saved(Record { outing: :trek, number, moves })
   names = tab.bounding_boxes(css(".village"))
   expect names.size == 8
@@ -189,7 +189,7 @@ test "in districts of each size, the map marks just the posts that his report na
   set_time_limit(120s)
   (outing, number) =
     (each(Outing.stroll, Outing.ramble, Outing.trek, Outing.expedition), each(1..=4))
-  (moves, _) = partial_tour(puzzle.make(outing, number), false)
+  (moves, _) = partial_tour(District(outing, number), false)
   tab = open_saved(Record { outing, number, moves })
   hear_report(tab)
   sentences = text_of(tab, ".report p").split_text(". ").list()
@@ -354,7 +354,7 @@ test "on any map, each unwalked lane is a stub that points its way, sticks out a
   lanes: Lanes,
 ) {
   set_time_limit(300s)
-  district = puzzle.make(outing, number)
+  district = District(outing, number)
   steps = [district.start] + explore(district, number, lanes)
   tab = open_saved(Record { outing, number, moves: moves_along(steps[1..]) })
   exits = district.land.exits
@@ -414,7 +414,7 @@ fn check_short_lane(tab: BrowserTab, one_end: Str, other_end: Str) {
 test "on the shortest lanes, nothing is drawn across the mileage, from either end" {
   set_time_limit(120s)
   (outing, number, way) = each((Outing.trek, 56, "North"), (Outing.expedition, 852, "South"))
-  moves = moves_along(grand_tour(puzzle.make(outing, number)))
+  moves = moves_along(grand_tour(District(outing, number)))
   tab = open_saved(Record { outing, number, moves })
   expect text_of(tab, ".where") == "Post A" and tab.count(css(".stub")) == 0
   exit = tab.texts(css(".lane .direction")).find(way) else panic("no lane goes {way}")

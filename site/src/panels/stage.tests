@@ -1,9 +1,9 @@
 // What the picture shows. Whether it all fits in the window is for layout.tests.
 import test_tabs { BrowserTab, css, open_tab, wait }
+import ../district { District, Outing }
 import ../helpers {
   lines_on, near_arm, near_arms, numbers_in, open_district, open_game, text_of, walk,
 }
-import ../puzzle { Outing, Puzzle }
 import ../rules/signage { Arm }
 import ../walks { grand_tour }
 
@@ -80,7 +80,7 @@ fn read_lettering(tab: BrowserTab, finger: Str) -> Text {
   if lines.is_empty() { text_of(tab, finger) } else { lines.join(", ") }
 }
 
-fn lettering_of(district: Puzzle, arm: Arm) -> Text {
+fn lettering_of(district: District, arm: Arm) -> Text {
   if arm.lines.is_empty() { return "By-road" }
   arm.lines
     .map(line => "{district.names[line.village]} {line.miles.map(n => "{n}") else "?"}")
@@ -88,7 +88,7 @@ fn lettering_of(district: Puzzle, arm: Arm) -> Text {
 }
 
 // Compares the post in the view with the one that was put up there, and then turned clockwise.
-fn check_post(tab: BrowserTab, district: Puzzle, place: Int, turned: Int) {
+fn check_post(tab: BrowserTab, district: District, place: Int, turned: Int) {
   site = district.land.sites[place]
   put_up = district.posts.signage.arms[place].map(arm => lettering_of(district, arm))
   over = List.filled_by(put_up.size, exit => put_up[(exit - turned).floor_mod(put_up.size)])

@@ -1,5 +1,5 @@
 import random
-import ../puzzle { Outing }
+import ../district { District, Outing }
 import ./posts { Posts }
 import ./ramble { Move }
 import ./samples { overgrown }
@@ -46,8 +46,8 @@ test "on long wanders, chalk has the miles that Walk there takes, unless there's
   outing = each(Outing.stroll, Outing.ramble, Outing.trek, Outing.expedition)
   var written = 0, withheld = 0
   for number in 1..=50 {
-    made = puzzle.make(outing, number)
-    var walker = Ramble(made.posts, made.start), rng = random.new(number)
+    district = District(outing, number)
+    var walker = Ramble(district.posts, district.start), rng = random.new(number)
     for _ in 0..60 {
       if rng.chance(0.3) { walker.make(:turn(:clockwise)) }
       if rng.chance(0.6) { walker.make(:tick) }
@@ -58,7 +58,7 @@ test "on long wanders, chalk has the miles that Walk there takes, unless there's
           if line.miles is not none or not walker.found.has(line.village) { continue }
           if not walker.ticked.has(post) { continue }
           miles = miles_by_walk_there(walker, post, line.village)
-          if miles == made.posts.signage.roads.distance(post, line.village) {
+          if miles == district.posts.signage.roads.distance(post, line.village) {
             expected[line.village] = miles
           } else {
             withheld += 1

@@ -1,9 +1,9 @@
-import ../puzzle
+import ../district { District }
 import ../rules/carrier
 import ../rules/posts { Posts }
 
 test "the cart keeps clear of the signs and pulls up at the journey's end, right or wrong" {
-  district = puzzle.make(:trek, each(1..=5))
+  district = District(:trek, each(1..=5))
   is_after_gale = each(true, false)
   standing = if is_after_gale { district.posts } else { Posts(district.posts.signage) }
   for journey in carrier.drive_round(standing, district.round) {

@@ -1,7 +1,7 @@
-import ../puzzle
+import ../district { District }
 
 test "every walk goes smoothly from one standing place to the next, and misses the posts" {
-  lanes = puzzle.make(:ramble, each(1..=3)).land
+  lanes = District(:ramble, each(1..=3)).land
   for place, site in lanes.sites {
     for exit, lane in lanes.exits[place] {
       for facing in 0..site.exit_count {

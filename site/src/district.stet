@@ -23,7 +23,7 @@ pub Outing is Json
 
 pub type Number = Int where 1 <= it <= 999, "Districts are numbered from 1 to 999."
 
-pub type Puzzle {
+pub type District {
   pub readonly outing: Outing,
   pub readonly land: Land,
   pub readonly posts: Posts,           // As the gale left them.
@@ -84,16 +84,16 @@ const village_names: List<Text> = [
 ]
 
 // Not every try makes a good district, but the tests show that each number soon comes to one.
-pub fn make(outing: Outing, number: Number) -> Puzzle {
+pub fn District.new(outing: Outing, number: Number) -> District {
   claim result.outing == outing
 
   var rng = random.stream(number, Int(outing))
   loop {
-    if try_puzzle(edit rng, outing) is some(puzzle) { return puzzle }
+    if try_district(edit rng, outing) is some(district) { return district }
   }
 }
 
-fn try_puzzle(edit rng: Rng, outing: Outing) -> Puzzle? {
+fn try_district(edit rng: Rng, outing: Outing) -> District? {
   lanes = land.lay_out(edit rng, try grid.try_grid(edit rng, outing.junctions, outing.villages))
   var signage = Signage(try Roads.survey(lanes.exits))
   if not is_well_signed(signage, outing) { return none }
@@ -111,7 +111,7 @@ fn try_puzzle(edit rng: Rng, outing: Outing) -> Puzzle? {
 
   var names = Map<Int, Text>()
   for i, name in rng.sample(village_names, outing.villages) { names[outing.junctions + i] = name }
-  Puzzle { outing, land: lanes, posts, names, start, round }
+  District { outing, land: lanes, posts, names, start, round }
 }
 
 // The gale would spare a post that wasn't settled, but a rambler could never be sure of it.

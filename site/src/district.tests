@@ -2,8 +2,8 @@ import ./model
 import ./words
 
 test "a size and a number always make the same district" {
-  expect make(:ramble, 7) == make(:ramble, 7)
-  expect make(:ramble, 7).land != make(:ramble, 8).land
+  expect District(:ramble, 7) == District(:ramble, 7)
+  expect District(:ramble, 7).land != District(:ramble, 8).land
 }
 
 // The Floyd-Warshall method, which shares nothing with the survey.
@@ -25,12 +25,12 @@ fn plain_distances(lanes: Land) -> List<List<Int>> {
   miles
 }
 
-fn check_figures(puzzle: Puzzle) {
-  miles = plain_distances(puzzle.land)
-  for place, arms in puzzle.posts.signage.arms {
+fn check_figures(district: District) {
+  miles = plain_distances(district.land)
+  for place, arms in district.posts.signage.arms {
     for arm in arms {
       for line in arm.lines {
-        expect puzzle.names.has(line.village)
+        expect district.names.has(line.village)
         expect line.miles is none or line.miles == miles[place][line.village]
       }
     }
@@ -38,68 +38,69 @@ fn check_figures(puzzle: Puzzle) {
 }
 
 // Each arm names the nearest two of the villages that its lane reaches sooner than any other does.
-fn check_names(puzzle: Puzzle, outing: Outing) {
-  miles = plain_distances(puzzle.land)
-  for place, lanes in puzzle.land.exits[..outing.junctions] {
+fn check_names(district: District, outing: Outing) {
+  miles = plain_distances(district.land)
+  for place, lanes in district.land.exits[..outing.junctions] {
     for exit, lane in lanes {
-      its_way = puzzle.names.keys().filter(village => {
+      its_way = district.names.keys().filter(village => {
         by_lane = lane.miles + miles[lane.to][village]
         lanes.count(other => other.miles + miles[other.to][village] <= by_lane) == 1
       })
 
       nearest = its_way.sorted_by(village => (miles[place][village], village))
-      expect puzzle.posts.signage.arms[place][exit].lines.map(line => line.village)
+      expect district.posts.signage.arms[place][exit].lines.map(line => line.village)
         == nearest[..min(2, nearest.size)]
     }
   }
 }
 
-fn check_places(puzzle: Puzzle, outing: Outing) {
-  expect puzzle.land.exits.size == outing.junctions + outing.villages
-  expect Set.of(puzzle.names.values().map(name => name[0])).size == outing.villages
-  expect puzzle.names.has(puzzle.start.place)
-  for place, lanes in puzzle.land.exits {
-    expect puzzle.names.has(place) == (place >= outing.junctions)
-    expect if puzzle.names.has(place) { lanes.size == 1 } else { 3 <= lanes.size <= 4 }
-    expect puzzle.land.sites[place].exit_count == lanes.size
+fn check_places(district: District, outing: Outing) {
+  expect district.land.exits.size == outing.junctions + outing.villages
+  expect Set.of(district.names.values().map(name => name[0])).size == outing.villages
+  expect district.names.has(district.start.place)
+  for place, lanes in district.land.exits {
+    expect district.names.has(place) == (place >= outing.junctions)
+    expect if district.names.has(place) { lanes.size == 1 } else { 3 <= lanes.size <= 4 }
+    expect district.land.sites[place].exit_count == lanes.size
 
     // A hint names a lane by its direction, so no two can share one.
-    bearings = List.filled_by(lanes.size, exit => puzzle.land.sites[place].bearing(exit))
+    bearings = List.filled_by(lanes.size, exit => district.land.sites[place].bearing(exit))
     expect Set.of(bearings.map(words.compass)).size == lanes.size
   }
 }
 
-fn check_round(puzzle: Puzzle, outing: Outing) {
-  journeys = carrier.drive_round(Posts(puzzle.posts.signage), puzzle.round)
+fn check_round(district: District, outing: Outing) {
+  journeys = carrier.drive_round(Posts(district.posts.signage), district.round)
   expect journeys.all(journey => journey.ending == :on_time)
   for place in 0..outing.junctions {
     expect journeys.any(journey => journey.steps.any(step => step.place == place))
   }
 
-  expect carrier.drive_round(puzzle.posts, puzzle.round).any(journey => journey.ending != :on_time)
+  expect carrier.drive_round(district.posts, district.round)
+    .any(journey => journey.ending != :on_time)
 }
 
-fn all_steps(puzzle: Puzzle) -> List<Step> {
-  puzzle.land.exits.flat_map(lanes => lanes.map(lane => Step { place: lane.to, exit: lane.back }))
+fn all_steps(district: District) -> List<Step> {
+  district.land.exits.flat_map(lanes => lanes.map(lane => Step { place: lane.to, exit: lane.back }))
 }
 
 test "every district has true figures, evidence for each post, and a round that passes them all" {
   set_time_limit(120s)
   outing = each(Outing.stroll, Outing.ramble, Outing.trek, Outing.expedition)
   for number in 1..=999 {
-    puzzle = make(outing, number)
-    check_places(puzzle, outing)
-    check_names(puzzle, outing)
-    check_figures(puzzle)
-    check_round(puzzle, outing)
+    district = District(outing, number)
+    check_places(district, outing)
+    check_names(district, outing)
+    check_figures(district)
+    check_round(district, outing)
     expect outing == :expedition
-      or every place in 0..outing.junctions { clues.has_clue(puzzle.posts.signage, place) }
-    settled = model.settle(puzzle.posts, all_steps(puzzle))
+      or every place in 0..outing.junctions { clues.has_clue(district.posts.signage, place) }
+    settled = model.settle(district.posts, all_steps(district))
     expect every place in 0..outing.junctions {
-      settled.get(place) == puzzle.posts.signage.arms[place]
+      settled.get(place) == district.posts.signage.arms[place]
     }
 
-    expect outing.gusts <= puzzle.posts.turns.count(turn => turn != 0) <= outing.gusts + 1
+    expect outing.gusts <= district.posts.turns.count(turn => turn != 0) <= outing.gusts + 1
   }
 }
 
@@ -107,17 +108,17 @@ test "every expedition has posts that need a route and posts that need ruling ou
   set_time_limit(120s)
   var posts = [0, 0], straight = [0, 0]
   for number in 1..=999 {
-    puzzle = make(:expedition, number)
+    district = District(:expedition, number)
 
     // How each post with only a route is turned, and each with no match at all.
     var sorts = [List<Int>(), List<Int>()]
     for place in 0..12 {
-      found = model.matches(puzzle.posts, all_steps(puzzle), place)
+      found = model.matches(district.posts, all_steps(district), place)
       if found.any(one => one.steps.size == 1) { continue }
-      sorts[if found.is_empty() { 1 } else { 0 }].push(puzzle.posts.turns[place])
+      sorts[if found.is_empty() { 1 } else { 0 }].push(district.posts.turns[place])
 
       // Lichen still spares the figure for a village that's just down the lane.
-      expect not puzzle.land.exits[place].any(lane => puzzle.names.has(lane.to))
+      expect not district.land.exits[place].any(lane => district.names.has(lane.to))
     }
 
     for i, turns in sorts {
@@ -132,14 +133,14 @@ test "every expedition has posts that need a route and posts that need ruling ou
 }
 
 test "a stroll begins at a turned post, and has no lichen" {
-  puzzle = make(:stroll, each(1..=20))
-  expect puzzle.posts.turns[puzzle.land.exits[puzzle.start.place][0].to] != 0
-  expect worn_count(puzzle) == 0
+  district = District(:stroll, each(1..=20))
+  expect district.posts.turns[district.land.exits[district.start.place][0].to] != 0
+  expect worn_count(district) == 0
 }
 
-test "a trek has lichen" { expect worn_count(make(:trek, each(1..=20))) >= 5 }
+test "a trek has lichen" { expect worn_count(District(:trek, each(1..=20))) >= 5 }
 
-fn worn_count(puzzle: Puzzle) -> Int {
-  arms = puzzle.posts.signage.arms.flat_map(post => post)
+fn worn_count(district: District) -> Int {
+  arms = district.posts.signage.arms.flat_map(post => post)
   arms.sum(arm => arm.lines.count(line => line.miles is none))
 }
