@@ -115,7 +115,7 @@ test "Hint reads no chalk, even on a post where lichen hides all the paint" {
 
 test "a game that was saved before there was chalk opens as it was, with chalk under its ribbon" {
   tab = open_stored(`{"outing":"ramble","number":8,"moves":[{"walk":1},"tick"]}`)
-  expect text_of(tab, ".where") == "Post B" and text_of(tab, ".ticked") == "B"
+  expect text_of(tab, ".where") == "Post B" and text_of(tab, ".ribboned") == "B"
   expect text_of(tab, ".tally li").ends_with("| 3 miles walked")
   expect chalked_card(tab) == "North | Cobham 3 Ugley 8"
   expect read_post(tab) == "Bramley ? | Cobham 3, in chalk | Marden 7 | Ugley 8 | Wendle 6"
@@ -137,8 +137,8 @@ test "a win fills her map in, but her notes keep just the chalk that they had" {
   // She leaves out every other village, and ties a ribbon on each post as she leaves it.
   var walker = record.replay(district, []), moves = List<Move>()
   for move in partial_tour(district, true).0 {
-    needs_ribbon = move is :walk(_) and not walker.ticked.has(walker.at)
-    for next in if needs_ribbon { [Move.tick, move][..] } else { [move][..] } {
+    needs_ribbon = move is :walk(_) and not walker.ribbons.has(walker.at)
+    for next in if needs_ribbon { [Move.toggle_ribbon, move][..] } else { [move][..] } {
       walker.make(next)
       moves.push(next)
     }

@@ -247,8 +247,8 @@ action settle_post(from: F64) {
   @swing = 0.0
 }
 
-pub fn tick_post() {
-  if not @is_busy { _ = make(:tick) }
+pub fn toggle_ribbon() {
+  if not @is_busy { _ = make(:toggle_ribbon) }
 }
 
 pub live can_hint = not @is_busy and @walker.is_at_post()

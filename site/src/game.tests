@@ -15,7 +15,7 @@ test "a reload keeps the district, the map, the turns and the ribbons" {
   walk(tab, [0, 0])
   before = tab.screen()
   tab.reload()
-  expect tab.screen() == before and tab.count(css(".ticked")) == 1
+  expect tab.screen() == before and tab.count(css(".ribboned")) == 1
 }
 
 // The moves are as they were first published too, since people have them saved.
@@ -33,7 +33,7 @@ test "a game is saved in the same words as ever, and opens where it was left" {
   expect text_of(friend, ".tally li") == "A ramble, No. 7 | 2 of 8 posts found | 8 miles walked"
   expect text_of(friend, ".lane .board") == "Bramley 13 | Yarnton 8 Lydden 15 | Marden ? Ashby ?"
   expect text_of(friend, ".notebook .arm") == "Lydden 10 Wendle ? | Yarnton 3 | Marden 12 Ashby 14"
-  expect text_of(friend, ".ticked") == "A"
+  expect text_of(friend, ".ribboned") == "A"
 }
 
 // Many tests start from open_near_end, and this is what lets them skip the playing.
@@ -134,7 +134,7 @@ test "impossible moves in a saved game do nothing, and the rest are kept" {
   )
   expect text_of(tab, ".tally li, .where")
     == "A stroll, No. 1 | 2 of 4 posts found | 5 miles walked | Post B"
-  expect text_of(tab, ".ticked") == "A" and not tells_of_loss(tab)
+  expect text_of(tab, ".ribboned") == "A" and not tells_of_loss(tab)
 }
 
 test "there's no notice on a first visit, or for a game that can be read" {
@@ -240,7 +240,7 @@ test "moves that couldn't be saved outlast a look at another tab, and are saved 
   tab.set_storage_full(false)
   walk(tab, [0])
   tab.reload()
-  expect text_of(tab, ".where") == "Post D" and text_of(tab, ".ticked") == "C"
+  expect text_of(tab, ".where") == "Post D" and text_of(tab, ".ribboned") == "C"
 }
 
 test "a look at another tab doesn't stop her walk" {

@@ -10,7 +10,7 @@ pub type Key =
   | walk_back
   | turn_anticlockwise
   | turn_clockwise
-  | tick
+  | toggle_ribbon
   | hint
   | help
 
@@ -21,7 +21,7 @@ pub live commands: List<Command<Key>> = [
   Command { id: Key.walk_back, label: "Go back the way you came", keys: "down" },
   Command { id: Key.turn_anticlockwise, label: "Turn the post anticlockwise", keys: "q" },
   Command { id: Key.turn_clockwise, label: "Turn the post clockwise", keys: "e" },
-  Command { id: Key.tick, label: "Mark it as looking right", keys: "r" },
+  Command { id: Key.toggle_ribbon, label: "Mark it as looking right", keys: "r" },
   Command { id: Key.hint, label: "Hint", keys: "h" },
   Command { id: Key.help, label: "How to play", keys: "?" },
 ]
@@ -40,7 +40,7 @@ pub fn press(event: KeyEvent) {
     :walk_back => game.take_lane(game.walker.came_by)
     :turn_anticlockwise => game.turn_post(:anticlockwise)
     :turn_clockwise => game.turn_post(:clockwise)
-    :tick => game.tick_post()
+    :toggle_ribbon => game.toggle_ribbon()
     :hint => game.toggle_hint()
     :help => help.open()
   }

@@ -116,7 +116,7 @@ test "on long wanders, Hint explains just the posts that are settled, truly and 
     for _ in 0..100 {
       if walker.is_at_post() {
         if rng.chance(0.3) { walker.make(:turn(:clockwise)) }
-        if rng.chance(0.3) { walker.make(:tick) }
+        if rng.chance(0.3) { walker.make(:toggle_ribbon) }
         sorts.add(check_hint(district, walker, walked))
       }
 

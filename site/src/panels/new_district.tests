@@ -148,7 +148,7 @@ test "whatever she does in the dialog, the warning stays in sight, and only sett
   gestures: Gestures,
 ) {
   set_time_limit(300s)
-  tab = open_saved(Record { outing: :stroll, number: 2, moves: [:tick] })
+  tab = open_saved(Record { outing: :stroll, number: 2, moves: [:toggle_ribbon] })
   game_before = tab.stored(:local, "game")
   var width = first_width, height = first_height
   tab.resize(width, height)

@@ -26,9 +26,9 @@ pub view PostBar() {
         "Turn"
       </button>
       <button
-        aria-pressed={game.walker.ticked.has(game.walker.at)}
-        aria-disabled={not game.can(:tick)}
-        on.click={game.tick_post()}
+        aria-pressed={game.walker.ribbons.has(game.walker.at)}
+        aria-disabled={not game.can(:toggle_ribbon)}
+        on.click={game.toggle_ribbon()}
       >
         <Icon name={icons.check}/>
         "Looks right"

@@ -53,9 +53,9 @@ small { margin-left: 0.5em; color: var(--pencil); font-weight: 400; white-space:
 .place:focus-visible .halo { stroke: var(--green); stroke-width: 2; }
 
 .post { fill: #fff; stroke: var(--ink); stroke-width: 1.6; }
-.ticked .post { fill: #2b74b1; stroke: #1d4f7a; }
+.ribboned .post { fill: #2b74b1; stroke: #1d4f7a; }
 .letter { font: 700 13px var(--font-sign); }
-.ticked .letter { fill: #fff; }
+.ribboned .letter { fill: #fff; }
 .blame { fill: #f6b9ad; stroke: var(--red); stroke-width: 1.6; stroke-linejoin: round; }
 .turned { pointer-events: none; }
 .turned circle { fill: #6b3f94; stroke: var(--paper); stroke-width: 1; }

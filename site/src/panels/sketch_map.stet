@@ -159,7 +159,7 @@ view Place(place: Int) {
   if game.has_notes(place) {
     <g
       class="place visited"
-      class.ticked={game.walker.ticked.has(place)}
+      class.ribboned={game.walker.ribbons.has(place)}
       class.noted={place == game.noted_place and @is_notebook_open}
       transform={@transform}
       role="button"

@@ -286,7 +286,9 @@ test "a post can have her mark, a ribbon and a star at once, and a new district 
   tab.click("Walk there")
   wait(5s)
   tab.click("Looks right")
-  expect badged(tab) == ["A", "C"] and starred(tab) == ["C", "D"] and text_of(tab, ".ticked") == "C"
+  expect badged(tab) == ["A", "C"]
+    and starred(tab) == ["C", "D"]
+    and text_of(tab, ".ribboned") == "C"
   expect tab.attribute("Notes on Post C", "aria-description")
     == "You've turned this post. Named in the carrier's report"
   choose_district(tab, each("A stroll", "An expedition"), 2)

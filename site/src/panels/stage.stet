@@ -76,7 +76,7 @@ view Sign(place: Int) {
       faced={if place == game.walker.at and not game.is_busy { game.facing } else { none }}
       names={game.district.names}
       chalk={@chalk}
-      is_ticked={game.walker.ticked.has(place)}
+      has_ribbon={game.walker.ribbons.has(place)}
       is_legible={@is_legible}
     />
   }

@@ -9,7 +9,7 @@ pub fn on_post(walker: Ramble, place: Int) -> Map<Int, Int> {
   require walker.posts.signage.roads.has(place)
   claim every village: Int {
     result.has(village)
-      == (walker.ticked.has(place) and is_due(walker.posts.signage, walker.walked, place, village))
+      == (walker.ribbons.has(place) and is_due(walker.posts.signage, walker.walked, place, village))
   }
 
   claim every village, miles in result {
@@ -28,7 +28,7 @@ pub fn on_post(walker: Ramble, place: Int) -> Map<Int, Int> {
   }
 
   var figures = Map<Int, Int>()
-  if not walker.ticked.has(place) { return figures }
+  if not walker.ribbons.has(place) { return figures }
   signage = walker.posts.signage
   for village in 0..signage.roads.size() {
     invariant every other: Int {
@@ -80,7 +80,7 @@ spec fn miles_along(roads: Roads, walked: Set<Step>, from: Int, steps: [Step], g
 // A post gets the same chalk whichever way it stands, and however the others do.
 pub proof fn is_same_however_turned(one: Ramble, other: Ramble, place: Int, village: Int) {
   require one.posts.signage == other.posts.signage and one.posts.signage.roads.has(place)
-  require identical(one.walked, other.walked) and one.ticked.has(place) == other.ticked.has(place)
+  require identical(one.walked, other.walked) and one.ribbons.has(place) == other.ribbons.has(place)
   claim on_post(one, place).get(village) == on_post(other, place).get(village)
 }
 

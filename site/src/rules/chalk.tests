@@ -18,13 +18,16 @@ fn chalked(walker: Ramble, place: Int) -> Text {
 test "a post has chalk only while it has a ribbon, and only for villages that she has been to" {
   to_post: List<Move> = [:walk(1), :walk(2), :walk(2), :walk(0)]
   expect chalked(after(to_post), 2) == ""
-  expect chalked(after(to_post + [:tick]), 2) == "5:4"
-  expect chalked(after(to_post + [:tick, each(Move.tick, Move.turn(:clockwise))]), 2) == ""
+  expect chalked(after(to_post + [:toggle_ribbon]), 2) == "5:4"
+  expect chalked(
+    after(to_post + [:toggle_ribbon, each(Move.toggle_ribbon, Move.turn(:clockwise))]),
+    2,
+  ) == ""
 }
 
 test "the long way round isn't chalked, and the figure comes once she has walked a shortest way" {
   // She goes to village 6, and then takes the 7-mile lane to post 2. By post 1, it's only 5.
-  long_way: List<Move> = [:walk(3), :walk(0), :walk(2), :tick]
+  long_way: List<Move> = [:walk(3), :walk(0), :walk(2), :toggle_ribbon]
   expect chalked(after(long_way), 2) == ""
   expect chalked(after(long_way + [:walk(1)]), 2) == ""
   expect chalked(after(long_way + [:walk(1), :walk(0)]), 2) == "6:6"
@@ -50,13 +53,13 @@ test "on long wanders, chalk has the miles that Walk there takes, unless there's
     var walker = Ramble(district.posts, district.start), rng = random.new(number)
     for _ in 0..60 {
       if rng.chance(0.3) { walker.make(:turn(:clockwise)) }
-      if rng.chance(0.6) { walker.make(:tick) }
+      if rng.chance(0.6) { walker.make(:toggle_ribbon) }
       walker.make(:walk(rng.below(walker.lanes().size)))
       for post in walker.posts_found() {
         var expected = Map<Int, Int>()
         for line in walker.posts.arms_at(post).flat_map(arm => arm.lines) {
           if line.miles is not none or not walker.found.has(line.village) { continue }
-          if not walker.ticked.has(post) { continue }
+          if not walker.ribbons.has(post) { continue }
           miles = miles_by_walk_there(walker, post, line.village)
           if miles == district.posts.signage.roads.distance(post, line.village) {
             expected[line.village] = miles

@@ -7,8 +7,10 @@ import ./posts { Posts, Spin }
 import ./roads { Lane, Step }
 import ./routes { Route }
 
-pub type Move = walk(exit: Int) | turn(spin: Spin) | tick | ask_for_hint | send_for_carrier
-pub Move is Json
+pub type Move = walk(exit: Int) | turn(spin: Spin) | toggle_ribbon | ask_for_hint | send_for_carrier
+
+// People have games saved from when a ribbon was a tick.
+pub Move is Json { toggle_ribbon as "tick" }
 
 pub type Ramble {
   pub readonly posts: Posts,
@@ -16,7 +18,7 @@ pub type Ramble {
   pub readonly came_by: Int,               // The exit that leads back the way she came.
   pub readonly found: List<Int>,           // The places that she's been to, in order.
   pub readonly walked: Set<Step> = Set(),  // Each lane that she's walked, from both its ends.
-  pub readonly ticked: Set<Int> = Set(),   // The posts that she has marked as right.
+  pub readonly ribbons: Set<Int> = Set(),  // The posts that she has tied a ribbon on.
   pub readonly hinted: Set<Int> = Set(),   // The posts that have been explained to her.
   pub readonly miles: Int = 0,
   pub readonly wasted_trips: Int = 0,           // How often the carrier has been led astray.
@@ -97,7 +99,7 @@ pub fn Ramble.allows(self, move: Move) -> Bool {
 
   not @is_over and match move {
     :walk(exit) => @posts.signage.roads.has_exit(@at, exit)
-    :turn(_) | :tick => @is_at_post()
+    :turn(_) | :toggle_ribbon => @is_at_post()
     :ask_for_hint => @known_evidence() is not none
     :send_for_carrier => every place, lanes in @posts.signage.roads.exits {
       lanes.size == 1 or @found.has(place)
@@ -137,10 +139,10 @@ pub fn Ramble.make(edit self, move: Move) {
   // Looks right ties a ribbon or unties it, and a turn unties it. Nothing else touches one.
   claim every place: Int {
     is_here = place == old @at and (old self).allows(move)
-    @ticked.has(place) == match move {
-      :tick if is_here => not (old @ticked).has(place)
+    @ribbons.has(place) == match move {
+      :toggle_ribbon if is_here => not (old @ribbons).has(place)
       :turn(_) if is_here => false
-      else => (old @ticked).has(place)
+      else => (old @ribbons).has(place)
     }
   }
 
@@ -164,9 +166,9 @@ pub fn Ramble.make(edit self, move: Move) {
     :walk(exit) => @walk(exit)
     :turn(spin) => {
       @posts.turn(@at, spin)
-      @ticked.swap_remove(@at)
+      @ribbons.swap_remove(@at)
     }
-    :tick => if @ticked.has(@at) { @ticked.swap_remove(@at) } else { @ticked.add(@at) }
+    :toggle_ribbon => if @ribbons.has(@at) { @ribbons.swap_remove(@at) } else { @ribbons.add(@at) }
     :ask_for_hint => @hinted.add(@at)
     :send_for_carrier => {
       @posts_when_sent = @posts

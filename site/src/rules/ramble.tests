@@ -19,13 +19,13 @@ test "walking adds up the miles, and notes each place once" {
 
 test "a move that makes no sense changes nothing" {
   expect after([:walk(4), :walk(-1), :send_for_carrier]) == after([])
-  expect after([:walk(0), :turn(:clockwise), :tick, :ask_for_hint]) == after([:walk(0)])
+  expect after([:walk(0), :turn(:clockwise), :toggle_ribbon, :ask_for_hint]) == after([:walk(0)])
 }
 
-test "turning a post rubs out its tick" {
-  expect after([:tick]).ticked.has(0)
-  expect not after([:tick, :tick]).ticked.has(0)
-  expect not after([:tick, :turn(:clockwise)]).ticked.has(0)
+test "turning a post unties its ribbon" {
+  expect after([:toggle_ribbon]).ribbons.has(0)
+  expect not after([:toggle_ribbon, :toggle_ribbon]).ribbons.has(0)
+  expect not after([:toggle_ribbon, :turn(:clockwise)]).ribbons.has(0)
 }
 
 test "the carrier ends the game only once every post is straight" {

@@ -74,9 +74,9 @@ fn Scenery.add_lane(edit self, edit rng: Rng, trail: Trail) {
   overrun = [-4.0] + marks + [trail.length() + 4.0]
   @patches.push(Patch {
     centre: trail.at(trail.length() / 2.0),
-    verge: ribbon(trail, overrun, verge_edge),
-    road: ribbon(trail, overrun, road_edge),
-    turf: ribbon(trail, marks, 0.2),
+    verge: band(trail, overrun, verge_edge),
+    road: band(trail, overrun, road_edge),
+    turf: band(trail, marks, 0.2),
   })
 }
 
@@ -122,7 +122,7 @@ fn Scenery.add_village(edit self, edit rng: Rng, site: Site) {
 }
 
 // This and `disc` both go clockwise, so that where they overlap in one path, there's no hole.
-fn ribbon(trail: Trail, marks: [F64], reach: F64) -> List<Point> {
+fn band(trail: Trail, marks: [F64], reach: F64) -> List<Point> {
   marks.map(metres => trail.beside(metres, -reach))
     + marks.reversed().map(metres => trail.beside(metres, reach))
 }

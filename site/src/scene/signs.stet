@@ -10,7 +10,7 @@ pub view Signpost(
   faced: Int?,
   names: Map<Int, Text>,
   chalk: Map<Int, Int>,
-  is_ticked: Bool,
+  has_ribbon: Bool,
   is_legible: Bool,
 ) {
   live gap = if arms.size == 4 { 112.0 } else { 92.0 }
@@ -33,7 +33,7 @@ pub view Signpost(
     <path class="iron" d="M-15 0V-46H15V0ZM-11 -82v-34h22v34ZM-11 -150v-34h22v34Z"/>
     <path class="iron" d="M-15 {@top}h30v8h-30Z"/>
     <circle class="finial" cy={@top - 19.0} r="17"/>
-    if is_ticked { <Ribbon/> }
+    if has_ribbon { <Ribbon/> }
   </g>
 }
 
