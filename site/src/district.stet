@@ -2,7 +2,7 @@
 import json { Json }
 import random { Rng }
 import ./land/grid
-import ./land/land { Land }
+import ./land/land { Land, lay_out }
 import ./rules/carrier
 import ./rules/clues { Clue }
 import ./rules/evidence { Sort }
@@ -94,8 +94,8 @@ pub fn District.new(outing: Outing, number: Number) -> District {
 }
 
 fn try_district(edit rng: Rng, outing: Outing) -> District? {
-  lanes = land.lay_out(edit rng, try grid.try_grid(edit rng, outing.junctions, outing.villages))
-  var signage = Signage(try Roads.survey(lanes.exits))
+  land = lay_out(edit rng, try grid.try_grid(edit rng, outing.junctions, outing.villages))
+  var signage = Signage(try Roads.survey(land.exits))
   if not is_well_signed(signage, outing) { return none }
   round = try carrier.plan_round(signage)
   if outing == :expedition { signage = try smother_posts(edit rng, signage) }
@@ -111,7 +111,7 @@ fn try_district(edit rng: Rng, outing: Outing) -> District? {
 
   var names = Map<Int, Text>()
   for i, name in rng.sample(village_names, outing.villages) { names[outing.junctions + i] = name }
-  District { outing, land: lanes, posts, names, start, round }
+  District { outing, land, posts, names, start, round }
 }
 
 // The gale would spare a post that wasn't settled, but a rambler could never be sure of it.
@@ -189,7 +189,7 @@ fn blow(edit rng: Rng, signage: Signage, outing: Outing, first_post: Int) -> Lis
   places.truncate(outing.gusts + rng.below(2))
   var gusts = List<Gust>()
   for place in places {
-    gusts.push(Gust { place, lanes: rng.between(1, signage.arms[place].size - 1) })
+    gusts.push(Gust { place, turn: rng.between(1, signage.arms[place].size - 1) })
   }
 
   gusts

@@ -7,11 +7,11 @@ test "a size and a number always make the same district" {
 }
 
 // The Floyd-Warshall method, which shares nothing with the survey.
-fn plain_distances(lanes: Land) -> List<List<Int>> {
-  size = lanes.exits.size
+fn plain_distances(land: Land) -> List<List<Int>> {
+  size = land.exits.size
   var miles = List.filled_by(size, a => List.filled_by(size, b => if a == b { 0 } else { 9999 }))
-  for place, exits in lanes.exits {
-    for lane in exits { miles[place][lane.to] = lane.miles }
+  for place, lanes in land.exits {
+    for lane in lanes { miles[place][lane.to] = lane.miles }
   }
 
   for via in 0..size {

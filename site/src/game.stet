@@ -70,10 +70,6 @@ pub live is_busy = walk.running or @is_watching
 
 pub fn name_of(place: Int) -> Text { words.place_name(@district, @walker, place) }
 
-pub fn direction_of(place: Int, exit: Int) -> Text {
-  words.compass(@district.land.sites[place].bearing(exit))
-}
-
 // While the carrier is out, and after a win, the map also has villages that she hasn't been to.
 pub fn has_notes(place: Int) -> Bool { @walker.found.has(place) }
 
@@ -167,16 +163,16 @@ fn arrive() {
   @stride = none
 }
 
-// Steps round the post, to face the lane that's this many to the right.
-pub fn look(lanes: Int) {
-  if not @is_busy { step_round(lanes) }
+// Steps round the post, to face the lane that's `offset` to the right of the one that she faces.
+pub fn look(offset: Int) {
+  if not @is_busy { step_round(offset) }
 }
 
-action step_round(lanes: Int) {
+action step_round(offset: Int) {
   restart if running
 
   from = @eye.bearing
-  @facing = (@facing + lanes).floor_mod(@site.exit_count)
+  @facing = (@facing + offset).floor_mod(@site.exit_count)
   to = poses.bearing_to_face(@site, @facing)
   @moving_eye = poses.standing(@site, from)
   var clock = Timer(550.0)

@@ -168,15 +168,15 @@ test "on any phone, either way up, the whole post and its buttons are in sight" 
 const longest_hints: List<(Number, Int, Int)> = [(711, 44, 313), (54, 42, 253)]
 
 // An expedition, after this many lanes of its grand tour.
-fn part_toured(number: Number, lanes: Int) -> Record {
-  moves = moves_along(grand_tour(District(:expedition, number))[..lanes])
+fn part_toured(number: Number, lane_count: Int) -> Record {
+  moves = moves_along(grand_tour(District(:expedition, number))[..lane_count])
   Record { outing: :expedition, number, moves }
 }
 
 test "on any phone, either way up, the longest hint is in sight with the post and its buttons" {
   set_time_limit(300s)
-  (number, lanes, length) = longest_hints[each(0, 1)]
-  tab = open_saved(part_toured(number, lanes), device: phone)
+  (number, lane_count, length) = longest_hints[each(0, 1)]
+  tab = open_saved(part_toured(number, lane_count), device: phone)
   tab.press("h")
   if text_of(tab, ".prompt").ends_with("now.") { tab.press("e") }
   expect text_of(tab, ".prompt").size == length
@@ -202,8 +202,8 @@ test "an expedition's prompt leaves the buttons in sight on the smallest phone, 
 
 test "in a window of any shape, the longest hint and prompt leave each arm in view" {
   set_time_limit(300s)
-  (number, lanes, _) = longest_hints[each(0, 1)]
-  tab = open_saved(part_toured(number, lanes), device: desktop)
+  (number, lane_count, _) = longest_hints[each(0, 1)]
+  tab = open_saved(part_toured(number, lane_count), device: desktop)
   faults = faults_at_sizes(tab, windows[..] + [(560, 800), (1079, 400), (1080, 400)], _ => {
     faults_on_pressing(tab, "h", 2, () => faults_in_view(tab))
   })

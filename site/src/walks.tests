@@ -26,9 +26,9 @@ fn tour_from(district: District, way_back: Step, edit steps: List<Step>) {
 pub fn moves_along(steps: [Step]) -> List<Move> { steps.map(step => Move.walk(step.exit)) }
 
 // A walk of this many lanes from her first post, which takes a new lane whenever there is one.
-pub fn explore(district: District, seed: Int, lanes: Int) -> List<Step> {
+pub fn explore(district: District, seed: Int, lane_count: Int) -> List<Step> {
   var rng = random.new(seed), steps: List<Step> = [district.start], known = Set<Step>()
-  for i in 0..lanes {
+  for i in 0..lane_count {
     lane = district.land.exits[steps[i].place][steps[i].exit]
     known.add(steps[i])
     known.add(Step { place: lane.to, exit: lane.back })

@@ -16,6 +16,10 @@ pub fn compass(bearing: F64) -> Text {
 
 expect compass(350.0) == "north" and compass(23.0) == "north-east" and compass(260.0) == "west"
 
+pub fn direction_of(district: District, place: Int, exit: Int) -> Text {
+  compass(district.land.sites[place].bearing(exit))
+}
+
 pub fn capitalized(text: Str) -> Text { text[..1].upper_ascii() + text[1..] }
 
 pub fn miles(count: Int) -> Text { count.with_noun("mile", "miles") }
@@ -74,14 +78,10 @@ pub fn hint(district: District, walker: Ramble) -> Text {
   "{reason} {if is_there { "It's there now." } else { "It isn't there yet." }}"
 }
 
-fn direction_of(district: District, walker: Ramble, exit: Int) -> Text {
-  compass(district.land.sites[walker.at].bearing(exit))
-}
-
 fn explain_clue(district: District, walker: Ramble, clue: Clue) -> Text {
   lane = walker.lanes()[clue.exit]
   village = place_name(district, walker, clue.village)
-  direction = direction_of(district, walker, clue.exit)
+  direction = direction_of(district, walker.at, clue.exit)
   if lane.to == clue.village {
     "The {direction} lane goes straight to {village}, so that's where its arm belongs."
   } else {
@@ -103,7 +103,7 @@ fn explain_route(district: District, walker: Ramble, route: Route) -> Text {
   "{village} is {miles(here)} from here and {there} from {end_name}, and the way there by "
     + "{if between.size == 1 { "Post" } else { "Posts" }} {listed(between)} is "
     + "{listed(lanes.map(lane => "{lane.miles}"))}, which make {lanes.sum(lane => lane.miles)}. "
-    + "{village}'s arm belongs {direction_of(district, walker, route.steps[0].exit)}."
+    + "{village}'s arm belongs {direction_of(district, walker.at, route.steps[0].exit)}."
 }
 
 // Each neighbour gets a sentence. The last is about the lane to the first of them.
@@ -124,7 +124,7 @@ fn explain_ruling_out(district: District, walker: Ramble, bars: [Bar]) -> Text {
       else => panic("an arm names at most two villages")
     }
 
-    sentences.push("{premise}, so {barred} point {direction_of(district, walker, exit)}.")
+    sentences.push("{premise}, so {barred} point {direction_of(district, walker.at, exit)}.")
   }
 
   lines = walker.posts.signage.arms[walker.at][bars[0].exit].lines
@@ -135,7 +135,7 @@ fn explain_ruling_out(district: District, walker: Ramble, bars: [Bar]) -> Text {
     else => "The arm for {listed(names)}"
   }
 
-  "{sentences.join(" ")} {arm} belongs {direction_of(district, walker, bars[0].exit)}."
+  "{sentences.join(" ")} {arm} belongs {direction_of(district, walker.at, bars[0].exit)}."
 }
 
 pub fn mishap(district: District, walker: Ramble, journey: Journey) -> Text {

@@ -164,8 +164,8 @@ test "if she leaves just one post turned, by any amount, it's among those that a
   outing = each(Outing.stroll, Outing.ramble, Outing.trek, Outing.expedition)
   district = District(outing, each(1..=10))
   for post in 0..outing.junctions {
-    for lanes in 1..district.land.exits[post].size {
-      turns = List.filled_by(outing.junctions, other => if other == post { lanes } else { 0 })
+    for turn in 1..district.land.exits[post].size {
+      turns = List.filled_by(outing.junctions, other => if other == post { turn } else { 0 })
       expect blamed(district, turns).has(post)
     }
   }
@@ -178,9 +178,9 @@ test "however she leaves the posts, she wins or a turned one is blamed" (
 ) {
   district = District(outing, number)
   var turns = List.filled(outing.junctions, 0)
-  for (which, lanes) in spins {
+  for (which, turn) in spins {
     post = Int(which) % outing.junctions
-    turns[post] = Int(lanes) % district.land.exits[post].size
+    turns[post] = Int(turn) % district.land.exits[post].size
   }
 
   expect blamed(district, turns).any(post => turns[post] != 0) == turns.any(turn => turn != 0)

@@ -17,10 +17,10 @@ table letter_width(letter: u8) -> F64 {
 }
 
 // The room that something takes up on the sheet.
-data Patch { middle: Point, size: Point }
+data Footprint { middle: Point, size: Point }
 
 // How much of the others' area it lies over.
-fn Patch.covers(self, others: [Patch]) -> F64 {
+fn Footprint.covers(self, others: [Footprint]) -> F64 {
   others.sum(other => {
     (reach, apart) = ((@size + other.size) / 2.0, @middle - other.middle)
     max(reach.x - apart.x.abs(), 0.0) * max(reach.y - apart.y.abs(), 0.0)
@@ -38,12 +38,12 @@ const stub_berth = post_radius + 3.0
 
 // Where the stub of a lane that she hasn't walked ends. It goes only by the way that the lane sets
 // off and by the places on the map, so it gives nothing else away.
-pub fn stub_tip(lanes: Land, places: [Int], paper: Sheet, stub: Step) -> Point {
-  site = lanes.sites[stub.place]
+pub fn stub_tip(land: Land, places: [Int], paper: Sheet, stub: Step) -> Point {
+  site = land.sites[stub.place]
   (at, way) = (paper.spot(site.at), along(site.bearing(stub.exit)))
   var length = max(stub_metres * paper.scale, shortest_stub)
   for other in places {
-    apart = paper.spot(lanes.sites[other].at) - at
+    apart = paper.spot(land.sites[other].at) - at
     (ahead, aside) = (apart.x * way.x + apart.y * way.y, apart.x * way.y - apart.y * way.x)
     if ahead > 0.0 and aside.abs() < stub_berth {
       length = min(length, ahead - (stub_berth * stub_berth - aside * aside).sqrt())
@@ -54,26 +54,26 @@ pub fn stub_tip(lanes: Land, places: [Int], paper: Sheet, stub: Step) -> Point {
 }
 
 // The places, the mileages between them and the stubs.
-fn marks_on(lanes: Land, places: [Int], stubs: [Step], paper: Sheet) -> List<Patch> {
-  var marks = List<Patch>()
+fn marks_on(land: Land, places: [Int], stubs: [Step], paper: Sheet) -> List<Footprint> {
+  var marks = List<Footprint>()
   for stub in stubs {
-    (at, tip) = (paper.spot(lanes.sites[stub.place].at), stub_tip(lanes, places, paper, stub))
+    (at, tip) = (paper.spot(land.sites[stub.place].at), stub_tip(land, places, paper, stub))
     for share in [0.45, 0.6, 0.75, 0.9, 1.0] {
-      marks.push(Patch { middle: at.mix(tip, share), size: Point { x: 4.0, y: 4.0 } })
+      marks.push(Footprint { middle: at.mix(tip, share), size: Point { x: 4.0, y: 4.0 } })
     }
   }
 
   for place in places {
-    marks.push(Patch {
-      middle: paper.spot(lanes.sites[place].at),
+    marks.push(Footprint {
+      middle: paper.spot(land.sites[place].at),
       size: Point { x: 18.0, y: 18.0 },
     })
 
-    for exit, lane in lanes.exits[place] {
+    for exit, lane in land.exits[place] {
       if lane.to < place or not places.has(lane.to) { continue }
-      line = lanes.middle_line(place, exit)
+      line = land.middle_line(place, exit)
       middle = paper.spot(line.at(line.length() / 2.0))
-      marks.push(Patch { middle, size: Point { x: 10.0, y: 12.0 } })
+      marks.push(Footprint { middle, size: Point { x: 10.0, y: 12.0 } })
     }
   }
 
@@ -85,7 +85,7 @@ const tightest = 17.1
 
 // Where a name could go, best first. The best is centred, on the side away from the lane. As a last
 // resort, it's tucked in closer to its house.
-fn choices_for(name: Str, site: Site, paper: Sheet) -> List<Patch> {
+fn choices_for(name: Str, site: Site, paper: Sheet) -> List<Footprint> {
   size = Point { x: name_width(name), y: name_height }
   sides = if site.mouth(0).y < site.at.y { [18.0, -20.0] } else { [-20.0, 18.0] }
   roomy = [0.0, -0.15, 0.15, -0.3, 0.3, -0.45, 0.45, -0.55, 0.55].flat_map(
@@ -96,7 +96,7 @@ fn choices_for(name: Str, site: Site, paper: Sheet) -> List<Patch> {
   (roomy + tucked)
     .map(offset => paper.spot(site.at) + offset)
     .filter(middle => size.x / 2.0 <= middle.x <= sheet.width - size.x / 2.0)
-    .map(middle => Patch { middle, size })
+    .map(middle => Footprint { middle, size })
 }
 
 // For each village among `places`, how far the middle of its name is from its house. Each name
@@ -109,7 +109,7 @@ pub fn place_names(
   paper: Sheet,
 ) -> Map<Int, Point> {
   marks = marks_on(district.land, places, stubs, paper)
-  var taken = Map<Int, Patch>(), offsets = Map<Int, Point>()
+  var taken = Map<Int, Footprint>(), offsets = Map<Int, Point>()
   for _ in 0..3 {
     for village in places {
       name = district.names.get(village) else continue
@@ -129,10 +129,10 @@ pub fn place_names(
   offsets
 }
 
-fn names_on(district: District, places: [Int], stubs: [Step], paper: Sheet) -> Map<Int, Patch> {
-  var names = Map<Int, Patch>()
+fn names_on(district: District, places: [Int], stubs: [Step], paper: Sheet) -> Map<Int, Footprint> {
+  var names = Map<Int, Footprint>()
   for village, offset in place_names(district, places, stubs, paper) {
-    names[village] = Patch {
+    names[village] = Footprint {
       middle: paper.spot(district.land.sites[village].at) + offset,
       size: Point { x: name_width(district.names[village]), y: name_height },
     }
@@ -163,10 +163,12 @@ pub fn place_badges(
     site = district.land.sites[post]
     at = paper.spot(site.at)
     others = marks.filter(other => other.middle != at)
-    choices = [0.5, 0.35, 0.65].flat_map(share => List.filled_by(site.exit_count, exit => Patch {
-      middle: at + along(site.bearing(exit) + share * 360.0 / F64(site.exit_count), badge_gap),
-      size,
-    }))
+    choices = [0.5, 0.35, 0.65].flat_map(
+      share => List.filled_by(site.exit_count, exit => Footprint {
+        middle: at + along(site.bearing(exit) + share * 360.0 / F64(site.exit_count), badge_gap),
+        size,
+      })
+    )
 
     best = choices.min_by(choice => choice.covers(others)) else panic("a post has lanes")
     offsets[post] = best.middle - at
@@ -209,11 +211,11 @@ pub fn park_cart(
 }
 
 // Where the cart could stand on the sheet, this far from a spot. The nearest to him comes first.
-fn parking_round(spot: Point, gap: F64, pulled_up: Point) -> List<Patch> {
+fn parking_round(spot: Point, gap: F64, pulled_up: Point) -> List<Footprint> {
   List
     .filled_by(24, i => spot + along(15.0 * F64(i), gap))
     .filter(middle => cart_size.x / 2.0 <= middle.x <= sheet.width - cart_size.x / 2.0)
     .filter(middle => cart_size.y / 2.0 <= middle.y <= sheet.height - cart_size.y / 2.0)
-    .map(middle => Patch { middle, size: cart_size })
+    .map(middle => Footprint { middle, size: cart_size })
     .sorted_by(choice => (choice.middle - pulled_up).length())
 }

@@ -48,7 +48,7 @@ pub view Heading(place: Int, exit: Int) {
     <span class="needle" style.rotate="{@bearing.round()}deg">
       <Icon name={icons.arrow_up}/>
     </span>
-    {words.capitalized(game.direction_of(place, exit))}
+    {words.capitalized(words.direction_of(game.district, place, exit))}
   </span>
 }
 

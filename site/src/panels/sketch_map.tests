@@ -330,7 +330,7 @@ test "on the widest map, each lane that she hasn't walked is a stub that's plain
   }
 }
 
-type Lanes = Int where 0 <= it <= 60
+type LaneCount = Int where 0 <= it <= 60
 
 // The middle and the size of each letter, name and mileage on the map, by estimated widths.
 fn read_lettering(tab: BrowserTab) -> List<(Point, Point)> {
@@ -353,11 +353,11 @@ fn read_lettering(tab: BrowserTab) -> List<(Point, Point)> {
 test "on any map, each unwalked lane is a stub that points its way, sticks out and covers no lettering" (
   outing: Outing,
   number: Number,
-  lanes: Lanes,
+  lane_count: LaneCount,
 ) {
   set_time_limit(300s)
   district = District(outing, number)
-  steps = [district.start] + explore(district, number, lanes)
+  steps = [district.start] + explore(district, number, lane_count)
   tab = open_saved(Record { outing, number, moves: moves_along(steps[1..]) })
   exits = district.land.exits
   var visits: List<Int> = [district.start.place], walked = Set.of(steps)

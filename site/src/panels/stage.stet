@@ -5,6 +5,7 @@ import ../game
 import ../land/point { along }
 import ../scene/lane_view { LaneView }
 import ../scene/signs { NameBoard, Signpost }
+import ../words
 
 pub view Stage() {
   <section id="stage" class="stage" aria-label="The lanes">
@@ -126,7 +127,7 @@ view Controls() {
     <button class="go" aria-disabled={game.is_busy} on.click={game.take_lane(game.facing)}>
       <Icon name={icons.footprints}/>
       if @is_at_post {
-        "Walk {game.direction_of(game.walker.at, game.facing)}"
+        "Walk {words.direction_of(game.district, game.walker.at, game.facing)}"
       } else {
         "Walk back"
       }

@@ -4,8 +4,8 @@ import ./samples { exits_of, triangle }
 // The triangle, with each of its three posts turned clockwise by this many lanes.
 fn turned(turns: [Int], long: Int = 7) -> Posts {
   var posts = Posts(Signage(triangle(long: long)))
-  for place, lanes in turns {
-    for _ in 0..lanes { posts.turn(place, :clockwise) }
+  for place, turn in turns {
+    for _ in 0..turn { posts.turn(place, :clockwise) }
   }
 
   posts

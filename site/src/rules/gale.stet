@@ -3,8 +3,8 @@ import ./evidence { is_settled }
 import ./posts { Posts }
 import ./signage { Signage }
 
-// The wind tries to turn the post at `place` clockwise, by this many lanes.
-pub data Gust { place: Int, lanes: Int }
+// The wind tries to turn the post at `place` clockwise, by `turn` lanes.
+pub data Gust { place: Int, turn: Int }
 
 pub fn after_gale(signage: Signage, gusts: [Gust]) -> Posts {
   require every gust in gusts { signage.roads.has(gust.place) }
@@ -17,7 +17,7 @@ pub fn after_gale(signage: Signage, gusts: [Gust]) -> Posts {
   var posts = Posts(signage)
   for gust in gusts {
     if not settled.has(gust.place) { continue }
-    for _ in 0..gust.lanes { posts.turn(gust.place, :clockwise) }
+    for _ in 0..gust.turn { posts.turn(gust.place, :clockwise) }
   }
 
   posts

@@ -13,15 +13,15 @@ const tick_milliseconds = 100.0
 // `marks` has how far along the path the cart is at each tick.
 pub data Drive { path: Trail, marks: List<F64> }
 
-pub fn plan_drive(lanes: Land, steps: [Step]) -> Drive {
+pub fn plan_drive(land: Land, steps: [Step]) -> Drive {
   require not steps.is_empty()
 
-  start = lanes.sites[steps[0].place]
+  start = land.sites[steps[0].place]
   var points: List<Point> = [start.at + along(start.bearing(0), 2.0)]
   for i, step in steps {
-    points.extend(lanes.trails[step.place][step.exit].points)
-    lane = lanes.exits[step.place][step.exit]
-    site = lanes.sites[lane.to]
+    points.extend(land.trails[step.place][step.exit].points)
+    lane = land.exits[step.place][step.exit]
+    site = land.sites[lane.to]
     if steps.get(i + 1) is some(next) {
       points.extend(round_the_post(site, lane.back, next.exit))
     } else {
@@ -31,7 +31,7 @@ pub fn plan_drive(lanes: Land, steps: [Step]) -> Drive {
   }
 
   path = Trail { points }.rounded().rounded()
-  Drive { path, marks: pace(lanes, path) }
+  Drive { path, marks: pace(land, path) }
 }
 
 // He cuts the corner, or goes right round the post if it sends him back the way he came.
@@ -46,14 +46,14 @@ fn round_the_post(site: Site, way_in: Int, way_out: Int) -> List<Point> {
 }
 
 // He trots along the lanes, and slows down to read each post.
-fn pace(lanes: Land, path: Trail) -> List<F64> {
+fn pace(land: Land, path: Trail) -> List<F64> {
   length = path.length()
   var marks = List<F64>(), metres = gap
   while metres < length {
     marks.push(metres)
     at = path.at(metres - gap / 2.0)
     to_nearest =
-      lanes.sites.map(site => (site.at - at).length()).min() else panic("a district has places")
+      land.sites.map(site => (site.at - at).length()).min() else panic("a district has places")
     metres += (to_nearest * 0.2).clamp(1.2, 3.0)
   }
 

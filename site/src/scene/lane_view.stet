@@ -1,6 +1,6 @@
 // The view from the rambler's eyes.
 import ./camera { Camera }
-import ./scenery { Figure, Prop, Scenery, sight_range }
+import ./scenery { Prop, Scenery, SeenProp, sight_range }
 import ./sprites { Sprite }
 
 // `sign` draws the sign at a place, in centimetres, standing on its origin. The children lie on
@@ -13,7 +13,7 @@ pub view LaneView(
   sign: view(Int),
   children: view(),
 ) {
-  live figures = scenery.figures(eye, traffic)
+  live props = scenery.props_in_view(eye, traffic)
 
   <svg
     class="lane-view"
@@ -25,9 +25,9 @@ pub view LaneView(
     <Sky eye={eye}/>
     <Ground eye={eye} scenery={scenery}/>
     children()
-    for figure in @figures {
-      <Placed figure={figure}>
-        match figure.subject {
+    for prop in @props {
+      <Placed prop={prop}>
+        match prop.subject {
           :cutout(sprite) => <Cutout sprite={sprite}/>
           :sign(place) => sign(place)
         }
@@ -84,15 +84,15 @@ view Ground(eye: Camera, scenery: Scenery) {
   <path fill="url(#grass)" d={@patches.map(patch => eye.ground_path(patch.turf)).join("")}/>
 }
 
-view Placed(figure: Figure, children: view()) {
-  live height = figure.scale / 100.0
-  live width = if figure.is_mirrored { -@height } else { @height }
+view Placed(prop: SeenProp, children: view()) {
+  live height = prop.scale / 100.0
+  live width = if prop.is_mirrored { -@height } else { @height }
 
   // The haze goes up in steps, so that a cut-out isn't restyled on every frame.
-  live haze = ((figure.range - 7.0) / sight_range * 20.0).to_int_clamped(0, 20) * 4
+  live haze = ((prop.range - 7.0) / sight_range * 20.0).to_int_clamped(0, 20) * 4
 
   <g
-    transform="translate({figure.foot.text()}) scale({@width.to_fixed(4)} {@height.to_fixed(4)})"
+    transform="translate({prop.foot.text()}) scale({@width.to_fixed(4)} {@height.to_fixed(4)})"
     style.--haze="{@haze}%"
   >
     children()

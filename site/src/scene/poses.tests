@@ -1,14 +1,14 @@
 import ../district { District }
 
 test "every walk goes smoothly from one standing place to the next, and misses the posts" {
-  lanes = District(:ramble, each(1..=3)).land
-  for place, site in lanes.sites {
-    for exit, lane in lanes.exits[place] {
+  land = District(:ramble, each(1..=3)).land
+  for place, site in land.sites {
+    for exit, lane in land.exits[place] {
       for facing in 0..site.exit_count {
-        far = lanes.sites[lane.to]
+        far = land.sites[lane.to]
         ahead = lane_ahead(far, lane.back)
         from = standing(site, bearing_to_face(site, facing))
-        walk = plan_walk(from, lanes.trails[place][exit], far, ahead)
+        walk = plan_walk(from, land.trails[place][exit], far, ahead)
         var last = from
         for frame in 0..=150 {
           eye = walk.eye(F64(frame) / 150.0)

@@ -32,15 +32,15 @@ pub const sight_range = 64.0
 // Flowers and pebbles are too small to be worth drawing from any farther than this.
 const detail_range = 22.0
 
-pub fn plant(lanes: Land) -> Scenery {
+pub fn plant(land: Land) -> Scenery {
   var rng = random.new(0)
   var scenery = Scenery {}
-  for place, site in lanes.sites {
+  for place, site in land.sites {
     scenery.props.push(Prop { id: scenery.props.size, subject: :sign(place), at: site.at })
     scenery.add_clearing(edit rng, site)
     if site.exit_count == 1 { scenery.add_village(edit rng, site) }
-    for exit, lane in lanes.exits[place] {
-      if place < lane.to { scenery.add_lane(edit rng, lanes.trails[place][exit]) }
+    for exit, lane in land.exits[place] {
+      if place < lane.to { scenery.add_lane(edit rng, land.trails[place][exit]) }
     }
   }
 
@@ -140,7 +140,7 @@ pub fn Scenery.patches_near(self, eye: Camera) -> List<Patch> {
 }
 
 // A prop as it appears: where its foot is, and how long a metre of it is.
-pub data Figure {
+pub data SeenProp {
   key id: Int,
   subject: Subject,
   foot: Point,
@@ -150,50 +150,50 @@ pub data Figure {
 }
 
 // The props in view, from the farthest to the nearest, which is the order to paint them in.
-pub fn Scenery.figures(self, eye: Camera, traffic: Prop?) -> List<Figure> {
-  var figures = @props.filter_map(prop => prop.seen_from(eye))
-  if traffic?.seen_from(eye) is some(figure) { figures.push(figure) }
-  figures.sort_by(figure => figure.range)
-  without_hidden(figures).reversed()
+pub fn Scenery.props_in_view(self, eye: Camera, traffic: Prop?) -> List<SeenProp> {
+  var props = @props.filter_map(prop => prop.seen_from(eye))
+  if traffic?.seen_from(eye) is some(prop) { props.push(prop) }
+  props.sort_by(prop => prop.range)
+  without_hidden(props).reversed()
 }
 
-fn Prop.seen_from(self, eye: Camera) -> Figure? {
+fn Prop.seen_from(self, eye: Camera) -> SeenProp? {
   range = (@at - eye.at).length()
   if range > sight_range or (range > detail_range and @subject.reach() < 1.0) { return none }
   seen = eye.sight(@at)
   foot = seen.in_picture()
   scale = seen.scale() * @size
   if seen.depth < 1.0 or foot.x.abs() - @subject.reach() * scale > half_width { return none }
-  Figure { id: @id, subject: @subject, foot, scale, range, is_mirrored: @is_mirrored }
+  SeenProp { id: @id, subject: @subject, foot, scale, range, is_mirrored: @is_mirrored }
 }
 
 const strip_count = 100
 
 // Most of what's in range is behind a hedge, and painting it would only slow the frames. This takes
-// figures from the nearest outward, and notes the range of the first hedge in each upright strip.
-fn without_hidden(figures: [Figure]) -> List<Figure> {
+// props from the nearest outward, and notes the range of the first hedge in each upright strip.
+fn without_hidden(props: [SeenProp]) -> List<SeenProp> {
   var hedge_ranges = List.filled(strip_count, sight_range)
-  var shown = List<Figure>()
-  for figure in figures {
-    (left, right) = strips_under(figure, figure.subject.reach())
-    is_tall = figure.subject is :cutout(:oak) | :cutout(:church)
-    if not is_tall and hedge_ranges[left..=right].all(range => range < figure.range * 0.8) {
+  var shown = List<SeenProp>()
+  for prop in props {
+    (left, right) = strips_under(prop, prop.subject.reach())
+    is_tall = prop.subject is :cutout(:oak) | :cutout(:church)
+    if not is_tall and hedge_ranges[left..=right].all(range => range < prop.range * 0.8) {
       continue
     }
 
-    shown.push(figure)
-    if figure.subject is :cutout(sprite) and sprites.hedges.has(sprite) {
-      (from, to) = strips_under(figure, 1.2)
-      for strip in from..=to { hedge_ranges[strip] = min(hedge_ranges[strip], figure.range) }
+    shown.push(prop)
+    if prop.subject is :cutout(sprite) and sprites.hedges.has(sprite) {
+      (from, to) = strips_under(prop, 1.2)
+      for strip in from..=to { hedge_ranges[strip] = min(hedge_ranges[strip], prop.range) }
     }
   }
 
   shown
 }
 
-fn strips_under(figure: Figure, reach: F64) -> (Int, Int) {
-  spread = reach * figure.scale
-  (strip_at(figure.foot.x - spread), strip_at(figure.foot.x + spread))
+fn strips_under(prop: SeenProp, reach: F64) -> (Int, Int) {
+  spread = reach * prop.scale
+  (strip_at(prop.foot.x - spread), strip_at(prop.foot.x + spread))
 }
 
 fn strip_at(x: F64) -> Int {
