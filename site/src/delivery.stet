@@ -2,6 +2,7 @@
 import ./game
 import ./record
 import ./rules/carrier { Journey }
+import ./rules/rounds
 import ./scene/cart { Drive }
 import ./scene/timer { Timer }
 
@@ -42,7 +43,7 @@ pub var leaf = Leaf.log
 pub fn turn_to(chosen: Leaf) { @leaf = chosen }
 
 // The round that she watches goes well just when she has won.
-tested claim @journeys.is_empty() or carrier.went_well(@journeys) == game.walker.is_over
+tested claim @journeys.is_empty() or rounds.went_well(@journeys) == game.walker.is_over
 
 pub fn begin() {
   @is_shown = true

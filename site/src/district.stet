@@ -3,12 +3,12 @@ import json { Json }
 import random { Rng }
 import ./land/grid
 import ./land/land { Land, lay_out }
-import ./rules/carrier
 import ./rules/clues { Clue }
 import ./rules/evidence { Sort }
 import ./rules/gale { Gust }
 import ./rules/posts { Posts }
 import ./rules/roads { Roads, Step }
+import ./rules/rounds
 import ./rules/signage { Signage }
 
 // `lichen` is the chance that it tries to grow over each figure.
@@ -40,7 +40,7 @@ pub type District {
   } else {
     has_clues_throughout(@posts.signage)
   }
-  claim carrier.is_full_round(@posts.signage, @round)
+  claim rounds.is_full_round(@posts.signage, @round)
 
 spec fn has_clues_throughout(signage: Signage) -> Bool {
   every place in 0..signage.roads.size() {
@@ -97,10 +97,10 @@ fn try_district(edit rng: Rng, outing: Outing) -> District? {
   land = lay_out(edit rng, try grid.try_grid(edit rng, outing.junctions, outing.villages))
   var signage = Signage(try Roads.survey(land.exits))
   if not is_well_signed(signage, outing) { return none }
-  round = try carrier.plan_round(signage)
+  round = try rounds.plan_round(signage)
   if outing == :expedition { signage = try smother_posts(edit rng, signage) }
   grow_lichen(edit rng, edit signage, outing)
-  if not carrier.check_round(signage, round) { return none }
+  if not rounds.check_round(signage, round) { return none }
 
   start = Step { place: outing.junctions + rng.below(outing.villages), exit: 0 }
   first_post = signage.roads.lane(start.place, start.exit).to

@@ -70,13 +70,13 @@ fn check_places(district: District, outing: Outing) {
 }
 
 fn check_round(district: District, outing: Outing) {
-  journeys = carrier.drive_round(Posts(district.posts.signage), district.round)
+  journeys = rounds.drive_round(Posts(district.posts.signage), district.round)
   expect journeys.all(journey => journey.ending == :on_time)
   for place in 0..outing.junctions {
     expect journeys.any(journey => journey.steps.any(step => step.place == place))
   }
 
-  expect carrier.drive_round(district.posts, district.round)
+  expect rounds.drive_round(district.posts, district.round)
     .any(journey => journey.ending != :on_time)
 }
 

@@ -6,6 +6,7 @@ import ./rules/carrier { Journey }
 import ./rules/evidence
 import ./rules/ramble { Move, Ramble }
 import ./rules/roads { Step }
+import ./rules/rounds
 
 pub data Record { outing: Outing = :stroll, number: Number = 1, moves: List<Move> = [] }
 pub Record is Json
@@ -37,15 +38,15 @@ pub fn last_round(district: District, walker: Ramble) -> List<Journey> {
   require walker.posts.signage == district.posts.signage
   claim result
     == if walker.posts_when_sent is some(sent) {
-      carrier.drive_round(sent, district.round)
+      rounds.drive_round(sent, district.round)
     } else {
       []
     }
 
   // After any moves in any district, it went well just when she has won.
-  claim carrier.went_well(result) == walker.is_over
+  claim rounds.went_well(result) == walker.is_over
 
   posts = walker.posts_when_sent else return []
-  proof carrier.round_tries_every_post(posts, district.round)
-  carrier.drive_round(posts, district.round)
+  proof rounds.round_tries_every_post(posts, district.round)
+  rounds.drive_round(posts, district.round)
 }

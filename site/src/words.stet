@@ -151,7 +151,7 @@ pub fn mishap(district: District, walker: Ramble, journey: Journey) -> Text {
   }
 }
 
-// `carrier.a_turned_post_misled_him` proves that one of these is turned.
+// `rounds.a_turned_post_misled_him` proves that one of these is turned.
 pub fn suspects(district: District, walker: Ramble, journey: Journey) -> Text {
   letters =
     journey.posts_followed(district.posts.signage).map(place => letter(walker, place)).sorted()

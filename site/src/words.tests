@@ -1,8 +1,8 @@
 import random
 import ./district { Number, Outing }
 import ./model { Match }
-import ./rules/carrier
 import ./rules/roads { Step }
+import ./rules/rounds
 import ./walks { grand_tour }
 
 test "a mishap is told with the right places and miles" {
@@ -152,7 +152,7 @@ fn left_turned(district: District, turns: [Int]) -> Ramble {
 fn blamed(district: District, turns: [Int]) -> List<Int> {
   var walker = left_turned(district, turns)
   walker.make(:send_for_carrier)
-  journeys = carrier.drive_round(walker.posts, district.round)
+  journeys = rounds.drive_round(walker.posts, district.round)
   expect walker.is_over == turns.all(turn => turn == 0)
   expect walker.is_over == journeys.all(journey => journey.ending == :on_time)
   if walker.is_over { return [] }

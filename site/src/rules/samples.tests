@@ -1,4 +1,5 @@
 // Small districts for the tests of the rules.
+import ./posts { Posts }
 import ./roads { Lane, Roads, Step }
 import ./signage { Arm, Signage }
 import ./walked { Walked }
@@ -49,4 +50,14 @@ pub fn overgrown(posts: [Int]) -> Signage {
   }
 
   signage
+}
+
+// The triangle, with each of its three posts turned clockwise by this many lanes.
+pub fn turned(turns: [Int], long: Int = 7) -> Posts {
+  var posts = Posts(Signage(triangle(long: long)))
+  for place, turn in turns {
+    for _ in 0..turn { posts.turn(place, :clockwise) }
+  }
+
+  posts
 }
