@@ -1,8 +1,8 @@
 // Makes a whole district from its size and its number. The same two always give the same district.
-import json { Json }
 import random { Rng }
 import ./land/grid
 import ./land/land { Land, lay_out }
+import ./outing { Going, Outing }
 import ./rules/clues { Clue }
 import ./rules/evidence { Sort }
 import ./rules/gale { Gust }
@@ -10,16 +10,6 @@ import ./rules/posts { Posts }
 import ./rules/roads { Roads, Step }
 import ./rules/rounds
 import ./rules/signage { Signage }
-
-// `lichen` is the chance that it tries to grow over each figure.
-pub table Outing | title: Str      | junctions: Int | villages: Int | gusts: Int | lichen: F64 {
-  stroll         | "A stroll"      | 4              | 5             | 2          | 0.0
-  ramble         | "A ramble"      | 8              | 7             | 4          | 0.25
-  trek           | "A trek"        | 12             | 8             | 7          | 0.55
-  expedition     | "An expedition" | 12             | 8             | 7          | 0.55
-}
-
-pub Outing is Json
 
 pub type Number = Int where 1 <= it <= 999, "Districts are numbered from 1 to 999."
 
@@ -35,8 +25,9 @@ pub type District {
   claim @land.exits == @posts.signage.roads.exits
   // The brief's third rule, and more: every post is settled, whether or not it's turned.
   claim is_settled_throughout(@posts.signage)
+  // This doesn't go by the tables in outing.stet, so that a slip in them can't weaken it.
   claim if @outing == :expedition {
-    has_enough(@posts, :route) and has_enough(@posts, :neither)
+    has_two_with_one_turned(@posts, :route) and has_two_with_one_turned(@posts, :neither)
   } else {
     has_clues_throughout(@posts.signage)
   }
@@ -67,7 +58,7 @@ proof fn clues_settle_all(signage: Signage) {
 }
 
 // Whether at least two posts are of this sort, and at least one of those is turned.
-fn has_enough(posts: Posts, sort: Sort) -> Bool {
+fn has_two_with_one_turned(posts: Posts, sort: Sort) -> Bool {
   signage = posts.signage
   of_sort = List.filled_by(signage.roads.size(), place => place).filter(place => {
     not signage.roads.is_village(place) and evidence.sort_of(signage, place) == sort
@@ -93,35 +84,41 @@ pub fn District.new(outing: Outing, number: Number) -> District {
   }
 }
 
+// The random numbers have to be drawn in just this order, or every saved game would change.
 fn try_district(edit rng: Rng, outing: Outing) -> District? {
+  going = outing.going
   land = lay_out(edit rng, try grid.try_grid(edit rng, outing.junctions, outing.villages))
   var signage = Signage(try Roads.survey(land.exits))
-  if not is_well_signed(signage, outing) { return none }
+  if has_twin_by_roads(signage) or not can_be_solved(signage, going) { return none }
   round = try rounds.plan_round(signage)
-  if outing == :expedition { signage = try smother_posts(edit rng, signage) }
+  signage = try smother_posts(edit rng, signage, going)
   grow_lichen(edit rng, edit signage, outing)
   if not rounds.check_round(signage, round) { return none }
 
   start = Step { place: outing.junctions + rng.below(outing.villages), exit: 0 }
   first_post = signage.roads.lane(start.place, start.exit).to
   posts = gale.after_gale(signage, blow(edit rng, signage, outing, first_post))
-  if outing == :expedition and not (has_enough(posts, :route) and has_enough(posts, :neither)) {
-    return none
-  }
+  if not going.hard_sorts.all(sort => has_two_with_one_turned(posts, sort)) { return none }
 
   var names = Map<Int, Text>()
   for i, name in rng.sample(village_names, outing.villages) { names[outing.junctions + i] = name }
   District { outing, land, posts, names, start, round }
 }
 
-// The gale would spare a post that wasn't settled, but a rambler could never be sure of it.
-fn is_well_signed(signage: Signage, outing: Outing) -> Bool {
-  claim if result { is_settled_throughout(signage) }
-  claim if result and outing != :expedition { has_clues_throughout(signage) }
+// Whether some post has two by-roads. Their arms would look alike, so Hint couldn't say where "the
+// By-road arm" belongs, or tell from it whether the post is straight.
+fn has_twin_by_roads(signage: Signage) -> Bool {
+  signage.arms.any(arms => arms.count(arm => arm.lines.is_empty()) > 1)
+}
 
-  if signage.arms.any(arms => arms.count(arm => arm.lines.is_empty()) > 1) { return false }
+// Whether every post has the evidence that this going calls for. The gale would spare a post that
+// wasn't settled, but a rambler could never be sure of it.
+fn can_be_solved(signage: Signage, going: Going) -> Bool {
+  claim if result { is_settled_throughout(signage) }
+  claim if result and going.all_clued { has_clues_throughout(signage) }
+
   roads = signage.roads
-  if outing != :expedition {
+  if going.all_clued {
     proof clues_settle_all(signage)
     return every place in 0..roads.size() {
       roads.is_village(place) or clues.has_clue(signage, place)
@@ -132,13 +129,16 @@ fn is_well_signed(signage: Signage, outing: Outing) -> Bool {
   every place in 0..roads.size() { roads.is_village(place) or settled.has(place) }
 }
 
-// Any figure that can be read gives a route, if only to the village itself. So on an expedition,
-// lichen smothers two whole posts. This is none if no two can spare their figures.
-fn smother_posts(edit rng: Rng, take signage: Signage) -> Signage? {
+// Any figure that can be read gives a route, if only to the village itself. So a post only needs
+// ruling out if lichen smothers all of it. This is none if too few posts can spare their figures.
+fn smother_posts(edit rng: Rng, take signage: Signage, going: Going) -> Signage? {
+  proved require can_be_solved(signage, going)
   claim if result is some(smothered) {
-    smothered.roads == old signage.roads and is_well_signed(smothered, :expedition)
+    smothered.roads == old signage.roads and can_be_solved(smothered, going)
   }
 
+  // Even a shuffle would change the numbers that are drawn afterward.
+  if going.smothered == 0 { return signage }
   roads = signage.roads
   var inland = List.filled_by(roads.size(), place => place).filter(place => {
     not roads.is_village(place) and not roads.exits[place].any(lane => roads.is_village(lane.to))
@@ -152,20 +152,20 @@ fn smother_posts(edit rng: Rng, take signage: Signage) -> Signage? {
       for row in 0..arm.lines.size { worn.wear(place, exit, row) }
     }
 
-    if not is_well_signed(worn, :expedition) { continue }
+    if not can_be_solved(worn, going) { continue }
     signage = worn
     count += 1
-    if count == 2 { return signage }
+    if count == going.smothered { return signage }
   }
 
   none
 }
 
-// Lichen spares the figure for a village that's just down the lane, and any that a post's last
-// clue needs. On an expedition, any evidence will do in place of that clue.
+// Lichen spares the figure for a village that's just down the lane, and any that the district
+// couldn't be solved without.
 fn grow_lichen(edit rng: Rng, edit signage: Signage, outing: Outing) {
-  proved require is_well_signed(signage, outing)
-  claim signage.roads == old signage.roads and is_well_signed(signage, outing)
+  proved require can_be_solved(signage, outing.going)
+  claim signage.roads == old signage.roads and can_be_solved(signage, outing.going)
 
   for place, arms in copy signage.arms {
     for exit, arm in arms {
@@ -174,18 +174,17 @@ fn grow_lichen(edit rng: Rng, edit signage: Signage, outing: Outing) {
         if not rng.chance(outing.lichen) { continue }
         var worn = signage
         worn.wear(place, exit, row)
-        if is_well_signed(worn, outing) { signage = worn }
+        if can_be_solved(worn, outing.going) { signage = worn }
       }
     }
   }
 }
 
-// The number of gusts varies, so it can't be counted on. A stroll's first post is always turned,
-// to show how the game goes.
+// The number of gusts varies, so it can't be counted on.
 fn blow(edit rng: Rng, signage: Signage, outing: Outing, first_post: Int) -> List<Gust> {
   var places = List.filled_by(outing.junctions, place => place)
   rng.shuffle(edit places)
-  if outing == :stroll { places.sort_by(place => place != first_post) }
+  if outing.going.starts_turned { places.sort_by(place => place != first_post) }
   places.truncate(outing.gusts + rng.below(2))
   var gusts = List<Gust>()
   for place in places {

@@ -62,6 +62,7 @@ fn check_places(district: District, outing: Outing) {
     expect district.names.has(place) == (place >= outing.junctions)
     expect if district.names.has(place) { lanes.size == 1 } else { 3 <= lanes.size <= 4 }
     expect district.land.sites[place].exit_count == lanes.size
+    expect district.posts.signage.arms[place].count(arm => arm.lines.is_empty()) <= 1
 
     // A hint names a lane by its direction, so no two can share one.
     bearings = List.filled_by(lanes.size, exit => district.land.sites[place].bearing(exit))

@@ -1,8 +1,9 @@
 // The game that's being played, and the rambler's movements.
 import storage
 import ./delivery
-import ./district { District, Number, Outing }
+import ./district { District, Number }
 import ./land/point { mix_bearings }
+import ./outing { Outing }
 import ./record { Record }
 import ./rules/chalk
 import ./rules/posts { Spin }

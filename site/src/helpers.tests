@@ -14,8 +14,9 @@
 // posts 2 and 3 are turned by two, and post 1 is straight.
 import json
 import test_tabs { BoundingBox, BrowserTab, css, open_blank_tab, open_tab, wait }
-import ./district { District, Number, Outing }
+import ./district { District, Number }
 import ./land/point { Point }
+import ./outing { Outing }
 import ./record { Record }
 import ./rules/ramble { Move }
 
@@ -68,7 +69,7 @@ pub fn open_near_end() -> BrowserTab { open_saved(Record { moves: to_near_end })
 pub fn open_district(outing: Outing, number: Number) -> (BrowserTab, District) {
   tab = open_game()
   tab.set_frame_rate(1)
-  choose_district(tab, outing.title, number)
+  choose_district(tab, outing.title(), number)
   (tab, District(outing, number))
 }
 

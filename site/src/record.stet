@@ -1,7 +1,8 @@
 // What's saved of a game. Its moves are played again through the rules, so nothing that's been
 // written in the browser's storage can make a game that breaks them.
 import json { Json }
-import ./district { District, Number, Outing }
+import ./district { District, Number }
+import ./outing { Outing }
 import ./rules/carrier { Journey }
 import ./rules/evidence
 import ./rules/ramble { Move, Ramble }

@@ -54,10 +54,10 @@ pub fn prompt(district: District, walker: Ramble) -> Text {
   }
 
   opening = if walker.found.size == 2 { "A gale has spun some of the signposts. " } else { "" }
-  advice = if district.outing == :expedition {
-    " Some posts need a route, or ruling out."
-  } else {
+  advice = if district.outing.going.all_clued {
     ""
+  } else {
+    " Some posts need a route, or ruling out."
   }
 
   "{opening}You've come {length} from {from}. {question}{advice}"

@@ -1,6 +1,7 @@
 import random
-import ./district { Number, Outing }
+import ./district { Number }
 import ./model { Match }
+import ./outing { Outing }
 import ./rules/roads { Step }
 import ./rules/rounds
 import ./walks { grand_tour }

@@ -1,4 +1,4 @@
-import ../district { Outing }
+import ../outing { Outing }
 import ../rules/roads { Step }
 import ../scene/cart
 import ../walks { explore, grand_tour }

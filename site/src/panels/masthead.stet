@@ -9,7 +9,7 @@ pub view Masthead() {
   <header>
     <h1>"The Swiveling Signposts"</h1>
     <ul class="tally">
-      <li>"{game.outing.title}, No. {game.number}"</li>
+      <li>"{game.outing.title()}, No. {game.number}"</li>
       <li>"{game.walker.posts_found().size} of {game.walker.post_count()} posts found"</li>
       <li>"{words.miles(game.walker.miles)} walked"</li>
     </ul>

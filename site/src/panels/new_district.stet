@@ -1,7 +1,8 @@
 // The dialog for choosing another district.
 import widgets/dialog { Dialog }
-import ../district { Number, Outing }
+import ../district { Number }
 import ../game
+import ../outing { Outing }
 
 var is_open = false
 var outing = Outing.stroll
@@ -47,13 +48,13 @@ pub view NewDistrict() {
               <input
                 type="radio"
                 name="outing"
-                aria-label={choice.title}
+                aria-label={choice.title()}
                 checked={@outing == choice}
                 autofocus={@outing == choice}
                 on.change={@outing = choice}
               />
               <span>
-                <b>{choice.title}</b>
+                <b>{choice.title()}</b>
                 <small>
                   "{choice.junctions} posts and {choice.villages} villages. {blurb(choice)}"
                 </small>

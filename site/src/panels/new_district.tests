@@ -164,7 +164,7 @@ test "whatever she does in the dialog, the warning stays in sight, and only sett
     match gesture {
       :press(stroke) => tab.press(stroke.keys)
       :scroll(pixels) => tab.scroll_by(css("dialog"), 0.0, F64(pixels))
-      :choose(size) => tab.click(size.title)
+      :choose(size) => tab.click(size.title())
       :type_number => tab.type("District number", "7")
       :resize(new_width, new_height) => {
         (width, height) = (new_width, new_height)
@@ -215,7 +215,7 @@ test "from any size and in any window, each arrow moves on by one size, and Tab 
   tab.resize(1280, each(800, 390))
   tab.click("New district")
   for presses in 0..=Outing.all.size {
-    chosen = Outing.all[(Int(size) + step * presses).floor_mod(Outing.all.size)].title
+    chosen = Outing.all[(Int(size) + step * presses).floor_mod(Outing.all.size)].title()
     expect tab.is_checked(chosen) and tab.is_focused(chosen)
     expect is_within(tab.bounding_box(chosen), tab.bounding_box(css("dialog form")))
     tab.press(key)

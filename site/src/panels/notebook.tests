@@ -1,8 +1,9 @@
 import test_tabs { BrowserTab, css, wait }
-import ../district { District, Outing }
+import ../district { District }
 import ../helpers {
   Device, hear_report, open_district, open_game, open_near_end, open_saved, text_of, walk,
 }
+import ../outing { Outing }
 import ../record { Record }
 import ../walks { grand_tour, names_for, partial_tour }
 

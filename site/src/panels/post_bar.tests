@@ -1,8 +1,9 @@
 import test_tabs { BrowserTab, css }
-import ../district { District, Outing }
+import ../district { District }
 import ../helpers {
   choose_district, head, open_game, open_saved, open_stored, stored_game, text_of, walk,
 }
+import ../outing { Outing }
 import ../record { Record }
 import ../rules/ramble { Ramble }
 import ../walks { grand_tour }

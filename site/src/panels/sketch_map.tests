@@ -1,10 +1,11 @@
 import test_tabs { BrowserTab, becomes_true, css, wait }
-import ../district { District, Number, Outing }
+import ../district { District, Number }
 import ../helpers {
   choose_district, head, hear_report, open_district, open_game, open_near_end, open_saved,
   points_in, spot_of, text_of, walk,
 }
 import ../land/point { turn_between }
+import ../outing { Outing }
 import ../record { Record }
 import ../walks { explore, grand_tour, moves_along, names_for, partial_tour }
 

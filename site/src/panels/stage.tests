@@ -1,9 +1,10 @@
 // What the picture shows. Whether it all fits in the window is for layout.tests.
 import test_tabs { BrowserTab, css, open_tab, wait }
-import ../district { District, Outing }
+import ../district { District }
 import ../helpers {
   lines_on, near_arm, near_arms, numbers_in, open_district, open_game, text_of, walk,
 }
+import ../outing { Outing }
 import ../rules/signage { Arm }
 import ../walks { grand_tour }
 

@@ -1,5 +1,6 @@
 import random
-import ../district { District, Outing }
+import ../district { District }
+import ../outing { Outing }
 import ./posts { Posts }
 import ./ramble { Move }
 import ./samples { overgrown }
