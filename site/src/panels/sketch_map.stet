@@ -6,7 +6,7 @@ import ../land/point { Point, Trail, along }
 import ../rules/roads { Step }
 import ../scene/timer { Timer, ease }
 import ../words
-import ./labels
+import ./arrangement { Arrangement }
 import ./sheet
 
 // Once she has won, the rest of the map is filled in.
@@ -49,8 +49,7 @@ live wanted_paper = {
 }
 
 var paper = @wanted_paper
-live name_offsets = labels.place_names(game.district, @places, @unwalked, @wanted_paper)
-live badge_offsets = labels.place_badges(game.district, @places, @unwalked, @wanted_paper)
+live arranged = Arrangement(game.district, @places, @unwalked, @wanted_paper)
 
 task refit {
   restart on @wanted_paper
@@ -112,18 +111,17 @@ fn part_of(line: Trail, share: F64) -> Trail {
   Trail { points: List.filled_by(21, i => line.at(metres * F64(i) / 20.0)) }
 }
 
-fn halfway_along(road: Step) -> Point {
-  line = game.district.land.middle_line(road.place, road.exit)
-  @paper.spot(line.at(line.length() / 2.0))
-}
-
 // A patch of bare paper for a mileage, which breaks the road, and her ring if that's near.
 view Gap(road: Step) {
-  <circle class="gap" transform="translate({halfway_along(road).text()})" r="8"/>
+  live at = arrangement.mileage_spot(game.district.land, @paper, road)
+
+  <circle class="gap" transform="translate({@at.text()})" r="8"/>
 }
 
 view Mileage(road: Step) {
-  <g class="mileage" transform="translate({halfway_along(road).text()})">
+  live at = arrangement.mileage_spot(game.district.land, @paper, road)
+
+  <g class="mileage" transform="translate({@at.text()})">
     <text y="4.5">"{game.district.land.exits[road.place][road.exit].miles}"</text>
   </g>
 }
@@ -146,7 +144,7 @@ view HintedLane(step: Step) {
 // All that she knows of a lane she hasn't walked is which way it sets off.
 view Stub(step: Step) {
   live post = @paper.spot(game.district.land.sites[step.place].at)
-  live tip = labels.stub_tip(game.district.land, @places, @paper, step)
+  live tip = arrangement.stub_tip(game.district.land, @places, @paper, step)
 
   // It's drawn from its tip, so that it never ends in a gap between dashes.
   <path class="stub" d="M{@tip.text()}L{@post.text()}"/>
@@ -189,9 +187,11 @@ fn description_of(place: Int) -> Text? {
 view Symbol(place: Int) {
   if game.district.names.get(place) is some(name) {
     <path class="house" d="M-8 8V-2L0 -10L8 -2V8Z"/>
-    <text class="village" y="5" transform="translate({@name_offsets[place].text()})">{name}</text>
+    <text class="village" y="5" transform="translate({@arranged.name_offset(place).text()})">
+      {name}
+    </text>
   } else {
-    <circle class="post" r={labels.post_radius}/>
+    <circle class="post" r={arrangement.post_radius}/>
     <text class="letter" y="4.5">{words.letter(game.walker, place)}</text>
   }
 }
@@ -208,10 +208,11 @@ view Blame(post: Int) {
 
 // A curling arrow beside a post that she has turned.
 view TurnBadge(post: Int) {
-  live at = @paper.spot(game.district.land.sites[post].at) + @badge_offsets[post]
+  live offset = @arranged.badge_offset(post)
+  live at = @paper.spot(game.district.land.sites[post].at) + @offset
 
   <g class="turned" transform="translate({@at.text()})" aria-hidden="true">
-    <circle r={labels.badge_radius}/>
+    <circle r={arrangement.badge_radius}/>
     <path d="M3.2 1.5A3.5 3.5 0 1 1 3.2 -1.5M3.6 -4V-1.2H0.8"/>
   </g>
 }
@@ -258,11 +259,14 @@ const parking_metres = 6.0
 
 view Cart(path: Trail) {
   live aside = {
-    stop = delivery.journeys[delivery.current].end
+    (stop, end) = (delivery.journeys[delivery.current].end, path.at(path.length()))
 
     // He leaves room for a village that won't be on the map until he has stopped there.
-    shown = if @places.has(stop) { @places } else { @places + [stop] }
-    labels.park_cart(game.district, shown, @unwalked, @wanted_paper, stop, path.at(path.length()))
+    if @places.has(stop) {
+      @arranged.cart_offset(stop, end)
+    } else {
+      Arrangement(game.district, @places + [stop], @unwalked, @wanted_paper).cart_offset(stop, end)
+    }
   }
 
   live share = ease(1.0 - (path.length() - delivery.metres) / parking_metres)

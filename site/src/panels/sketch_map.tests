@@ -341,7 +341,7 @@ fn read_lettering(tab: BrowserTab) -> List<(Point, Point)> {
 
   for name in tab.texts(css(".village")) {
     middle = spot_of(tab, ".place", text: name) + spot_of(tab, ".village", text: name)
-    found.push((middle, Point { x: labels.name_width(name), y: labels.name_height }))
+    found.push((middle, Point { x: arrangement.name_width(name), y: arrangement.name_height }))
   }
 
   for i in 0..tab.count(css(".mileage")) {

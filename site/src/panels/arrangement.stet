@@ -1,4 +1,5 @@
-// Where the stubs, the villages' names, the posts' badges and the carrier's cart go on the map.
+// Where things go on the map, so as not to hide one another: the stubs, the mileages, the villages'
+// names, the posts' badges and the carrier's cart. Sizes are in the sheet's units.
 import ../district { District }
 import ../land/land { Land, Site }
 import ../land/point { Point, along }
@@ -53,44 +54,107 @@ pub fn stub_tip(land: Land, places: [Int], paper: Sheet, stub: Step) -> Point {
   at + way * length
 }
 
-// The places, the mileages between them and the stubs.
+// A lane's mileage goes halfway along it.
+pub fn mileage_spot(land: Land, paper: Sheet, road: Step) -> Point {
+  line = land.middle_line(road.place, road.exit)
+  paper.spot(line.at(line.length() / 2.0))
+}
+
+// One map, with its names laid out. A badge and the cart then fit in round all of it.
+pub type Arrangement {
+  paper: Sheet,
+  sites: Map<Int, Site>,       // The places that are on it.
+  marks: List<Footprint>,      // What can't move: the places, the mileages and the stubs.
+  names: Map<Int, Footprint>,  // By village.
+}
+
+pub fn Arrangement.new(
+  district: District,
+  places: [Int],
+  stubs: [Step],
+  paper: Sheet,
+) -> Arrangement {
+  var map = Arrangement {
+    paper,
+    sites: Map.of(places, place => (place, district.land.sites[place])),
+    marks: marks_on(district.land, places, stubs, paper),
+    names: Map(),
+  }
+
+  // Each name chooses again once it has seen where the others went.
+  for _ in 0..naming_passes {
+    for place in places {
+      if district.names.get(place) is some(name) { map.place_name(place, name) }
+    }
+  }
+
+  map
+}
+
+fn Arrangement.spot_of(self, place: Int) -> Point { @paper.spot(@sites[place].at) }
+
+// The room for a house or a post's letter, and for a mileage's one digit.
+const place_size = Point { x: 18.0, y: 18.0 }
+const mileage_size = Point { x: 10.0, y: 12.0 }
+
+// A stub slants, so it's counted as a row of dots, at these shares of the way from its post's
+// middle.
+const stub_dots = [0.45, 0.6, 0.75, 0.9, 1.0]
+const dot_size = Point { x: 4.0, y: 4.0 }
+
+// A lane between two of the places has room kept for its mileage, even before she has walked it.
 fn marks_on(land: Land, places: [Int], stubs: [Step], paper: Sheet) -> List<Footprint> {
   var marks = List<Footprint>()
   for stub in stubs {
     (at, tip) = (paper.spot(land.sites[stub.place].at), stub_tip(land, places, paper, stub))
-    for share in [0.45, 0.6, 0.75, 0.9, 1.0] {
-      marks.push(Footprint { middle: at.mix(tip, share), size: Point { x: 4.0, y: 4.0 } })
+    for share in stub_dots {
+      marks.push(Footprint { middle: at.mix(tip, share), size: dot_size })
     }
   }
 
   for place in places {
-    marks.push(Footprint {
-      middle: paper.spot(land.sites[place].at),
-      size: Point { x: 18.0, y: 18.0 },
-    })
-
+    marks.push(Footprint { middle: paper.spot(land.sites[place].at), size: place_size })
     for exit, lane in land.exits[place] {
       if lane.to < place or not places.has(lane.to) { continue }
-      line = land.middle_line(place, exit)
-      middle = paper.spot(line.at(line.length() / 2.0))
-      marks.push(Footprint { middle, size: Point { x: 10.0, y: 12.0 } })
+      middle = mileage_spot(land, paper, Step { place, exit })
+      marks.push(Footprint { middle, size: mileage_size })
     }
   }
 
   marks
 }
 
+const naming_passes = 3
+
+// Moves a village's name to the first choice that covers least.
+fn Arrangement.place_name(edit self, village: Int, name: Str) {
+  @names.swap_remove(village)
+
+  // Another name can move out of the way, and a mark can't.
+  others = @names.values()
+  choices = choices_for(name, @sites[village], @paper)
+  best = choices.min_by(choice => (choice.covers(@marks), choice.covers(others)))
+    else panic("the sheet's margins leave room for a name")
+  @names[village] = best
+}
+
+// How far down from the middle of its house the middle of a name goes.
+const below_house = 18.0
+const above_house = -20.0
+
 // A name whose middle is this far above or below its house only just clears it.
 const tightest = 17.1
+
+// How far a name may slide to one side, as shares of its width.
+const name_shifts = [0.0, -0.15, 0.15, -0.3, 0.3, -0.45, 0.45, -0.55, 0.55]
 
 // Where a name could go, best first. The best is centred, on the side away from the lane. As a last
 // resort, it's tucked in closer to its house.
 fn choices_for(name: Str, site: Site, paper: Sheet) -> List<Footprint> {
   size = Point { x: name_width(name), y: name_height }
-  sides = if site.mouth(0).y < site.at.y { [18.0, -20.0] } else { [-20.0, 18.0] }
-  roomy = [0.0, -0.15, 0.15, -0.3, 0.3, -0.45, 0.45, -0.55, 0.55].flat_map(
-    shift => sides.map(y => Point { x: size.x * shift, y })
-  )
+  is_lane_above = site.mouth(0).y < site.at.y
+  sides = if is_lane_above { [below_house, above_house] } else { [above_house, below_house] }
+  roomy = name_shifts.flat_map(shift => sides.map(y => Point { x: size.x * shift, y }))
   tucked =
     roomy.map(offset => Point { ..offset, y: if offset.y < 0.0 { -tightest } else { tightest } })
   (roomy + tucked)
@@ -99,46 +163,9 @@ fn choices_for(name: Str, site: Site, paper: Sheet) -> List<Footprint> {
     .map(middle => Footprint { middle, size })
 }
 
-// For each village among `places`, how far the middle of its name is from its house. Each name
-// takes the first choice that covers least, and then chooses again once it has seen where the
-// others went.
-pub fn place_names(
-  district: District,
-  places: [Int],
-  stubs: [Step],
-  paper: Sheet,
-) -> Map<Int, Point> {
-  marks = marks_on(district.land, places, stubs, paper)
-  var taken = Map<Int, Footprint>(), offsets = Map<Int, Point>()
-  for _ in 0..3 {
-    for village in places {
-      name = district.names.get(village) else continue
-      site = district.land.sites[village]
-      taken.swap_remove(village)
-
-      // Another name can move out of the way, and a mark can't.
-      names = taken.values()
-      choices = choices_for(name, site, paper)
-      best = choices.min_by(choice => (choice.covers(marks), choice.covers(names)))
-        else panic("the sheet's margins leave room for a name")
-      taken[village] = best
-      offsets[village] = best.middle - paper.spot(site.at)
-    }
-  }
-
-  offsets
-}
-
-fn names_on(district: District, places: [Int], stubs: [Step], paper: Sheet) -> Map<Int, Footprint> {
-  var names = Map<Int, Footprint>()
-  for village, offset in place_names(district, places, stubs, paper) {
-    names[village] = Footprint {
-      middle: paper.spot(district.land.sites[village].at) + offset,
-      size: Point { x: name_width(district.names[village]), y: name_height },
-    }
-  }
-
-  names
+// How far the middle of a village's name is from its house.
+pub fn Arrangement.name_offset(self, village: Int) -> Point {
+  @names[village].middle - @spot_of(village)
 }
 
 pub const badge_radius = 7.0
@@ -146,35 +173,21 @@ pub const badge_radius = 7.0
 // How far the middle of a badge is from the middle of its post, whose rim it just overlaps.
 const badge_gap = 16.0
 
-// For each post among `places`, how far its badge would be from it. It goes between two of the
-// post's lanes, wherever it covers least.
-pub fn place_badges(
-  district: District,
-  places: [Int],
-  stubs: [Step],
-  paper: Sheet,
-) -> Map<Int, Point> {
-  marks = marks_on(district.land, places, stubs, paper)
-    + names_on(district, places, stubs, paper).values()
+// How far round a badge may go from one lane to the next, best first.
+const badge_shares = [0.5, 0.35, 0.65]
+
+// How far a post's badge is from it. It goes between two of its lanes, wherever it covers least.
+pub fn Arrangement.badge_offset(self, post: Int) -> Point {
+  (site, at) = (@sites[post], @spot_of(post))
+  others = (@marks + @names.values()).filter(other => other.middle != at)
   size = Point { x: badge_radius, y: badge_radius } * 2.0
-  var offsets = Map<Int, Point>()
-  for post in places {
-    if district.names.has(post) { continue }
-    site = district.land.sites[post]
-    at = paper.spot(site.at)
-    others = marks.filter(other => other.middle != at)
-    choices = [0.5, 0.35, 0.65].flat_map(
-      share => List.filled_by(site.exit_count, exit => Footprint {
-        middle: at + along(site.bearing(exit) + share * 360.0 / F64(site.exit_count), badge_gap),
-        size,
-      })
-    )
+  choices = badge_shares.flat_map(share => List.filled_by(site.exit_count, exit => Footprint {
+    middle: at + along(site.bearing(exit) + share * 360.0 / F64(site.exit_count), badge_gap),
+    size,
+  }))
 
-    best = choices.min_by(choice => choice.covers(others)) else panic("a post has lanes")
-    offsets[post] = best.middle - at
-  }
-
-  offsets
+  best = choices.min_by(choice => choice.covers(others)) else panic("a post has lanes")
+  best.middle - at
 }
 
 pub const cart_size = Point { x: 24.0, y: 22.0 }
@@ -187,25 +200,16 @@ const tight_gap = 24.0
 
 // How far the cart is drawn from `at`, where he pulls up at the place `stop`. It would hide a
 // post's letter or a village's house, so it stands to one side, wherever it covers least.
-pub fn park_cart(
-  district: District,
-  places: [Int],
-  stubs: [Step],
-  paper: Sheet,
-  stop: Int,
-  at: Point,
-) -> Point {
-  marks = marks_on(district.land, places, stubs, paper)
-  by_village = names_on(district, places, stubs, paper)
-  names = by_village.values()
-  (spot, pulled_up) = (paper.spot(district.land.sites[stop].at), paper.spot(at))
+pub fn Arrangement.cart_offset(self, stop: Int, at: Point) -> Point {
+  (spot, pulled_up) = (@spot_of(stop), @paper.spot(at))
   var choices = parking_round(spot, parking_gap, pulled_up)
-  if by_village.get(stop) is some(name) {
+  if @names.get(stop) is some(name) {
     choices.append(parking_round(spot, tight_gap, pulled_up))
     choices.retain(choice => choice.covers([name]) == 0.0)
   }
 
-  best = choices.min_by(choice => (choice.covers(marks), choice.covers(names)))
+  names = @names.values()
+  best = choices.min_by(choice => (choice.covers(@marks), choice.covers(names)))
     else panic("the sheet's margins leave room for the cart")
   best.middle - pulled_up
 }

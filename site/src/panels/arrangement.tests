@@ -37,7 +37,7 @@ fn ways_off(district: District, places: [Int]) -> List<Step> {
 // What would make a name, a mileage or a stub hard to read, on a map of these places.
 fn faults(district: District, places: [Int], stubs: [Step]) -> List<Text> {
   paper = sheet.fit(places.map(place => district.land.sites[place].at))
-  offsets = place_names(district, places, stubs, paper)
+  arranged = Arrangement(district, places, stubs, paper)
   var marks = List<Mark>(), names = List<Mark>(), found = List<Text>()
 
   // The mileages that she'll add by walking between these places.
@@ -57,7 +57,7 @@ fn faults(district: District, places: [Int], stubs: [Step]) -> List<Text> {
     }
 
     name = district.names.get(place) else continue
-    names.push(mark(name, spot + offsets[place], name_width(name), name_height))
+    names.push(mark(name, spot + arranged.name_offset(place), name_width(name), name_height))
     if not touch(names[names.size - 1], mark("", spot, 8.0, 32.0)) {
       found.push("{name} isn't just above or below its house")
     }
@@ -123,8 +123,8 @@ fn cart_faults(district: District, places: [Int], last_step: Step) -> List<Text>
   stop = district.land.exits[last_step.place][last_step.exit].to
   path = cart.plan_drive(district.land, [last_step]).path
   end = path.at(path.length())
-  stubs = ways_off(district, places)
-  parked = paper.spot(end) + park_cart(district, places, stubs, paper, stop, end)
+  arranged = Arrangement(district, places, ways_off(district, places), paper)
+  parked = paper.spot(end) + arranged.cart_offset(stop, end)
   body = mark("the cart", parked, cart_size.x, cart_size.y)
   var found = List<Text>()
   for place in places {
@@ -141,8 +141,7 @@ fn cart_faults(district: District, places: [Int], last_step: Step) -> List<Text>
   }
 
   if district.names.get(stop) is some(name) {
-    middle =
-      paper.spot(district.land.sites[stop].at) + place_names(district, places, stubs, paper)[stop]
+    middle = paper.spot(district.land.sites[stop].at) + arranged.name_offset(stop)
     if touch(body, mark(name, middle, name_width(name), name_height)) {
       found.push("at {stop} it's over the name")
     }
@@ -220,9 +219,10 @@ test "on every district's full map, a badge is nearest its own post, and hides n
     paper = sheet.fit(district.land.sites.map(site => site.at))
     spots = district.land.sites.map(site => paper.spot(site.at))
     var lettering = spots[..outing.junctions].map(spot => mark("a letter", spot, 12.0, 12.0))
-    for village, offset in place_names(district, places, [], paper) {
-      name = district.names[village]
-      lettering.push(mark(name, spots[village] + offset, name_width(name), name_height))
+    arranged = Arrangement(district, places, [], paper)
+    for village, name in district.names {
+      middle = spots[village] + arranged.name_offset(village)
+      lettering.push(mark(name, middle, name_width(name), name_height))
     }
 
     for place, lanes in district.land.exits {
@@ -232,8 +232,8 @@ test "on every district's full map, a badge is nearest its own post, and hides n
       }
     }
 
-    for post, offset in place_badges(district, places, [], paper) {
-      at = spots[post] + offset
+    for post in 0..outing.junctions {
+      at = spots[post] + arranged.badge_offset(post)
       expect places.min_by(place => (spots[place] - at).length()) == post
       if lettering.first_where(other => hides(at, other)) is some(other) {
         spoiled.push("No. {number}: post {post}'s is over {other.what}")
