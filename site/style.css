@@ -9,6 +9,8 @@
   --pencil: #62594a;
   --red: #b5382c;
   --green: #2f5f45;
+  --blue: #2b74b1;
+  --dark-blue: #1d4f7a;
   --gold: #ffe49a;
   --slate: #37424c;
   --paper: #fdfaf0;

@@ -1,6 +1,6 @@
 .post-bar { display: flex; align-items: center; gap: 8px 16px; min-height: 64px; }
 .prompt { flex: 1; margin: 0; font: 1.02rem/1.3 var(--font-heading); }
-.prompt.hint { padding-left: 10px; border-left: 3px solid #2b74b1; color: #1d4f7a; }
+.prompt.hint { padding-left: 10px; border-left: 3px solid var(--blue); color: var(--dark-blue); }
 
 .notice {
   display: flex;
@@ -25,7 +25,7 @@
 }
 
 .tools button:hover { border-color: var(--green); }
-.tools button[aria-pressed="true"] { border-color: #1d4f7a; background: #d6eafa; color: #1d4f7a; }
+.tools button[aria-pressed="true"] { border-color: var(--dark-blue); background: #d6eafa; color: var(--dark-blue); }
 
 @media (width < 560px) {
   .post-bar { flex-wrap: wrap; }

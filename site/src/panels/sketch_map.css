@@ -30,7 +30,7 @@ small { margin-left: 0.5em; color: var(--pencil); font-weight: 400; white-space:
 
 .road-edge { fill: none; stroke: var(--pencil); stroke-width: 7; }
 .road { fill: none; stroke: #f3e3b5; stroke-width: 4.6; }
-.hinted-edge { fill: none; stroke: #1d4f7a; stroke-width: 23; stroke-linecap: butt; stroke-dasharray: 4 3; }
+.hinted-edge { fill: none; stroke: var(--dark-blue); stroke-width: 23; stroke-linecap: butt; stroke-dasharray: 4 3; }
 .hinted { fill: none; stroke: #a9d3f5; stroke-width: 18; }
 .stub { fill: none; stroke: var(--pencil); stroke-width: 2.4; stroke-linecap: butt; stroke-dasharray: 3.5 2; }
 
@@ -53,7 +53,7 @@ small { margin-left: 0.5em; color: var(--pencil); font-weight: 400; white-space:
 .place:focus-visible .halo { stroke: var(--green); stroke-width: 2; }
 
 .post { fill: #fff; stroke: var(--ink); stroke-width: 1.6; }
-.ribboned .post { fill: #2b74b1; stroke: #1d4f7a; }
+.ribboned .post { fill: var(--blue); stroke: var(--dark-blue); }
 .letter { font: 700 13px var(--font-sign); }
 .ribboned .letter { fill: #fff; }
 .blame { fill: #f6b9ad; stroke: var(--red); stroke-width: 1.6; stroke-linejoin: round; }

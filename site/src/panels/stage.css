@@ -54,7 +54,7 @@
 .string { fill: none; stroke: var(--ink); stroke-width: 2; }
 .flag { fill: var(--red); }
 .flag-1 { fill: var(--paper); }
-.flag-2 { fill: #2b74b1; }
+.flag-2 { fill: var(--blue); }
 .flag-3 { fill: #f3c23e; }
 
 @media (prefers-reduced-motion: no-preference) {

@@ -1,8 +1,8 @@
-.paint { fill: #fdfaf0; stroke: #26302a; stroke-width: 3.5; stroke-linejoin: round; }
+.paint { fill: var(--paper); stroke: var(--ink); stroke-width: 3.5; stroke-linejoin: round; }
 .faced .paint { fill: var(--gold); }
-.iron { fill: #26302a; }
-.finial { fill: #b5382c; stroke: #26302a; stroke-width: 3.5; }
-.ribbon { fill: #3f8fd0; stroke: #1d4f7a; stroke-width: 2; stroke-linejoin: round; }
+.iron { fill: var(--ink); }
+.finial { fill: var(--red); stroke: var(--ink); stroke-width: 3.5; }
+.ribbon { fill: #3f8fd0; stroke: var(--dark-blue); stroke-width: 2; stroke-linejoin: round; }
 .shadow { fill: #1d331d; opacity: 0.22; }
 
 text { fill: #1c241f; font: 700 29px var(--font-sign); text-transform: uppercase; }
