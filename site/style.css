@@ -19,17 +19,60 @@
 }
 
 html, body { background: #efe8d4; color: var(--ink); }
+
+/*
+ * There are four layouts. Each one builds on those before it that also apply, so the last one wins.
+ *
+ *   Wide        Always. The map is beside the lanes, and the page fills the window.
+ *   Narrow      The window is under 900px wide. The map is below the lanes, and the page scrolls.
+ *   Large text  The browser's font size is over 16. The page scrolls, to give the text room.
+ *   Sideways    A phone is held sideways. The buttons are beside the picture.
+ *
+ * This sheet says when each applies, where the panels go, and how high the picture and the map are.
+ * Nothing else sets `--picture-height` or `--map-height`.
+ *
+ * What a layout does inside a panel is at the end of that panel's own sheet, in the same order. The
+ * last two layouts each name a container while they apply, so that a panel can ask for one with
+ * `@container large-text (width > 0)` or `@container sideways (width > 0)`.
+ *
+ * Above those blocks, some panels also tighten up in a small window, whatever the layout:
+ *
+ *   masthead.css      Under 1080px wide, the tally goes below the title.
+ *   lane_cards.css    Under 700px wide, the cards go two to a row.
+ *   stage.css         Under 560px wide, the controls spread across the picture.
+ *   post_bar.css      Under 560px wide, the buttons go below the prompt, and closer if it's also low.
+ *   new_district.css  Under 20em high, the dialog has no heading.
+ *
+ * A card and the map's title also go by their own width.
+ */
+
+/* ---- Wide */
+
 body { container: window / inline-size; }
 
-/* The view is cropped to fill its box, so a page that's too tall or too wide would cut the post off. */
 .page {
-  display: grid;
-  grid-template: auto minmax(0, 1fr) / minmax(0, 1fr);
-  gap: 10px;
+  /* Each takes what the other panels in its column leave over. */
+  --picture-height: auto;
+  --map-height: auto;
+
+  /* The strip at the foot of the map, for its zoom buttons and a title of one line or two. */
+  --map-strip: 36px;
+  --two-line-strip: 3.25rem;
+
+  /*
+   * The view is cropped to fill its box, so a page that's too wide or too tall would cut the post
+   * off. At its lowest, the page can be 1366px by 660px, and 207dvh keeps a higher one to that same
+   * shape. At its tallest, it has about 200px for the masthead, the bar and the cards, and 66vw for
+   * a picture that's about square.
+   */
   max-width: clamp(1366px, 207dvh, 1560px);
   height: 100dvh;
   min-height: 660px;
   max-height: min(200px + 66vw, 1060px);
+
+  display: grid;
+  grid-template: auto minmax(0, 1fr) / minmax(0, 1fr);
+  gap: 10px;
   margin: auto;
   padding: 10px 16px 16px;
   background: none;
@@ -39,11 +82,22 @@ body { container: window / inline-size; }
 .page > main { display: grid; grid-template: minmax(0, 1fr) / minmax(0, 1fr) clamp(320px, 32%, 480px); gap: 14px; }
 .outdoors, .satchel { display: grid; grid-template: minmax(0, 1fr) / minmax(0, 1fr); gap: 10px; }
 
-/* On a narrow screen the map goes below the lanes, and the page scrolls. */
+/* ---- Narrow */
+
 @media (width < 900px) {
-  .page { height: auto; max-height: none; padding: 6px 10px 16px; }
+  .page {
+    --picture-height: min(76vw, 460px);
+    --map-height: min(100vw, 480px);
+    height: auto;
+    max-height: none;
+    padding: 6px 10px 16px;
+  }
+
   .page > main { grid-template: none / minmax(0, 1fr); }
   .outdoors, .satchel { grid-template-rows: none; }
+
+  /* The notes go above the map, to be next to the lanes that they're compared with. */
+  .satchel > .notebook { order: -1; }
 
   /* Where the page would fit, large text could bring in a scroll bar, and that would narrow the map. */
   @media (height > 1000px) {
@@ -51,46 +105,30 @@ body { container: window / inline-size; }
   }
 }
 
+/* ---- Large text */
+
 /*
- * This query holds just when the browser's font size is over the usual 16. The picture and the map
- * then have sizes of their own, in place of what the text leaves over, and the page scrolls.
+ * No query asks for the font size, so this one turns it into a width. At 16 or less, 1rem - 16px is
+ * at most 0, and no window is narrower than that. At 17 it's 1px, which the factor makes wider than
+ * any window.
  */
 @container window (width < calc((1rem - 16px) * 100000)) {
-  .page { height: auto; min-height: 0; max-height: none; }
+  .page {
+    /*
+     * The picture has what about 19rem of text leaves of the window, so long as its shape shows the
+     * whole post. A cqw is a hundredth of the column's width.
+     */
+    --picture-height: clamp(56cqw, max(100dvh - 19rem, 380px), 82cqw);
 
-  .page :is(.outdoors, .satchel) {
-    container-type: inline-size;
-    grid-template-rows: none;
-    align-content: start;
+    /* The map is high enough for its sheet at the largest that the usual font size gives. */
+    --map-height: calc(min(92cqw, 444px) + var(--map-strip));
+    --map-strip: var(--two-line-strip);
+    height: auto;
+    min-height: 0;
+    max-height: none;
   }
 
-  .page .outdoors {
-    .stage { height: clamp(56cqw, max(100dvh - 19rem, 380px), 82cqw); }
-    .where { inset: 6px auto auto 6px; padding: 2px 10px; }
-    .controls .go { flex: 0 1 11.5em; min-width: 0; padding-inline: 4px; }
-    .post-bar, .tools { flex-wrap: wrap; }
-    .prompt { flex-basis: 20em; }
-    .tools button { flex: auto; padding-inline: 6px; }
-
-    /* There are as many cards to a row as have room for the longest name and its figure. */
-    .lanes { row-gap: 0.75rem; margin-top: 0.25rem; }
-    @container (width < calc(30rem + 220px)) {
-      .lanes { display: grid; grid-template-columns: 1fr 1fr; }
-      .lanes li { max-width: none; }
-    }
-
-    @container (width < calc(14.5rem + 70px)) {
-      .lanes { grid-template-columns: 1fr; }
-    }
-  }
-
-  .page .satchel {
-    /* It's tall enough for the sheet at its largest, and for a title of two lines. */
-    .map { --strip: 3.25rem; height: calc(min(92cqw, 444px) + var(--strip)); }
-    .call, .notebook header { flex-wrap: wrap; }
-    .call p { flex-basis: 8em; }
-    .notebook li { grid-template-columns: minmax(0, min(7.2em, 48%)) minmax(0, 1fr); }
-  }
+  .outdoors, .satchel { container: large-text / inline-size; grid-template-rows: none; align-content: start; }
 
   /* A scroll bar takes nothing from the map's width. */
   @media (width >= 900px) {
@@ -98,19 +136,23 @@ body { container: window / inline-size; }
   }
 }
 
-/*
- * A phone that's held sideways has the picture on the left, and every button beside it. The longest
- * phones are as wide as a small desktop window, so those are told apart by their touch screens.
- */
+/* ---- Sideways */
+
+/* The longest phones are as wide as a small desktop window, so their touch screens tell them apart. */
 @media (height < 500px) and (width >= 560px) and (width >= 35em) and ((width < 900px) or (pointer: coarse)) {
+  body { container-name: window sideways; }
+
   .page {
+    /* The width of the buttons' column. The page's padding and the gap take another 30px. */
     --side: max(272px, 17rem);
 
     /*
-     * The picture is kept between a square and about twice as wide, or it would cut the post off.
-     * On the lowest screens the foreground runs off the bottom, so that the lettering stays readable.
+     * The picture has what the masthead leaves of the window. It's kept between a square and about
+     * twice as wide, or it would cut the post off. On the lowest screens the foreground runs off the
+     * bottom, so that the lettering stays readable.
      */
     --picture-height: clamp(240px, 100dvh - 54px, 100vw - var(--side) - 30px);
+    --map-height: calc(max(100dvh - 68px, 260px) + var(--map-strip));
     gap: 2px;
     max-width: calc(1.9 * var(--picture-height) + var(--side) + 30px);
     height: auto;
@@ -119,45 +161,12 @@ body { container: window / inline-size; }
     padding: 0 10px 16px;
   }
 
-  .page > header {
-    flex-wrap: nowrap;
-    gap: 12px;
-    min-height: 44px;
-
-    h1 { font-size: 1.05rem; white-space: nowrap; }
-    .tally { order: 0; width: auto; font-size: 0.78rem; line-height: 1.1; }
-    .wide-only { display: none; }
-  }
-
   .page > main { grid-template: none / minmax(0, 1fr); }
-
-  .page .outdoors {
-    grid-template: none / minmax(0, 1fr) var(--side);
-
-    .stage { height: var(--picture-height); }
-    .where { inset: 6px auto auto 6px; padding: 3px 10px; font-size: 0.8rem; }
-    .compass { inset: 6px 6px auto auto; width: 38px; }
-
-    /* The controls leave the picture, for the room that's kept for them at the top of the post's bar. */
-    .stage:has(.controls) { overflow: visible; }
-    .lane-view { border-radius: inherit; }
-    .controls { inset: 0 auto auto calc(100% + 10px); width: var(--side); }
-    .controls .go { flex: 1; min-width: 0; }
-    .post-bar { flex-flow: column-reverse; align-items: stretch; justify-content: start; padding-top: 52px; }
-    .prompt { flex: none; font-size: 0.9rem; }
-    .tools button { flex: auto; min-width: 0; height: max(50px, 3.125rem); padding: 0 6px; }
-    .lanes { grid-column: 1 / -1; }
-
-    .report { align-content: center; padding: 8px 12px; }
-    .report h2 { font-size: 1.25rem; }
-    .report p { font-size: 0.95rem; line-height: 1.3; }
-  }
+  .outdoors { grid-template: none / minmax(0, 1fr) var(--side); }
+  .outdoors > .lanes { grid-column: 1 / -1; }
 
   /* The notes go beside the map, so that both can be seen at once. */
-  .page .satchel {
-    grid-template: minmax(0, 1fr) auto / repeat(2, minmax(0, 1fr));
-
-    .map { grid-area: 1 / 1 / span 2; height: calc(max(100dvh - 68px, 260px) + var(--strip)); }
-    .leaves { grid-row: span 2; }
-  }
+  .satchel { grid-template: minmax(0, 1fr) auto / repeat(2, minmax(0, 1fr)); }
+  .satchel > .map { grid-area: 1 / 1 / span 2; }
+  .satchel > .leaves { grid-row: span 2; }
 }

@@ -88,3 +88,21 @@
   .board { min-height: 2.625rem; font-size: 0.875rem; }
   .direction, .far-end { gap: 1px; font-size: 0.78rem; }
 }
+
+@container large-text (width > 0) {
+  .lanes { row-gap: 0.75rem; margin-top: 0.25rem; }
+}
+
+/*
+ * With large text, there are as many cards to a row as have room for NETTLEBED 10, which is the longest
+ * line. A card is allowed 7.5rem for that and 49px round it, and four have three gaps of 8px.
+ */
+@container large-text (width < calc(30rem + 220px)) {
+  .lanes { display: grid; grid-template-columns: 1fr 1fr; }
+  .lanes li { max-width: none; }
+}
+
+/* A small window's tighter card is allowed 7.25rem and 32px, and two have one gap of 6px. */
+@container large-text (width < calc(14.5rem + 70px)) {
+  .lanes { grid-template-columns: 1fr; }
+}

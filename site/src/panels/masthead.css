@@ -20,3 +20,11 @@ nav { display: flex; margin-inline-start: auto; }
   h1 { font-size: 1.3rem; }
   .tally { order: 1; width: 100%; font-size: 0.875rem; }
 }
+
+/* It's all on one low line, to leave the height for the picture. */
+@container sideways (width > 0) {
+  header { flex-wrap: nowrap; gap: 12px; min-height: 44px; }
+  h1 { font-size: 1.05rem; white-space: nowrap; }
+  .tally { order: 0; width: auto; font-size: 0.78rem; line-height: 1.1; }
+  .wide-only { display: none; }
+}

@@ -27,7 +27,7 @@ li > :global(.direction) { grid-row: span 2; font-weight: 400; }
 .arm { display: flex; flex-wrap: wrap; gap: 0 14px; font: 1.02rem/1.2 var(--font-heading); }
 small { color: var(--pencil); font-size: 0.75rem; }
 
-/* Here the notes go above the map, to be next to the lanes that they're compared with. */
-@media (width < 900px) {
-  .notebook { order: -1; }
+@container large-text (width > 0) {
+  header { flex-wrap: wrap; }
+  li { grid-template-columns: minmax(0, min(7.2em, 48%)) minmax(0, 1fr); }
 }

@@ -39,3 +39,16 @@
   .post-bar { row-gap: 2px; }
   .prompt { line-height: 1.15; }
 }
+
+@container large-text (width > 0) {
+  .post-bar, .tools { flex-wrap: wrap; }
+  .prompt { flex-basis: 20em; }
+  .tools button { flex: auto; padding-inline: 6px; }
+}
+
+/* The bar stands beside the picture, with room at its top for the picture's controls. */
+@container sideways (width > 0) {
+  .post-bar { flex-flow: column-reverse; align-items: stretch; justify-content: start; padding-top: 52px; }
+  .prompt { flex: none; font-size: 0.9rem; }
+  .tools button { flex: auto; min-width: 0; height: max(50px, 3.125rem); padding: 0 6px; }
+}

@@ -36,3 +36,14 @@ li b { color: var(--green); }
 .report h2 { margin: 0 0 6px; font: 600 1.7rem var(--font-heading); }
 .report p { margin: 0; font: 1.1rem/1.4 var(--font-heading); }
 .report button { min-height: 44px; }
+
+@container large-text (width > 0) {
+  .call { flex-wrap: wrap; }
+  .call p { flex-basis: 8em; }
+}
+
+@container sideways (width > 0) {
+  .report { align-content: center; padding: 8px 12px; }
+  .report h2 { font-size: 1.25rem; }
+  .report p { font-size: 0.95rem; line-height: 1.3; }
+}

@@ -1,7 +1,7 @@
 .map {
-  --strip: 36px;
   container-type: inline-size;
   position: relative;
+  height: var(--map-height);
   overflow: hidden;
   border-radius: 14px;
   background:
@@ -14,7 +14,7 @@
 
 .map :global(.zoomable-frame) { background: none; }
 /* The bottom strip is kept for the title and the zoom buttons. */
-svg { display: block; width: 100%; height: 100%; padding-bottom: var(--strip); }
+svg { display: block; width: 100%; height: 100%; padding-bottom: var(--map-strip); }
 path { stroke-linecap: round; stroke-linejoin: round; }
 text { fill: var(--ink); text-anchor: middle; }
 
@@ -81,9 +81,5 @@ small { margin-left: 0.5em; color: var(--pencil); font-weight: 400; white-space:
 
 /* Here the title takes two lines. */
 @container (width < 18.5rem) {
-  svg { --strip: 3.25rem; }
-}
-
-@media (width < 900px) {
-  .map { height: min(100vw, 480px); }
+  svg { --map-strip: var(--two-line-strip); }
 }

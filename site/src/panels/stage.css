@@ -1,5 +1,6 @@
 .stage {
   position: relative;
+  height: var(--picture-height);
   overflow: hidden;
   border-radius: 14px;
   background: #41693a;
@@ -65,12 +66,24 @@
   from { translate: 0 -100%; }
 }
 
-@media (width < 900px) {
-  .stage { height: min(76vw, 460px); }
-}
-
 @media (width < 560px) {
   .where { font-size: 0.9rem; }
   .compass { width: 42px; }
   .controls { inset: auto 8px 8px; justify-content: space-between; }
+}
+
+@container large-text (width > 0) {
+  .where { inset: 6px auto auto 6px; padding: 2px 10px; }
+  .controls .go { flex: 0 1 11.5em; min-width: 0; padding-inline: 4px; }
+}
+
+@container sideways (width > 0) {
+  .where { inset: 6px auto auto 6px; padding: 3px 10px; font-size: 0.8rem; }
+  .compass { inset: 6px 6px auto auto; width: 38px; }
+
+  /* The controls leave the picture, for the room that post_bar.css keeps for them. */
+  .stage:has(.controls) { overflow: visible; }
+  .stage > :global(.lane-view) { border-radius: inherit; }
+  .controls { inset: 0 auto auto calc(100% + 10px); width: var(--side); }
+  .controls .go { flex: 1; min-width: 0; }
 }
