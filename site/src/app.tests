@@ -1,4 +1,4 @@
-import test_tabs { css, wait }
+import test_tabs { BrowserTab, css, wait }
 import ./district { District }
 import ./helpers { choose_district, head, hear_report, open_game, open_saved, text_of, walk }
 import ./playthrough
@@ -122,6 +122,40 @@ test "the prompt says where she came from" {
     .starts_with("You've come 2 miles from Post A. Was any village exactly 2 miles nearer")
   walk(tab, [2])
   expect text_of(tab, ".prompt") == "The lane ends at Ickford. It's 1 mile back to Post B."
+}
+
+fn read_cards(tab: BrowserTab) -> Text { text_of(tab, ".lane :is(.direction, .board)") }
+
+// The card of the lane that she came by.
+fn way_back(tab: BrowserTab) -> Text {
+  text_of(tab, ".lane:has(.came) :is(.direction, .board, .far-end)")
+}
+
+test "the first stroll is won just as README.md says" {
+  tab = open_game()
+  expect read_cards(tab)
+    == "North-east | Ickford 3 Bramley 6 | South-east | Wendle 7 | West | Oakley 3"
+  tab.press("q")
+  expect way_back(tab) == "South-east | Oakley 3 | 3 miles to Oakley"
+
+  head(tab, ["West"])
+  expect way_back(tab) == "East | Oakley 5 | 2 miles to Post A"
+  expect read_cards(tab).contains("South | Ickford 1")
+
+  head(tab, ["North"])
+  expect read_cards(tab)
+    == "North-east | Ickford 5 Bramley 8 | South | Yarnton 4 | North-west | Wendle 5"
+  tab.press("e")
+  expect way_back(tab) == "South | Ickford 5 Bramley 8 | 4 miles to Post B"
+
+  head(tab, ["North-east"])
+  expect read_cards(tab) == "North-east | Oakley 7 | South-east | Yarnton 6 | West | Wendle 3"
+  tab.press("e")
+  expect way_back(tab) == "West | Yarnton 6 | 2 miles to Post C"
+
+  hear_report(tab)
+  expect text_of(tab, ".report h2") == "Every post is straight"
+  expect text_of(tab, ".report p").contains("You set them right in 11 miles, with no hints.")
 }
 
 test "a district can be solved from what the page shows, lichen and all" {
